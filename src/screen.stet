@@ -1,0 +1,132 @@
+// A picture of a terminal's screen, in a form that can be compared cell by cell.
+import unicode
+import extra/tui { Style }
+
+// A width or a height. Each update reads the whole screen, and keys wait for that.
+pub type Length = Int where 1 <= it <= 1000
+
+pub data Dimensions { columns: Length, rows: Length }
+
+// What a cell holds. `unknown` is what's left on a terminal when the other half of a wide
+// character has been overwritten. Terminals differ on that, so it never matches a wanted cell.
+pub type Shape = narrow | left_half | right_half | unknown
+
+// Both halves of a wide character have its text and its style.
+pub data Cell {
+  char: Char = ' ',
+  // The characters that join the first one, such as accents.
+  marks: Text = "",
+  shape: Shape = :narrow,
+  style: Style = Style {},
+}
+
+// Returns the cell that erasing leaves, when this is the background color.
+pub fn blank(background: tui.Color) -> Cell { Cell { style: Style { background } } }
+
+pub fn Cell.is_blank(self) -> Bool {
+  @char == ' ' and @marks.is_empty() and @shape is :narrow and shows_only_background(@style)
+}
+
+// Says whether a space in this style is just a patch of its background color.
+pub fn shows_only_background(style: Style) -> Bool {
+  not (style.underline or style.reverse or style.strike)
+}
+
+pub data Place { row: Size, column: Size }
+
+pub data Screen {
+  size: Dimensions,
+  // Row by row, from the top left.
+  cells: List<Cell>,
+  // It's none while the cursor is hidden.
+  cursor: Place? = none,
+} where cells.size == size.columns * size.rows
+
+pub fn Screen.new(size: Dimensions) -> Screen {
+  Screen { size, cells: List.filled(size.columns * size.rows, Cell {}) }
+}
+
+pub fn Screen.of(pane: tui.Pane) -> Screen {
+  size = Dimensions { columns: pane.columns, rows: pane.rows }
+  frame = pane.frame(0)
+  var cells = List<Cell>()
+  cells.reserve(size.columns * size.rows)
+  for runs in frame.runs() {
+    end = cells.size + size.columns
+    for run in runs { add_text(edit cells, run.text, run.style) }
+    fit_row(edit cells, end)
+  }
+
+  Screen { size, cells, cursor: frame.cursor.map(((column, row)) => Place { row, column }) }
+}
+
+pub fn Screen.row(self, row: Size) -> [Cell] {
+  @cells[row * @size.columns..(row + 1) * @size.columns]
+}
+
+fn add_text(edit cells: List<Cell>, text: Str, style: Style) {
+  if text.is_ascii() {
+    for char in text.chars { add_glyph(edit cells, char, "", 1, style) }
+    return
+  }
+
+  // A glyph takes in the characters after it that have no column of their own.
+  var start = 0, end = 0, width = 0
+  for piece in pieces(text) {
+    if piece.width > 0 {
+      add_joined(edit cells, text[start..end], width, style)
+      (start, width) = (end, piece.width)
+    }
+
+    end += piece.size
+  }
+
+  add_joined(edit cells, text[start..end], width, style)
+}
+
+// A character, or an emoji that's made of several. `size` counts bytes, and `width` columns.
+data Piece { size: Size, width: Int }
+
+fn pieces(text: Str) -> List<Piece> {
+  var found = List<Piece>()
+  for grapheme in unicode.graphemes(text) {
+    chars = grapheme.char_list()
+    width = unicode.display_width(grapheme)
+    if width == 2 and chars.sum(char => unicode.char_width(char)) != 2 {
+      found.push(Piece { size: grapheme.size, width })
+    } else {
+      for char in chars {
+        found.push(Piece { size: char.utf8_size(), width: unicode.char_width(char) })
+      }
+    }
+  }
+
+  found
+}
+
+fn add_joined(edit cells: List<Cell>, glyph: Str, width: Int, style: Style) {
+  if width == 0 { return }
+  (char, size) = glyph.bytes.decode_char(0) else panic("a glyph with a width has a character")
+  add_glyph(edit cells, char, glyph[size..], width, style)
+}
+
+fn add_glyph(edit cells: List<Cell>, char: Char, marks: Str, width: Int, style: Style) {
+  cell = Cell { char, marks, style }
+  if width == 2 {
+    cells.push(Cell { ..cell, shape: :left_half })
+    cells.push(Cell { ..cell, shape: :right_half })
+  } else if cell.is_blank() {
+    // Blanks that look the same have to be equal, or bytes would be spent on the difference.
+    cells.push(blank(style.background))
+  } else {
+    cells.push(cell)
+  }
+}
+
+// Makes the last row stop at `end`. It comes without its trailing blanks, and it can be too long
+// if characters that were written apart read as one emoji when they're put together.
+fn fit_row(edit cells: List<Cell>, end: Size) {
+  cells.truncate(end)
+  if cells.last()?.shape == :left_half { _ = cells.pop() }
+  cells.grow_to(end, Cell {})
+}

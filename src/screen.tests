@@ -1,0 +1,36 @@
+fn screen_after(output: Str) -> Screen {
+  var pane = tui.Pane.new(6, 2, 0)
+  _ = pane.push(output.bytes)
+  Screen.of(pane)
+}
+
+// Writes each cell's text between bars, with > for the right half of a wide character.
+fn first_row(output: Str) -> Text {
+  screen = screen_after(output)
+  screen.row(0)
+    .map(cell => if cell.shape is :right_half { ">" } else { "{cell.char}{cell.marks}" })
+    .join("|")
+}
+
+expect first_row("ab") == "a|b| | | | "
+expect first_row("a水b") == "a|水|>|b| | "
+expect first_row("e\u{301}x\u{200b}y") == "e\u{301}|x\u{200b}|y| | | "
+expect first_row("👍🏽❤\u{fe0f}x") == "👍🏽|>|❤\u{fe0f}|>|x| "
+expect first_row("\u{1b}(0lqk") == "┌|─|┐| | | "
+
+expect screen_after("a\r\nbc").cursor == Place { row: 1, column: 2 }
+expect screen_after("\u{1b}[?25l").cursor is none
+
+test "blanks are equal if they look the same" {
+  expect screen_after("\u{1b}[1;31m  \r") == screen_after("")
+  expect screen_after("\u{1b}[31;44m      \r") == screen_after("\u{1b}[44m\u{1b}[K")
+  expect screen_after("\u{1b}[7m \r") != screen_after("")
+}
+
+test "whatever is printed, wide characters have both halves in one row" (output: Text) {
+  screen = screen_after(output)
+  for at, cell in screen.cells {
+    expect (cell.shape is :left_half) == (screen.cells.get(at + 1)?.shape == :right_half)
+    expect not (cell.shape is :right_half and at % 6 == 0)
+  }
+}
