@@ -1,0 +1,150 @@
+// The terminal at the far end of the link, as it will be once everything sent so far has arrived.
+// Each method that changes it also adds the bytes that make the same change there.
+import extra/tui { Style }
+import ./escapes { Cursor, Margins, counted, csi }
+import ./screen { Cell, Dimensions, Place, Screen, shows_only_background }
+
+// No move along a row costs more than this many bytes.
+const longest_move = 6
+
+pub type Distant {
+  // Only its cells are used, since the cursor has a place even while it's hidden.
+  pub readonly screen: Screen,
+  cursor: Cursor = Cursor { row: 0, column: 0 },
+  is_cursor_visible: Bool = true,
+  pen: Style = Style {},
+  margins: Margins,
+  pub readonly output: Text = "",
+}
+
+pub fn Distant.new(size: Dimensions) -> Distant {
+  var distant = Distant { screen: Screen.new(size), margins: all_rows(size) }
+  distant.start_over(size)
+  distant
+}
+
+fn all_rows(size: Dimensions) -> Margins { Margins { top: 0, bottom: size.rows - 1 } }
+
+// Clears the terminal, whatever it shows now.
+pub fn Distant.start_over(edit self, size: Dimensions) {
+  // The margins are named, so that a terminal with more rows scrolls the same ones.
+  @output.add("{csi}m{csi}1;{size.rows}r{csi}H{csi}J")
+  @screen = Screen.new(size)
+  @cursor = Cursor { row: 0, column: 0 }
+  @pen = Style {}
+  @margins = all_rows(size)
+}
+
+pub fn Distant.take_output(edit self) -> Text { replace(edit @output, "") }
+
+// Puts the cursor at `place`, or hides it.
+pub fn Distant.place_cursor(edit self, place: Place?) {
+  if place is some(to) { @move_to(to) }
+  is_visible = place is not none
+  if is_visible != @is_cursor_visible { @output.add(escapes.switch_mode(25, is_visible)) }
+  @is_cursor_visible = is_visible
+}
+
+// Writes a narrow cell, or a wide character's left half along with its right.
+pub fn Distant.print(edit self, place: Place, cell: Cell) {
+  require cell.shape is :narrow | :left_half
+
+  @move_to(place)
+  if not @pen_suits(cell) { @set_pen(cell.style) }
+  @output.push_char(cell.char)
+  @output.add(cell.marks)
+
+  at = @index(place)
+  width = if cell.shape is :left_half { 2 } else { 1 }
+  @fill(at, at + width, cell)
+  if width == 2 { @screen.cells[at + 1].shape = :right_half }
+
+  end = place.column + width
+  @cursor.column = if end < @screen.size.columns and cell.marks.is_empty() { end } else { none }
+}
+
+// Blanks `count` cells, which may run on to the end of the row or the end of the screen.
+pub fn Distant.erase(edit self, place: Place, count: Size, background: tui.Color) {
+  @move_to(place)
+  @set_background(background)
+  at = @index(place)
+  @output.add(
+    if place.column + count < @screen.size.columns {
+      counted(count, "X")
+    } else if place.column + count == @screen.size.columns {
+      "{csi}K"
+    } else if at + count == @screen.cells.size {
+      "{csi}J"
+    } else {
+      panic("an erase that leaves its row goes to the end of the screen")
+    }
+  )
+
+  @fill(at, at + count, screen.blank(background))
+}
+
+// Gives the terminal back in its usual state, with the cursor on a new line below the text.
+pub fn Distant.release(edit self) {
+  @set_pen(Style {})
+  @output.add("{csi}r")
+  @cursor = Cursor { row: 0, column: 0 }
+  @margins = all_rows(@screen.size)
+
+  last_used = @screen.cells.find_last_where(cell => cell != Cell {})
+  @place_cursor(Place { row: (last_used else 0) / @screen.size.columns, column: 0 })
+  if last_used is not none { @output.add("\r\n") }
+}
+
+fn Distant.index(self, place: Place) -> Size { place.row * @screen.size.columns + place.column }
+
+fn Distant.fill(edit self, start: Size, end: Size, cell: Cell) {
+  edit cells = @screen.cells
+  if cells[start].shape is :right_half { cells[start - 1].shape = :unknown }
+  if cells[end - 1].shape is :left_half { cells[end].shape = :unknown }
+  for at in start..end { cells[at] = cell }
+}
+
+fn Distant.move_to(edit self, place: Place) {
+  if @cursor == Cursor { row: place.row, column: place.column } { return }
+
+  // For a short way, it's cheaper to write again what's already there.
+  var choices: List<Text> = [escapes.move(@cursor, place, @margins)]
+  for column in [0, @cursor.column else 0] {
+    start = Place { row: place.row, column }
+    if @retype(start, place.column) is some(text) {
+      choices.push(escapes.move(@cursor, start, @margins) + text)
+    }
+  }
+
+  @output.add(escapes.shortest(choices))
+  @cursor = Cursor { row: place.row, column: place.column }
+}
+
+// Returns the text from `start` to the column `end`, if it's short and the pen can write it.
+fn Distant.retype(self, start: Place, end: Size) -> Text? {
+  if not (0 < end - start.column < longest_move) { return none }
+  var text = ""
+  for cell in @screen.row(start.row)[start.column..end] {
+    if not (cell.shape is :narrow and cell.marks.is_empty() and @pen_suits(cell)) { return none }
+    text.push_char(cell.char)
+  }
+
+  text
+}
+
+fn Distant.pen_suits(self, cell: Cell) -> Bool {
+  if cell.is_blank() { @pen_blanks_with(cell.style.background) } else { @pen == cell.style }
+}
+
+fn Distant.pen_blanks_with(self, background: tui.Color) -> Bool {
+  @pen.background == background and shows_only_background(@pen)
+}
+
+fn Distant.set_background(edit self, background: tui.Color) {
+  if not @pen_blanks_with(background) { @set_pen(Style { background }) }
+}
+
+fn Distant.set_pen(edit self, style: Style) {
+  @output.add(escapes.restyle(@pen, style))
+  @pen = style
+}

@@ -1,0 +1,66 @@
+import extra/tui
+
+fn screen_after(output: Str) -> Screen {
+  var pane = tui.Pane.new(80, 3, 0)
+  _ = pane.push(output.bytes)
+  Screen.of(pane)
+}
+
+// Returns the strokes that turn one screen into the other, starting with the cursor at the top
+// left. It checks that they do so on a terminal.
+fn strokes(before: Str, after: Str) -> List<Text> {
+  var distant = Distant.new(screen_after("").size), far = tui.Pane.new(80, 3, 0)
+  _ = paint_all(edit distant, edit far, screen_after(before))
+  distant.place_cursor(Place { row: 0, column: 0 })
+  _ = far.push(distant.take_output().bytes)
+  paint_all(edit distant, edit far, screen_after(after))
+}
+
+fn paint_all(edit distant: Distant, edit far: tui.Pane, wanted: Screen) -> List<Text> {
+  var sent = List<Text>()
+  for at, cell in wanted.cells {
+    if distant.screen.cells[at] == cell { continue }
+    expect paint(edit distant, wanted, at, (at + 1).round_up(80)) > at
+    sent.push(distant.take_output())
+  }
+
+  _ = far.push(sent.join("").bytes)
+  expect Screen.of(far).cells == wanted.cells
+  sent
+}
+
+test "only what differs is sent" {
+  expect strokes("water 120 crates", "water 120 crates") == []
+  expect strokes("water 120 crates", "water 125 crates") == ["\u{1b}[8C5"]
+}
+
+test "a short gap is written over, and a long one is jumped" {
+  expect strokes("a-b--------c", "A-B--------C") == ["A-B\u{1b}[8CC"]
+}
+
+test "blanks are erased when that's cheaper than spaces" {
+  expect strokes("ab", "") == ["  "]
+  expect strokes("abcdef", "") == ["\u{1b}[K"]
+  expect strokes("abcdefghijklm|", "             |") == ["\u{1b}[13X"]
+  expect strokes("abc\r\ndef\r\nghi", "") == ["\u{1b}[J"]
+  expect strokes("", "\u{1b}[44m\u{1b}[2J") == ["\u{1b}[44m\u{1b}[J"]
+}
+
+test "a space keeps the pen, if it looks the same" {
+  expect strokes("xxx", "\u{1b}[31ma\u{1b}[m \u{1b}[31mb") == ["\u{1b}[31ma b"]
+}
+
+test "a stroke ends between words, unless a word is very long" {
+  expect strokes("", "blankets in stock 123456 tents 78")
+    == ["blankets in stock 123456", " tents 78"]
+  expect strokes("", "x".repeat(60)).map(text => text.size) == [48, 12]
+}
+
+test "wide characters can be overwritten by halves" {
+  expect strokes("水水水", "a水水") == ["a水水 "]
+  expect strokes("a水水", "水水水") == ["水水水"]
+}
+
+test "any screen can be turned into any other" (before: Text, after: Text) {
+  _ = strokes(before, after)
+}
