@@ -39,7 +39,7 @@ pub data Screen {
   // Row by row, from the top left.
   cells: List<Cell>,
   // It's none while the cursor is hidden.
-  cursor: Place? = none,
+  cursor: Place? = Place { row: 0, column: 0 },
 } where cells.size == size.columns * size.rows
 
 pub fn Screen.new(size: Dimensions) -> Screen {

@@ -4,7 +4,7 @@ import ./screen { Cell }
 
 pub type Sweep {
   // Says of each cell on the screen whether it's in this part.
-  pub readonly covered: List<Bool>,
+  pub covered: List<Bool>,
   pub position: Size = 0,
 }
 

@@ -1,0 +1,99 @@
+// Decides what to send next. It keeps only the newest wanted screen, so stale frames are skipped.
+import ./distant { Distant }
+import ./region { Region }
+import ./screen { Dimensions, Screen }
+import ./stroke
+import ./sweep { Sweep }
+import ./turns { Lane, Turns }
+
+pub type Painter { urgent_regions: List<Region>, wanted: Screen, distant: Distant, lanes: Lanes }
+
+type Lanes { turns: Turns, cursor_line: Sweep, urgent: Sweep, everything: Sweep }
+
+fn Lanes.new(size: Dimensions, urgent_regions: [Region]) -> Lanes {
+  urgent = region.cover(urgent_regions, size)
+  Lanes {
+    turns: Turns.new(size.columns, urgent.count(is_covered => is_covered)),
+    cursor_line: Sweep.new(List.filled(urgent.size, false)),
+    // This covers the favored cells too, so that a cell can't be missed by changing lanes.
+    everything: Sweep.new(List.filled(urgent.size, true)),
+    urgent: Sweep.new(urgent),
+  }
+}
+
+fn Lanes.sweep(self, lane: Lane) -> edit Sweep {
+  match lane {
+    :cursor_line => @cursor_line
+    :urgent => @urgent
+    :everything => @everything
+  }
+}
+
+// With nothing waiting, it's fair to start again, and the next page is painted from its top.
+fn Lanes.rest(edit self) {
+  @turns.rest()
+  for lane in Lane.all { @sweep(lane).position = 0 }
+}
+
+pub fn Painter.new(size: Dimensions, urgent_regions: [Region]) -> Painter {
+  Painter {
+    urgent_regions,
+    wanted: Screen.new(size),
+    distant: Distant.new(size),
+    lanes: Lanes.new(size, urgent_regions),
+  }
+}
+
+pub fn Painter.want(edit self, take wanted: Screen) {
+  claim @wanted == old wanted
+
+  // After a resize, there's no telling what the distant terminal has done with its text.
+  if wanted.size != @wanted.size {
+    @distant.start_over(wanted.size)
+    @lanes = Lanes.new(wanted.size, @urgent_regions)
+  }
+
+  row = wanted.cursor?.row
+  columns = wanted.size.columns
+  @lanes.cursor_line.covered = List.filled_by(wanted.cells.size, at => row == at / columns)
+  @wanted = wanted
+}
+
+// Returns the next few bytes to send, or none if the distant screen is up to date. They all have
+// to be sent, so call this only when the link is ready for more.
+pub fn Painter.next(edit self) -> Text? {
+  claim if result is none { @distant.screen.cells == @wanted.cells }
+
+  if @distant.screen.cells != @wanted.cells { return @take_turn() }
+
+  @lanes.rest()
+  @distant.place_cursor(@wanted.cursor)
+  output = @distant.take_output()
+  if output.is_empty() { none } else { output }
+}
+
+// Returns the last bytes to send, which leave the distant terminal fit for another program.
+pub fn Painter.finish(edit self) -> Text {
+  @distant.release()
+  @distant.take_output()
+}
+
+fn Painter.take_turn(edit self) -> Text {
+  lane = @lanes.turns.choose(
+    is_line_stale: @next_stale(:cursor_line) is not none,
+    is_urgent_stale: @next_stale(:urgent) is not none,
+  )
+
+  start = @next_stale(lane) else panic("the lane that's chosen has a stale cell")
+  edit sweep = @lanes.sweep(lane)
+  limit = sweep.stretch_end(start, @wanted.size.columns)
+  sweep.position = stroke.paint(edit @distant, @wanted, start, limit)
+
+  output = @distant.take_output()
+  @lanes.turns.charge(lane, output.size)
+  output
+}
+
+fn Painter.next_stale(self, lane: Lane) -> Size? {
+  @lanes.sweep(lane).next_stale(@distant.screen.cells, @wanted.cells)
+}

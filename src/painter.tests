@@ -1,0 +1,135 @@
+import extra/tui
+import ./rig { Rig, at, noise, page }
+
+test "frames that were never sent cost nothing" {
+  var rig = Rig.new()
+  for frame in 0..100 { rig.print(page(frame)) }
+  rig.print("\u{1b}[2J{at(1)}done")
+  expect rig.settle() == "done"
+  expect rig.settle() == ""
+}
+
+test "the cursor's line goes first, then the urgent regions, and then the rest" {
+  var rig = Rig.new(urgent: ["20-21"]), order = List<Int>()
+  rig.print(page(0) + at(12))
+  while rig.step() is not none {
+    for row in 1..=24 {
+      if rig.has_row(row) { order.push_unique(row) }
+    }
+  }
+
+  expect order[..5] == [12, 20, 21, 1, 2]
+}
+
+test "an echo goes next, in the middle of a repaint" {
+  var rig = Rig.new(urgent: ["1-4"])
+  rig.print("{page(0, 1, 23)}{at(24)}")
+  for key in "send water".chars {
+    _ = rig.step()
+    rig.print("{key}")
+    _ = rig.step()
+    expect rig.has_row(24)
+  }
+}
+
+// Changes the screen after every step, and returns the bytes sent before the far end shows a note.
+fn bytes_until_note(edit rig: Rig, row: Int, column: Int, churn: fn(Int) -> Text) -> Int {
+  var bytes = 0, frame = 0
+  while not rig.shows("NOTE") {
+    rig.print(churn(frame) + if frame == 50 { "\u{1b}7{at(row, column)}NOTE\u{1b}8" } else { "" })
+    sent = rig.step() else ""
+    if frame >= 50 { bytes += sent.size }
+    frame += 1
+    expect frame < 1000
+  }
+
+  bytes
+}
+
+test "a busy region doesn't starve a quiet one, whichever is favored" {
+  var rig = Rig.new(urgent: [each("1-2", "11-12", "24", "1-24")])
+  cursor = each(at(1), at(12), at(24), "\u{1b}[?25l")
+  note_row = each(1, 24)
+  expect bytes_until_note(edit rig, note_row, 1, frame => page(frame, 11, 12) + cursor) < 1500
+}
+
+test "the busy start of a row doesn't starve its end" {
+  var rig = Rig.new(urgent: [each("5", "6")])
+  cursor = each(at(5), at(9))
+  expect bytes_until_note(edit rig, 5, 75, frame => at(5) + noise(frame, 70) + cursor) < 300
+}
+
+test "a cursor that chases the busy rows doesn't starve the others" {
+  var rig = Rig.new()
+  expect bytes_until_note(edit rig, 24, 1, frame => page(frame, 1, 23) + at(frame % 23 + 1)) < 8000
+}
+
+test "urgent news gets through a screen where everything else is busy" {
+  var rig = Rig.new(urgent: ["24"])
+  expect bytes_until_note(edit rig, 24, 1, frame => page(frame, 1, 23)) < 150
+}
+
+test "after a resize, the screen is painted afresh" {
+  var rig = Rig.new(urgent: ["20-24"])
+  rig.print(page(0))
+  _ = rig.step()
+  rig.near.resize(30, 10)
+  rig.far.resize(30, 10)
+  rig.print("")
+  _ = rig.settle()
+}
+
+test "at the end, the cursor is shown below the text" {
+  var rig = Rig.new()
+  rig.print("{at(3)}\u{1b}[31mlast words\u{1b}[?25l{at(1, 9)}")
+  _ = rig.settle()
+  _ = rig.far.push("{rig.painter.finish()}$".bytes)
+  expect rig.far.frame(0).cursor == (1, 3)
+  expect rig.far.frame(0).runs()[3] == [tui.Run { text: "$" }]
+}
+
+table Print   | text: Str {
+  word        | "water"
+  line        | "rice 40\r\n"
+  other_line  | "tents 7 ok\r\n"
+  spaces      | "   "
+  wide        | "水米"
+  accent      | "e\u{301}"
+  emoji       | "👍🏽"
+  blue        | "\u{1b}[44m"
+  loud        | "\u{1b}[1;7;91m"
+  plain       | "\u{1b}[m"
+  erase_row   | "\u{1b}[K"
+  erase_below | "\u{1b}[J"
+  insert_cell | "\u{1b}[@"
+  delete_cell | "\u{1b}[P"
+  insert_row  | "\u{1b}[L"
+  delete_row  | "\u{1b}[M"
+  scroll_up   | "\u{1b}[2S"
+  scroll_down | "\u{1b}[T"
+  margins     | "\u{1b}[2;6r"
+  alternate   | "\u{1b}[?1049h"
+  normal      | "\u{1b}[?1049l"
+  hide        | "\u{1b}[?25l"
+  show        | "\u{1b}[?25h"
+}
+
+type Action = print(Print) | print_any(Text) | go_to(u8) | send(u8)
+
+test "whatever a program does, the screens end up identical" (
+  actions: List<Action>,
+  is_tiny: Bool,
+) {
+  var rig = if is_tiny { Rig.new(2, 1) } else { Rig.new(24, 7, ["2:4-9", "7"]) }
+  for row in 1..=7 { rig.print(at(row) + noise(row, 20)) }
+  for action in actions {
+    match action {
+      :print(print) => rig.print(print.text)
+      :print_any(text) => rig.print(text)
+      :go_to(cell) => rig.print(at(cell / 24 % 7 + 1, cell % 24 + 1))
+      :send(steps) => for _ in 0..steps % 12 { _ = rig.step() }
+    }
+  }
+
+  _ = rig.settle()
+}

@@ -1,0 +1,51 @@
+// A rectangle of the screen that the operator has marked as urgent.
+import ./screen { Dimensions }
+
+// Counts from 1, and includes both ends.
+data Span { first: Int, last: Int } where 1 <= first <= last
+
+// It's written as ROWS or ROWS:COLUMNS, as in 3, 1-2 or 24:60-80.
+pub type Region { rows: Span, columns: Span? }
+
+pub Region is Shown {
+  fn text(self) -> Text {
+    rows = "{@rows.first}-{@rows.last}"
+    if @columns is some(columns) { "{rows}:{columns.first}-{columns.last}" } else { rows }
+  }
+}
+
+pub Region is FromText {
+  misfit = "must be ROWS or ROWS:COLUMNS, counted from 1, such as 1-2 or 24:60-80"
+
+  fn read(text: Str) -> Region? {
+    (rows, columns) = text.cut(':')
+    Region {
+      rows: try read_span(rows),
+      columns: if columns is some(span) { try read_span(span) } else { none },
+    }
+  }
+}
+
+fn read_span(text: Str) -> Span? {
+  (start, end) = text.cut('-')
+  first = try start.to_int()
+  last = try (end else start).to_int()
+  if 1 <= first <= last { Span { first, last } } else { none }
+}
+
+fn Span.has(self, index: Int) -> Bool { @first <= index + 1 <= @last }
+
+fn Region.has(self, row: Int, column: Int) -> Bool {
+  @rows.has(row) and (@columns?.has(column) else true)
+}
+
+pub fn Region.is_on_screen(self, size: Dimensions) -> Bool {
+  @rows.first <= size.rows and (@columns?.first else 1) <= size.columns
+}
+
+// Says of each cell on the screen whether it's in one of the regions.
+pub fn cover(regions: [Region], size: Dimensions) -> List<Bool> {
+  List.filled_by(size.columns * size.rows, at => {
+    regions.any(region => region.has(at / size.columns, at % size.columns))
+  })
+}

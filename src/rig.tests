@@ -1,0 +1,73 @@
+// A painter between two terminal emulators, for tests. The program prints on `near`, and the
+// painter's bytes go to `far`.
+import extra/tui
+import ./painter { Painter }
+import ./region { Region }
+import ./screen { Dimensions, Length, Screen }
+
+pub type Rig { pub near: tui.Pane, pub far: tui.Pane, pub painter: Painter }
+
+pub fn Rig.new(columns: Length = 80, rows: Length = 24, urgent: [Str] = []) -> Rig {
+  regions = urgent.map(text => Region.read(text) else panic("it's a region"))
+  var rig = Rig {
+    near: tui.Pane.new(columns, rows, 0),
+    far: tui.Pane.new(columns, rows, 0),
+    painter: Painter.new(Dimensions { columns, rows }, regions),
+  }
+
+  _ = rig.far.push("\u{1b}[7mleft by an earlier program".bytes)
+  _ = rig.settle()
+  rig
+}
+
+pub fn Rig.print(edit self, output: Str) {
+  _ = @near.push(output.bytes)
+  @painter.want(Screen.of(@near))
+}
+
+// Sends the painter's next bytes, and returns them.
+pub fn Rig.step(edit self) -> Text? {
+  bytes = try @painter.next()
+  _ = @far.push(bytes.bytes)
+  bytes
+}
+
+// Sends until the painter is idle, checks that the screens are identical, and returns the bytes.
+pub fn Rig.settle(edit self) -> Text {
+  var sent = "", steps = 0
+  while @step() is some(bytes) {
+    sent.add(bytes)
+    steps += 1
+    expect steps <= @near.columns * @near.rows + 2
+  }
+
+  expect @far.frame(0).text() == @near.frame(0).text()
+  expect Screen.of(@far) == Screen.of(@near)
+  sent
+}
+
+// Says whether the far end has this row right. Rows count from 1.
+pub fn Rig.has_row(self, row: Size) -> Bool {
+  Screen.of(@far).row(row - 1) == Screen.of(@near).row(row - 1)
+}
+
+pub fn Rig.shows(self, text: Str) -> Bool { @far.frame(0).text().contains(text) }
+
+pub fn at(row: Int, column: Int = 1) -> Text { "\u{1b}[{row};{column}H" }
+
+// Returns letters that differ in every place from those of the last few seeds.
+pub fn noise(seed: Int, size: Size) -> Text {
+  var text = ""
+  for place in 0..size {
+    text.push(u8(97 + (seed * 7 + place * place + seed / 26 * place) % 26))
+  }
+
+  text
+}
+
+// Fills these rows with noise.
+pub fn page(seed: Int, first: Int = 1, last: Int = 24) -> Text {
+  var text = ""
+  for row in first..=last { text.add(at(row) + noise(seed + row * 1000, 80)) }
+  text
+}
