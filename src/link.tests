@@ -1,0 +1,20 @@
+import sim
+import system { FakeStdout }
+
+with Stdout, Console = FakeStdout.new()
+
+test "bytes go out in order, at the link's pace" {
+  sim.set_max_delay(0ms)
+  var link = Link.new(100)
+  start = Clock.monotonic()
+  link.send("0123456789".repeat(30).bytes)
+  expect 3s <= Clock.monotonic() - start <= 3.1s
+  expect Stdout.out == "0123456789".repeat(30).bytes
+}
+
+test "what was interrupted is finished by the next call" {
+  var link = Link.new(10)
+  expect tasks.limit_waits(250ms, () => link.send("abcdefgh".bytes)) fails :interrupted
+  link.send("!".bytes)
+  expect Stdout.out == "abcdefgh!".bytes
+}
