@@ -1,0 +1,98 @@
+// These tests run the real main with a scripted program, in simulated time. The scripts in test/
+// use real programs and terminals.
+import exec { Script, ScriptStep }
+import tasks
+import extra/tui
+import server/scenarios { HostProcess, becomes_true, run_command, start_command }
+import ./rig { at, page }
+
+with scenarios
+
+fn with_board(steps: [ScriptStep], scene: fn()) {
+  scenarios.run(main, autostart: false, () => {
+    Exec.register("board", Script { steps, code: 3 })
+    scene()
+  })
+}
+
+fn text_after(output: [u8]) -> Text {
+  var pane = tui.Pane.new(80, 24, 0)
+  _ = pane.push(output)
+  pane.frame(0).text().trim()
+}
+
+fn far_text(process: HostProcess) -> Text { text_after(process.stdout_bytes()) }
+
+// A board that redraws everything ten times a second.
+fn busy(seconds: Int) -> List<ScriptStep> {
+  var steps = List<ScriptStep>()
+  for frame in 0..seconds * 10 { steps.append([:stdout(page(frame, 1, 23)), :sleep(100ms)]) }
+  steps
+}
+
+test "the last screen is delivered, and the program's exit code is passed on" {
+  with_board([:stdout(page(1, 1, 23))], () => {
+    result = run_command("board")
+    expect result.exit_code == 3 and result.stderr == ""
+    expect text_after(result.stdout.bytes) == text_after(page(1, 1, 23).bytes)
+  })
+}
+
+test "a busy board stays within the budget, and catches up when it goes quiet" {
+  with_board(busy(4) + [:sleep(1h)], () => {
+    process = start_command("--rate 200 board")
+    var totals = List<(MonotonicTime, Int)>()
+    for _ in 0..800 {
+      now = Clock.monotonic()
+      total = process.stdout_bytes().size
+      expect totals.all(((then, earlier)) => now - then >= 1s or total - earlier <= 200)
+      totals.push((now, total))
+      _ = tasks.sleep(19ms)
+    }
+
+    expect far_text(process) == text_after(page(39, 1, 23).bytes)
+  })
+}
+
+test "keys reach the program while the link is far behind" {
+  with_board([:stdout(page(1)), :read_until("quit\r")], () => {
+    process = start_command("--rate 1 board")
+    _ = tasks.sleep(1s)
+    process.type_text("\u{1b}[A\u{3}quit\r")
+    expect becomes_true(20ms, () => Exec.stdin_of(0) == "\u{1b}[A\u{3}quit\r")
+  })
+}
+
+test "the program's questions are answered without using the link" {
+  with_board([:stdout("{at(5, 7)}\u{1b}[6n"), :read_until("\u{1b}[5;7R"), :stdout("ok")], () => {
+    result = run_command("board")
+    expect text_after(result.stdout.bytes) == "ok" and not result.stdout.contains("6n")
+  })
+}
+
+test "a signal hangs up on the program, and restores the distant terminal" {
+  with_board([:stdout("\u{1b}[?25l\u{1b}[31m{page(1)}"), :sleep(1h)], () => {
+    process = start_command("board")
+    _ = tasks.sleep(8s)
+    process.signal(:term)
+    expect process.wait_for_exit(1s) == 143
+    expect Exec.signals.has(:hup) and process.stdout().ends_with("\u{1b}[?25h\r\n")
+  })
+}
+
+test "a link that closes ends the program" {
+  with_board(busy(2), () => {
+    process = start_command("board")
+    process.close_output()
+    expect process.wait_for_exit(1s) == 125
+    expect Exec.signals.has(:hup) and process.stderr().starts_with("trickle: the link failed")
+  })
+}
+
+test "bad options are refused before anything runs" {
+  arguments = each("", "--rate 0 board", "-u 0 board", "-u 25 board", "-u 1:81 board")
+  with_board([], () => {
+    result = run_command(arguments)
+    expect result.exit_code == 2 and result.stdout == ""
+  })
+}

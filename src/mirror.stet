@@ -1,0 +1,59 @@
+// The real screen: a terminal emulator that takes in the program's output as fast as it comes.
+import tasks
+import extra/tui
+import ./screen { Dimensions, Screen }
+
+// A program is taken to have finished a frame once it has been silent for this long.
+pub const settle_time = 3ms
+
+// The longest that a change is held back in the hope of a whole frame. A program that marks its
+// frames, with synchronized output, gets longer to finish one.
+const longest_hold = 30ms
+const longest_marked_hold = 150ms
+
+pub const changed = tasks.Notify.new()
+
+pub shared port Mirror = RealScreen { absorb, close, has_news, is_closed, take_frame }
+
+// When the first and the last of the changes that haven't been taken were made.
+data News { first: MonotonicTime, last: MonotonicTime }
+
+pub type RealScreen { pane: tui.Pane, news: News? = none, has_ended: Bool = false }
+
+pub fn RealScreen.new(size: Dimensions) -> RealScreen {
+  RealScreen { pane: tui.Pane.new(size.columns, size.rows, 0) }
+}
+
+// Returns the answers to any questions that the program asked its terminal. They're answered here,
+// since a round trip over the link would be slow, and would describe a stale screen.
+pub fn RealScreen.absorb(edit self, output: [u8], now: MonotonicTime) -> Text {
+  @note_change(now)
+  @pane.push(output)
+}
+
+// Says that there will be no more output.
+pub fn RealScreen.close(edit self) {
+  @has_ended = true
+  changed.wake_all()
+}
+
+pub fn RealScreen.has_news(self) -> Bool { @news is not none }
+pub fn RealScreen.is_closed(self) -> Bool { @has_ended }
+
+// Returns the screen if it has changed, unless the program seems to be in the middle of drawing it.
+pub fn RealScreen.take_frame(edit self, now: MonotonicTime) -> Screen? {
+  news = try @news
+  if not is_due(news, @pane.is_updating(), now) { return none }
+  @news = none
+  Screen.of(@pane)
+}
+
+fn is_due(news: News, is_inside_frame: Bool, now: MonotonicTime) -> Bool {
+  if is_inside_frame { return now - news.first >= longest_marked_hold }
+  now - news.last >= settle_time or now - news.first >= longest_hold
+}
+
+fn RealScreen.note_change(edit self, now: MonotonicTime) {
+  @news = News { first: @news?.first else now, last: now }
+  changed.wake_all()
+}

@@ -1,0 +1,58 @@
+// Joins the program to the link. Output, keys and screen updates each have a task of their own, so
+// none of them waits for another.
+import tasks
+import ./link { Link }
+import ./mirror { Mirror, RealScreen }
+import ./pacer { Rate }
+import ./painter { Painter }
+import ./program { Program }
+import ./region { Region }
+import ./screen { Dimensions }
+
+pub data Settings { rate: Rate, size: Dimensions, urgent_regions: List<Region> }
+
+// Returns the program's exit code once its last screen has been sent. It fails if the link breaks
+// or the task is canceled.
+pub fn run(running: Program, settings: Settings) -> u8 {
+  with Mirror = RealScreen.new(settings.size) {
+    (_, exit_code) = tasks.cancel_when(
+      () => tasks.all(() => send_screens(settings), () => running.run()),
+      () => forward_keys(running),
+    )
+    exit_code else fail link.LinkError.interrupted
+  }
+}
+
+// Runs until it's canceled, since the screen is still worth showing when there are no more keys.
+fn forward_keys(running: Program) {
+  while Stdin.read(4096) is :ok(keys) { running.type_in(keys) }
+  _ = tasks.sleep(forever)
+}
+
+fn send_screens(settings: Settings) {
+  var radio = Link.new(settings.rate), screens = Painter.new(settings.size, settings.urgent_regions)
+  send_until_closed(edit radio, edit screens) catch :interrupted {
+    as_cleanup(() => radio.send(screens.finish().bytes))
+    fail link.LinkError.interrupted
+  }
+
+  radio.send(screens.finish().bytes)
+}
+
+fn send_until_closed(edit radio: Link, edit screens: Painter) {
+  loop {
+    // Planning comes after the wait, so that it works from the newest frame.
+    radio.wait_for_room()
+    if Mirror.take_frame(Clock.monotonic()) is some(frame) { screens.want(frame) }
+
+    if screens.next() is some(bytes) {
+      radio.send(bytes.bytes)
+    } else if Mirror.has_news() {
+      _ = tasks.sleep(mirror.settle_time)
+    } else if Mirror.is_closed() {
+      return
+    } else {
+      _ = mirror.changed.wait_until(forever, () => Mirror.has_news() or Mirror.is_closed())
+    }
+  }
+}
