@@ -83,16 +83,20 @@ pub fn Distant.erase(edit self, place: Place, count: Size, background: tui.Color
   @fill(at, at + count, screen.blank(background))
 }
 
-// Gives the terminal back in its usual state, with the cursor on a new line below the text.
-pub fn Distant.release(edit self) {
+// Gives the terminal back in its usual state, and leaves its text alone. The cursor is shown at
+// `place`, or else below the text.
+pub fn Distant.release(edit self, place: Place?) {
   @set_pen(Style {})
   @output.add("{csi}r")
   @cursor = Cursor { row: 0, column: 0 }
   @margins = all_rows(@screen.size)
+  @place_cursor(place else @below_text())
+}
 
+fn Distant.below_text(self) -> Place {
   last_used = @screen.cells.find_last_where(cell => cell != Cell {})
-  @place_cursor(Place { row: (last_used else 0) / @screen.size.columns, column: 0 })
-  if last_used is not none { @output.add("\r\n") }
+  rows_used = if last_used is some(at) { at / @screen.size.columns + 1 } else { 0 }
+  Place { row: min(rows_used, @screen.size.rows - 1), column: 0 }
 }
 
 fn Distant.index(self, place: Place) -> Size { place.row * @screen.size.columns + place.column }

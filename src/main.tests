@@ -76,7 +76,7 @@ test "a signal hangs up on the program, and restores the distant terminal" {
     _ = tasks.sleep(8s)
     process.signal(:term)
     expect process.wait_for_exit(1s) == 143
-    expect Exec.signals.has(:hup) and process.stdout().ends_with("\u{1b}[?25h\r\n")
+    expect Exec.signals.has(:hup) and process.stdout().ends_with("\u{1b}[?25h")
   })
 }
 

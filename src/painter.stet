@@ -74,7 +74,7 @@ pub fn Painter.next(edit self) -> Text? {
 
 // Returns the last bytes to send, which leave the distant terminal fit for another program.
 pub fn Painter.finish(edit self) -> Text {
-  @distant.release()
+  @distant.release(@wanted.cursor)
   @distant.take_output()
 }
 

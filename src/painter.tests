@@ -79,7 +79,15 @@ test "after a resize, the screen is painted afresh" {
   _ = rig.settle()
 }
 
-test "at the end, the cursor is shown below the text" {
+test "the ending leaves a full screen as it is" {
+  var rig = Rig.new()
+  rig.print(page(0) + at(5, 5))
+  _ = rig.settle()
+  _ = rig.far.push(rig.painter.finish().bytes)
+  expect Screen.of(rig.far) == Screen.of(rig.near)
+}
+
+test "at the end, a hidden cursor is shown below the text" {
   var rig = Rig.new()
   rig.print("{at(3)}\u{1b}[31mlast words\u{1b}[?25l{at(1, 9)}")
   _ = rig.settle()
