@@ -1,17 +1,21 @@
-// trickle [--rate BYTES] [--urgent REGION]... PROGRAM [ARGUMENT]...
+// trickle [--rate BYTES] [--size COLUMNSxROWS] [--urgent REGION]... PROGRAM [ARGUMENT]...
 import cli
 import io
 import sockets
+import system
+import ./link { LinkError }
 import ./pacer { Rate }
 import ./program { Program }
 import ./region { Region }
 import ./relay
 import ./screen { Dimensions }
+import ./tty
 
 // Runs a terminal program, and keeps its screen up to date over a very slow link. The link is
 // standard output, and keys come from standard input.
 data Options {
   rate: Rate = 300,      // the most bytes to send in any second
+  size: Dimensions?,     // the distant screen's size (by default the terminal's, or 80x24)
   urgent: List<Region>,  // send these first: ROWS or ROWS:COLUMNS, as in 1-2 or 24:60-80
   program: cli.Setting,
   arguments: cli.Rest,
@@ -19,6 +23,7 @@ data Options {
 
 Options is cli.Cli {
   rate as "-r --rate BYTES"
+  size as "-s --size COLUMNSxROWS"
   urgent as "-u --urgent REGION"
   program as "PROGRAM"
   arguments as "ARGUMENT"
@@ -33,29 +38,39 @@ const shutdown_grace = 10s
 const relay_failed: u8 = 125
 const cannot_run: u8 = 127
 
-fn run(options: Options) -> u8 {
-  size = usual_size
+fn run(options: Options, resizes: sockets.SignalQueue) -> u8 {
+  size = options.size else tty.size() else usual_size
   if options.urgent.first_where(region => not region.is_on_screen(size)) is some(region) {
     return cli.report(cli.invalid("trickle", "--urgent {region} is off the screen"))
+  }
+
+  settings = relay.Settings {
+    rate: options.rate,
+    size,
+    is_size_fixed: options.size is not none,
+    urgent_regions: options.urgent,
   }
 
   running = Program.start(options.program, options.arguments.texts(), size) catch e {
     return io.report(cannot_run, "trickle: {e}")
   }
 
-  settings = relay.Settings { rate: options.rate, size, urgent_regions: options.urgent }
-  relay.run(running, settings) catch e {
+  tty.while_raw(() => relay.run(running, settings, resizes)) catch e {
     match e {
-      :broken(cause) => io.report(relay_failed, "trickle: the link failed: {cause}")
-      :interrupted => relay_failed
+      LinkError(:broken(cause)) => io.report(relay_failed, "trickle: the link failed: {cause}")
+      LinkError(:interrupted) => relay_failed
+      system.FsError(cause) =>
+        io.report(relay_failed, "trickle: can't set up the terminal: {cause}")
     }
   }
 }
 
 fn main() -> u8 {
   options = cli.read<Options>("trickle") catch e { return cli.report(e) }
-  (exit_code, received) =
-    sockets.until_signal([:term, :int, :hup, :quit], shutdown_grace, () => run(options))
+  (exit_code, received) = sockets.until_signal([:term, :int, :hup, :quit], shutdown_grace, () => {
+    sockets.receive_signals([:winch], resizes => run(options, resizes))
+  })
+
   if received is some(signal) { Signals.exit_with_signal(signal) }
   exit_code
 }

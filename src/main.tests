@@ -80,6 +80,12 @@ test "a signal hangs up on the program, and restores the distant terminal" {
   })
 }
 
+test "the program's screen has the size that was given" {
+  with_board([:stdout("{at(99, 99)}\u{1b}[6n"), :read_until("\u{1b}[5;40R"), :stdout("!")], () => {
+    expect run_command("--size 40x5 board").stdout.contains("\u{1b}[5;40H!")
+  })
+}
+
 test "a link that closes ends the program" {
   with_board(busy(2), () => {
     process = start_command("board")
@@ -90,7 +96,15 @@ test "a link that closes ends the program" {
 }
 
 test "bad options are refused before anything runs" {
-  arguments = each("", "--rate 0 board", "-u 0 board", "-u 25 board", "-u 1:81 board")
+  arguments = each(
+    "",
+    "--rate 0 board",
+    "-u 0 board",
+    "-u 25 board",
+    "-u 1:81 board",
+    "-s 80 board",
+    "-s 0x9 board",
+  )
   with_board([], () => {
     result = run_command(arguments)
     expect result.exit_code == 2 and result.stdout == ""

@@ -13,7 +13,7 @@ const longest_marked_hold = 150ms
 
 pub const changed = tasks.Notify.new()
 
-pub shared port Mirror = RealScreen { absorb, close, has_news, is_closed, take_frame }
+pub shared port Mirror = RealScreen { absorb, close, has_news, is_closed, resize, take_frame }
 
 // When the first and the last of the changes that haven't been taken were made.
 data News { first: MonotonicTime, last: MonotonicTime }
@@ -29,6 +29,11 @@ pub fn RealScreen.new(size: Dimensions) -> RealScreen {
 pub fn RealScreen.absorb(edit self, output: [u8], now: MonotonicTime) -> Text {
   @note_change(now)
   @pane.push(output)
+}
+
+pub fn RealScreen.resize(edit self, size: Dimensions, now: MonotonicTime) {
+  @note_change(now)
+  @pane.resize(size.columns, size.rows)
 }
 
 // Says that there will be no more output.

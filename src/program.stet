@@ -77,6 +77,13 @@ pub fn Program.run(self) -> u8? {
 // take the bytes, and they're dropped.
 pub fn Program.type_in(self, bytes: [u8]) { _ = Net.write(@terminal, bytes) }
 
+pub fn Program.resize(self, size: Dimensions) {
+  Mirror.resize(size, Clock.monotonic())
+
+  // This can only fail once the program has gone.
+  _ = Exec.resize(@terminal, size.rows, size.columns)
+}
+
 // Runs until it's canceled, since a program may close its terminal and go on.
 fn Program.absorb_output(self, answer: fn(take Text)) {
   var output = List<u8>()

@@ -1,5 +1,6 @@
 // Joins the program to the link. Output, keys and screen updates each have a task of their own, so
 // none of them waits for another.
+import sockets
 import tasks
 import ./link { Link }
 import ./mirror { Mirror, RealScreen }
@@ -8,25 +9,38 @@ import ./painter { Painter }
 import ./program { Program }
 import ./region { Region }
 import ./screen { Dimensions }
+import ./tty
 
-pub data Settings { rate: Rate, size: Dimensions, urgent_regions: List<Region> }
+pub data Settings {
+  rate: Rate,
+  size: Dimensions,
+  is_size_fixed: Bool,
+  urgent_regions: List<Region>,
+}
 
 // Returns the program's exit code once its last screen has been sent. It fails if the link breaks
 // or the task is canceled.
-pub fn run(running: Program, settings: Settings) -> u8 {
+pub fn run(running: Program, settings: Settings, resizes: sockets.SignalQueue) -> u8 {
   with Mirror = RealScreen.new(settings.size) {
     (_, exit_code) = tasks.cancel_when(
       () => tasks.all(() => send_screens(settings), () => running.run()),
-      () => forward_keys(running),
+      () => {
+        _ = tasks.all(() => forward_keys(running), () => follow_size(running, settings, resizes))
+      },
     )
     exit_code else fail link.LinkError.interrupted
   }
 }
 
-// Runs until it's canceled, since the screen is still worth showing when there are no more keys.
 fn forward_keys(running: Program) {
   while Stdin.read(4096) is :ok(keys) { running.type_in(keys) }
-  _ = tasks.sleep(forever)
+}
+
+// Runs until it's canceled, so the relay goes on even when there are no more keys.
+fn follow_size(running: Program, settings: Settings, resizes: sockets.SignalQueue) {
+  while resizes.next() is not none {
+    if not settings.is_size_fixed and tty.size() is some(size) { running.resize(size) }
+  }
 }
 
 fn send_screens(settings: Settings) {

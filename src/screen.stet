@@ -2,10 +2,28 @@
 import unicode
 import extra/tui { Style }
 
-// A width or a height. Each update reads the whole screen, and keys wait for that.
-pub type Length = Int where 1 <= it <= 1000
+// Planning an update reads the whole screen, so its size has to be limited.
+pub const max_length = 1000
+
+pub type Length = Int where 1 <= it <= max_length
 
 pub data Dimensions { columns: Length, rows: Length }
+
+pub Dimensions is Shown {
+  fn text(self) -> Text { "{@columns}x{@rows}" }
+}
+
+pub Dimensions is FromText {
+  misfit = "must be COLUMNSxROWS, such as 80x24, with each from 1 to 1000"
+
+  fn read(text: Str) -> Dimensions? {
+    (columns, some(rows)) = text.cut('x') else return none
+    Dimensions {
+      columns: try Length.of(try columns.to_int()),
+      rows: try Length.of(try rows.to_int()),
+    }
+  }
+}
 
 // What a cell holds. `unknown` is what's left on a terminal when the other half of a wide
 // character has been overwritten. Terminals differ on that, so it never matches a wanted cell.
