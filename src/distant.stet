@@ -3,6 +3,7 @@
 import extra/tui { Style }
 import ./escapes { Cursor, Margins, counted, csi }
 import ./screen { Cell, Dimensions, Place, Screen, shows_only_background }
+import ./scroll { Scroll }
 
 // No move along a row costs more than this many bytes.
 const longest_move = 6
@@ -81,6 +82,32 @@ pub fn Distant.erase(edit self, place: Place, count: Size, background: tui.Color
   )
 
   @fill(at, at + count, screen.blank(background))
+}
+
+pub fn Distant.scroll(edit self, scroll: Scroll) {
+  Scroll { margins, lines } = scroll
+  if margins != @margins {
+    @output.add("{csi}{margins.top + 1};{margins.bottom + 1}r")
+    @margins = margins
+    @cursor = Cursor { row: 0, column: 0 }
+  }
+
+  // The new rows take the pen's background.
+  @set_background(:usual)
+  @move_to(Place { row: if lines > 0 { margins.bottom } else { margins.top }, column: 0 })
+  @output.add(if lines > 0 { "\n".repeat(lines) } else { escapes.row_up.repeat(-lines) })
+
+  columns = @screen.size.columns
+  var cells = List<Cell>()
+  for row in margins.top..=margins.bottom {
+    if scroll.blanks(row) {
+      cells.grow_by(columns, Cell {})
+    } else {
+      cells.extend(@screen.row(row + lines))
+    }
+  }
+
+  for offset, cell in cells { @screen.cells[margins.top * columns + offset] = cell }
 }
 
 // Gives the terminal back in its usual state, and leaves its text alone. The cursor is shown at

@@ -2,11 +2,19 @@
 import ./distant { Distant }
 import ./region { Region }
 import ./screen { Dimensions, Screen }
+import ./scroll
 import ./stroke
 import ./sweep { Sweep }
 import ./turns { Lane, Turns }
 
-pub type Painter { urgent_regions: List<Region>, wanted: Screen, distant: Distant, lanes: Lanes }
+pub type Painter {
+  urgent_regions: List<Region>,
+  wanted: Screen,
+  distant: Distant,
+  lanes: Lanes,
+  // Whether there has been a scroll since the distant screen was last up to date.
+  has_scrolled: Bool = false,
+}
 
 type Lanes { turns: Turns, cursor_line: Sweep, urgent: Sweep, everything: Sweep }
 
@@ -67,6 +75,7 @@ pub fn Painter.next(edit self) -> Text? {
   if @distant.screen.cells != @wanted.cells { return @take_turn() }
 
   @lanes.rest()
+  @has_scrolled = false
   @distant.place_cursor(@wanted.cursor)
   output = @distant.take_output()
   if output.is_empty() { none } else { output }
@@ -84,14 +93,25 @@ fn Painter.take_turn(edit self) -> Text {
     is_urgent_stale: @next_stale(:urgent) is not none,
   )
 
-  start = @next_stale(lane) else panic("the lane that's chosen has a stale cell")
-  edit sweep = @lanes.sweep(lane)
-  limit = sweep.stretch_end(start, @wanted.size.columns)
-  sweep.position = stroke.paint(edit @distant, @wanted, start, limit)
+  // A turn that scrolls also paints, so that endless scrolling can't hold a sweep still.
+  @scroll_toward(@next_stale(lane) else panic("the lane that's chosen has a stale cell"))
+  if @next_stale(lane) is some(start) {
+    edit sweep = @lanes.sweep(lane)
+    limit = sweep.stretch_end(start, @wanted.size.columns)
+    sweep.position = stroke.paint(edit @distant, @wanted, start, limit)
+  }
 
   output = @distant.take_output()
   @lanes.turns.charge(lane, output.size)
   output
+}
+
+fn Painter.scroll_toward(edit self, stale: Size) {
+  row = stale / @wanted.size.columns
+  if scroll.find(@distant.screen, @wanted, row, may_blank: not @has_scrolled) is some(found) {
+    @distant.scroll(found)
+    @has_scrolled = true
+  }
 }
 
 fn Painter.next_stale(self, lane: Lane) -> Size? {

@@ -1,0 +1,67 @@
+import ./rig { Rig, at, noise, page }
+
+fn log_line(number: Int) -> Text { "\r\nINFO {number} {noise(number, 40)}" }
+
+fn full_rig() -> Rig {
+  var rig = Rig.new()
+  rig.print(page(0) + at(24))
+  _ = rig.settle()
+  rig
+}
+
+test "a new line at the bottom costs one byte more than its text" {
+  var rig = full_rig()
+  rig.print("\nrice 40")
+  expect rig.settle() == "\nrice 40"
+}
+
+test "a region scrolls either way, by a little or by more than half" {
+  var rig = full_rig()
+  lines = each(1, 3, 12)
+  rig.print("\u{1b}[3;22r\u{1b}[{lines}{each("S", "T")}")
+  expect rig.settle().size <= 25 + 2 * lines
+}
+
+test "a long jump scrolls even if the new text matches the old here and there" {
+  var rig = Rig.new()
+  for number in 0..30 { rig.print(log_line(number)) }
+  _ = rig.settle()
+  for number in 30..44 { rig.print(log_line(number)) }
+  expect rig.settle().size < 15 * 50
+}
+
+test "two regions can scroll in opposite directions" {
+  var rig = full_rig()
+  rig.print("\u{1b}[1;10r\u{1b}[S\u{1b}[14;24r\u{1b}[2T")
+  expect rig.settle().size < 50
+}
+
+test "a scroll isn't used where typing is cheaper" {
+  var rig = Rig.new()
+  rig.print("a\r\nb")
+  _ = rig.settle()
+  rig.print("{at(1)}b\r\n\u{1b}[K")
+  expect rig.settle() == "\r \u{1b}[Hb\r\n"
+}
+
+test "a log that outruns the link neither starves nor wipes out a note beside it" {
+  var rig = Rig.new(), number = 0, has_arrived = false
+  note = "\u{1b}7{at(each(1, 9, 23), 70)}NOTE\u{1b}8"
+  unnote = note.replace("NOTE", "    ")
+  for _ in 0..24 { rig.print(log_line(0)) }
+  for step in 0..300 {
+    var output = copy unnote
+    for _ in 0..[1, 0, 0, 2, 0, 15, 0, 0][step % 8] {
+      number += 1
+      output.add(log_line(number))
+    }
+
+    rig.print(output + note)
+    _ = rig.step()
+    expect rig.shows("NOTE") or not has_arrived
+    has_arrived = rig.shows("NOTE")
+  }
+
+  expect has_arrived
+  _ = rig.settle()
+}
