@@ -2,6 +2,7 @@
 // Each method that changes it also adds the bytes that make the same change there.
 import extra/tui { Style }
 import ./escapes { Cursor, Margins, counted, csi }
+import ./modes { Mode }
 import ./screen { Cell, Dimensions, Place, Screen, shows_only_background }
 import ./scroll { Scroll }
 
@@ -9,10 +10,9 @@ import ./scroll { Scroll }
 const longest_move = 6
 
 pub type Distant {
-  // Only its cells are used, since the cursor has a place even while it's hidden.
+  // Its `cursor` isn't used, since the real one has a place even while it's hidden.
   pub readonly screen: Screen,
-  cursor: Cursor = Cursor { row: 0, column: 0 },
-  is_cursor_visible: Bool = true,
+  pub readonly cursor: Cursor = Cursor { row: 0, column: 0 },
   pen: Style = Style {},
   margins: Margins,
   pub readonly output: Text = "",
@@ -30,7 +30,7 @@ fn all_rows(size: Dimensions) -> Margins { Margins { top: 0, bottom: size.rows -
 pub fn Distant.start_over(edit self, size: Dimensions) {
   // The margins are named, so that a terminal with more rows scrolls the same ones.
   @output.add("{csi}m{csi}1;{size.rows}r{csi}H{csi}J")
-  @screen = Screen.new(size)
+  @screen = Screen { ..Screen.new(size), modes: @screen.modes }
   @cursor = Cursor { row: 0, column: 0 }
   @pen = Style {}
   @margins = all_rows(size)
@@ -38,12 +38,9 @@ pub fn Distant.start_over(edit self, size: Dimensions) {
 
 pub fn Distant.take_output(edit self) -> Text { replace(edit @output, "") }
 
-// Puts the cursor at `place`, or hides it.
-pub fn Distant.place_cursor(edit self, place: Place?) {
-  if place is some(to) { @move_to(to) }
-  is_visible = place is not none
-  if is_visible != @is_cursor_visible { @output.add(escapes.switch_mode(25, is_visible)) }
-  @is_cursor_visible = is_visible
+pub fn Distant.set_modes(edit self, wanted: [Mode]) {
+  @output.add(modes.switch(@screen.modes, wanted))
+  @screen.modes = wanted
 }
 
 // Writes a narrow cell, or a wide character's left half along with its right.
@@ -117,7 +114,8 @@ pub fn Distant.release(edit self, place: Place?) {
   @output.add("{csi}r")
   @cursor = Cursor { row: 0, column: 0 }
   @margins = all_rows(@screen.size)
-  @place_cursor(place else @below_text())
+  @move_to(place else @below_text())
+  @set_modes(modes.usual)
 }
 
 fn Distant.below_text(self) -> Place {
@@ -135,7 +133,10 @@ fn Distant.fill(edit self, start: Size, end: Size, cell: Cell) {
   for at in start..end { cells[at] = cell }
 }
 
-fn Distant.move_to(edit self, place: Place) {
+pub fn Distant.move_to(edit self, place: Place) {
+  claim @cursor == Cursor { row: place.row, column: place.column }
+  claim @screen == old @screen
+
   if @cursor == Cursor { row: place.row, column: place.column } { return }
 
   // For a short way, it's cheaper to write again what's already there.

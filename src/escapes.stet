@@ -22,10 +22,6 @@ pub fn counted(count: Int, letter: Str) -> Text {
   if count == 1 { "{csi}{letter}" } else { "{csi}{count}{letter}" }
 }
 
-pub fn switch_mode(number: Int, is_on: Bool) -> Text {
-  "{csi}?{number}{if is_on { "h" } else { "l" }}"
-}
-
 pub fn shortest(choices: [Text]) -> Text {
   choices.min_by(choice => choice.size) else panic("there's always a choice")
 }

@@ -70,13 +70,22 @@ pub fn Painter.want(edit self, take wanted: Screen) {
 // Returns the next few bytes to send, or none if the distant screen is up to date. They all have
 // to be sent, so call this only when the link is ready for more.
 pub fn Painter.next(edit self) -> Text? {
-  claim if result is none { @distant.screen.cells == @wanted.cells }
+  claim if result is none {
+    @distant.screen.cells == @wanted.cells and @distant.screen.modes == @wanted.modes
+  }
+
+  claim if result is none and @wanted.cursor is some(place) {
+    @distant.cursor.row == place.row and @distant.cursor.column == place.column
+  }
+
+  claim @wanted == old @wanted
 
   if @distant.screen.cells != @wanted.cells { return @take_turn() }
 
   @lanes.rest()
   @has_scrolled = false
-  @distant.place_cursor(@wanted.cursor)
+  if @wanted.cursor is some(place) { @distant.move_to(place) }
+  @distant.set_modes(@wanted.modes)
   output = @distant.take_output()
   if output.is_empty() { none } else { output }
 }
@@ -88,22 +97,31 @@ pub fn Painter.finish(edit self) -> Text {
 }
 
 fn Painter.take_turn(edit self) -> Text {
+  // Typing depends on the modes, so they count as part of the cursor's line.
+  are_modes_stale = @distant.screen.modes != @wanted.modes
   lane = @lanes.turns.choose(
-    is_line_stale: @next_stale(:cursor_line) is not none,
+    is_line_stale: are_modes_stale or @next_stale(:cursor_line) is not none,
     is_urgent_stale: @next_stale(:urgent) is not none,
   )
 
-  // A turn that scrolls also paints, so that endless scrolling can't hold a sweep still.
-  @scroll_toward(@next_stale(lane) else panic("the lane that's chosen has a stale cell"))
-  if @next_stale(lane) is some(start) {
-    edit sweep = @lanes.sweep(lane)
-    limit = sweep.stretch_end(start, @wanted.size.columns)
-    sweep.position = stroke.paint(edit @distant, @wanted, start, limit)
+  if lane is :cursor_line and are_modes_stale {
+    @distant.set_modes(@wanted.modes)
+  } else {
+    @advance(lane)
   }
 
   output = @distant.take_output()
   @lanes.turns.charge(lane, output.size)
   output
+}
+
+// A turn that scrolls also paints, so that endless scrolling can't hold a sweep still.
+fn Painter.advance(edit self, lane: Lane) {
+  @scroll_toward(@next_stale(lane) else panic("the lane that's chosen has a stale cell"))
+  start = @next_stale(lane) else return
+  edit sweep = @lanes.sweep(lane)
+  limit = sweep.stretch_end(start, @wanted.size.columns)
+  sweep.position = stroke.paint(edit @distant, @wanted, start, limit)
 }
 
 fn Painter.scroll_toward(edit self, stale: Size) {

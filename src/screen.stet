@@ -1,6 +1,7 @@
 // A picture of a terminal's screen, in a form that can be compared cell by cell.
 import unicode
 import extra/tui { Style }
+import ./modes { Mode }
 
 // Planning an update reads the whole screen, so its size has to be limited.
 pub const max_length = 1000
@@ -58,6 +59,7 @@ pub data Screen {
   cells: List<Cell>,
   // It's none while the cursor is hidden.
   cursor: Place? = Place { row: 0, column: 0 },
+  modes: List<Mode> = modes.usual,
 } where cells.size == size.columns * size.rows
 
 pub fn Screen.new(size: Dimensions) -> Screen {
@@ -75,7 +77,8 @@ pub fn Screen.of(pane: tui.Pane) -> Screen {
     fit_row(edit cells, end)
   }
 
-  Screen { size, cells, cursor: frame.cursor.map(((column, row)) => Place { row, column }) }
+  cursor = frame.cursor.map(((column, row)) => Place { row, column })
+  Screen { size, cells, cursor, modes: modes.of(pane, cursor is not none) }
 }
 
 pub fn Screen.row(self, row: Size) -> [Cell] {

@@ -11,7 +11,7 @@ fn screen_after(output: Str) -> Screen {
 fn strokes(before: Str, after: Str) -> List<Text> {
   var distant = Distant.new(screen_after("").size), far = tui.Pane.new(80, 3, 0)
   _ = paint_all(edit distant, edit far, screen_after(before))
-  distant.place_cursor(Place { row: 0, column: 0 })
+  distant.move_to(Place { row: 0, column: 0 })
   _ = far.push(distant.take_output().bytes)
   paint_all(edit distant, edit far, screen_after(after))
 }
