@@ -1,0 +1,106 @@
+#!/usr/bin/env python3
+"""Checks the budget, the keys and the program's speed against the real clock."""
+import contextlib
+import os
+import socket
+import statistics
+import struct
+import subprocess
+import sys
+import time
+
+from harness import RELAY, contents, wait_for
+
+SO_TIMESTAMP = 29
+
+# Fills every row with new text as fast as it can, and notes when each key arrives.
+FLOOD = r"""
+import os, threading, time, tty
+tty.setraw(0)
+columns, rows = os.get_terminal_size()
+
+def flood():
+    while True:
+        os.write(1, b"\x1b[H" + os.urandom(columns * rows // 2).hex().encode())
+
+threading.Thread(target=flood, daemon=True).start()
+with open("arrivals", "w", buffering=1) as arrivals:
+    while os.read(0, 1):
+        print(time.monotonic(), file=arrivals)
+"""
+
+
+@contextlib.contextmanager
+def relay(*arguments, **streams):
+    process = subprocess.Popen([RELAY, *arguments], stdin=subprocess.PIPE, bufsize=0, **streams)
+    try:
+        yield process
+    finally:
+        process.kill()
+        process.wait()
+
+
+def full_pipe():
+    """Returns the ends of a pipe that stands for a link that has stopped taking bytes."""
+    reader, writer = os.pipe()
+    os.set_blocking(writer, False)
+    with contextlib.suppress(BlockingIOError):
+        while True:
+            os.write(writer, b"\0" * 4096)
+    os.set_blocking(writer, True)
+    return reader, writer
+
+
+def check_budget(rate):
+    """The kernel stamps each write, so this script's own delays don't blur the count."""
+    ours, theirs = socket.socketpair(socket.AF_UNIX, socket.SOCK_SEQPACKET)
+    ours.setsockopt(socket.SOL_SOCKET, SO_TIMESTAMP, 1)
+    ours.settimeout(30)
+    times = []
+    with relay("--rate", str(rate), sys.executable, "-c", FLOOD, stdout=theirs):
+        while len(times) < rate * 4:
+            data, [(_, _, stamp)], _, _ = ours.recvmsg(65536, 64)
+            seconds, micros = struct.unpack("qq", stamp)
+            times += [seconds * 1_000_000 + micros] * len(data)
+    tightest = min(later - earlier for earlier, later in zip(times, times[rate:]))
+    print(f"rate {rate}: one byte more than the budget took at least {tightest} us")
+    assert tightest >= 1_000_000
+
+
+def check_keys(name, link, *options):
+    with contextlib.suppress(FileNotFoundError):
+        os.remove("arrivals")
+    with relay(*options, sys.executable, "-c", FLOOD, stdout=link) as process:
+        wait_for("the program", lambda: os.path.exists("arrivals"))
+        typed = []
+        for _ in range(40):
+            time.sleep(0.05)
+            typed.append(time.monotonic())
+            process.stdin.write(b"k")
+        wait_for("the keys", lambda: contents("arrivals").count(b"\n") == len(typed))
+    delays = [float(arrival) - at for arrival, at in zip(contents("arrivals").split(), typed)]
+    median = statistics.median(delays)
+    print(f"keys, {name}: median {median * 1000:.1f} ms, worst {max(delays) * 1000:.1f} ms")
+    assert median < 0.1
+
+
+def check_stalled_link_loses_nothing():
+    reader, writer = full_pipe()
+    started = time.monotonic()
+    script = "seq 2000000; echo finished; touch done"
+    with relay("sh", "-c", script, stdout=writer) as process:
+        os.close(writer)
+        wait_for("the program", lambda: os.path.exists("done"), seconds=60)
+        print(f"15 MB of output took {time.monotonic() - started:.1f} s")
+        with os.fdopen(reader, "rb") as link:
+            sent = link.read().lstrip(b"\0")
+        assert process.wait() == 0
+    assert b"finished" in sent and len(sent) < 300, sent
+
+
+check_budget(300)
+check_budget(9600)
+check_keys("slow link", subprocess.DEVNULL, "--rate", "30")
+check_keys("stalled link", full_pipe()[1])
+check_keys("largest screen", subprocess.DEVNULL, "--size", "1000x1000", "--rate", "1000000")
+check_stalled_link_loses_nothing()
