@@ -13,7 +13,15 @@ const longest_marked_hold = 150ms
 
 pub const changed = tasks.Notify.new()
 
-pub shared port Mirror = RealScreen { absorb, close, has_news, is_closed, resize, take_frame }
+pub shared port Mirror = RealScreen {
+  absorb,
+  close,
+  has_news,
+  is_closed,
+  piece_bytes,
+  resize,
+  take_frame,
+}
 
 // When the first and the last of the changes that haven't been taken were made.
 data News { first: MonotonicTime, last: MonotonicTime }
@@ -23,6 +31,10 @@ pub type RealScreen { pane: tui.Pane, news: News? = none, has_ended: Bool = fals
 pub fn RealScreen.new(size: Dimensions) -> RealScreen {
   RealScreen { pane: tui.Pane.new(size.columns, size.rows, 0) }
 }
+
+// Returns how much output can be absorbed in a few milliseconds, even if every few bytes of it
+// clear the screen.
+pub fn RealScreen.piece_bytes(self) -> Size { 4_000_000.ceil_div(@pane.columns * @pane.rows) }
 
 // Returns the answers to any questions that the program asked its terminal. They're answered here,
 // since a round trip over the link would be slow, and would describe a stale screen.

@@ -11,9 +11,6 @@ import ./screen { Dimensions }
 // How long the program has to exit, once its terminal has been hung up.
 const hangup_grace = 2s
 
-// Output is absorbed in pieces of this size, and keys get their turn between two of them.
-const piece_bytes = 1024
-
 // This is more than a pseudo-terminal holds. After the program has exited, anything beyond it
 // comes from a process that was left running.
 const most_left_over = 256 << 10
@@ -87,11 +84,15 @@ pub fn Program.resize(self, size: Dimensions) {
 // Runs until it's canceled, since a program may close its terminal and go on.
 fn Program.absorb_output(self, answer: fn(take Text)) {
   var output = List<u8>()
-  while Net.read(@terminal, edit output, piece_bytes) is :ok(_) {
-    answers = Mirror.absorb(output, Clock.monotonic())
-    if not answers.is_empty() { answer(answers) }
+  while Net.read(@terminal, edit output, 4096) is :ok(_) {
+    // Keys get their turn between two pieces.
+    for piece in output.chunks(Mirror.piece_bytes()) {
+      answers = Mirror.absorb(piece, Clock.monotonic())
+      if not answers.is_empty() { answer(answers) }
+      _ = tasks.yield_now()
+    }
+
     output.clear()
-    _ = tasks.yield_now()
   }
 
   _ = tasks.sleep(forever)

@@ -13,15 +13,16 @@ from harness import RELAY, contents, wait_for
 
 SO_TIMESTAMP = 29
 
-# Fills every row with new text as fast as it can, and notes when each key arrives.
+# Fills the screen with new text, or clears it, as fast as it can, and notes when each key arrives.
 FLOOD = r"""
-import os, threading, time, tty
+import os, sys, threading, time, tty
 tty.setraw(0)
 columns, rows = os.get_terminal_size()
 
 def flood():
     while True:
-        os.write(1, b"\x1b[H" + os.urandom(columns * rows // 2).hex().encode())
+        text = os.urandom(columns * rows // 2).hex().encode()
+        os.write(1, b"\x1b[2J" * 4096 if "clears" in sys.argv else b"\x1b[H" + text)
 
 threading.Thread(target=flood, daemon=True).start()
 with open("arrivals", "w", buffering=1) as arrivals:
@@ -67,10 +68,10 @@ def check_budget(rate):
     assert tightest >= 1_000_000
 
 
-def check_keys(name, link, *options):
+def check_keys(name, link, *options, flood="text"):
     with contextlib.suppress(FileNotFoundError):
         os.remove("arrivals")
-    with relay(*options, sys.executable, "-c", FLOOD, stdout=link) as process:
+    with relay(*options, sys.executable, "-c", FLOOD, flood, stdout=link) as process:
         wait_for("the program", lambda: os.path.exists("arrivals"))
         typed = []
         for _ in range(40):
@@ -103,4 +104,5 @@ check_budget(9600)
 check_keys("slow link", subprocess.DEVNULL, "--rate", "30")
 check_keys("stalled link", full_pipe()[1])
 check_keys("largest screen", subprocess.DEVNULL, "--size", "1000x1000", "--rate", "1000000")
+check_keys("costly output", subprocess.DEVNULL, "--size", "1000x1000", flood="clears")
 check_stalled_link_loses_nothing()
