@@ -48,6 +48,10 @@ pub fn Distant.print(edit self, place: Place, cell: Cell) {
   require cell.shape is :narrow | :left_half
 
   @move_to(place)
+  if place.column > 0 and would_join(@screen.cells[@index(place) - 1], cell) {
+    @output.add(counted(place.column + 1, "G"))  // A move keeps the two apart.
+  }
+
   if not @pen_suits(cell) { @set_pen(cell.style) }
   @output.push_char(cell.char)
   @output.add(cell.marks)
@@ -59,6 +63,10 @@ pub fn Distant.print(edit self, place: Place, cell: Cell) {
 
   end = place.column + width
   @cursor.column = if end < @screen.size.columns and cell.marks.is_empty() { end } else { none }
+}
+
+fn would_join(left: Cell, right: Cell) -> Bool {
+  screen.joins("{left.char}{left.marks}", right.char)
 }
 
 // Blanks `count` cells, which may run on to the end of the row or the end of the screen.

@@ -26,7 +26,14 @@ pub shared port Mirror = RealScreen {
 // When the first and the last of the changes that haven't been taken were made.
 data News { first: MonotonicTime, last: MonotonicTime }
 
-pub type RealScreen { pane: tui.Pane, news: News? = none, has_ended: Bool = false }
+pub data Frame { screen: Screen, is_after_resize: Bool }
+
+pub type RealScreen {
+  pane: tui.Pane,
+  news: News? = none,
+  was_resized: Bool = false,
+  has_ended: Bool = false,
+}
 
 pub fn RealScreen.new(size: Dimensions) -> RealScreen {
   RealScreen { pane: tui.Pane.new(size.columns, size.rows, 0) }
@@ -45,6 +52,7 @@ pub fn RealScreen.absorb(edit self, output: [u8], now: MonotonicTime) -> Text {
 
 pub fn RealScreen.resize(edit self, size: Dimensions, now: MonotonicTime) {
   @note_change(now)
+  @was_resized = true
   @pane.resize(size.columns, size.rows)
 }
 
@@ -58,11 +66,11 @@ pub fn RealScreen.has_news(self) -> Bool { @news is not none }
 pub fn RealScreen.is_closed(self) -> Bool { @has_ended }
 
 // Returns the screen if it has changed, unless the program seems to be in the middle of drawing it.
-pub fn RealScreen.take_frame(edit self, now: MonotonicTime) -> Screen? {
+pub fn RealScreen.take_frame(edit self, now: MonotonicTime) -> Frame? {
   news = try @news
   if not is_due(news, @pane.is_updating(), now) { return none }
   @news = none
-  Screen.of(@pane)
+  Frame { screen: Screen.of(@pane), is_after_resize: replace(edit @was_resized, false) }
 }
 
 fn is_due(news: News, is_inside_frame: Bool, now: MonotonicTime) -> Bool {

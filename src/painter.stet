@@ -52,11 +52,12 @@ pub fn Painter.new(size: Dimensions, urgent_regions: [Region]) -> Painter {
   }
 }
 
-pub fn Painter.want(edit self, take wanted: Screen) {
+pub fn Painter.want(edit self, take wanted: Screen, is_after_resize: Bool = false) {
   claim @wanted == old wanted
 
-  // After a resize, there's no telling what the distant terminal has done with its text.
-  if wanted.size != @wanted.size {
+  // After a resize, there's no telling what the distant terminal has done with its text, even
+  // if it has come back to the same size.
+  if is_after_resize or wanted.size != @wanted.size {
     @distant.start_over(wanted.size)
     @lanes = Lanes.new(wanted.size, @urgent_regions)
   }

@@ -69,6 +69,20 @@ test "urgent news gets through a screen where everything else is busy" {
   expect bytes_until_note(edit rig, 24, 1, frame => page(frame, 1, 23)) < 150
 }
 
+test "parts of an emoji that were written apart stay apart" {
+  var rig = Rig.new()
+  rig.print("4\u{1b}[44m{at(1, 2)}🏽ab")
+  _ = rig.settle()
+}
+
+test "a flag is replaced whole" {
+  var rig = Rig.new()
+  rig.print("🇫🇷")
+  _ = rig.settle()
+  rig.print("\r🇫🇮")
+  expect rig.settle().contains("🇫🇮")
+}
+
 test "after a resize, the screen is painted afresh" {
   var rig = Rig.new(urgent: ["20-24"])
   rig.print(page(0))
@@ -104,6 +118,12 @@ table Print   | text: Str {
   wide        | "水米"
   accent      | "e\u{301}"
   emoji       | "👍🏽"
+  thumb       | "👍"
+  skin_tone   | "🏽"
+  joiner      | "\u{200d}"
+  heart       | "❤"
+  as_emoji    | "\u{fe0f}"
+  flag_letter | "🇫"
   blue        | "\u{1b}[44m"
   loud        | "\u{1b}[1;7;91m"
   plain       | "\u{1b}[m"

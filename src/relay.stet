@@ -39,7 +39,8 @@ fn forward_keys(running: Program) {
 // Runs until it's canceled, so the relay goes on even when there are no more keys.
 fn follow_size(running: Program, settings: Settings, resizes: sockets.SignalQueue) {
   while resizes.next() is not none {
-    if not settings.is_size_fixed and tty.size() is some(size) { running.resize(size) }
+    size = tty.size() else continue
+    running.resize(if settings.is_size_fixed { settings.size } else { size })
   }
 }
 
@@ -49,21 +50,22 @@ fn send_screens(settings: Settings) {
     as_cleanup(() => radio.send(screens.finish().bytes))
     fail link.LinkError.interrupted
   }
-
-  radio.send(screens.finish().bytes)
 }
 
 fn send_until_closed(edit radio: Link, edit screens: Painter) {
   loop {
     // Planning comes after the wait, so that it works from the newest frame.
     radio.wait_for_room()
-    if Mirror.take_frame(Clock.monotonic()) is some(frame) { screens.want(frame) }
+    if Mirror.take_frame(Clock.monotonic()) is some(frame) {
+      screens.want(frame.screen, frame.is_after_resize)
+    }
 
     if screens.next() is some(bytes) {
       radio.send(bytes.bytes)
     } else if Mirror.has_news() {
       _ = tasks.sleep(mirror.settle_time)
     } else if Mirror.is_closed() {
+      radio.send(screens.finish().bytes)
       return
     } else {
       _ = mirror.changed.wait_until(forever, () => Mirror.has_news() or Mirror.is_closed())

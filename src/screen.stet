@@ -91,41 +91,26 @@ fn add_text(edit cells: List<Cell>, text: Str, style: Style) {
     return
   }
 
-  // A glyph takes in the characters after it that have no column of their own.
-  var start = 0, end = 0, width = 0
-  for piece in pieces(text) {
-    if piece.width > 0 {
-      add_joined(edit cells, text[start..end], width, style)
-      (start, width) = (end, piece.width)
-    }
-
-    end += piece.size
+  var glyph = ""
+  for char in text.chars {
+    if not joins(glyph, char) { add_joined(edit cells, replace(edit glyph, ""), style) }
+    glyph.push_char(char)
   }
 
-  add_joined(edit cells, text[start..end], width, style)
+  add_joined(edit cells, glyph, style)
 }
 
-// A character, or an emoji that's made of several. `size` counts bytes, and `width` columns.
-data Piece { size: Size, width: Int }
-
-fn pieces(text: Str) -> List<Piece> {
-  var found = List<Piece>()
-  for grapheme in unicode.graphemes(text) {
-    chars = grapheme.char_list()
-    width = unicode.display_width(grapheme)
-    if width == 2 and chars.sum(char => unicode.char_width(char)) != 2 {
-      found.push(Piece { size: grapheme.size, width })
-    } else {
-      for char in chars {
-        found.push(Piece { size: char.utf8_size(), width: unicode.char_width(char) })
-      }
-    }
-  }
-
-  found
+// Says whether a terminal adds `char` to the glyph that was written just before it, as it does an
+// accent, a part of an emoji or the second letter of a flag.
+pub fn joins(glyph: Str, char: Char) -> Bool {
+  if Int(char) < 0x80 { return false }
+  if unicode.char_width(char) == 0 { return true }
+  joined = "{glyph}{char}"
+  unicode.grapheme_count(joined) == 1 and unicode.display_width(joined) <= 2
 }
 
-fn add_joined(edit cells: List<Cell>, glyph: Str, width: Int, style: Style) {
+fn add_joined(edit cells: List<Cell>, glyph: Str, style: Style) {
+  width = unicode.display_width(glyph)
   if width == 0 { return }
   (char, size) = glyph.bytes.decode_char(0) else panic("a glyph with a width has a character")
   add_glyph(edit cells, char, glyph[size..], width, style)

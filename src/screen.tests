@@ -16,6 +16,8 @@ expect first_row("ab") == "a|b| | | | "
 expect first_row("a水b") == "a|水|>|b| | "
 expect first_row("e\u{301}x\u{200b}y") == "e\u{301}|x\u{200b}|y| | | "
 expect first_row("👍🏽❤\u{fe0f}x") == "👍🏽|>|❤\u{fe0f}|>|x| "
+expect first_row("👍🏽🏽x") == "👍🏽|>|🏽|>|x| "
+expect first_row("❤\u{200d}❤\u{200d}❤x") == "❤\u{200d}❤\u{200d}❤|>|x| | | "
 expect first_row("\u{1b}(0lqk") == "┌|─|┐| | | "
 
 expect screen_after("a\r\nbc").cursor == Place { row: 1, column: 2 }

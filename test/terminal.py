@@ -67,7 +67,9 @@ with Session("trap 'stty size' WINCH; stty size; while :; do sleep 0.1; done") a
 
 with Session("echo ready; read line; stty size", "--size", "40x5") as session:
     session.expect(b"ready")
+    session.output = b""
     session.resize(50, 12)
+    session.expect(b"ready")  # A resize may have spoiled the screen, so it's sent again.
     os.write(session.master, b"\r")
     session.expect(b"5 40")
     session.expect_end(0)
