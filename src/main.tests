@@ -63,6 +63,25 @@ test "keys reach the program while the link is far behind" {
   })
 }
 
+test "output, keys and updates can all be busy at once" {
+  var steps = List<ScriptStep>()
+  for frame in 0..30 {
+    steps.append([:stdout(page(frame, 1, 23)), :read_until("{frame};")])
+  }
+
+  with_board(steps + [:stdout("{at(24)}all keys read")], () => {
+    process = start_command("--urgent 1-2 board")
+    for frame in 0..30 {
+      _ = tasks.sleep(7ms * frame)
+      process.type_text("{frame};")
+      expect becomes_true(20ms, () => Exec.stdin_of(0).ends_with("{frame};"))
+    }
+
+    expect process.wait_for_exit(10s) == 3
+    expect far_text(process) == text_after("{page(29, 1, 23)}{at(24)}all keys read".bytes)
+  })
+}
+
 test "the program's questions are answered without using the link" {
   with_board([:stdout("{at(5, 7)}\u{1b}[6n"), :read_until("\u{1b}[5;7R"), :stdout("ok")], () => {
     result = run_command("board")

@@ -63,7 +63,7 @@ pub fn Pacer.allowance(self, now: Micros) -> Int {
 // a few at a time and waking a little late loses nothing.
 pub fn Pacer.delay(self, now: Micros) -> Int {
   claim result >= 0
-  claim if result == 0 { @allowance(now) >= 1 }
+  claim if Micros.of(now + result) is some(then) { @allowance(then) >= 1 }
 
   max(@due - slack / 2 - now, 0)
 }
