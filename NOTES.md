@@ -13,3 +13,17 @@
 4. A region that changes constantly never starves another.
 5. Keystrokes reach the program unchanged, and never wait behind screen updates.
 6. A slow or stalled link never slows the program, and stale frames never queue up for it.
+
+## Other rules that a user would notice
+- **Sharing.** The cursor's line and the urgent regions each have a head start of 64 bytes plus 3 for each of their cells. After that, each gets at most two bytes for every one spent on the screen as a whole. The head starts come back whenever the distant screen is up to date.
+- **Order.** Within each of those three, stale cells are visited in reading order, round and round. On a screen where everything is busy, a change outside the favored parts can wait a whole round.
+- **Echo.** Updates go in pieces of about 20 to 60 bytes, which end between words where they can. An echo waits for the piece that's under way.
+- **Keys** never wait for the link. They do share a thread with the planning of updates, which delays them by about a millisecond at 80x24, and up to a tenth of a second at the largest size.
+- **The cursor** is put in its place only once the text is up to date, so on a full link it's wherever text is being painted. A hidden cursor has no line to favor.
+- **Half-drawn frames.** A change is held until the program has paused for 3 ms, but for no more than 30 ms, or 150 ms inside a frame that it marked with synchronized output.
+- **"Identical"** covers the text, its colors, bold, dim, italic, underline, reverse and strike, the cursor, and the modes for arrow keys, pastes, focus and the mouse. Blinking text is steady. Bells, titles, links, the cursor's shape, the keypad's mode and scrollback aren't carried. The distant terminal has to agree with Unicode on how wide characters are.
+- **The program's terminal** is an xterm-256color. The relay answers its queries without using the link. If it leaves thousands of answers unread, later ones are dropped.
+- **Pace.** A busy link runs at about 98% of the rate, which can be from 1 to 1,000,000. Set it no higher than the radio really carries, or stale bytes will queue up beyond the relay.
+- **Size.** A screen has at most 1,000 columns and 1,000 rows. It follows the terminal's size unless `--size` is given, and any resize repaints it. An urgent region has to start on the screen, and what's beyond the edge is ignored.
+- **Starting and ending.** The distant screen is cleared at the start. At the end its text stays, and its modes are reset. Those bytes count toward the budget too.
+- **Stopping.** Ctrl-C is a key like any other, and goes to the program. The end of standard input stops nothing. If the link fails, or the relay gets SIGTERM, SIGINT, SIGHUP or SIGQUIT, the program gets SIGHUP, and is killed 2 seconds later. After a signal, resetting the distant terminal is given 5 seconds.
