@@ -3,8 +3,9 @@ import cli
 import io
 import sockets
 import system
-import ./link { LinkError }
+import ./link { Link, LinkError }
 import ./pacer { Rate }
+import ./painter { Painter }
 import ./program { Program }
 import ./region { Region }
 import ./relay
@@ -27,6 +28,15 @@ Options is cli.Cli {
   urgent as "-u --urgent REGION"
   program as "PROGRAM"
   arguments as "ARGUMENT"
+}
+
+// The link and the painter get the rate and the regions that the operator gave.
+claim before Link.new(rate) {
+  any cli.read<Options>(_, _, _, _, _) returned options { rate == options.rate }
+}
+
+claim before Painter.new(_, regions) {
+  any cli.read<Options>(_, _, _, _, _) returned options { regions == options.urgent }
 }
 
 const usual_size = Dimensions { columns: 80, rows: 24 }

@@ -54,6 +54,16 @@ test "a busy board stays within the budget, and catches up when it goes quiet" {
   })
 }
 
+test "the regions that are marked as urgent are sent after the cursor's line, and before the rest" {
+  board = "{at(1)}TITLE{at(20)}BESIDE{at(20, 41)}FLOOD{at(23)}FIRE{at(24)}PROMPT"
+  with_board([:stdout(board)], () => {
+    sent = run_command("--urgent 20:41-80 -u 23 board").stdout
+    words: List<Str> = ["PROMPT", "FLOOD", "FIRE", "TITLE", "BESIDE"]
+    places = words.filter_map(word => sent.find_bytes(word))
+    expect places.size == words.size and places.is_sorted()
+  })
+}
+
 test "keys reach the program while the link is far behind" {
   with_board([:stdout(page(1)), :read_until("quit\r")], () => {
     process = start_command("--rate 1 board")
