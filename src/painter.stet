@@ -15,18 +15,36 @@ pub type Painter {
   // Whether there has been a scroll since the distant screen was last up to date.
   has_scrolled: Bool = false,
 }
+  claim @distant.screen.size == @wanted.size
+  // Each lane has the cells that it's named for, wherever the cursor goes and whatever the size.
+  claim @lanes.cursor_line.covered == cursor_line(@wanted)
+  claim @lanes.urgent.covered == region.cover(@urgent_regions, @wanted.size)
+  claim @lanes.everything.covered == List.filled(@wanted.cells.size, true)
+  claim every method { @urgent_regions == old @urgent_regions }
 
 type Lanes { turns: Turns, cursor_line: Sweep, urgent: Sweep, everything: Sweep }
 
-fn Lanes.new(size: Dimensions, urgent_regions: [Region]) -> Lanes {
-  urgent = region.cover(urgent_regions, size)
+fn Lanes.new(wanted: Screen, urgent_regions: [Region]) -> Lanes {
+  urgent = region.cover(urgent_regions, wanted.size)
   Lanes {
-    turns: Turns.new(size.columns, urgent.count(is_covered => is_covered)),
-    cursor_line: Sweep.new(List.filled(urgent.size, false)),
+    turns: Turns.new(wanted.size.columns, urgent.count(is_covered => is_covered)),
+    cursor_line: Sweep.new(cursor_line(wanted)),
     // This covers the favored cells too, so that a cell can't be missed by changing lanes.
     everything: Sweep.new(List.filled(urgent.size, true)),
     urgent: Sweep.new(urgent),
   }
+}
+
+// Says of each cell on the screen whether it's in the cursor's row.
+fn cursor_line(wanted: Screen) -> List<Bool> {
+  claim result.size == wanted.cells.size
+  claim every at, is_covered in result {
+    is_covered == (wanted.cursor is some(place) and place.row == at / wanted.size.columns)
+  }
+
+  row = wanted.cursor?.row
+  columns = wanted.size.columns
+  List.filled_by(wanted.cells.size, at => row == at / columns)
 }
 
 fn Lanes.sweep(self, lane: Lane) -> edit Sweep {
@@ -44,12 +62,11 @@ fn Lanes.rest(edit self) {
 }
 
 pub fn Painter.new(size: Dimensions, urgent_regions: [Region]) -> Painter {
-  Painter {
-    urgent_regions,
-    wanted: Screen.new(size),
-    distant: Distant.new(size),
-    lanes: Lanes.new(size, urgent_regions),
-  }
+  claim result.urgent_regions == urgent_regions
+
+  wanted = Screen.new(size)
+  lanes = Lanes.new(wanted, urgent_regions)
+  Painter { urgent_regions, wanted, distant: Distant.new(size), lanes }
 }
 
 pub fn Painter.want(edit self, take wanted: Screen, is_after_resize: Bool = false) {
@@ -59,12 +76,10 @@ pub fn Painter.want(edit self, take wanted: Screen, is_after_resize: Bool = fals
   // if it has come back to the same size.
   if is_after_resize or wanted.size != @wanted.size {
     @distant.start_over(wanted.size)
-    @lanes = Lanes.new(wanted.size, @urgent_regions)
+    @lanes = Lanes.new(wanted, @urgent_regions)
   }
 
-  row = wanted.cursor?.row
-  columns = wanted.size.columns
-  @lanes.cursor_line.covered = List.filled_by(wanted.cells.size, at => row == at / columns)
+  @lanes.cursor_line.covered = cursor_line(wanted)
   @wanted = wanted
 }
 

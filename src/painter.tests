@@ -9,16 +9,38 @@ test "frames that were never sent cost nothing" {
   expect rig.settle() == ""
 }
 
-test "the cursor's line goes first, then the urgent regions, and then the rest" {
-  var rig = Rig.new(urgent: ["20-21"]), order = List<Int>()
-  rig.print(page(0) + at(12))
+// Sends until the painter is idle, and returns the rows in the order that they came right.
+fn rows_in_order(edit rig: Rig) -> List<Int> {
+  var order = List<Int>()
   while rig.step() is not none {
-    for row in 1..=24 {
+    for row in 1..=rig.near.rows {
       if rig.has_row(row) { order.push_unique(row) }
     }
   }
 
-  expect order[..5] == [12, 20, 21, 1, 2]
+  order
+}
+
+test "the cursor's line goes first, then the urgent regions, and then the rest" {
+  var rig = Rig.new(urgent: ["20-21"])
+  rig.print(page(0) + at(12))
+  expect rows_in_order(edit rig)[..5] == [12, 20, 21, 1, 2]
+}
+
+test "the urgent regions still go first after a resize" {
+  var rig = Rig.new(urgent: ["20-21"])
+  rig.resize(each(80, 100), each(22, 24))
+  rig.print(page(0, 1, 22) + at(12))
+  expect rows_in_order(edit rig).filter(row => row <= 22)[..5] == [12, 20, 21, 1, 2]
+}
+
+test "an urgent region that a resize has hidden comes back with its rows" {
+  var rig = Rig.new(urgent: ["20-21"])
+  rig.resize(30, 10)
+  _ = rig.settle()
+  rig.resize(80, 24)
+  rig.print(page(0) + at(12))
+  expect rows_in_order(edit rig)[..5] == [12, 20, 21, 1, 2]
 }
 
 test "an echo goes next, in the middle of a repaint" {
@@ -142,7 +164,7 @@ table Print   | text: Str {
   show        | "\u{1b}[?25h"
 }
 
-type Action = print(Print) | print_any(Text) | go_to(u8) | send(u8)
+type Action = print(Print) | print_any(Text) | go_to(u8) | send(u8) | resize(u8)
 
 test "whatever a program does, the screens end up identical" (
   actions: List<Action>,
@@ -155,6 +177,7 @@ test "whatever a program does, the screens end up identical" (
       :print(print) => rig.print(print.text)
       :print_any(text) => rig.print(text)
       :go_to(cell) => rig.print(at(cell / 24 % 7 + 1, cell % 24 + 1))
+      :resize(size) => rig.resize(size % 30 + 2, size / 30 + 1)
       :send(steps) => for _ in 0..steps % 12 { _ = rig.step() }
     }
   }

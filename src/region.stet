@@ -43,8 +43,21 @@ pub fn Region.is_on_screen(self, size: Dimensions) -> Bool {
   @rows.first <= size.rows and (@columns?.first else 1) <= size.columns
 }
 
+// Says whether the operator has marked this row and column, which are counted from 1.
+pub spec fn is_marked(regions: [Region], row: Int, column: Int) -> Bool {
+  any region in regions {
+    region.rows.first <= row <= region.rows.last
+      and if region.columns is some(span) { span.first <= column <= span.last }
+  }
+}
+
 // Says of each cell on the screen whether it's in one of the regions.
 pub fn cover(regions: [Region], size: Dimensions) -> List<Bool> {
+  claim result.size == size.columns * size.rows
+  claim every at, is_covered in result {
+    is_covered == is_marked(regions, at / size.columns + 1, at % size.columns + 1)
+  }
+
   List.filled_by(size.columns * size.rows, at => {
     regions.any(region => region.has(at / size.columns, at % size.columns))
   })

@@ -25,6 +25,14 @@ pub fn Rig.print(edit self, output: Str) {
   @painter.want(Screen.of(@near))
 }
 
+// Resizes both terminals. There's no telling what that does to the distant one's text.
+pub fn Rig.resize(edit self, columns: Length, rows: Length) {
+  @near.resize(columns, rows)
+  @far.resize(columns, rows)
+  _ = @far.push("spoiled".bytes)
+  @painter.want(Screen.of(@near), is_after_resize: true)
+}
+
 // Sends the painter's next bytes, and returns them.
 pub fn Rig.step(edit self) -> Text? {
   bytes = try @painter.next()

@@ -74,6 +74,14 @@ with Session("echo ready; read line; stty size", "--size", "40x5") as session:
     session.expect(b"5 40")
     session.expect_end(0)
 
+# An urgent region goes first both before and after a resize.
+with Session("printf 'routine\\033[9Halert\\033[12H'; read line", "--urgent", "9") as session:
+    for columns in (50, 120, 80):
+        session.expect(b"routine")
+        assert b"alert" in session.output.partition(b"routine")[0], session.output
+        session.output = b""
+        session.resize(columns, 20)
+
 # When the relay is stopped or its terminal goes away, the program is hung up on.
 HANGS_UP = "trap 'echo yes > {}; exit' HUP; echo ready; while :; do sleep 0.1; done"
 with Session(HANGS_UP.format("stopped")) as session:
