@@ -4,6 +4,7 @@
 - **Over what period does the byte budget hold?** We take the strict reading: no second, wherever it starts, has more bytes than the rate. Saving up while the link is idle isn't allowed.
 - **Who marks a region as urgent?** The operator does, on the command line, so the board needs no change.
 - **"Go first" and "never starves" conflict** when an urgent region never stops changing. It then goes first for a limited time, and after that shares the link.
+- **Is a quiet cell starved if scrolls keep blanking it?** A note or a colored patch beside a log is left alone. But text that's repeated in the row above looks like part of the log, as a timestamp does, so each scroll blanks its lowest copy, which then waits its turn like any stale cell. Beside a log that fills the link, that copy can be missing most of the time. We accept this, since refusing those scrolls slows ordinary logs.
 - **Can the radio lose or damage bytes?** We assume not, since a local stream stands in for it. Nothing is acknowledged or sent again.
 
 ## Rules that must always hold

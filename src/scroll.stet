@@ -75,9 +75,10 @@ fn outcome(shown: Screen, wanted: Screen, row: Size, lines: Int) -> Outcome {
 }
 
 fn change(before: [Cell], after: [Cell], goal: [Cell]) -> Change {
+  // A colored blank counts as text here, since it may be a lamp or a gauge.
   var loses_right_text = false
   for column, cell in goal {
-    if before[column] == cell and after[column] != cell and not cell.is_blank() {
+    if before[column] == cell and after[column] != cell and cell != Cell {} {
       loses_right_text = true
     }
   }

@@ -44,24 +44,32 @@ test "a scroll isn't used where typing is cheaper" {
   expect rig.settle() == "\r \u{1b}[Hb\r\n"
 }
 
-test "a log that outruns the link neither starves nor wipes out a note beside it" {
+// Keeps four cells still beside a log, which gets these numbers of lines in turn, one at each step.
+fn expect_note_stays(row: Size, note: Str, new_lines: [Int]) {
   var rig = Rig.new(), number = 0, has_arrived = false
-  note = "\u{1b}7{at(each(1, 9, 23), 70)}NOTE\u{1b}8"
-  unnote = note.replace("NOTE", "    ")
   for _ in 0..24 { rig.print(log_line(0)) }
   for step in 0..300 {
-    var output = copy unnote
-    for _ in 0..[1, 0, 0, 2, 0, 15, 0, 0][step % 8] {
+    var output = "\u{1b}7{at(row, 70)}    \u{1b}8"
+    for _ in 0..new_lines[step % new_lines.size] {
       number += 1
       output.add(log_line(number))
     }
 
-    rig.print(output + note)
+    rig.print("{output}\u{1b}7{at(row, 70)}{note}\u{1b}8")
     _ = rig.step()
-    expect rig.shows("NOTE") or not has_arrived
-    has_arrived = rig.shows("NOTE")
+    is_shown = Screen.of(rig.far).row(row - 1)[69..73] == Screen.of(rig.near).row(row - 1)[69..73]
+    expect is_shown or not has_arrived
+    has_arrived = is_shown
   }
 
   expect has_arrived
   _ = rig.settle()
+}
+
+test "a log that outruns the link neither starves nor wipes out a note beside it" {
+  expect_note_stays(each(1, 9, 23), "NOTE", [1, 0, 0, 2, 0, 15, 0, 0])
+}
+
+test "a steady log doesn't wipe out a note or a colored lamp beside it" {
+  expect_note_stays(9, each("NOTE", "\u{1b}[41m    "), [1, 0])
 }
