@@ -5,3 +5,6 @@ limits src/main.stet
   may run anything  // The operator names the program and its arguments.
   only src/program may use exec.any_program
   only src/link may use Stdout.write_unbuffered
+  // A stream is another way to standard output, so the module that has one can't write to it.
+  only src/tty may use Exec.standard_stream
+  only src/program may use Net.write

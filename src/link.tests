@@ -18,3 +18,17 @@ test "what was interrupted is finished by the next call" {
   link.send("!".bytes)
   expect Stdout.out == "abcdefgh!".bytes
 }
+
+test "after a torn write, only the rest is sent" {
+  var link = Link.new(300)
+  Stdout.write_unbuffered.answer_next(:torn(2))
+  link.send("abcdefgh".bytes)
+  expect Stdout.out == "cdefgh".bytes
+}
+
+test "a write that may have carried uncounted bytes breaks the link" {
+  var link = Link.new(300)
+  Stdout.write_unbuffered.answer_next(each(:malformed, :failed(:closed)))
+  expect link.send("abcdefgh".bytes) fails :broken(_)
+  expect Stdout.out.is_empty()
+}

@@ -39,6 +39,10 @@ claim before Painter.new(_, regions) {
   any cli.read<Options>(_, _, _, _, _) returned options { regions == options.urgent }
 }
 
+// There's one link, and but for the help text it's all that writes to standard output.
+claim before Link.new(_) { Link.new never called }
+claim never uses Stdout except [Link.write_allowance, cli.read, cli.report]
+
 const usual_size = Dimensions { columns: 80, rows: 24 }
 
 // After a signal, this is long enough to stop the program and restore the distant terminal.

@@ -45,6 +45,14 @@ spec fn next_write(writes: [Write], count: Int, began: Int, ended: Int) -> Write
   Write { first: total(writes), end: total(writes) + count, began, ended }
 }
 
+// The bytes that have been counted so far.
+pub spec fn Pacer.counted(self) -> Int { total(@writes) }
+
+// Says whether this is the earlier pacer, with the same rate and none of its writes forgotten.
+pub spec fn Pacer.continues(self, earlier: Pacer) -> Bool {
+  @rate == earlier.rate and earlier.writes.is_prefix_of(@writes)
+}
+
 pub fn Pacer.new(rate: Rate) -> Pacer {
   claim result.rate == rate
 

@@ -45,6 +45,11 @@ fn follow_size(running: Program, settings: Settings, resizes: sockets.SignalQueu
 }
 
 fn send_screens(settings: Settings) {
+  // Nothing follows a write whose bytes couldn't be counted.
+  claim before Stdout.write_unbuffered(_, _) {
+    Stdout.write_unbuffered never returned :malformed | :failed(_)
+  }
+
   var radio = Link.new(settings.rate), screens = Painter.new(settings.size, settings.urgent_regions)
   send_until_closed(edit radio, edit screens) catch :interrupted {
     as_cleanup(() => radio.send(screens.finish().bytes))
