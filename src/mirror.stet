@@ -1,6 +1,7 @@
 // The real screen: a terminal emulator that takes in the program's output as fast as it comes.
 import tasks
 import extra/tui
+import ./modes
 import ./screen { Dimensions, Screen }
 
 // A program is taken to have finished a frame once it has been silent for this long.
@@ -26,7 +27,8 @@ pub shared port Mirror = RealScreen {
 // When the first and the last of the changes that haven't been taken were made.
 data News { first: MonotonicTime, last: MonotonicTime }
 
-pub data Frame { screen: Screen, is_after_resize: Bool }
+pub type Frame { pub readonly screen: Screen, pub readonly is_after_resize: Bool }
+  claim screen.can_be_painted(@screen.cells) and modes.are_in_order(@screen.modes)
 
 pub type RealScreen {
   pane: tui.Pane,

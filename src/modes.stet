@@ -15,8 +15,17 @@ pub table Mode     | number: Int {
 
 pub const usual: List<Mode> = [:cursor_visible]
 
+// Lists of modes are compared with ==, so the same modes always have to make the same list.
+pub spec fn are_in_order(modes: [Mode]) -> Bool {
+  every later in 0..modes.size {
+    every earlier in 0..later { Int(modes[earlier]) < Int(modes[later]) }
+  }
+}
+
 // Returns the modes that are on. A pane doesn't list them, but they show in how it encodes input.
 pub fn of(pane: tui.Pane, is_cursor_visible: Bool) -> List<Mode> {
+  claim are_in_order(result)
+
   var on = List<Mode>()
   if is_cursor_visible { on.push(:cursor_visible) }
   if encode(pane, :key(:up, :plain)).starts_with("\u{1b}O") { on.push(:application_keys) }
@@ -46,11 +55,33 @@ fn encode_mouse(pane: tui.Pane, act: tui.MouseAction) -> List<u8> {
 // Returns the sequences that change one set of modes into another. Those that go off come first,
 // because turning off any level of mouse reporting turns off all of them.
 pub fn switch(from: [Mode], to: [Mode]) -> Text {
+  claim if are_in_order(from) and are_in_order(to) and from != to { not result.is_empty() } by {
+    same_modes_make_the_same_list(from, to)
+  }
+
   sequence(from.filter(mode => not to.has(mode)), "l")
     + sequence(to.filter(mode => not from.has(mode)), "h")
 }
 
 fn sequence(modes: [Mode], letter: Str) -> Text {
+  claim result.is_empty() == modes.is_empty()
+
   if modes.is_empty() { return "" }
   "\u{1b}[?{modes.map(mode => "{mode.number}").join(";")}{letter}"
+}
+
+proof fn same_modes_make_the_same_list(a: [Mode], b: [Mode]) {
+  require are_in_order(a), are_in_order(b)
+  claim if a.all(mode => b.has(mode)) and b.all(mode => a.has(mode)) { a == b }
+
+  if a.all(mode => b.has(mode)) and b.all(mode => a.has(mode)) {
+    if a.size > 0 { prove b.has(a[0]) }
+    if b.size > 0 { prove a.has(b[0]) }
+    if a.size > 0 and b.size > 0 {
+      prove a[0] == b[0]
+      prove every i in 1..a.size { b[1..].has(a[i]) }
+      prove every i in 1..b.size { a[1..].has(b[i]) }
+      same_modes_make_the_same_list(a[1..], b[1..])
+    }
+  }
 }

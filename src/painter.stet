@@ -1,5 +1,6 @@
 // Decides what to send next. It keeps only the newest wanted screen, so stale frames are skipped.
 import ./distant { Distant }
+import ./modes
 import ./region { Region }
 import ./screen { Dimensions, Screen }
 import ./scroll
@@ -16,6 +17,8 @@ pub type Painter {
   has_scrolled: Bool = false,
 }
   claim @distant.screen.size == @wanted.size
+  claim screen.can_be_painted(@wanted.cells)
+  claim modes.are_in_order(@wanted.modes) and modes.are_in_order(@distant.screen.modes)
   // Each lane has the cells that it's named for, wherever the cursor goes and whatever the size.
   claim @lanes.cursor_line.covered == cursor_line(@wanted)
   claim @lanes.urgent.covered == region.cover(@urgent_regions, @wanted.size)
@@ -70,6 +73,7 @@ pub fn Painter.new(size: Dimensions, urgent_regions: [Region]) -> Painter {
 }
 
 pub fn Painter.want(edit self, take wanted: Screen, is_after_resize: Bool = false) {
+  proved require screen.can_be_painted(wanted.cells) and modes.are_in_order(wanted.modes)
   claim @wanted == old wanted
 
   // After a resize, there's no telling what the distant terminal has done with its text, even

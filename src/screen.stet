@@ -62,16 +62,33 @@ pub data Screen {
   modes: List<Mode> = modes.usual,
 } where cells.size == size.columns * size.rows
 
+// Says whether these cells could be painted as they are. Every wide character is whole, and every
+// blank is the one that erasing leaves. A painter would never finish with any others.
+pub spec fn can_be_painted(cells: [Cell]) -> Bool {
+  every at, cell in cells {
+    match cell.shape {
+      :narrow => if cell.is_blank() { cell == blank(cell.style.background) }
+      :left_half => at + 1 < cells.size and cells[at + 1] == Cell { ..cell, shape: :right_half }
+      :right_half => at > 0 and cells[at - 1].shape is :left_half
+      :unknown => false
+    }
+  }
+}
+
 pub fn Screen.new(size: Dimensions) -> Screen {
   Screen { size, cells: List.filled(size.columns * size.rows, Cell {}) }
 }
 
 pub fn Screen.of(pane: tui.Pane) -> Screen {
+  claim can_be_painted(result.cells) and modes.are_in_order(result.modes)
+
   size = Dimensions { columns: pane.columns, rows: pane.rows }
   frame = pane.frame(0)
   var cells = List<Cell>()
   cells.reserve(size.columns * size.rows)
   for runs in frame.runs() {
+    invariant can_be_painted(cells)
+
     end = cells.size + size.columns
     for run in runs { add_text(edit cells, run.text, run.style) }
     fit_row(edit cells, end)
@@ -86,6 +103,8 @@ pub fn Screen.row(self, row: Size) -> [Cell] {
 }
 
 fn add_text(edit cells: List<Cell>, text: Str, style: Style) {
+  claim if can_be_painted(old cells) { can_be_painted(cells) }
+
   if text.is_ascii() {
     for char in text.chars { add_glyph(edit cells, char, "", 1, style) }
     return
@@ -117,6 +136,8 @@ fn add_joined(edit cells: List<Cell>, glyph: Str, style: Style) {
 }
 
 fn add_glyph(edit cells: List<Cell>, char: Char, marks: Str, width: Int, style: Style) {
+  claim if can_be_painted(old cells) { can_be_painted(cells) }
+
   cell = Cell { char, marks, style }
   if width == 2 {
     cells.push(Cell { ..cell, shape: :left_half })
@@ -132,6 +153,8 @@ fn add_glyph(edit cells: List<Cell>, char: Char, marks: Str, width: Int, style: 
 // Makes the last row stop at `end`. It comes without its trailing blanks, and it can be too long
 // if characters that were written apart read as one emoji when they're put together.
 fn fit_row(edit cells: List<Cell>, end: Size) {
+  claim if can_be_painted(old cells) { can_be_painted(cells) }
+
   cells.truncate(end)
   if cells.last()?.shape == :left_half { _ = cells.pop() }
   cells.grow_to(end, Cell {})
