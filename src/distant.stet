@@ -17,6 +17,9 @@ pub type Distant {
   margins: Margins,
   pub readonly output: Text = "",
 }
+  claim every method except [take_output] { @output.size >= old @output.size }
+  claim every method except [start_over] { @screen.size == old @screen.size }
+  claim every method except [set_modes, release] { @screen.modes == old @screen.modes }
 
 pub fn Distant.new(size: Dimensions) -> Distant {
   var distant = Distant { screen: Screen.new(size), margins: all_rows(size) }
@@ -46,6 +49,14 @@ pub fn Distant.set_modes(edit self, wanted: [Mode]) {
 // Writes a narrow cell, or a wide character's left half along with its right.
 pub fn Distant.print(edit self, place: Place, cell: Cell) {
   require cell.shape is :narrow | :left_half
+  spec start = old @index(place)
+  claim @screen.cells.get(start) == cell
+  claim if cell.shape is :left_half {
+    @screen.cells.get(start + 1) == Cell { ..cell, shape: :right_half }
+  }
+
+  claim leaves_the_rest(old @screen.cells, @screen.cells, start, start + cell.width())
+  claim @output.size > old @output.size
 
   @move_to(place)
   if place.column > 0 and would_join(@screen.cells[@index(place) - 1], cell) {
@@ -57,7 +68,7 @@ pub fn Distant.print(edit self, place: Place, cell: Cell) {
   @output.add(cell.marks)
 
   at = @index(place)
-  width = if cell.shape is :left_half { 2 } else { 1 }
+  width = cell.width()
   @fill(at, at + width, cell)
   if width == 2 { @screen.cells[at + 1].shape = :right_half }
 
@@ -71,6 +82,11 @@ fn would_join(left: Cell, right: Cell) -> Bool {
 
 // Blanks `count` cells, which may run on to the end of the row or the end of the screen.
 pub fn Distant.erase(edit self, place: Place, count: Size, background: tui.Color) {
+  spec start = old @index(place)
+  claim every at in start..start + count { @screen.cells.get(at) == screen.blank(background) }
+  claim leaves_the_rest(old @screen.cells, @screen.cells, start, start + count)
+  claim @output.size > old @output.size
+
   @move_to(place)
   @set_background(background)
   at = @index(place)
@@ -134,10 +150,24 @@ fn Distant.below_text(self) -> Place {
 
 fn Distant.index(self, place: Place) -> Size { place.row * @screen.size.columns + place.column }
 
+// Says whether the cells outside `start..end` are as they were, but for a wide character's half
+// that has been cut off at either edge.
+pub spec fn leaves_the_rest(before: [Cell], after: [Cell], start: Int, end: Int) -> Bool {
+  after.size == before.size and every at, cell in before {
+    start <= at < end
+      or after[at] == cell
+      or (at == start - 1 and cell.shape is :left_half)
+      or (at == end and cell.shape is :right_half)
+  }
+}
+
 fn Distant.fill(edit self, start: Size, end: Size, cell: Cell) {
+  claim every at in start..end { @screen.cells.get(at) == cell }
+  claim leaves_the_rest(old @screen.cells, @screen.cells, start, end)
+
   edit cells = @screen.cells
-  if cells[start].shape is :right_half { cells[start - 1].shape = :unknown }
-  if cells[end - 1].shape is :left_half { cells[end].shape = :unknown }
+  if cells.get(start - 1)?.shape == :left_half { cells[start - 1].shape = :unknown }
+  if cells.get(end)?.shape == :right_half { cells[end].shape = :unknown }
   for at in start..end { cells[at] = cell }
 }
 

@@ -46,6 +46,11 @@ pub fn Cell.is_blank(self) -> Bool {
   @char == ' ' and @marks.is_empty() and @shape is :narrow and shows_only_background(@style)
 }
 
+// How many cells are written along with this one.
+pub fn Cell.width(self) -> Size {
+  if @shape is :left_half { 2 } else { 1 }
+}
+
 // Says whether a space in this style is just a patch of its background color.
 pub fn shows_only_background(style: Style) -> Bool {
   not (style.underline or style.reverse or style.strike)
@@ -72,6 +77,13 @@ pub spec fn can_be_painted(cells: [Cell]) -> Bool {
       :right_half => at > 0 and cells[at - 1].shape is :left_half
       :unknown => false
     }
+  }
+}
+
+// Says whether every cell that was as wanted still is.
+pub spec fn spoils_nothing(before: [Cell], after: [Cell], wanted: [Cell]) -> Bool {
+  before.size == wanted.size and after.size == wanted.size and every at, cell in wanted {
+    if before[at] == cell { after[at] == cell }
   }
 }
 

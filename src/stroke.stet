@@ -1,7 +1,7 @@
 // A stroke is one short run of repairs along a row. It can't be taken back once it's planned, so
 // its length is how long more urgent news may have to wait.
 import ./distant { Distant }
-import ./screen { Cell, Place, Screen }
+import ./screen { Cell, Place, Screen, can_be_painted, spoils_nothing }
 
 // A stroke ends at the first gap between words after this many bytes, so that a number doesn't
 // stand half old and half new.
@@ -18,20 +18,48 @@ const fewest_to_erase_at_row_end = 3
 // the index where it stopped.
 pub fn paint(edit distant: Distant, wanted: Screen, start: Size, limit: Size) -> Size {
   require start < limit <= wanted.cells.size
+  proved require distant.screen.size == wanted.size and can_be_painted(wanted.cells)
+
+  // It always gets somewhere, leaves nothing stale behind it, and harms no other cell.
+  claim start < result <= wanted.cells.size
+  claim every at in start..result { distant.screen.cells[at] == wanted.cells[at] }
+  claim spoils_nothing(old distant.screen.cells, distant.screen.cells, wanted.cells)
+  claim if old distant.screen.cells[start] != wanted.cells[start] { not distant.output.is_empty() }
 
   bytes_before = distant.output.size
   var at: Size = if wanted.cells[start].shape is :right_half { start - 1 } else { start }
   while at < limit {
+    invariant start - 1 <= at <= wanted.cells.size
+    invariant at < wanted.cells.size or at > start
+    invariant if at < wanted.cells.size { wanted.cells[at].shape is not :right_half }
+    invariant if at < start { wanted.cells[at].shape is :left_half }
+    invariant distant.screen.size == wanted.size
+      and distant.screen.modes == old distant.screen.modes
+    invariant every done in start..at { distant.screen.cells[done] == wanted.cells[done] }
+    invariant spoils_nothing(old distant.screen.cells, distant.screen.cells, wanted.cells)
+    invariant if at <= start { distant.output.size == bytes_before }
+    invariant distant.screen.cells == old distant.screen.cells or not distant.output.is_empty()
+
     spent = distant.output.size - bytes_before
     if spent >= most_bytes or (spent >= usual_bytes and wanted.cells[at - 1].is_blank()) { break }
-    if distant.screen.cells[at] != wanted.cells[at] { repair(edit distant, wanted, at) }
-    at += if wanted.cells[at].shape is :left_half { 2 } else { 1 }
+    end = at + wanted.cells[at].width()
+    if distant.screen.cells[at..end] != wanted.cells[at..end] { repair(edit distant, wanted, at) }
+    at = end
   }
 
   at
 }
 
 fn repair(edit distant: Distant, wanted: Screen, at: Size) {
+  proved require distant.screen.size == wanted.size and can_be_painted(wanted.cells)
+  proved require at < wanted.cells.size and wanted.cells[at].shape is not :right_half
+  claim every each in at..at + wanted.cells[at].width() {
+    distant.screen.cells[each] == wanted.cells[each]
+  }
+
+  claim spoils_nothing(old distant.screen.cells, distant.screen.cells, wanted.cells)
+  claim not distant.output.is_empty()
+
   place = Place { row: at / wanted.size.columns, column: at % wanted.size.columns }
   cell = wanted.cells[at]
   if cells_to_erase(distant.screen, wanted, at) is some(count) {
@@ -43,6 +71,12 @@ fn repair(edit distant: Distant, wanted: Screen, at: Size) {
 
 // Returns how many cells to erase from `start` on, or none if it's better to print.
 fn cells_to_erase(shown: Screen, wanted: Screen, start: Size) -> Size? {
+  claim if result is some(count) {
+    1 <= count <= wanted.cells.size - start
+      and wanted.cells[start].is_blank()
+      and every at in start..start + count { wanted.cells[at] == wanted.cells[start] }
+  }
+
   blank = wanted.cells[start]
 
   // Terminals disagree about erasing half of a wide character, so that's never done.
