@@ -106,6 +106,9 @@ pub fn Distant.erase(edit self, place: Place, count: Size, background: tui.Color
 }
 
 pub fn Distant.scroll(edit self, scroll: Scroll) {
+  proved require scroll.margins.top <= scroll.margins.bottom < @screen.size.rows
+  claim every row in 0..@screen.size.rows { @screen.row(row) == scroll.row_after(old @screen, row) }
+
   Scroll { margins, lines } = scroll
   if margins != @margins {
     @output.add("{csi}{margins.top + 1};{margins.bottom + 1}r")
@@ -119,8 +122,11 @@ pub fn Distant.scroll(edit self, scroll: Scroll) {
   @output.add(if lines > 0 { "\n".repeat(lines) } else { escapes.row_up.repeat(-lines) })
 
   columns = @screen.size.columns
+  spec shown = @screen
   var cells = List<Cell>()
-  for row in margins.top..=margins.bottom {
+  for row in margins.top..margins.bottom + 1 {
+    invariant cells == scroll.rows_after(shown, row)
+
     if scroll.blanks(row) {
       cells.grow_by(columns, Cell {})
     } else {
@@ -128,7 +134,16 @@ pub fn Distant.scroll(edit self, scroll: Scroll) {
     }
   }
 
-  for offset, cell in cells { @screen.cells[margins.top * columns + offset] = cell }
+  start = margins.top * columns
+  for offset, cell in cells {
+    invariant @screen.size == shown.size and start + cells.size <= shown.cells.size
+    invariant @screen.cells
+      == shown.cells[..start] + cells[..offset] + shown.cells[start + offset..]
+
+    @screen.cells[start + offset] = cell
+  }
+
+  proof scroll.fills_its_rows(shown, @screen)
 }
 
 // Gives the terminal back in its usual state, and leaves its text alone. The cursor is shown at

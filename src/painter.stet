@@ -145,6 +145,9 @@ fn Painter.advance(edit self, lane: Lane) {
 }
 
 fn Painter.scroll_toward(edit self, stale: Size) {
+  claim @distant.screen == old @distant.screen
+    or scroll.work_left(@distant.screen, @wanted) < old scroll.work_left(@distant.screen, @wanted)
+
   row = stale / @wanted.size.columns
   if scroll.find(@distant.screen, @wanted, row, may_blank: not @has_scrolled) is some(found) {
     @distant.scroll(found)

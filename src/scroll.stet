@@ -1,4 +1,6 @@
 // Finds text that the distant terminal already has in the wrong rows, and can move cheaply.
+part proofs/scroll
+
 import ./escapes { Margins }
 import ./screen { Cell, Screen }
 
@@ -12,18 +14,65 @@ const row_overhead = 4
 // How many of the likeliest distances are looked at closely.
 const most_distances = 3
 
+// The work that's left in a row: a little for going there, and one for each stale cell of text.
+pub spec fn work_in_row(row: [Cell], goal: [Cell]) -> Int {
+  claim result >= 0
+
+  stale_text =
+    range_list(0, goal.size).count(at => row.get(at) != goal[at] and not goal[at].is_blank())
+  if row == goal { 0 } else { row_overhead + stale_text }
+}
+
+pub spec fn work_left(shown: Screen, wanted: Screen) -> Int {
+  require shown.size == wanted.size
+  claim result >= 0
+
+  range_list(0, wanted.size.rows).sum(row => work_in_row(shown.row(row), wanted.row(row)))
+}
+
+// What a terminal has in a row after this scroll.
+pub spec fn Scroll.row_after(self, shown: Screen, row: Int) -> [Cell] {
+  require 0 <= row < shown.size.rows, @margins.bottom < shown.size.rows
+  claim result.size == shown.size.columns
+
+  if not (@margins.top <= row <= @margins.bottom) { return shown.row(row) }
+  if @margins.top <= row + @lines <= @margins.bottom { return shown.row(row + @lines) }
+  blank_row(shown.size.columns)
+}
+
+spec fn blank_row(columns: Int) -> [Cell] { range_list(0, columns).map(_ => Cell {}) }
+
+// Says whether the scroll is on the screen, and leaves less work than there was.
+pub spec fn Scroll.helps(self, shown: Screen, wanted: Screen) -> Bool {
+  require shown.size == wanted.size
+
+  @margins.top <= @margins.bottom < shown.size.rows
+    and range_list(0, wanted.size.rows)
+        .sum(row => work_in_row(@row_after(shown, row), wanted.row(row)))
+      < work_left(shown, wanted)
+}
+
 // Returns the scroll that saves the most bytes, among those that include `row`.
 //
 // A scroll never puts wrong text on the screen. Nor does it push out text that's right where it is,
 // or a busy log could keep wiping out a note beside it. But in a long jump some characters always
 // match by chance, so `may_blank` lets it lose those in the rows that it leaves blank.
 pub fn find(shown: Screen, wanted: Screen, row: Size, may_blank: Bool) -> Scroll? {
+  proved require shown.size == wanted.size
+  claim if result is some(scroll) { scroll.helps(shown, wanted) }
+
   var best: Scroll? = none, best_saving = 0
   for lines in likely_distances(shown, wanted) {
+    invariant best_saving >= 0 and if best is some(scroll) { scroll.helps(shown, wanted) }
+
     outcomes = List.filled_by(wanted.size.rows, each_row => outcome(shown, wanted, each_row, lines))
+    prove are_right(outcomes, shown, wanted, lines)
     for run in fitting_runs(outcomes) {
+      invariant best_saving >= 0 and if best is some(scroll) { scroll.helps(shown, wanted) }
+
       scroll = harmless_part(run, lines, outcomes, may_blank) else continue
       saving = scroll.saving(outcomes)
+      proof saving_is_real(scroll, outcomes, shown, wanted)
       if scroll.margins.has(row) and saving > best_saving { (best, best_saving) = (scroll, saving) }
     }
   }
@@ -61,6 +110,9 @@ data Change { bytes_saved: Int, loses_right_text: Bool }
 
 // `moved` is none if there's no such other row, or it has text that doesn't belong in this one.
 fn outcome(shown: Screen, wanted: Screen, row: Size, lines: Int) -> Outcome {
+  proved require shown.size == wanted.size and row < wanted.size.rows
+  claim result.is_right(shown, wanted, row, lines)
+
   before = shown.row(row)
   goal = wanted.row(row)
   blanked = change(before, List.filled(goal.size, Cell {}), goal)
@@ -75,6 +127,8 @@ fn outcome(shown: Screen, wanted: Screen, row: Size, lines: Int) -> Outcome {
 }
 
 fn change(before: [Cell], after: [Cell], goal: [Cell]) -> Change {
+  claim result.bytes_saved == work_in_row(before, goal) - work_in_row(after, goal)
+
   // A colored blank counts as text here, since it may be a lamp or a gauge.
   var loses_right_text = false
   for column, cell in goal {
@@ -88,8 +142,14 @@ fn change(before: [Cell], after: [Cell], goal: [Cell]) -> Change {
 
 // A rough count of bytes. Blanks are left out, since erasing costs little.
 fn repair_cost(row: [Cell], goal: [Cell]) -> Int {
+  claim result == work_in_row(row, goal)
+
   var cost = if row == goal { 0 } else { row_overhead }
   for column, cell in goal {
+    invariant cost
+      == (if row == goal { 0 } else { row_overhead })
+        + range_list(0, column).count(at => row.get(at) != goal[at] and not goal[at].is_blank())
+
     if row[column] != cell and not cell.is_blank() { cost += 1 }
   }
 
@@ -115,6 +175,8 @@ fn fitting_runs(outcomes: [Outcome]) -> List<Run> {
 
 // Returns the scroll that fills the most of the run without doing harm.
 fn harmless_part(run: Run, lines: Int, outcomes: [Outcome], may_blank: Bool) -> Scroll? {
+  claim if result is some(scroll) { scroll.lines == lines }
+
   for dropped in 0..=run.last - run.first {
     margins = if lines > 0 {
       Margins { top: run.first + dropped, bottom: run.last + lines }
@@ -140,8 +202,19 @@ fn Scroll.is_harmless(self, outcomes: [Outcome], may_blank: Bool) -> Bool {
 }
 
 fn Scroll.saving(self, outcomes: [Outcome]) -> Int {
+  claim every row in @margins.top..=@margins.bottom {
+    row < outcomes.size and (@blanks(row) or outcomes[row].moved is not none)
+  }
+
+  claim result < range_list(@margins.top, @margins.bottom + 1).sum(row => @saved_at(row, outcomes))
+
   var saving = -scroll_overhead - @lines.abs()
-  for row in @margins.top..=@margins.bottom { saving += @change_at(row, outcomes).bytes_saved }
+  for row in @margins.top..=@margins.bottom {
+    invariant saving < range_list(@margins.top, row).sum(done => @saved_at(done, outcomes))
+
+    saving += @change_at(row, outcomes).bytes_saved
+  }
+
   saving
 }
 
