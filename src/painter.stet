@@ -1,8 +1,11 @@
 // Decides what to send next. It keeps only the newest wanted screen, so stale frames are skipped.
+part proofs/painter
+
 import ./distant { Distant }
+import ./escapes { Cursor }
 import ./modes
 import ./region { Region }
-import ./screen { Dimensions, Screen }
+import ./screen { Cell, Dimensions, Screen }
 import ./scroll
 import ./stroke
 import ./sweep { Sweep }
@@ -87,6 +90,25 @@ pub fn Painter.want(edit self, take wanted: Screen, is_after_resize: Bool = fals
   @wanted = wanted
 }
 
+// How far the distant screen is from the wanted one. Each part matters more than those after it.
+// The stale cells can't come first, since a scroll may blank more of them than it puts right.
+spec fn Painter.backlog(self) -> (Int, Int, Int) {
+  is_cursor_astray = @wanted.cursor is some(place)
+    and @distant.cursor != Cursor { row: place.row, column: place.column }
+  loose_ends = Int(@distant.screen.modes != @wanted.modes)
+    + Int(is_cursor_astray)
+    + Int(not @distant.output.is_empty())
+  (
+    scroll.work_left(@distant.screen, @wanted),
+    stale_cells(@distant.screen.cells, @wanted.cells),
+    loose_ends,
+  )
+}
+
+spec fn stale_cells(shown: [Cell], wanted: [Cell]) -> Int {
+  range_list(0, wanted.size).count(at => shown.get(at) != wanted[at])
+}
+
 // Returns the next few bytes to send, or none if the distant screen is up to date. They all have
 // to be sent, so call this only when the link is ready for more.
 pub fn Painter.next(edit self) -> Text? {
@@ -99,6 +121,10 @@ pub fn Painter.next(edit self) -> Text? {
   }
 
   claim @wanted == old @wanted
+
+  // Whatever it sends brings the screens nearer together, and none of it is kept back.
+  claim if result is not none { @backlog() < old @backlog() }
+  claim @distant.output.is_empty()
 
   if @distant.screen.cells != @wanted.cells { return @take_turn() }
 
@@ -117,6 +143,9 @@ pub fn Painter.finish(edit self) -> Text {
 }
 
 fn Painter.take_turn(edit self) -> Text {
+  proved require @distant.screen.cells != @wanted.cells
+  claim @backlog() < old @backlog()
+
   // Typing depends on the modes, so they count as part of the cursor's line.
   are_modes_stale = @distant.screen.modes != @wanted.modes
   lane = @lanes.turns.choose(
@@ -137,11 +166,15 @@ fn Painter.take_turn(edit self) -> Text {
 
 // A turn that scrolls also paints, so that endless scrolling can't hold a sweep still.
 fn Painter.advance(edit self, lane: Lane) {
+  claim (@backlog().0, @backlog().1) < (old @backlog().0, old @backlog().1)
+
   @scroll_toward(@next_stale(lane) else panic("the lane that's chosen has a stale cell"))
+  spec scrolled = @distant.screen
   start = @next_stale(lane) else return
   edit sweep = @lanes.sweep(lane)
   limit = sweep.stretch_end(start, @wanted.size.columns)
   sweep.position = stroke.paint(edit @distant, @wanted, start, limit)
+  proof repairs_help(scrolled, @distant.screen, @wanted, start)
 }
 
 fn Painter.scroll_toward(edit self, stale: Size) {

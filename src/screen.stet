@@ -111,6 +111,9 @@ pub fn Screen.of(pane: tui.Pane) -> Screen {
 }
 
 pub fn Screen.row(self, row: Size) -> [Cell] {
+  require row < @size.rows
+  claim never panics
+
   @cells[row * @size.columns..(row + 1) * @size.columns]
 }
 

@@ -1,0 +1,47 @@
+// What follows from the painter's claims about a single turn, over any number of turns.
+part of painter
+
+// Once the program is quiet, the painter comes to rest, with nothing left to send.
+pub fn catch_up(edit painter: Painter) {
+  claim terminates
+  claim painter.wanted == old painter.wanted and painter.backlog() == (0, 0, 0)
+
+  loop {
+    invariant painter.wanted == old painter.wanted
+    decreases (painter.backlog().0, painter.backlog().1, painter.backlog().2)
+
+    if painter.next() is none { return }
+  }
+}
+
+proof fn repairs_help(before: Screen, after: Screen, wanted: Screen, repaired: Int) {
+  require before.size == wanted.size, after.size == wanted.size
+  require screen.spoils_nothing(before.cells, after.cells, wanted.cells)
+  require 0 <= repaired < wanted.cells.size
+  require before.cells[repaired] != wanted.cells[repaired],
+    after.cells[repaired] == wanted.cells[repaired]
+  claim scroll.work_left(after, wanted) <= scroll.work_left(before, wanted)
+  claim stale_cells(after.cells, wanted.cells) < stale_cells(before.cells, wanted.cells) by {
+    spec all = range_list(0, wanted.cells.size)
+    count_differs_at(
+      all,
+      repaired,
+      at => before.cells.get(at) != wanted.cells[at],
+      at => at != repaired and before.cells.get(at) != wanted.cells[at],
+    )
+    prove all.count(at => after.cells.get(at) != wanted.cells[at])
+      <= all.count(at => at != repaired and before.cells.get(at) != wanted.cells[at])
+  }
+
+  prove every row in 0..wanted.size.rows {
+    scroll.work_in_row(after.row(row), wanted.row(row))
+      <= scroll.work_in_row(before.row(row), wanted.row(row))
+  } by {
+    repairs_help_a_row(before.row(row), after.row(row), wanted.row(row))
+  }
+}
+
+proof fn repairs_help_a_row(before: [Cell], after: [Cell], goal: [Cell]) {
+  require screen.spoils_nothing(before, after, goal)
+  claim scroll.work_in_row(after, goal) <= scroll.work_in_row(before, goal)
+}
