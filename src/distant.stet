@@ -107,6 +107,8 @@ pub fn Distant.erase(edit self, place: Place, count: Size, background: tui.Color
 
 pub fn Distant.scroll(edit self, scroll: Scroll) {
   proved require scroll.margins.top <= scroll.margins.bottom < @screen.size.rows
+  proved require scroll.lines != 0
+  claim not @output.is_empty()
   claim every row in 0..@screen.size.rows { @screen.row(row) == scroll.row_after(old @screen, row) }
 
   Scroll { margins, lines } = scroll

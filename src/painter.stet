@@ -26,6 +26,8 @@ pub type Painter {
   claim @lanes.cursor_line.covered == cursor_line(@wanted)
   claim @lanes.urgent.covered == region.cover(@urgent_regions, @wanted.size)
   claim @lanes.everything.covered == List.filled(@wanted.cells.size, true)
+  claim @lanes.turns.cursor_line.head_start == 64 + 3 * @wanted.size.columns
+  claim @lanes.turns.urgent.head_start == 64 + 3 * @lanes.urgent.covered.count(is_in => is_in)
   claim every method { @urgent_regions == old @urgent_regions }
 
 type Lanes { turns: Turns, cursor_line: Sweep, urgent: Sweep, everything: Sweep }
@@ -79,6 +81,12 @@ pub fn Painter.want(edit self, take wanted: Screen, is_after_resize: Bool = fals
   proved require screen.can_be_painted(wanted.cells) and modes.are_in_order(wanted.modes)
   claim @wanted == old wanted
 
+  // A new frame sends no cell to the back of the line, unless it comes with a resize.
+  claim if not is_after_resize and @wanted.size == old @wanted.size {
+    @distant.screen == old @distant.screen
+      and every at in 0..@wanted.cells.size { @longest_wait(at) == old @longest_wait(at) }
+  }
+
   // After a resize, there's no telling what the distant terminal has done with its text, even
   // if it has come back to the same size.
   if is_after_resize or wanted.size != @wanted.size {
@@ -109,6 +117,17 @@ spec fn stale_cells(shown: [Cell], wanted: [Cell]) -> Int {
   range_list(0, wanted.size).count(at => shown.get(at) != wanted[at])
 }
 
+spec fn Painter.is_stale(self, at: Int) -> Bool {
+  @distant.screen.cells.get(at) != @wanted.cells.get(at)
+}
+
+// The most turns that can go by without repairing this cell. Each turn of `everything` comes at
+// least a cell nearer to it, and each of the turns between two of those uses up some head start.
+spec fn Painter.longest_wait(self, at: Int) -> Int {
+  @lanes.everything.distance(at) * (@lanes.turns.head_starts() + 1)
+    + @lanes.turns.head_starts_left()
+}
+
 // Returns the next few bytes to send, or none if the distant screen is up to date. They all have
 // to be sent, so call this only when the link is ready for more.
 pub fn Painter.next(edit self) -> Text? {
@@ -125,6 +144,11 @@ pub fn Painter.next(edit self) -> Text? {
   // Whatever it sends brings the screens nearer together, and none of it is kept back.
   claim if result is not none { @backlog() < old @backlog() }
   claim @distant.output.is_empty()
+
+  // Each turn either repairs a stale cell or shortens its wait, for every cell at once.
+  claim every at in 0..@wanted.cells.size {
+    if old @is_stale(at) and @is_stale(at) { @longest_wait(at) < old @longest_wait(at) }
+  }
 
   if @distant.screen.cells != @wanted.cells { return @take_turn() }
 
@@ -145,6 +169,9 @@ pub fn Painter.finish(edit self) -> Text {
 fn Painter.take_turn(edit self) -> Text {
   proved require @distant.screen.cells != @wanted.cells
   claim @backlog() < old @backlog()
+  claim every at in 0..@wanted.cells.size {
+    if @is_stale(at) and old @is_stale(at) { @longest_wait(at) < old @longest_wait(at) }
+  }
 
   // Typing depends on the modes, so they count as part of the cursor's line.
   are_modes_stale = @distant.screen.modes != @wanted.modes
@@ -167,6 +194,16 @@ fn Painter.take_turn(edit self) -> Text {
 // A turn that scrolls also paints, so that endless scrolling can't hold a sweep still.
 fn Painter.advance(edit self, lane: Lane) {
   claim (@backlog().0, @backlog().1) < (old @backlog().0, old @backlog().1)
+  claim not @distant.output.is_empty()
+  claim if lane is :everything {
+    every at in 0..@wanted.cells.size {
+      if @is_stale(at) {
+        @lanes.everything.distance(at) < old @lanes.everything.distance(at)
+      }
+    }
+  } else {
+    @lanes.everything == old @lanes.everything
+  }
 
   @scroll_toward(@next_stale(lane) else panic("the lane that's chosen has a stale cell"))
   spec scrolled = @distant.screen

@@ -11,7 +11,7 @@ pub type Sweep {
 pub fn Sweep.new(take covered: List<Bool>) -> Sweep { Sweep { covered } }
 
 // How far the sweep has to go to reach a cell.
-spec fn Sweep.distance(self, at: Int) -> Int {
+pub spec fn Sweep.distance(self, at: Int) -> Int {
   if at >= @position { at - @position } else { at + @covered.size - min(@position, @covered.size) }
 }
 

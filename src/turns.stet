@@ -39,6 +39,13 @@ pub fn Turns.new(line_cells: Size, urgent_cells: Size) -> Turns {
   }
 }
 
+// The bytes that the favored lanes may send before `everything` has a turn: at most, and from now.
+pub spec fn Turns.head_starts(self) -> Int { @cursor_line.head_start + @urgent.head_start }
+
+pub spec fn Turns.head_starts_left(self) -> Int {
+  max(@cursor_line.head_start - @cursor_line.used, 0) + max(@urgent.head_start - @urgent.used, 0)
+}
+
 pub fn Turns.choose(self, is_line_stale: Bool, is_urgent_stale: Bool) -> Lane {
   claim (result is :cursor_line) == (is_line_stale and @cursor_line.used < @cursor_line.head_start)
   claim if result is :urgent { is_urgent_stale }

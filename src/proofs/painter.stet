@@ -14,6 +14,32 @@ pub fn catch_up(edit painter: Painter) {
   }
 }
 
+// Gives the painter any frames at all, one before each turn, and returns how many turns leave the
+// cell `at` stale before one of them doesn't.
+pub fn turns_waited(edit painter: Painter, frames: [Screen], at: Size) -> Size {
+  proved require at < painter.wanted.cells.size
+  proved require every frame in frames {
+    frame.size == painter.wanted.size
+      and screen.can_be_painted(frame.cells)
+      and modes.are_in_order(frame.modes)
+  }
+
+  claim result < old painter.wanted.cells.size * (old painter.lanes.turns.head_starts() + 1)
+
+  spec first_wait = painter.longest_wait(at)
+  for waited, frame in frames {
+    invariant painter.wanted.size == old painter.wanted.size
+    invariant 0 <= painter.longest_wait(at) <= first_wait - waited
+
+    painter.want(frame)
+    if painter.distant.screen.cells[at] == frame.cells[at] { return waited }
+    _ = painter.next()
+    if painter.distant.screen.cells[at] == frame.cells[at] { return waited }
+  }
+
+  frames.size
+}
+
 proof fn repairs_help(before: Screen, after: Screen, wanted: Screen, repaired: Int) {
   require before.size == wanted.size, after.size == wanted.size
   require screen.spoils_nothing(before.cells, after.cells, wanted.cells)
