@@ -84,6 +84,8 @@ pub fn Painter.want(edit self, take wanted: Screen, is_after_resize: Bool = fals
   // A new frame sends no cell to the back of the line, unless it comes with a resize.
   claim if not is_after_resize and @wanted.size == old @wanted.size {
     @distant.screen == old @distant.screen
+      and @lanes.turns.cursor_line.used == old @lanes.turns.cursor_line.used
+      and @lanes.turns.urgent.used == old @lanes.turns.urgent.used
       and every at in 0..@wanted.cells.size { @longest_wait(at) == old @longest_wait(at) }
   }
 
@@ -128,6 +130,47 @@ spec fn Painter.longest_wait(self, at: Int) -> Int {
     + @lanes.turns.head_starts_left()
 }
 
+spec fn Painter.is_waiting_in(self, lane: Lane, at: Int) -> Bool {
+  (row, column) = (at / @wanted.size.columns, at % @wanted.size.columns)
+  @is_stale(at) and match lane {
+    :cursor_line => @wanted.cursor is some(place) and place.row == row
+    :urgent => region.is_marked(@urgent_regions, row + 1, column + 1)
+    :everything => true
+  }
+}
+
+// The first of the lanes that has something to send, and some of its head start left.
+spec fn Painter.lane_due(self) -> Lane {
+  (line, urgent) = (@lanes.turns.cursor_line, @lanes.turns.urgent)
+  is_line_stale = @distant.screen.modes != @wanted.modes
+    or any at in 0..@wanted.cells.size { @is_waiting_in(:cursor_line, at) }
+  is_urgent_stale = any at in 0..@wanted.cells.size { @is_waiting_in(:urgent, at) }
+  if is_line_stale and line.used < line.head_start { return :cursor_line }
+  if is_urgent_stale and urgent.used < urgent.head_start { return :urgent }
+  :everything
+}
+
+// Says whether a cell that was waiting in this lane has been repaired, or has had its row scrolled.
+spec fn Painter.has_served(self, earlier: Painter, lane: Lane) -> Bool {
+  any at in 0..@wanted.cells.size {
+    earlier.is_waiting_in(lane, at)
+      and (not @is_stale(at)
+        or any Distant.scroll(_, made) returned _ { made.margins.has(at / @wanted.size.columns) })
+  }
+}
+
+// Says whether the turn went to the lane that was due, and was charged to it.
+spec fn Painter.was_fair(self, earlier: Painter, sent: Str) -> Bool {
+  lane = earlier.lane_due()
+  are_modes_due = lane is :cursor_line and earlier.distant.screen.modes != @wanted.modes
+  @lanes.turns.is_charged(earlier.lanes.turns, lane, sent.size)
+    and if are_modes_due {
+      @distant.screen.modes == @wanted.modes
+    } else {
+      @has_served(earlier, lane)
+    }
+}
+
 // Returns the next few bytes to send, or none if the distant screen is up to date. They all have
 // to be sent, so call this only when the link is ready for more.
 pub fn Painter.next(edit self) -> Text? {
@@ -144,6 +187,13 @@ pub fn Painter.next(edit self) -> Text? {
   // Whatever it sends brings the screens nearer together, and none of it is kept back.
   claim if result is not none { @backlog() < old @backlog() }
   claim @distant.output.is_empty()
+
+  // The favored lanes go first, and have their head starts back once the text is up to date.
+  claim if old @distant.screen.cells == @wanted.cells {
+    @lanes.turns.head_starts_left() == @lanes.turns.head_starts()
+  } else {
+    result is some(sent) and @was_fair(old self, sent)
+  }
 
   // Each turn either repairs a stale cell or shortens its wait, for every cell at once.
   claim every at in 0..@wanted.cells.size {
@@ -169,6 +219,7 @@ pub fn Painter.finish(edit self) -> Text {
 fn Painter.take_turn(edit self) -> Text {
   proved require @distant.screen.cells != @wanted.cells
   claim @backlog() < old @backlog()
+  claim @was_fair(old self, result)
   claim every at in 0..@wanted.cells.size {
     if @is_stale(at) and old @is_stale(at) { @longest_wait(at) < old @longest_wait(at) }
   }
@@ -180,6 +231,7 @@ fn Painter.take_turn(edit self) -> Text {
     is_urgent_stale: @next_stale(:urgent) is not none,
   )
 
+  prove lane == @lane_due()
   if lane is :cursor_line and are_modes_stale {
     @distant.set_modes(@wanted.modes)
   } else {
@@ -195,6 +247,7 @@ fn Painter.take_turn(edit self) -> Text {
 fn Painter.advance(edit self, lane: Lane) {
   claim (@backlog().0, @backlog().1) < (old @backlog().0, old @backlog().1)
   claim not @distant.output.is_empty()
+  claim @has_served(old self, lane)
   claim if lane is :everything {
     every at in 0..@wanted.cells.size {
       if @is_stale(at) {
@@ -226,5 +279,10 @@ fn Painter.scroll_toward(edit self, stale: Size) {
 }
 
 fn Painter.next_stale(self, lane: Lane) -> Size? {
+  claim if result is some(at) { at < @wanted.cells.size and @is_waiting_in(lane, at) }
+  claim if result is none {
+    every at in 0..@wanted.cells.size { not @is_waiting_in(lane, at) }
+  }
+
   @lanes.sweep(lane).next_stale(@distant.screen.cells, @wanted.cells)
 }

@@ -59,16 +59,18 @@ pub spec fn Scroll.helps(self, shown: Screen, wanted: Screen) -> Bool {
 // match by chance, so `may_blank` lets it lose those in the rows that it leaves blank.
 pub fn find(shown: Screen, wanted: Screen, row: Size, may_blank: Bool) -> Scroll? {
   proved require shown.size == wanted.size
-  claim if result is some(scroll) { scroll.helps(shown, wanted) }
+  claim if result is some(scroll) { scroll.helps(shown, wanted) and scroll.margins.has(row) }
 
   var best: Scroll? = none, best_saving = 0
   for lines in likely_distances(shown, wanted) {
-    invariant best_saving >= 0 and if best is some(scroll) { scroll.helps(shown, wanted) }
+    invariant best_saving >= 0
+      and if best is some(scroll) { scroll.helps(shown, wanted) and scroll.margins.has(row) }
 
     outcomes = List.filled_by(wanted.size.rows, each_row => outcome(shown, wanted, each_row, lines))
     prove are_right(outcomes, shown, wanted, lines)
     for run in fitting_runs(outcomes) {
-      invariant best_saving >= 0 and if best is some(scroll) { scroll.helps(shown, wanted) }
+      invariant best_saving >= 0
+        and if best is some(scroll) { scroll.helps(shown, wanted) and scroll.margins.has(row) }
 
       scroll = harmless_part(run, lines, outcomes, may_blank) else continue
       saving = scroll.saving(outcomes)

@@ -60,7 +60,20 @@ pub fn Turns.choose(self, is_line_stale: Bool, is_urgent_stale: Bool) -> Lane {
   :everything
 }
 
+// Says whether a turn of this many bytes has been paid for. A favored lane pays from its own head
+// start, and `everything` gives each of them back two bytes for one.
+pub spec fn Turns.is_charged(self, earlier: Turns, lane: Lane, bytes: Int) -> Bool {
+  (line, urgent) = (earlier.cursor_line.used, earlier.urgent.used)
+  match lane {
+    :cursor_line => @cursor_line.used == line + bytes and @urgent.used == urgent
+    :urgent => @cursor_line.used == line and @urgent.used == urgent + bytes
+    :everything =>
+      @cursor_line.used == max(line - 2 * bytes, 0) and @urgent.used == max(urgent - 2 * bytes, 0)
+  }
+}
+
 pub fn Turns.charge(edit self, lane: Lane, bytes: Size) {
+  claim @is_charged(old self, lane, bytes)
   claim if lane is not :everything {
     @cursor_line.in_a_row
         == old @cursor_line.in_a_row + (if lane is :cursor_line { bytes } else { 0 })
