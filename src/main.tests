@@ -92,6 +92,28 @@ test "output, keys and updates can all be busy at once" {
   })
 }
 
+// A row of output, and then a pause. The pauses straddle the times that a frame is held for.
+data Burst { row: u8, is_marked: Bool, pause_ms: u8 }
+type Bursts = List<Burst> where it.size <= 12
+
+test "whenever the program pauses or exits, its last words arrive" (bursts: Bursts, exits: Bool) {
+  var steps = List<ScriptStep>(), output = ""
+  for number, burst in bursts {
+    // A marked frame is never closed, so only its time limit lets it through.
+    mark = if burst.is_marked { "\u{1b}[?2026h" } else { "" }
+    text = mark + page(number, burst.row % 24 + 1, burst.row % 24 + 1)
+    steps.append([:sleep(1ms * Int(burst.pause_ms)), :stdout(text)])
+    output.add(text)
+  }
+
+  if not exits { steps.push(:sleep(1h)) }
+  with_board(steps, () => {
+    process = start_command("--rate 1000 board")
+    expect process.wait_for_exit(6s) == if exits { 3 } else { none }
+    expect far_text(process) == text_after(output.bytes)
+  })
+}
+
 test "the program's questions are answered without using the link" {
   with_board([:stdout("{at(5, 7)}\u{1b}[6n"), :read_until("\u{1b}[5;7R"), :stdout("ok")], () => {
     result = run_command("board")

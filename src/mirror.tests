@@ -25,3 +25,15 @@ test "a program that never finishes a frame is still shown" {
   expect hold_after("a") == 30
   expect hold_after("\u{1b}[?2026h") == 150
 }
+
+test "a resize makes one frame that says so, even at the same size" {
+  var real = RealScreen.new(size)
+  start = Clock.monotonic()
+  resized = each(size, Dimensions { columns: 4, rows: 3 })
+  real.resize(resized, start)
+  expect real.take_frame(start + 1s) is some(frame)
+    and frame.is_after_resize
+    and frame.screen.size == resized
+  _ = real.absorb("a".bytes, start + 1s)
+  expect real.take_frame(start + 2s)?.is_after_resize == false
+}

@@ -33,6 +33,12 @@ pub fn run(running: Program, settings: Settings, resizes: sockets.SignalQueue) -
 }
 
 fn forward_keys(running: Program) {
+  // Each batch of keys is written as it was read, and before the next is read.
+  claim before Net.write(_, bytes) { last Stdin.read returned :ok(keys) and bytes == keys }
+  claim before Stdin.read(_) { Net.write.calls.size == Stdin.read.calls.size }
+  claim never uses Mirror
+  claim never uses Stdout
+
   while Stdin.read(4096) is :ok(keys) { running.type_in(keys) }
 }
 
@@ -58,6 +64,25 @@ fn send_screens(settings: Settings) {
 }
 
 fn send_until_closed(edit radio: Link, edit screens: Painter) {
+  // The painter gets every frame that's taken, and plans only when the link has room and there has
+  // been a look for a newer one.
+  claim before Painter.next(_) {
+    Link.wait_for_room returned _
+      and after Link.send(_, _) returned _ { Link.wait_for_room returned _ }
+      and after Link.wait_for_room(_) returned _ { Mirror.take_frame called }
+      and after Mirror.take_frame(_) returned some(frame) {
+        Painter.want(_, frame.screen, frame.is_after_resize) called
+      }
+  }
+
+  // All that the painter returns is sent, and it's the end only when there's nothing more to come.
+  claim after Painter.next(_) returned some(text) { fails or Link.send(_, text.bytes) returned _ }
+  claim before Painter.finish(_) {
+    last Painter.next returned none
+      and last Mirror.has_news returned false
+      and last Mirror.is_closed returned true
+  }
+
   loop {
     // Planning comes after the wait, so that it works from the newest frame.
     radio.wait_for_room()
