@@ -136,15 +136,7 @@ pub fn Distant.scroll(edit self, scroll: Scroll) {
     }
   }
 
-  start = margins.top * columns
-  for offset, cell in cells {
-    invariant @screen.size == shown.size and start + cells.size <= shown.cells.size
-    invariant @screen.cells
-      == shown.cells[..start] + cells[..offset] + shown.cells[start + offset..]
-
-    @screen.cells[start + offset] = cell
-  }
-
+  for offset, cell in cells { @screen.cells[margins.top * columns + offset] = cell }
   proof scroll.fills_its_rows(shown, @screen)
 }
 

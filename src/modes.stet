@@ -74,14 +74,5 @@ proof fn same_modes_make_the_same_list(a: [Mode], b: [Mode]) {
   require are_in_order(a), are_in_order(b)
   claim if a.all(mode => b.has(mode)) and b.all(mode => a.has(mode)) { a == b }
 
-  if a.all(mode => b.has(mode)) and b.all(mode => a.has(mode)) {
-    if a.size > 0 { prove b.has(a[0]) }
-    if b.size > 0 { prove a.has(b[0]) }
-    if a.size > 0 and b.size > 0 {
-      prove a[0] == b[0]
-      prove every i in 1..a.size { b[1..].has(a[i]) }
-      prove every i in 1..b.size { a[1..].has(b[i]) }
-      same_modes_make_the_same_list(a[1..], b[1..])
-    }
-  }
+  if a.size > 0 and b.size > 0 { same_modes_make_the_same_list(a[1..], b[1..]) }
 }

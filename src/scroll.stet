@@ -67,11 +67,7 @@ pub fn find(shown: Screen, wanted: Screen, row: Size, may_blank: Bool) -> Scroll
       and if best is some(scroll) { scroll.helps(shown, wanted) and scroll.margins.has(row) }
 
     outcomes = List.filled_by(wanted.size.rows, each_row => outcome(shown, wanted, each_row, lines))
-    prove are_right(outcomes, shown, wanted, lines)
     for run in fitting_runs(outcomes) {
-      invariant best_saving >= 0
-        and if best is some(scroll) { scroll.helps(shown, wanted) and scroll.margins.has(row) }
-
       scroll = harmless_part(run, lines, outcomes, may_blank) else continue
       saving = scroll.saving(outcomes)
       proof saving_is_real(scroll, outcomes, shown, wanted)
@@ -211,12 +207,7 @@ fn Scroll.saving(self, outcomes: [Outcome]) -> Int {
   claim result < range_list(@margins.top, @margins.bottom + 1).sum(row => @saved_at(row, outcomes))
 
   var saving = -scroll_overhead - @lines.abs()
-  for row in @margins.top..=@margins.bottom {
-    invariant saving < range_list(@margins.top, row).sum(done => @saved_at(done, outcomes))
-
-    saving += @change_at(row, outcomes).bytes_saved
-  }
-
+  for row in @margins.top..=@margins.bottom { saving += @change_at(row, outcomes).bytes_saved }
   saving
 }
 

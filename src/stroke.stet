@@ -29,15 +29,7 @@ pub fn paint(edit distant: Distant, wanted: Screen, start: Size, limit: Size) ->
   bytes_before = distant.output.size
   var at: Size = if wanted.cells[start].shape is :right_half { start - 1 } else { start }
   while at < limit {
-    invariant start - 1 <= at <= wanted.cells.size
-    invariant at < wanted.cells.size or at > start
     invariant if at < wanted.cells.size { wanted.cells[at].shape is not :right_half }
-    invariant if at < start { wanted.cells[at].shape is :left_half }
-    invariant distant.screen.size == wanted.size
-      and distant.screen.modes == old distant.screen.modes
-    invariant every done in start..at { distant.screen.cells[done] == wanted.cells[done] }
-    invariant spoils_nothing(old distant.screen.cells, distant.screen.cells, wanted.cells)
-    invariant if at <= start { distant.output.size == bytes_before }
     invariant distant.screen.cells == old distant.screen.cells or not distant.output.is_empty()
 
     spent = distant.output.size - bytes_before

@@ -7,7 +7,6 @@ pub fn catch_up(edit painter: Painter) {
   claim painter.wanted == old painter.wanted and painter.backlog() == (0, 0, 0)
 
   loop {
-    invariant painter.wanted == old painter.wanted
     decreases (painter.backlog().0, painter.backlog().1, painter.backlog().2)
 
     if painter.next() is none { return }
@@ -55,19 +54,10 @@ proof fn repairs_help(before: Screen, after: Screen, wanted: Screen, repaired: I
       at => before.cells.get(at) != wanted.cells[at],
       at => at != repaired and before.cells.get(at) != wanted.cells[at],
     )
-    prove all.count(at => after.cells.get(at) != wanted.cells[at])
-      <= all.count(at => at != repaired and before.cells.get(at) != wanted.cells[at])
   }
 
   prove every row in 0..wanted.size.rows {
     scroll.work_in_row(after.row(row), wanted.row(row))
       <= scroll.work_in_row(before.row(row), wanted.row(row))
-  } by {
-    repairs_help_a_row(before.row(row), after.row(row), wanted.row(row))
   }
-}
-
-proof fn repairs_help_a_row(before: [Cell], after: [Cell], goal: [Cell]) {
-  require screen.spoils_nothing(before, after, goal)
-  claim scroll.work_in_row(after, goal) <= scroll.work_in_row(before, goal)
 }

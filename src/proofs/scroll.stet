@@ -1,4 +1,4 @@
-// Why a scroll that's reckoned to save bytes really leaves less work.
+// Why a scroll that's reckoned to save bytes really leaves less work, and where its cells end up.
 part of scroll
 
 spec fn Outcome.is_right(self, shown: Screen, wanted: Screen, row: Int, lines: Int) -> Bool {
@@ -44,20 +44,13 @@ proof fn saving_is_real(scroll: Scroll, outcomes: [Outcome], shown: Screen, want
   spec end = scroll.margins.bottom + 1
   spec rows = wanted.size.rows
   if top < end {
-    prove end <= rows by { prove scroll.margins.bottom < outcomes.size }
     spec before = range_list(0, rows).map(row => work_in_row(shown.row(row), wanted.row(row)))
     spec after =
       range_list(0, rows).map(row => work_in_row(scroll.row_after(shown, row), wanted.row(row)))
     spec saved = range_list(top, end).map(row => scroll.saved_at(row, outcomes))
-    prove every row in 0..rows {
-      after[row] == before[row] - (if top <= row < end { saved[row - top] } else { 0 })
-    }
 
     part_falls(before, after, saved, top)
     prove before.sum() == work_left(shown, wanted)
-    prove after.sum()
-      == range_list(0, rows).sum(row => work_in_row(scroll.row_after(shown, row), wanted.row(row)))
-    prove saved.sum() == range_list(top, end).sum(row => scroll.saved_at(row, outcomes))
   }
 }
 
@@ -70,9 +63,7 @@ proof fn part_falls(before: [Int], after: [Int], falls: [Int], start: Int) {
 
   claim after.sum() == before.sum() - falls.sum()
 
-  if falls.size == 0 {
-    prove after == before
-  } else {
+  if falls.size > 0 {
     part_falls(before.with_item_at(start, after[start]), after, falls[1..], start + 1)
   }
 }
@@ -106,12 +97,6 @@ pub proof fn Scroll.fills_its_rows(self, shown: Screen, after: Screen) {
       + @rows_after(shown, @margins.bottom + 1)
       + shown.cells[(@margins.bottom + 1) * shown.size.columns..]
   claim every row in 0..shown.size.rows { after.row(row) == @row_after(shown, row) } by {
-    if row < @margins.top {
-      prove after.row(row) == shown.row(row)
-    } else if row > @margins.bottom {
-      prove after.row(row) == shown.row(row)
-    } else {
-      @has_each_row(shown, @margins.bottom + 1, row)
-    }
+    if @margins.top <= row <= @margins.bottom { @has_each_row(shown, @margins.bottom + 1, row) }
   }
 }
