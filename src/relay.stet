@@ -68,6 +68,7 @@ fn send_until_closed(edit radio: Link, edit screens: Painter) {
   // been a look for a newer one.
   claim before Painter.next(_) {
     Link.wait_for_room returned _
+      and after Painter.next(_) returned some(text) { Link.send(_, text.bytes) returned _ }
       and after Link.send(_, _) returned _ { Link.wait_for_room returned _ }
       and after Link.wait_for_room(_) returned _ { Mirror.take_frame called }
       and after Mirror.take_frame(_) returned some(frame) {
@@ -77,6 +78,7 @@ fn send_until_closed(edit radio: Link, edit screens: Painter) {
 
   // All that the painter returns is sent, and it's the end only when there's nothing more to come.
   claim after Painter.next(_) returned some(text) { fails or Link.send(_, text.bytes) returned _ }
+  claim if succeeds { Painter.finish called }
   claim before Painter.finish(_) {
     last Painter.next returned none
       and last Mirror.has_news returned false
