@@ -41,3 +41,12 @@ test "the usual modes come back at the end" {
   _ = rig.far.push(rig.painter.finish().bytes)
   expect of(rig.far, rig.far.frame(0).cursor is not none) == usual
 }
+
+test "modes that were left by a run whose link failed don't carry over" {
+  var rig = Rig.new()
+  rig.print("\u{1b}[?1;1003;1006h\u{1b}[?25l")
+  _ = rig.settle()
+  rig.restart()
+  rig.print("$ ")
+  _ = rig.settle()
+}

@@ -33,6 +33,12 @@ pub fn Rig.resize(edit self, columns: Length, rows: Length) {
   @painter.want(Screen.of(@near), is_after_resize: true)
 }
 
+// Starts a new program and a new painter, and leaves the distant terminal as it is.
+pub fn Rig.restart(edit self) {
+  @near = tui.Pane.new(@near.columns, @near.rows, 0)
+  @painter = Painter.new(Screen.of(@near).size, [])
+}
+
 // Sends the painter's next bytes, and returns them.
 pub fn Rig.step(edit self) -> Text? {
   bytes = try @painter.next()
