@@ -184,3 +184,28 @@ test "whatever a program does, the screens end up identical" (
 
   _ = rig.settle()
 }
+
+data Setting { mode: modes.Mode, is_on: Bool }
+
+test "wherever an earlier run was cut off, the next one's screens end up identical" (
+  settings: List<Setting>,
+  prints: List<Print>,
+  bytes_lost: u8,
+) {
+  var earlier = Rig.new(24, 7), rig = Rig.new(24, 7), sent = ""
+  for Setting { mode, is_on } in settings {
+    earlier.print("\u{1b}[?{mode.number}{if is_on { "h" } else { "l" }}")
+  }
+
+  for print in prints {
+    earlier.print(print.text)
+    sent.add(earlier.settle())
+  }
+
+  _ = rig.far.push(sent.bytes[..max(sent.size - bytes_lost, 0)])
+  rig.restart()
+  for row in 1..=9 {
+    rig.print("\r\n{noise(row, 20)}")
+    _ = rig.settle()
+  }
+}
