@@ -26,5 +26,5 @@
 - **The program's terminal** is an xterm-256color. The relay answers its queries without using the link. If it leaves thousands of answers unread, later ones are dropped.
 - **Pace.** A busy link runs at about 98% of the rate, which can be from 1 to 1,000,000. Set it no higher than the radio really carries, or stale bytes will queue up beyond the relay.
 - **Size.** A screen has at most 1,000 columns and 1,000 rows. It follows the terminal's size unless `--size` is given, and any resize repaints it. An urgent region has to start on the screen, and what's beyond the edge is ignored.
-- **Starting and ending.** The distant screen is cleared at the start. At the end its text stays, and its modes are reset. Those bytes count toward the budget too.
+- **Starting and ending.** At the start the distant screen is cleared, and its modes are reset. At the end its text stays, and its modes are reset again. Those bytes count toward the budget too.
 - **Stopping.** Ctrl-C is a key like any other, and goes to the program. The end of standard input stops nothing. If the link fails, or the relay gets SIGTERM, SIGINT, SIGHUP or SIGQUIT, the program gets SIGHUP, and is killed 2 seconds later. After a signal, resetting the distant terminal is given 5 seconds.

@@ -22,7 +22,8 @@ pub type Distant {
   claim every method except [set_modes, release] { @screen.modes == old @screen.modes }
 
 pub fn Distant.new(size: Dimensions) -> Distant {
-  var distant = Distant { screen: Screen.new(size), margins: all_rows(size) }
+  // A run whose link failed will have left its modes on.
+  var distant = Distant { screen: Screen.new(size), margins: all_rows(size), output: modes.reset() }
   distant.start_over(size)
   distant
 }

@@ -63,6 +63,9 @@ pub fn switch(from: [Mode], to: [Mode]) -> Text {
     + sequence(to.filter(mode => not from.has(mode)), "h")
 }
 
+// Returns the sequences that set the usual modes, whichever are on now.
+pub fn reset() -> Text { switch(Mode.all.filter(mode => not usual.has(mode)), usual) }
+
 fn sequence(modes: [Mode], letter: Str) -> Text {
   claim result.is_empty() == modes.is_empty()
 
