@@ -101,5 +101,11 @@ with Session("trap '' HUP; cat <&2 & echo bye") as session:
     session.expect(b"bye")
     session.expect_end(0)
 
+# A program may give up its standard streams, and then draw on /dev/tty, as dialog and fzf do.
+with Session("exec <&- >&- 2>&-; sleep 0.2; exec <>/dev/tty; echo back >&0; read line") as session:
+    session.expect(b"back")
+    os.write(session.master, b"\r")
+    session.expect_end(0)
+
 missing = subprocess.run([RELAY, "no-such-program"], capture_output=True)
 assert (missing.returncode, missing.stdout) == (127, b""), missing
