@@ -2,6 +2,7 @@
 """Runs the relay on a real terminal, and checks its modes, its size and how it ends."""
 import fcntl
 import os
+import random
 import signal
 import struct
 import subprocess
@@ -106,6 +107,21 @@ with Session("exec <&- >&- 2>&-; sleep 0.2; exec <>/dev/tty; echo back >&0; read
     session.expect(b"back")
     os.write(session.master, b"\r")
     session.expect_end(0)
+
+# However often it does so, and whenever the keys come, it's heard and isn't held up.
+for seed in range(6):
+    rng = random.Random(seed)
+    script, words = "exec 2>&-; ", "AAAA BBBB CCCC DDDD".split()
+    for word in words:
+        script += rng.choice(["", "exec <&- >&-; "]) + f"sleep {rng.choice([0, 0.01, 0.1])}; "
+        script += f"exec <>/dev/tty >&0; read line; seq {rng.choice([1, 50000])}; echo $line | tr a-z A-Z; "
+    with Session(script + "read line", "--rate", "100000") as session:
+        session.expect(b"\x1b[J")
+        for word in words:
+            os.write(session.master, word.lower().encode() + b"\r")
+            session.expect(word.encode())
+        os.write(session.master, b"\r")
+        session.expect_end(0)
 
 missing = subprocess.run([RELAY, "no-such-program"], capture_output=True)
 assert (missing.returncode, missing.stdout) == (127, b""), missing
