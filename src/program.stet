@@ -19,6 +19,9 @@ const most_left_over = 256 << 10
 // many batches. Waiting for it instead would stop its output, and so the program itself.
 const most_unread_answers = 4096
 
+// While nobody has the terminal open, reads of it fail at once, so it's tried again this often.
+const reopen_interval = 20ms
+
 pub type Program { child: exec.Child, terminal: net.ConnId }
 
 pub fn Program.start(name: cli.Setting, arguments: [Text], size: Dimensions) -> Program {
@@ -81,10 +84,14 @@ pub fn Program.resize(self, size: Dimensions) {
   _ = Exec.resize(@terminal, size.rows, size.columns)
 }
 
-// Runs until it's canceled, since a program may close its terminal and go on.
+// Runs until it's canceled, since a program may close its terminal, and open it again as /dev/tty.
 fn Program.absorb_output(self, answer: fn(take Text)) {
   var output = List<u8>()
-  while Net.read(@terminal, edit output, 4096) is :ok(_) {
+  loop {
+    if Net.read(@terminal, edit output, 4096) is not :ok(_) {
+      if tasks.sleep(reopen_interval) is not :woke { return }
+    }
+
     // Keys get their turn between two pieces.
     for piece in output.chunks(Mirror.piece_bytes()) {
       answers = Mirror.absorb(piece, Clock.monotonic())
@@ -94,8 +101,6 @@ fn Program.absorb_output(self, answer: fn(take Text)) {
 
     output.clear()
   }
-
-  _ = tasks.sleep(forever)
 }
 
 fn Program.absorb_left_over(self) {
