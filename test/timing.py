@@ -12,6 +12,7 @@ import time
 from harness import RELAY, contents, wait_for
 
 SO_TIMESTAMP = 29
+LONGEST_UPDATE = 150
 
 # Fills the screen with new text, or clears it, as fast as it can, and notes when each key arrives.
 FLOOD = r"""
@@ -99,6 +100,14 @@ def check_stalled_link_loses_nothing():
     assert b"finished" in sent and len(sent) < 300, sent
 
 
+def check_stall_queues_little():
+    """Unlike full_pipe(), this link has room for minutes of frames when it stops."""
+    with relay("--rate", "1000", sys.executable, "-c", FLOOD, stdout=subprocess.PIPE) as process:
+        time.sleep(3)
+        queued = len(process.stdout.read(65536))
+    assert queued <= 1000 + LONGEST_UPDATE, queued
+
+
 check_budget(300)
 check_budget(9600)
 check_keys("slow link", subprocess.DEVNULL, "--rate", "30")
@@ -106,3 +115,4 @@ check_keys("stalled link", full_pipe()[1])
 check_keys("largest screen", subprocess.DEVNULL, "--size", "1000x1000", "--rate", "1000000")
 check_keys("costly output", subprocess.DEVNULL, "--size", "1000x1000", flood="clears")
 check_stalled_link_loses_nothing()
+check_stall_queues_little()
