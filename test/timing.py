@@ -1,12 +1,14 @@
 #!/usr/bin/env python3
 """Checks the budget, the keys and the program's speed against the real clock."""
 import contextlib
+import fcntl
 import os
 import socket
 import statistics
 import struct
 import subprocess
 import sys
+import termios
 import time
 
 from harness import RELAY, contents, wait_for
@@ -100,12 +102,24 @@ def check_stalled_link_loses_nothing():
     assert b"finished" in sent and len(sent) < 300, sent
 
 
-def check_stall_queues_little():
-    """Unlike full_pipe(), this link has room for minutes of frames when it stops."""
-    with relay("--rate", "1000", sys.executable, "-c", FLOOD, stdout=subprocess.PIPE) as process:
-        time.sleep(3)
-        queued = len(process.stdout.read(65536))
-    assert queued <= 1000 + LONGEST_UPDATE, queued
+def check_little_is_queued(kind, pace):
+    """Unlike full_pipe(), this link has room for minutes of frames. It's read at `pace` bytes a
+    second, which is below the rate, and then closed with some still unread."""
+    reader, writer = os.pipe() if kind == "pipe" else [end.detach() for end in socket.socketpair()]
+    os.set_blocking(reader, False)
+    with relay("--rate", "1000", sys.executable, "-c", FLOOD, stdout=writer, stderr=subprocess.DEVNULL) as process:
+        os.close(writer)
+        taken, started = 0, time.monotonic()
+        # With a reader, it runs until the relay has had to start again after a pause.
+        while time.monotonic() - started < 3 or (pace and taken < 1500):
+            assert time.monotonic() - started < 30, f"the {kind} went idle"
+            time.sleep(0.02)
+            with contextlib.suppress(BlockingIOError):
+                taken += len(os.read(reader, pace // 50))
+            [queued] = struct.unpack("i", fcntl.ioctl(reader, termios.FIONREAD, bytes(4)))
+            assert queued <= 1000 + LONGEST_UPDATE, f"{queued} bytes in a {kind} that's read at {pace}"
+        os.close(reader)
+        assert process.wait(30) == 125
 
 
 check_budget(300)
@@ -115,4 +129,6 @@ check_keys("stalled link", full_pipe()[1])
 check_keys("largest screen", subprocess.DEVNULL, "--size", "1000x1000", "--rate", "1000000")
 check_keys("costly output", subprocess.DEVNULL, "--size", "1000x1000", flood="clears")
 check_stalled_link_loses_nothing()
-check_stall_queues_little()
+for kind in ("pipe", "socket"):
+    for pace in (0, 500):
+        check_little_is_queued(kind, pace)
