@@ -5,6 +5,7 @@
 - **Who marks a region as urgent?** The operator does, on the command line, so the board needs no change.
 - **"Go first" and "never starves" conflict** when an urgent region never stops changing. It then goes first for a limited time, and after that shares the link.
 - **Is a quiet cell starved if scrolls keep blanking it?** A note or a colored patch beside a log is left alone. But text that's repeated in the row above looks like part of the log, as a timestamp does, so each scroll blanks its lowest copy, which then waits its turn like any stale cell. Beside a log that fills the link, that copy can be missing most of the time. We accept this, since refusing those scrolls slows ordinary logs.
+- **Can the radio stall behind a pseudo-terminal, as with ssh?** Linux doesn't say how much of one is unread, so the relay goes on until it's full. After a stall of 10 seconds a busy screen is 10 seconds behind, and stays nearly that far behind until it goes quiet. Curing that needs answers from the far end, which would cost bytes and share the keys' path.
 - **Can the radio lose or damage bytes?** We assume not, since a local stream stands in for it. Nothing is acknowledged or sent again.
 
 ## Rules that must always hold
@@ -13,7 +14,7 @@
 3. The cursor's line and the urgent regions are brought up to date first.
 4. A region that changes constantly never starves another.
 5. Keystrokes reach the program unchanged, and never wait behind screen updates.
-6. A slow or stalled link never slows the program, and stale frames never queue up for it.
+6. A slow or stalled link never slows the program, and stale frames never queue up for it beyond a second's worth, on a stream that can be watched (see Pace).
 
 ## Other rules that a user would notice
 - **Sharing.** The cursor's line and the urgent regions each have a head start of 64 bytes plus 3 for each of their cells. After that, each gets at most two bytes for every one spent on the screen as a whole. The head starts come back whenever the distant screen is up to date.
@@ -24,7 +25,7 @@
 - **Half-drawn frames.** A change is held until the program has paused for 3 ms, but for no more than 30 ms, or 150 ms inside a frame that it marked with synchronized output.
 - **"Identical"** covers the text, its colors, bold, dim, italic, underline, reverse and strike, the cursor, and the modes for arrow keys, pastes, focus and the mouse. Blinking text is steady. Bells, titles, links, the cursor's shape, the keypad's mode and scrollback aren't carried. The distant terminal has to agree with Unicode on how wide characters are. Parts of an emoji or a flag that a program writes apart, side by side in one style, are read as one character, which can shift the rest of that row.
 - **The program's terminal** is an xterm-256color. The relay answers its queries without using the link. If it leaves thousands of answers unread, later ones are dropped.
-- **Pace.** A busy link runs at about 98% of the rate, which can be from 1 to 1,000,000. Set it no higher than the radio really carries, or stale bytes will queue up beyond the relay.
+- **Pace.** A busy link runs at about 98% of the rate, which can be from 1 to 1,000,000. Planning waits while a pipe, a socket or a serial line holds more than a second's worth, so a pipe has to be read while the relay runs. What's in a pseudo-terminal, or has left this machine's stream for a modem or a TCP peer, can't be seen. So set the rate no higher than the radio really carries.
 - **Size.** A screen has at most 1,000 columns and 1,000 rows. It follows the terminal's size unless `--size` is given, and any resize repaints it. An urgent region has to start on the screen, and what's beyond the edge is ignored.
 - **Starting and ending.** At the start the distant screen is cleared, and its modes are reset. At the end its text stays, and its modes are reset again. Those bytes count toward the budget too.
 - **Stopping.** Ctrl-C is a key like any other, and goes to the program. The end of standard input stops nothing. If the link fails, or the relay gets SIGTERM, SIGINT, SIGHUP or SIGQUIT, the program gets SIGHUP, and is killed 2 seconds later. After a signal, resetting the distant terminal is given 5 seconds.

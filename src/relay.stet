@@ -4,6 +4,7 @@ import sockets
 import tasks
 import ./link { Link }
 import ./mirror { Mirror, RealScreen }
+import ./outlet { Outlet }
 import ./pacer { Rate }
 import ./painter { Painter }
 import ./program { Program }
@@ -57,13 +58,14 @@ fn send_screens(settings: Settings) {
   }
 
   var radio = Link.new(settings.rate), screens = Painter.new(settings.size, settings.urgent_regions)
-  send_until_closed(edit radio, edit screens) catch :interrupted {
+  var output = Outlet.new(settings.rate)
+  send_until_closed(edit radio, edit output, edit screens) catch :interrupted {
     as_cleanup(() => radio.send(screens.finish().bytes))
     fail link.LinkError.interrupted
   }
 }
 
-fn send_until_closed(edit radio: Link, edit screens: Painter) {
+fn send_until_closed(edit radio: Link, edit output: Outlet, edit screens: Painter) {
   // The painter gets every frame that's taken, and plans only when the link has room and there has
   // been a look for a newer one.
   claim before Painter.next(_) {
@@ -76,6 +78,12 @@ fn send_until_closed(edit radio: Link, edit screens: Painter) {
       }
   }
 
+  // Nor does it plan before the stream has passed on all but a second's worth of the updates.
+  claim before Painter.next(_) {
+    after Painter.next(_) returned some(text) { Outlet.count_sent(_, text.size) called }
+      and after Outlet.count_sent(_, _) returned _ { Outlet.wait_for_drain returned _ }
+  }
+
   // All that the painter returns is sent, and it's the end only when there's nothing more to come.
   claim after Painter.next(_) returned some(text) { fails or Link.send(_, text.bytes) returned _ }
   claim if succeeds { Painter.finish called }
@@ -86,7 +94,8 @@ fn send_until_closed(edit radio: Link, edit screens: Painter) {
   }
 
   loop {
-    // Planning comes after the wait, so that it works from the newest frame.
+    // Planning comes after the waits, so that it works from the newest frame.
+    output.wait_for_drain()
     radio.wait_for_room()
     if Mirror.take_frame(Clock.monotonic()) is some(frame) {
       screens.want(frame.screen, frame.is_after_resize)
@@ -94,6 +103,7 @@ fn send_until_closed(edit radio: Link, edit screens: Painter) {
 
     if screens.next() is some(bytes) {
       radio.send(bytes.bytes)
+      output.count_sent(bytes.size)
     } else if Mirror.has_news() {
       _ = tasks.sleep(mirror.settle_time)
     } else if Mirror.is_closed() {
