@@ -92,6 +92,30 @@ test "output, keys and updates can all be busy at once" {
   })
 }
 
+// Runs a board that writes `opening`, takes a while, draws the same five rows as ever and a count,
+// writes `closing` and pauses. The rows have to reach the far end, and then stay there.
+fn expect_steady(opening: Str, drawing: Duration, closing: Str, pause: Duration) {
+  still = page(0, 1, 5)
+  var steps: List<ScriptStep> = [:stdout(still), :sleep(3s)]
+  for frame in 0..(4s).ms() / (drawing + pause).ms() {
+    rest = still + page(frame, 6, 7) + closing
+    steps.append([:stdout(opening), :sleep(drawing), :stdout(rest), :sleep(pause)])
+  }
+
+  with_board(steps + [:sleep(1h)], () => {
+    process = start_command("board")
+    _ = tasks.sleep(3s)
+    for _ in 0..40 {
+      expect far_text(process).starts_with(text_after(still.bytes))
+      _ = tasks.sleep(100ms)
+    }
+  })
+}
+
+test "a board that marks its frames is never seen blank in the middle of one" {
+  expect_steady("\u{1b}[?2026h\u{1b}[2J", 20ms, "\u{1b}[?2026l", each(0ms, 50ms))
+}
+
 // A row of output, and then a pause. The pauses straddle the times that a frame is held for.
 data Burst { row: u8, is_marked: Bool, pause_ms: u8 }
 type Bursts = List<Burst> where it.size <= 12
