@@ -1,3 +1,5 @@
+import ./rig { noise }
+
 const size = Dimensions { columns: 10, rows: 2 }
 
 test "a frame is taken once, after the program pauses" {
@@ -36,4 +38,59 @@ test "a resize makes one frame that says so, even at the same size" {
     and frame.screen.size == resized
   _ = real.absorb("a".bytes, start + 1s)
   expect real.take_frame(start + 2s)?.is_after_resize == false
+}
+
+// One frame of a board. Its first write is cut in two at some byte, and the rest comes later.
+data Drawing { cut: u8, drawing_ms: u8, pause_ms: u8 } where drawing_ms < 150
+type Drawings = List<Drawing> where it.size <= 10
+
+// What's written in one millisecond, and the newest whole text after it.
+data Tick { writes: List<List<u8>> = [], whole: Text }
+
+const board_size = Dimensions { columns: 20, rows: 10 }
+
+fn timeline(opening: Str, closing: Str, drawings: Drawings) -> List<Tick> {
+  var whole = noise(99, 200)
+  var ticks: List<Tick> = [Tick { writes: [copy whole.bytes], whole }, Tick { whole }]
+  for number, drawing in drawings {
+    text = noise(number, 200)
+    start = concat([opening, text[..drawing.cut / 2]])
+    cut = drawing.cut % (opening.size + 1)
+    ticks[ticks.size - 1].writes.append([copy start[..cut], copy start[cut..]])
+    ticks.grow_by(drawing.drawing_ms, Tick { whole })
+    whole = text
+    edit last = ticks[ticks.size - 1]
+    last.writes.push(concat([text[drawing.cut / 2..], closing]))
+    last.whole = whole
+    ticks.grow_by(drawing.pause_ms, Tick { whole })
+  }
+
+  ticks.grow_by(500, Tick { whole })
+  ticks
+}
+
+// Asks for a frame at even intervals, as a busy link does. Each that's taken has to be whole, and
+// what the link then has can't have been out of date for long.
+fn expect_whole_frames(ticks: [Tick], interval: u8) {
+  var real = RealScreen.new(board_size), taken = ""
+  start = Clock.monotonic()
+  for ms, tick in ticks {
+    for output in tick.writes { _ = real.absorb(output, start + ms * 1ms) }
+    if ms % (Int(interval) + 1) != 0 { continue }
+    if real.take_frame(start + ms * 1ms) is some(frame) {
+      taken = frame.screen.cells.map(cell => "{cell.char}").join("")
+      expect ticks[..ms + 1].any(earlier => earlier.whole == taken)
+    }
+
+    expect ms < 200 or ticks[ms - 200..ms + 1].any(recent => recent.whole == taken)
+  }
+}
+
+test "however they're timed, marked frames are taken whole, and soon" (
+  drawings: Drawings,
+  interval: u8,
+  clears: Bool,
+) {
+  opening = "\u{1b}[?2026h\u{1b}[H" + if clears { "\u{1b}[2J" } else { "" }
+  expect_whole_frames(timeline(opening, "\u{1b}[?2026l", drawings), interval)
 }
