@@ -2,6 +2,7 @@
 import tasks
 import extra/tui
 import ./modes
+import ./openings { Openings }
 import ./screen { Dimensions, Screen }
 
 // A program is taken to have finished a frame once it has been silent for this long.
@@ -11,6 +12,9 @@ pub const settle_time = 3ms
 // frames, with synchronized output, gets longer to finish one.
 const longest_hold = 30ms
 const longest_marked_hold = 150ms
+
+// Reading the whole screen takes time, so a fast program has only some of its frames kept.
+const keep_interval = 30ms
 
 pub const changed = tasks.Notify.new()
 
@@ -24,7 +28,8 @@ pub shared port Mirror = RealScreen {
   take_frame,
 }
 
-// When the first and the last of the changes that haven't been taken were made.
+// When the changes that haven't been taken began, or the frame that's under way if that was later,
+// and when the last of them was made.
 data News { first: MonotonicTime, last: MonotonicTime }
 
 pub type Frame { pub readonly screen: Screen, pub readonly is_after_resize: Bool }
@@ -32,7 +37,11 @@ pub type Frame { pub readonly screen: Screen, pub readonly is_after_resize: Bool
 
 pub type RealScreen {
   pane: tui.Pane,
+  openings: Openings = Openings.new(),
   news: News? = none,
+  // The screen from just before a recent frame was opened, until it's taken or overtaken.
+  kept: Frame? = none,
+  kept_at: MonotonicTime? = none,
   was_resized: Bool = false,
   has_ended: Bool = false,
 }
@@ -48,13 +57,37 @@ pub fn RealScreen.piece_bytes(self) -> Size { 4_000_000.ceil_div(@pane.columns *
 // Returns the answers to any questions that the program asked its terminal. They're answered here,
 // since a round trip over the link would be slow, and would describe a stale screen.
 pub fn RealScreen.absorb(edit self, output: [u8], now: MonotonicTime) -> Text {
-  @note_change(now)
+  var answers = "", start = 0
+  for at in @openings.find(output) {
+    answers.add(@draw(output[start..at], now))
+    start = at
+    if not @pane.is_updating() { @open_frame(now) }
+  }
+
+  answers + @draw(output[start..], now)
+}
+
+fn RealScreen.draw(edit self, output: [u8], now: MonotonicTime) -> Text {
+  if not output.is_empty() { @note_change(now) }
   @pane.push(output)
+}
+
+// A busy program may be in the middle of a frame whenever the link has room, so its screen is kept
+// while it's still whole.
+fn RealScreen.open_frame(edit self, now: MonotonicTime) {
+  is_too_soon = @kept_at is some(then) and now - then < keep_interval
+  if @has_news() and not is_too_soon {
+    @kept = @frame()
+    @kept_at = now
+  }
+
+  @news = News { first: now, last: now }
 }
 
 pub fn RealScreen.resize(edit self, size: Dimensions, now: MonotonicTime) {
   @note_change(now)
   @was_resized = true
+  @kept = none
   @pane.resize(size.columns, size.rows)
 }
 
@@ -67,12 +100,22 @@ pub fn RealScreen.close(edit self) {
 pub fn RealScreen.has_news(self) -> Bool { @news is not none }
 pub fn RealScreen.is_closed(self) -> Bool { @has_ended }
 
-// Returns the screen if it has changed, unless the program seems to be in the middle of drawing it.
+// Returns the screen if it has changed. If the program seems to be in the middle of drawing it,
+// there may be an earlier one instead.
 pub fn RealScreen.take_frame(edit self, now: MonotonicTime) -> Frame? {
   news = try @news
-  if not is_due(news, @pane.is_updating(), now) { return none }
-  @news = none
-  Frame { screen: Screen.of(@pane), is_after_resize: replace(edit @was_resized, false) }
+  if is_due(news, @pane.is_updating(), now) {
+    @news = none
+    @kept = @frame()
+  }
+
+  frame = try @kept.take()
+  @was_resized = false
+  frame
+}
+
+fn RealScreen.frame(self) -> Frame {
+  Frame { screen: Screen.of(@pane), is_after_resize: @was_resized }
 }
 
 fn is_due(news: News, is_inside_frame: Bool, now: MonotonicTime) -> Bool {
