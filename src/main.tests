@@ -116,6 +116,10 @@ test "a board that marks its frames is never seen blank in the middle of one" {
   expect_steady("\u{1b}[?2026h\u{1b}[2J", 20ms, "\u{1b}[?2026l", each(0ms, 50ms))
 }
 
+test "a board that's redrawn by `clear; report` isn't wiped while the report starts" {
+  expect_steady("\u{1b}[H\u{1b}[2J\u{1b}[3J", each(20ms, 300ms), "", each(0ms, 700ms))
+}
+
 // A row of output, and then a pause. The pauses straddle the times that a frame is held for.
 data Burst { row: u8, is_marked: Bool, pause_ms: u8 }
 type Bursts = List<Burst> where it.size <= 12
