@@ -94,3 +94,12 @@ test "however they're timed, marked frames are taken whole, and soon" (
   opening = "\u{1b}[?2026h\u{1b}[H" + if clears { "\u{1b}[2J" } else { "" }
   expect_whole_frames(timeline(opening, "\u{1b}[?2026l", drawings), interval)
 }
+
+test "however it's timed, a screen that's cleared and filled again is taken whole, and soon" (
+  drawings: Drawings,
+  interval: u8,
+) {
+  opening =
+    each("\u{1b}[H\u{1b}[2J\u{1b}[3J", "\u{1b}[2J\u{1b}[1;1H", "\u{1b}[H\u{1b}[J", "\u{1b}c")
+  expect_whole_frames(timeline(opening, "", drawings), interval)
+}
