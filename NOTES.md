@@ -20,9 +20,9 @@
 - **Sharing.** The cursor's line and the urgent regions each have a head start of 64 bytes plus 3 for each of their cells. After that, each gets at most two bytes for every one spent on the screen as a whole. The head starts come back whenever the distant screen is up to date.
 - **Order.** Within each of those three, stale cells are visited in reading order, round and round. On a screen where everything is busy, a change outside the favored parts can wait a whole round.
 - **Echo.** Updates go in pieces of about 20 to 60 bytes, which end between words where they can. An echo waits for the piece that's under way.
-- **Keys** never wait for the link. They do share a thread with the planning of updates, which delays them by about a millisecond at 80x24, and up to a tenth of a second at the largest size.
+- **Keys** never wait for the link. They do share a thread with the planning of updates, which delays them by about a millisecond at 80x24, and up to a tenth of a second or so at the largest size.
 - **The cursor** is put in its place only once the text is up to date, so on a full link it's wherever text is being painted. A hidden cursor has no line to favor.
-- **Half-drawn frames.** A change is held until the program has paused for 3 ms, but for no more than 30 ms, or 150 ms from the start of a frame that it marked with synchronized output. Meanwhile the link works from the screen as it was before that frame, or one up to 30 ms older.
+- **Half-drawn frames.** A change is held until the program has paused for 3 ms, but for no more than 30 ms, or 150 ms from the start of a frame that it marked with synchronized output. After a clear, it's held for up to half a second while more than a quarter of the text, and more than 40 characters, is still missing. Meanwhile the link works from the screen as it was before that frame, or one up to 30 ms older.
 - **"Identical"** covers the text, its colors, bold, dim, italic, underline, reverse and strike, the cursor, and the modes for arrow keys, pastes, focus and the mouse. Blinking text is steady. Bells, titles, links, the cursor's shape, the keypad's mode and scrollback aren't carried. The distant terminal has to agree with Unicode on how wide characters are. Parts of an emoji or a flag that a program writes apart, side by side in one style, are read as one character, which can shift the rest of that row.
 - **The program's terminal** is an xterm-256color. The relay answers its queries without using the link. If it leaves thousands of answers unread, later ones are dropped.
 - **Pace.** A busy link runs at about 98% of the rate, which can be from 1 to 1,000,000. Planning waits while a pipe, a socket or a serial line holds more than a second's worth, so a pipe has to be read while the relay runs. What's in a pseudo-terminal, or has left this machine's stream for a modem or a TCP peer, can't be seen. So set the rate no higher than the radio really carries.

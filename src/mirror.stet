@@ -2,7 +2,7 @@
 import tasks
 import extra/tui
 import ./modes
-import ./openings { Openings }
+import ./openings { Opening, Openings }
 import ./screen { Dimensions, Screen }
 
 // A program is taken to have finished a frame once it has been silent for this long.
@@ -12,6 +12,13 @@ pub const settle_time = 3ms
 // frames, with synchronized output, gets longer to finish one.
 const longest_hold = 30ms
 const longest_marked_hold = 150ms
+
+// A screen that's been cleared is usually about to be filled again. Erasing the distant one takes
+// three bytes and filling it takes seconds, so that's worth a longer wait.
+const longest_cleared_hold = 500ms
+
+// Text that's less than this is quicker to send again than to wait for.
+const fewest_cells_to_wait_for = 40
 
 // Reading the whole screen takes time, so a fast program has only some of its frames kept.
 const keep_interval = 30ms
@@ -39,9 +46,12 @@ pub type RealScreen {
   pane: tui.Pane,
   openings: Openings = Openings.new(),
   news: News? = none,
-  // The screen from just before a recent frame was opened, until it's taken or overtaken.
+  // The newest whole screen that has been read, until it's taken.
   kept: Frame? = none,
   kept_at: MonotonicTime? = none,
+  // How many cells of the last frame had text, and when the screen was first cleared after it.
+  text_cells: Size = 0,
+  cleared_at: MonotonicTime? = none,
   was_resized: Bool = false,
   has_ended: Bool = false,
 }
@@ -58,10 +68,11 @@ pub fn RealScreen.piece_bytes(self) -> Size { 4_000_000.ceil_div(@pane.columns *
 // since a round trip over the link would be slow, and would describe a stale screen.
 pub fn RealScreen.absorb(edit self, output: [u8], now: MonotonicTime) -> Text {
   var answers = "", start = 0
-  for at in @openings.find(output) {
+  for Opening { at, clears } in @openings.find(output) {
     answers.add(@draw(output[start..at], now))
     start = at
     if not @pane.is_updating() { @open_frame(now) }
+    if clears { @cleared_at = @cleared_at else now }
   }
 
   answers + @draw(output[start..], now)
@@ -77,7 +88,7 @@ fn RealScreen.draw(edit self, output: [u8], now: MonotonicTime) -> Text {
 fn RealScreen.open_frame(edit self, now: MonotonicTime) {
   is_too_soon = @kept_at is some(then) and now - then < keep_interval
   if @has_news() and not is_too_soon {
-    @kept = @frame()
+    _ = @keep_if_filled(now)
     @kept_at = now
   }
 
@@ -88,6 +99,7 @@ pub fn RealScreen.resize(edit self, size: Dimensions, now: MonotonicTime) {
   @note_change(now)
   @was_resized = true
   @kept = none
+  @text_cells = 0
   @pane.resize(size.columns, size.rows)
 }
 
@@ -104,18 +116,23 @@ pub fn RealScreen.is_closed(self) -> Bool { @has_ended }
 // there may be an earlier one instead.
 pub fn RealScreen.take_frame(edit self, now: MonotonicTime) -> Frame? {
   news = try @news
-  if is_due(news, @pane.is_updating(), now) {
-    @news = none
-    @kept = @frame()
-  }
-
+  if is_due(news, @pane.is_updating(), now) and @keep_if_filled(now) { @news = none }
   frame = try @kept.take()
   @was_resized = false
   frame
 }
 
-fn RealScreen.frame(self) -> Frame {
-  Frame { screen: Screen.of(@pane), is_after_resize: @was_resized }
+// Returns false, and keeps nothing, if a recent clear has left over a quarter of the text missing.
+fn RealScreen.keep_if_filled(edit self, now: MonotonicTime) -> Bool {
+  current = Screen.of(@pane)
+  text_cells = current.cells.count(cell => not cell.is_blank())
+  is_emptied = @text_cells - text_cells > max(@text_cells / 4, fewest_cells_to_wait_for)
+  if is_emptied and @cleared_at is some(then) and now - then < longest_cleared_hold { return false }
+
+  @kept = Frame { screen: current, is_after_resize: @was_resized }
+  @text_cells = text_cells
+  @cleared_at = none
+  true
 }
 
 fn is_due(news: News, is_inside_frame: Bool, now: MonotonicTime) -> Bool {

@@ -28,6 +28,25 @@ test "a program that never finishes a frame is still shown" {
   expect hold_after("\u{1b}[?2026h") == 150
 }
 
+// The same, once a full screen has been taken.
+fn hold_after_page(output: Str) -> Int? {
+  var real = RealScreen.new(board_size)
+  start = Clock.monotonic()
+  _ = real.absorb(noise(0, 200).bytes, start)
+  _ = real.take_frame(start + 1s)
+  for ms in 0..1000 {
+    _ = real.absorb(output.bytes, start + 1s + ms * 1ms)
+    if real.take_frame(start + 1s + ms * 1ms) is not none { return ms }
+  }
+
+  none
+}
+
+test "a screen that's cleared for good is shown, and one that's filled at once isn't held" {
+  expect hold_after_page("\u{1b}[H\u{1b}[2J$ ") is some(ms) and 500 <= ms <= 530
+  expect hold_after_page("\u{1b}[H\u{1b}[2J{noise(1, 150)}") == 1
+}
+
 test "a resize makes one frame that says so, even at the same size" {
   var real = RealScreen.new(size)
   start = Clock.monotonic()

@@ -1,26 +1,34 @@
 // Finds where a program starts on a new frame. Its screen is whole just before that.
 
-// It's the start of synchronized output.
-const sequences: List<Text> = ["\u{1b}[?2026h"]
+// A move to the top left is taken with the erase after it, so that the cursor is still in place.
+table Sequence   | text: Str           | clears: Bool {
+  synchronize    | "\u{1b}[?2026h"     | false
+  home_and_erase | "\u{1b}[H\u{1b}[2J" | true
+  home_and_below | "\u{1b}[H\u{1b}[J"  | true
+  erase          | "\u{1b}[2J"         | true
+  reset          | "\u{1b}c"           | true
+}
 
-const longest_sequence = sequences.map(sequence => sequence.size).max() else 0
+const longest_sequence = Sequence.all.map(sequence => sequence.text.size).max() else 0
+
+// `at` is an index in the output. It's 0 if the sequence began in earlier output.
+pub data Opening { at: Size, clears: Bool }
 
 // It remembers the end of the last output, since a sequence may be cut in two.
 pub type Openings { tail: List<u8> = [] }
 
 pub fn Openings.new() -> Openings { Openings {} }
 
-// Returns the indexes in `output` at which a frame opens. One that began in earlier output is at 0.
-pub fn Openings.find(edit self, output: [u8]) -> List<Size> {
+pub fn Openings.find(edit self, output: [u8]) -> List<Opening> {
   bytes = concat([@tail, output])
-  var found = List<Size>(), at = 0
+  var found = List<Opening>(), at = 0
   while bytes[at..].find('\u{1b}') is some(distance) {
-    at += distance
-    if sequences.any(each => bytes[at..].starts_with(each) and at + each.size > @tail.size) {
-      found.push(max(at - @tail.size, 0))
+    start = at + distance
+    sequence = Sequence.all.first_where(each => bytes[start..].starts_with(each.text))
+    at = start + (sequence?.text.size else 1)
+    if sequence is some(opener) and at > @tail.size {
+      found.push(Opening { at: max(start - @tail.size, 0), clears: opener.clears })
     }
-
-    at += 1
   }
 
   @tail = bytes.last_items(longest_sequence)
