@@ -73,3 +73,24 @@ test "a log that outruns the link neither starves nor wipes out a note beside it
 test "a steady log doesn't wipe out a note or a colored lamp beside it" {
   expect_note_stays(9, each("NOTE", "\u{1b}[41m    "), [1, 0])
 }
+
+// Shows the last ten lines of a log, with `note` on some of the rows to its right.
+fn log_with_notes(last: Int, width: Size, note: Str, rows: [Int]) -> Text {
+  var output = ""
+  for row in 1..=10 {
+    output.add("\u{1b}[m{at(row)}> {noise((last + row) * 31, width)}\u{1b}[K")
+    if rows.has(row) { output.add(at(row, 27) + note) }
+  }
+
+  output
+}
+
+test "a log doesn't wipe out a warning that's on two rows beside it" {
+  var rig = Rig.new(30, 10)
+  for last in 0..5 {
+    rig.print(log_with_notes(last, 20, "FIRE", [4, 5]))
+    while rig.step() is not none {
+      expect last == 0 or rig.far.frame(0).text().count("FIRE") == 2
+    }
+  }
+}
