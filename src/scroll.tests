@@ -94,3 +94,37 @@ test "a log doesn't wipe out a warning that's on two rows beside it" {
     }
   }
 }
+
+table Note | text: Str {
+  word     | "FIRE"
+  lamp     | "\u{1b}[41m    "
+  border   | "   │"
+  wide     | "水米"
+}
+
+// The log gets some lines, and then the link has some turns.
+data Burst { lines: u8, turns: u8 }
+type Bursts = List<Burst> where it.size <= 12
+
+test "whatever stands still to the right of a log, no update takes it away" (
+  note: Note,
+  rows: List<u8>,
+  width: u8,
+  bursts: Bursts,
+) {
+  var rig = Rig.new(30, 10), last = 0
+  noted = rows.map(row => Int(row) % 10 + 1)
+  rig.print(log_with_notes(last, 20 - width % 16, note.text, noted))
+  _ = rig.settle()
+  for burst in bursts {
+    last += burst.lines % 9 + 1
+    rig.print(log_with_notes(last, 20 - width % 16, note.text, noted))
+    for _ in 0..=burst.turns % 16 {
+      _ = rig.step()
+      (far, near) = (Screen.of(rig.far), Screen.of(rig.near))
+      for row in 0..10 { expect far.row(row)[26..] == near.row(row)[26..] }
+    }
+  }
+
+  _ = rig.settle()
+}
