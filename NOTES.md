@@ -4,7 +4,7 @@
 - **Over what period does the byte budget hold?** We take the strict reading: no second, wherever it starts, has more bytes than the rate. Saving up while the link is idle isn't allowed.
 - **Who marks a region as urgent?** The operator does, on the command line, so the board needs no change.
 - **"Go first" and "never starves" conflict** when an urgent region never stops changing. It then goes first for a limited time, and after that shares the link.
-- **Is a quiet cell starved if scrolls keep blanking it?** A note or a colored patch beside a log is left alone. But text that's repeated in the row above looks like part of the log, as a timestamp does, so each scroll blanks its lowest copy, which then waits its turn like any stale cell. Beside a log that fills the link, that copy can be missing most of the time. We accept this, since refusing those scrolls slows ordinary logs.
+- **Is a quiet cell starved if scrolls keep blanking it?** Text that's repeated on adjacent rows to the left of a log looks like the log's own timestamp. A scroll blanks its lowest copy, which then waits its turn like any stale cell. Beside a log that fills the link, it was missing up to two fifths of the time. Putting it back at once would cure that, but in trials ordinary logs then needed a link that's 15 to 40% faster.
 - **Can the radio stall behind a pseudo-terminal, as with ssh?** Linux doesn't say how much of one is unread, so the relay goes on until it's full. After a stall of 10 seconds a busy screen is 10 seconds behind, and stays nearly that far behind until it goes quiet. Curing that needs answers from the far end, which would cost bytes and share the keys' path.
 - **Can the radio lose or damage bytes?** We assume not, since a local stream stands in for it. Nothing is acknowledged or sent again.
 
@@ -19,7 +19,8 @@
 ## Other rules that a user would notice
 - **Sharing.** The cursor's line and the urgent regions each have a head start of 64 bytes plus 3 for each of their cells. After that, each gets at most two bytes for every one spent on the screen as a whole. The head starts come back whenever the distant screen is up to date.
 - **Order.** Within each of those three, stale cells are visited in reading order, round and round. On a screen where everything is busy, a change outside the favored parts can wait a whole round.
-- **Echo.** Updates go in pieces of about 20 to 60 bytes, which end between words where they can. An echo waits for the piece that's under way.
+- **Scrolls.** If a scroll blanks something that was right, and has no new text to its right, the same update puts it back. A scroll that would need over 100 bytes for that is made only as the first since the screen was up to date, and leaves it to wait its turn.
+- **Echo.** Updates go in pieces of about 20 to 60 bytes, or more with a scroll, which end between words where they can. An echo waits for the piece that's under way.
 - **Keys** never wait for the link. They do share a thread with the planning of updates, which delays them by about a millisecond at 80x24, and up to a tenth of a second or so at the largest size.
 - **The cursor** is put in its place only once the text is up to date, so on a full link it's wherever text is being painted. A hidden cursor has no line to favor.
 - **Half-drawn frames.** A change is held until the program has paused for 3 ms, but for no more than 30 ms, or 150 ms from the start of a frame that it marked with synchronized output. After a clear, it's held for up to half a second while more than a quarter of the text, and more than 40 characters, is still missing. Meanwhile the link works from the screen as it was before that frame, or one up to 30 ms older.

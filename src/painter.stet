@@ -201,9 +201,27 @@ fn Painter.scroll_toward(edit self, stale: Size) {
     or scroll.work_left(@distant.screen, @wanted) < old scroll.work_left(@distant.screen, @wanted)
 
   row = stale / @wanted.size.columns
-  if scroll.find(@distant.screen, @wanted, row, may_blank: not @has_scrolled) is some(found) {
-    @distant.scroll(found)
-    @has_scrolled = true
+  found = scroll.find(@distant.screen, @wanted, row, may_blank: not @has_scrolled) else return
+  lost = found.cells_to_put_back(@distant.screen, @wanted)
+  can_put_back = scroll.are_quick_to_paint(lost, @wanted)
+
+  // A larger loss is left to the sweeps, so it mustn't happen again until they've caught up.
+  if @has_scrolled and not can_put_back { return }
+  spec work_before = scroll.work_left(@distant.screen, @wanted)
+  @distant.scroll(found)
+  prove scroll.work_left(@distant.screen, @wanted) < work_before
+  @has_scrolled = true
+  if can_put_back { @put_back(lost) }
+}
+
+fn Painter.put_back(edit self, cells: [Size]) {
+  claim scroll.work_left(@distant.screen, @wanted) <= old scroll.work_left(@distant.screen, @wanted)
+
+  for at in cells {
+    spec before = @distant.screen
+    if @distant.screen.cells[at] == @wanted.cells[at] { continue }
+    _ = stroke.paint(edit @distant, @wanted, at, at + 1)
+    proof repairs_help(before, @distant.screen, @wanted, at)
   }
 }
 

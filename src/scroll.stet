@@ -11,6 +11,9 @@ pub data Scroll { margins: Margins, lines: Int }
 const scroll_overhead = 16
 const row_overhead = 4
 
+// Roughly the most bytes that one turn may spend on putting back what a scroll has blanked.
+const most_to_put_back = 100
+
 // How many of the likeliest distances are looked at closely.
 const most_distances = 3
 
@@ -76,6 +79,41 @@ pub fn find(shown: Screen, wanted: Screen, row: Size, may_blank: Bool) -> Scroll
   }
 
   best
+}
+
+// Returns the cells that are right, and that should be put back if this scroll blanks them. Those
+// with new text to their right are left out. They're usually part of a log's line, as a timestamp
+// is, and cost less when they're painted along with it.
+pub fn Scroll.cells_to_put_back(self, shown: Screen, wanted: Screen) -> List<Size> {
+  columns = wanted.size.columns
+  empty = List.filled(columns, Cell {})
+  var cells = List<Size>()
+  for row in @margins.top..=@margins.bottom {
+    (before, goal) = (shown.row(row), wanted.row(row))
+    after = if @blanks(row) { empty[..] } else { shown.row(row + @lines) }
+    row_start = cells.size
+    for column, cell in goal {
+      if after[column] == cell { continue }
+      if before[column] == cell {
+        cells.push(row * columns + column)
+      } else if not cell.is_blank() {
+        cells.truncate(row_start)
+      }
+    }
+  }
+
+  cells
+}
+
+// Says whether these cells, which are in order, can be painted without holding up an echo for long.
+pub fn are_quick_to_paint(cells: [Size], wanted: Screen) -> Bool {
+  var cost = 0
+  for index, at in cells {
+    if cells.get(index - 1) != at - 1 { cost += row_overhead }
+    if not wanted.cells[at].is_blank() { cost += 1 }
+  }
+
+  cost <= most_to_put_back
 }
 
 // Each stale row votes for the distance to any shown row that has its text.
