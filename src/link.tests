@@ -32,3 +32,14 @@ test "a write that may have carried uncounted bytes breaks the link" {
   expect link.send("abcdefgh".bytes) fails :broken(_)
   expect Stdout.out.is_empty()
 }
+
+test "short runs that follow each other on one radio stay within its budget" {
+  sim.set_max_delay(0ms)
+  start = Clock.monotonic()
+  for _ in 0..7 {
+    var link = Link.new(300)
+    link.send("x".repeat(43).bytes)
+  }
+
+  expect Stdout.out.size == 301 and Clock.monotonic() - start >= 1s
+}
