@@ -30,6 +30,9 @@ pub type Pacer {
       if later.end - earlier.first > @rate { later.began - earlier.ended >= second }
     }
   }
+  // An earlier run may have used up the slack just before this one opened the link, so each byte
+  // waits a whole gap, counting from then.
+  claim every write in @writes { write.began >= write.end * @gap }
   claim @gap >= 1 and @gap * @rate >= second + slack and @gap * (@rate - 1) < second + slack + @rate
   claim @due >= 0
   claim every write in @writes {

@@ -17,6 +17,18 @@ test "no second has more bytes than the rate" (rate: u8, pauses: List<u16>) {
   for at in budget..times.size { expect times[at] - times[at - budget] >= 1_000_000 }
 }
 
+test "nor does one that's shared by runs that follow each other" (rate: u8, runs: List<List<u16>>) {
+  budget = Int(rate) + 1
+  var times = List<Int>()
+  for pauses in runs {
+    opened = times.last() else 0
+    run = send_times(budget, pauses.map(pause => Int(pause) * 30) + List.filled(budget / 2 + 1, 0))
+    times.append(run.map(time => opened + time))
+  }
+
+  for at in budget..times.size { expect times[at] - times[at - budget] >= 1_000_000 }
+}
+
 test "a busy link is nearly full, even if every wake-up is late" {
   rate = each(1, 30, 300, 9600)
   times = send_times(rate, List.filled(5000, each(0, 4000)))
