@@ -1,7 +1,7 @@
 # Notes
 
 ## Open questions about the spec
-- **Over what period does the byte budget hold?** We take the strict reading: no second, wherever it starts, has more bytes than the rate. Saving up while the link is idle isn't allowed.
+- **Over what period does the byte budget hold?** We take the strict reading: no second, wherever it starts, has more bytes than the rate. Saving up while the link is idle isn't allowed, and a run starts with nothing saved, so that it can follow another at the same rate.
 - **Who marks a region as urgent?** The operator does, on the command line, so the board needs no change.
 - **"Go first" and "never starves" conflict** when an urgent region never stops changing. It then goes first for a limited time, and after that shares the link.
 - **Is a quiet cell starved if scrolls keep blanking it?** Text that's repeated on adjacent rows to the left of a log looks like the log's own timestamp. A scroll blanks its lowest copy, which then waits its turn like any stale cell. Beside a log that fills the link, it was missing up to two fifths of the time. Putting it back at once would cure that, but in trials ordinary logs then needed a link that's 15 to 40% faster.

@@ -21,7 +21,7 @@ pub type Pacer {
   // The time between two bytes. It's stretched to pay for the slack.
   gap: Int,
   // When the next byte is scheduled.
-  due: Int = 0,
+  due: Int,
   writes: ProofOnly<List<Write>> = proof_only([]),
 }
   // Any bytes that number more than the budget are spread over at least a second.
@@ -34,7 +34,7 @@ pub type Pacer {
   // waits a whole gap, counting from then.
   claim every write in @writes { write.began >= write.end * @gap }
   claim @gap >= 1 and @gap * @rate >= second + slack and @gap * (@rate - 1) < second + slack + @rate
-  claim @due >= 0
+  claim @due >= slack + (total(@writes) + 1) * @gap
   claim every write in @writes {
     0 <= write.first <= write.end <= total(@writes)
       and @due >= write.ended + (total(@writes) - write.first) * @gap
@@ -59,7 +59,8 @@ pub spec fn Pacer.continues(self, earlier: Pacer) -> Bool {
 pub fn Pacer.new(rate: Rate) -> Pacer {
   claim result.rate == rate
 
-  Pacer { rate, gap: (second + slack).ceil_div(rate) }
+  gap = (second + slack).ceil_div(rate)
+  Pacer { rate, gap, due: slack + gap }
 }
 
 // Returns how many bytes may be written at `now`.

@@ -32,7 +32,7 @@ test "nor does one that's shared by runs that follow each other" (rate: u8, runs
 test "a busy link is nearly full, even if every wake-up is late" {
   rate = each(1, 30, 300, 9600)
   times = send_times(rate, List.filled(5000, each(0, 4000)))
-  expect times.count(time => time < 10_000_000) * 100 >= rate * 10 * 97
+  expect times.count(time => time - times[0] < 10_000_000) * 100 >= rate * 10 * 97
 }
 
 test "an idle link saves up no more than a few bytes" {
@@ -41,6 +41,6 @@ test "an idle link saves up no more than a few bytes" {
 
 test "a write that was held up is charged from its end" {
   var pacer = Pacer.new(10)
-  pacer.record(1, 0, 5_000_000)
+  pacer.record(1, 1_000_000, 5_000_000)
   expect pacer.allowance(5_000_000) == 0 and pacer.allowance(5_100_000) == 1
 }
