@@ -4,6 +4,7 @@ import io
 import sockets
 import system
 import ./link { Link, LinkError }
+import ./outlet
 import ./pacer { Rate }
 import ./painter { Painter }
 import ./program { Program }
@@ -42,6 +43,7 @@ claim before Painter.new(_, regions) {
 // There's one link, and but for the help text it's all that writes to standard output.
 claim before Link.new(_) { Link.new never called }
 claim never uses Stdout except [Link.write_allowance, cli.read, cli.report]
+claim never uses files except [Program.start, outlet.has_unread_pipe]
 
 const usual_size = Dimensions { columns: 80, rows: 24 }
 
