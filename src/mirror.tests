@@ -63,28 +63,31 @@ test "a resize makes one frame that says so, even at the same size" {
 data Drawing { cut: u8, drawing_ms: u8, pause_ms: u8 } where drawing_ms < 150
 type Drawings = List<Drawing> where it.size <= 10
 
-// What's written in one millisecond, and the newest whole text after it.
-data Tick { writes: List<List<u8>> = [], whole: Text }
+// What's written in one millisecond, and each text that's the newest whole one during it.
+data Tick { writes: List<List<u8>> = [], whole: List<Text> }
 
 const board_size = Dimensions { columns: 20, rows: 10 }
 
 fn timeline(opening: Str, closing: Str, drawings: Drawings) -> List<Tick> {
   var whole = noise(99, 200)
-  var ticks: List<Tick> = [Tick { writes: [copy whole.bytes], whole }, Tick { whole }]
+  var ticks: List<Tick> = [
+    Tick { writes: [copy whole.bytes], whole: [whole] },
+    Tick { whole: [whole] },
+  ]
   for number, drawing in drawings {
     text = noise(number, 200)
     start = concat([opening, text[..drawing.cut / 2]])
     cut = drawing.cut % (opening.size + 1)
     ticks[ticks.size - 1].writes.append([copy start[..cut], copy start[cut..]])
-    ticks.grow_by(drawing.drawing_ms, Tick { whole })
+    ticks.grow_by(drawing.drawing_ms, Tick { whole: [whole] })
     whole = text
     edit last = ticks[ticks.size - 1]
     last.writes.push(concat([text[drawing.cut / 2..], closing]))
-    last.whole = whole
-    ticks.grow_by(drawing.pause_ms, Tick { whole })
+    last.whole.push(whole)
+    ticks.grow_by(drawing.pause_ms, Tick { whole: [whole] })
   }
 
-  ticks.grow_by(500, Tick { whole })
+  ticks.grow_by(500, Tick { whole: [whole] })
   ticks
 }
 
@@ -98,10 +101,10 @@ fn expect_whole_frames(ticks: [Tick], interval: u8) {
     if ms % (Int(interval) + 1) != 0 { continue }
     if real.take_frame(start + ms * 1ms) is some(frame) {
       taken = frame.screen.cells.map(cell => "{cell.char}").join("")
-      expect ticks[..ms + 1].any(earlier => earlier.whole == taken)
+      expect ticks[..ms + 1].any(earlier => earlier.whole.has(taken))
     }
 
-    expect ms < 200 or ticks[ms - 200..ms + 1].any(recent => recent.whole == taken)
+    expect ms < 200 or ticks[ms - 200..ms + 1].any(recent => recent.whole.has(taken))
   }
 }
 
