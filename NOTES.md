@@ -4,7 +4,7 @@
 - **Over what period does the byte budget hold?** We take the strict reading: no second, wherever it starts, has more bytes than the rate. Saving up while the link is idle isn't allowed, and a run starts with nothing saved, so that it can follow another at the same rate.
 - **Who marks a region as urgent?** The operator does, on the command line, so the board needs no change.
 - **"Go first" and "never starves" conflict** when an urgent region never stops changing. It then goes first for a limited time, and after that shares the link.
-- **Is a quiet cell starved if scrolls keep blanking it?** Text that's repeated on adjacent rows to the left of a log looks like the log's own timestamp. A scroll blanks its lowest copy, which then waits its turn like any stale cell. Beside a log that fills the link, it was missing up to two fifths of the time. Putting it back at once would cure that, but in trials ordinary logs then needed a link that's 15 to 40% faster.
+- **Is a quiet cell starved if scrolls keep blanking it?** Text that's repeated on adjacent rows to the left of a log looks like the log's own timestamp. A scroll blanks its lowest copy, which then waits its turn like any stale cell. Beside a log that fills the link, it was missing up to two fifths of the time. Putting it back at once would cure that, but in trials some ordinary logs then needed a link that's up to 40% faster.
 - **Does the cursor's place count as part of its line?** We take it that only the text does. On a link that's always full the cursor is never in its place, so someone who tabs through a form sees which field they're in only when they type. Showing it would cost some 14 bytes for each update, and idle time for it to be seen.
 - **Must "identical" hold for an emoji whose parts are written apart?** It doesn't. After `👍`, a move and a skin tone, the rest of that row is two columns too far left. The emulator gives out text and not cells, so curing it takes another emulator, or a pass over the screen for each such emoji.
 - **Can the radio stall behind a pseudo-terminal, as with ssh?** Linux doesn't say how much of one is unread, so the relay goes on until it's full. After a stall of 10 seconds a busy screen is 10 seconds behind, and stays nearly that far behind until it goes quiet. Curing that needs answers from the far end, which would cost bytes and share the keys' path.
