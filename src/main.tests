@@ -4,7 +4,7 @@ import exec { Script, ScriptStep }
 import tasks
 import extra/tui
 import server/scenarios { HostProcess, becomes_true, run_command, start_command }
-import ./rig { at, page }
+import ./rig { ascii_rows, at, page }
 
 with scenarios
 
@@ -139,6 +139,45 @@ test "whenever the program pauses or exits, its last words arrive" (bursts: Burs
     process = start_command("--rate 1000 board")
     expect process.wait_for_exit(6s) == if exits { 3 } else { none }
     expect far_text(process) == text_after(output.bytes)
+  })
+}
+
+// Checks the first row on a distant terminal that counts widths as xterm does. It has to start with
+// the symbol, and have nothing else but `words`, from this column on.
+fn expect_row(writes: [Text], symbol: Str, column: Size, words: Str) {
+  pause = each(0ms, 1s)
+  var steps = List<ScriptStep>()
+  for text in writes { steps.append([:stdout(text), :sleep(pause)]) }
+  with_board(steps, () => {
+    sent = run_command("board").stdout
+    expect ascii_rows(sent)[0] == " ".repeat(column - 1) + words
+    expect text_after(sent.bytes).starts_with(symbol)
+  })
+}
+
+test "a selector doesn't change the figure beside its sign" {
+  expect_row(["⚠\u{fe0f} diesel 5000", "{at(1, 12)}75"], "⚠", 3, "diesel 5075")
+}
+
+test "nor does a skin tone" {
+  expect_row(["👍🏽 diesel 5000", "{at(1, 15)}75"], "👍", 6, "diesel 5075")
+}
+
+test "nor does a joiner" {
+  expect_row(["🧑\u{200d}⚕\u{fe0f} diesel 5000", "{at(1, 14)}75"], "🧑", 5, "diesel 5075")
+}
+
+test "an emoji whose parts are written apart doesn't shift its row" {
+  writes: List<Text> = ["👍", "{at(1, 3)}🏽 diesel 5000", "{at(1, 30)}|"]
+  expect_row(writes, "👍", 6, "diesel 5000".pad_end(24) + "|")
+}
+
+test "single emoji, flags, accents and writing systems show whole" {
+  rows = ["✅", "🇳🇵", "e\u{301}", "पानी"].map(symbol => "{symbol} diesel 5000")
+  with_board([:stdout(rows.join("\r\n"))], () => {
+    sent = run_command("board").stdout
+    expect text_after(sent.bytes) == rows.join("\n")
+    expect ascii_rows(sent).filter_map(row => row.find_bytes("5000")) == [10, 10, 9, 12]
   })
 }
 

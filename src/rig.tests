@@ -1,5 +1,6 @@
 // A painter between two terminal emulators, for tests. The program prints on `near`, and the
 // painter's bytes go to `far`.
+import unicode
 import extra/tui
 import ./painter { Painter }
 import ./region { Region }
@@ -85,3 +86,19 @@ pub fn page(seed: Int, first: Int = 1, last: Int = 24) -> Text {
   for row in first..=last { text.add(at(row) + noise(seed + row * 1000, 80)) }
   text
 }
+
+// Returns the rows that a terminal shows after this output, if it counts widths one character at a
+// time. Only ASCII is kept, and other cells are blank, so a letter's index is its column. The
+// emulator is given no emoji to join: each character is swapped for an ordinary one that's as wide.
+pub fn ascii_rows(output: Str, columns: Length = 80, rows: Length = 24) -> List<Text> {
+  stand_ins: List<Str> = ["", "é", "水"]
+  var pane = tui.Pane.new(columns, rows, 0)
+  for char in output.chars {
+    text = "{char}"
+    _ = pane.push(if text.is_ascii() { text } else { stand_ins[unicode.char_width(char)] })
+  }
+
+  pane.frame(0).runs().map(runs => only_ascii(runs.map(run => run.text).join("")))
+}
+
+fn only_ascii(row: Str) -> Text { row.replace("é", " ").replace("水", "  ").trim_end() }
