@@ -1,0 +1,73 @@
+import extra/tui
+import ./mirror { RealScreen }
+import ./painter { Painter }
+import ./rig { ascii_rows, at }
+import ./screen { Dimensions }
+
+// It's narrow, so that emoji often meet its edge and each other.
+const size = Dimensions { columns: 16, rows: 2 }
+
+// Returns what's sent if the program goes quiet after each write, which is read in pieces.
+fn relayed(writes: [Text], piece_bytes: Size) -> Text {
+  var real = RealScreen.new(size), screens = Painter.new(size, []), sent = ""
+  now = Clock.monotonic()
+  for text in writes {
+    for piece in text.bytes.chunks(piece_bytes) { _ = real.absorb(piece, now) }
+    if real.take_frame(now + 1s) is some(frame) { screens.want(frame.screen) }
+    while screens.next() is some(bytes) { sent.add(bytes) }
+  }
+
+  sent
+}
+
+table Part     | text: Str {
+  letters      | "kg"
+  figures      | "507"
+  sign         | "⚠"
+  thumb        | "👍"
+  tone         | "🏽"
+  as_emoji     | "\u{fe0f}"
+  as_text      | "\u{fe0e}"
+  joiner       | "\u{200d}"
+  flag_letter  | "🇳"
+  warning      | "⚠\u{fe0f}"
+  wide_toned   | "👍🏿"
+  narrow_toned | "☝🏻"
+  keycap       | "1\u{fe0f}\u{20e3}"
+  medic        | "🧑🏽\u{200d}⚕\u{fe0f}"
+  family       | "👩\u{200d}👩\u{200d}👦"
+  flag         | "🇳🇵"
+  tagged_flag  | "🏴\u{e0067}\u{e0062}\u{e0073}\u{e0063}\u{e0074}\u{e007f}"
+  accent       | "\u{301}"
+  syllable     | "पा"
+  direction    | "\u{200e}"
+  red          | "\u{1b}[31m"
+  plain        | "\u{1b}[m"
+  title        | "\u{1b}]0;👍🏽 ⚠\u{fe0f} depot\u{7}"
+  back         | "\u{8}"
+  erase_row    | "\u{1b}[K"
+  insert_cell  | "\u{1b}[@"
+  delete_cell  | "\u{1b}[P"
+  insert_mode  | "\u{1b}[4h"
+  repeat       | "\u{1b}[2b"
+}
+
+type Write = part(Part) | go_to(u8)
+
+test "whatever emoji are on its row, each letter and figure is where the program put it" (
+  writes: List<Write>,
+  piece: u8,
+) {
+  texts = writes.map(write => match write {
+    :part(part) => "{part.text}"
+    :go_to(cell) => at(cell / 16 % 2 + 1, cell % 16 + 1)
+  }) + ["end"]
+
+  sent = relayed(texts, piece % 32 + 1)
+  expect ascii_rows(sent, 16, 2) == ascii_rows(texts.join(""), 16, 2)
+}
+
+test "an emoji may come one byte at a time" {
+  sent = relayed(["🧑\u{200d}⚕\u{fe0f} diesel 5000{at(1, 14)}75"], 1)
+  expect ascii_rows(sent, 16, 2)[0] == "    diesel 5075"
+}
