@@ -1,8 +1,8 @@
 import extra/tui
 import ./mirror { RealScreen }
 import ./painter { Painter }
-import ./rig { ascii_rows, at }
-import ./screen { Dimensions }
+import ./rig { ascii_rows, at, with_stand_ins }
+import ./screen { Dimensions, Screen }
 
 // It's narrow, so that emoji often meet its edge and each other.
 const size = Dimensions { columns: 16, rows: 2 }
@@ -18,6 +18,12 @@ fn relayed(writes: [Text], piece_bytes: Size) -> Text {
   }
 
   sent
+}
+
+fn screen_after(output: [u8]) -> Screen {
+  var pane = tui.Pane.new(size.columns, size.rows, 0)
+  _ = pane.push(output)
+  Screen.of(pane)
 }
 
 table Part     | text: Str {
@@ -65,9 +71,43 @@ test "whatever emoji are on its row, each letter and figure is where the program
 
   sent = relayed(texts, piece % 32 + 1)
   expect ascii_rows(sent, 16, 2) == ascii_rows(texts.join(""), 16, 2)
+
+  // A distant terminal that joins emoji shows the same.
+  expect screen_after(sent.bytes) == screen_after(with_stand_ins(sent))
 }
 
 test "an emoji may come one byte at a time" {
   sent = relayed(["🧑\u{200d}⚕\u{fe0f} diesel 5000{at(1, 14)}75"], 1)
   expect ascii_rows(sent, 16, 2)[0] == "    diesel 5075"
+}
+
+test "a flag at the end of a row wraps one letter at a time" {
+  expect ascii_rows(relayed(["{at(1, 16)}🇳🇵507"], 99), 16, 2)[1] == " 507"
+}
+
+test "a stand-in is as wide as its character, and turns back into it" {
+  for kind in Joining.all {
+    for offset in 0..kind.count {
+      char = shifted('\u{0}', kind.first + offset)
+      expect stand_in(char) is some(other)
+        and original(other) == char
+        and unicode.char_width(other) == unicode.char_width(char)
+    }
+  }
+}
+
+test "other bytes reach the emulator as they came, however they're split" (
+  bytes: List<u8>,
+  piece: u8,
+) {
+  var stand_ins = StandIns.new(), swapped = List<u8>()
+  output = concat([bytes, "水🏽", bytes, "."])
+  for chunk in output.chunks(piece % 8 + 1) { swapped.append(stand_ins.swap_in(chunk)) }
+
+  var expected = copy output
+  for char in output.utf8_lossy().chars {
+    expected = expected.replace("{char}", "{stand_in(char) else char}")
+  }
+
+  expect swapped == expected
 }

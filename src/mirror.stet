@@ -1,6 +1,7 @@
 // The real screen: a terminal emulator that takes in the program's output as fast as it comes.
 import tasks
 import extra/tui
+import ./emoji { StandIns }
 import ./modes
 import ./openings { Opening, Openings }
 import ./screen { Dimensions, Screen }
@@ -44,6 +45,7 @@ pub type Frame { pub readonly screen: Screen, pub readonly is_after_resize: Bool
 
 pub type RealScreen {
   pane: tui.Pane,
+  stand_ins: StandIns = StandIns.new(),
   openings: Openings = Openings.new(),
   news: News? = none,
   // The newest whole screen that has been read, until it's taken.
@@ -80,7 +82,7 @@ pub fn RealScreen.absorb(edit self, output: [u8], now: MonotonicTime) -> Text {
 
 fn RealScreen.draw(edit self, output: [u8], now: MonotonicTime) -> Text {
   if not output.is_empty() { @note_change(now) }
-  @pane.push(output)
+  @pane.push(@stand_ins.swap_in(output))
 }
 
 // A busy program may be in the middle of a frame whenever the link has room, so its screen is kept

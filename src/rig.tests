@@ -2,6 +2,7 @@
 // painter's bytes go to `far`.
 import unicode
 import extra/tui
+import ./emoji { StandIns }
 import ./painter { Painter }
 import ./region { Region }
 import ./screen { Dimensions, Length, Screen }
@@ -22,8 +23,13 @@ pub fn Rig.new(columns: Length = 80, rows: Length = 24, urgent: [Str] = []) -> R
 }
 
 pub fn Rig.print(edit self, output: Str) {
-  _ = @near.push(output.bytes)
+  _ = @near.push(with_stand_ins(output))
   @painter.want(Screen.of(@near))
+}
+
+pub fn with_stand_ins(output: Str) -> List<u8> {
+  var stand_ins = StandIns.new()
+  stand_ins.swap_in(output.bytes)
 }
 
 // Resizes both terminals. There's no telling what that does to the distant one's text.
@@ -56,9 +62,23 @@ pub fn Rig.settle(edit self) -> Text {
     expect steps <= @near.columns * @near.rows + 2
   }
 
-  expect @far.frame(0).text() == @near.frame(0).text()
+  expect plain_rows(@far) == plain_rows(@near)
   expect Screen.of(@far) == Screen.of(@near)
   sent
+}
+
+// Returns the pane's text, without the parts that an emoji may lose on the way.
+fn plain_rows(pane: tui.Pane) -> List<Text> {
+  var text = ""
+  for held in pane.frame(0).text().chars {
+    match emoji.original(held) {
+      '\u{200d}' | '\u{fe0e}' | '\u{fe0f}' => {}
+      '🏻'..='🏿' => text.add("  ")
+      else => text.push_char(emoji.original(held))
+    }
+  }
+
+  text.split('\n').map(row => "{row.trim_end()}")
 }
 
 // Says whether the far end has this row right. Rows count from 1.

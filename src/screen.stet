@@ -1,6 +1,7 @@
 // A picture of a terminal's screen, in a form that can be compared cell by cell.
 import unicode
 import extra/tui { Style }
+import ./emoji
 import ./modes { Mode }
 
 // Planning an update reads the whole screen, so its size has to be limited.
@@ -91,6 +92,7 @@ pub fn Screen.new(size: Dimensions) -> Screen {
   Screen { size, cells: List.filled(size.columns * size.rows, Cell {}) }
 }
 
+// The pane mustn't have joined any emoji, so a program's output goes through `emoji.StandIns`.
 pub fn Screen.of(pane: tui.Pane) -> Screen {
   claim can_be_painted(result.cells) and modes.are_in_order(result.modes)
 
@@ -126,16 +128,21 @@ fn add_text(edit cells: List<Cell>, text: Str, style: Style) {
   }
 
   var glyph = ""
-  for char in text.chars {
-    if not joins(glyph, char) { add_joined(edit cells, replace(edit glyph, ""), style) }
+  for held in text.chars {
+    char = emoji.original(held)
+    if emoji.is_left_out(glyph, char) { continue }
+    if emoji.is_tone(char) or not joins(glyph, char) {
+      add_joined(edit cells, replace(edit glyph, ""), style)
+    }
+
     glyph.push_char(char)
   }
 
   add_joined(edit cells, glyph, style)
 }
 
-// Says whether a terminal adds `char` to the glyph that was written just before it, as it does an
-// accent, a part of an emoji or the second letter of a flag.
+// Says whether a terminal may add `char` to the glyph that was written just before it, as it does
+// an accent, a part of an emoji or the second letter of a flag.
 pub fn joins(glyph: Str, char: Char) -> Bool {
   if Int(char) < 0x80 { return false }
   if unicode.char_width(char) == 0 { return true }
@@ -147,7 +154,13 @@ fn add_joined(edit cells: List<Cell>, glyph: Str, style: Style) {
   width = unicode.display_width(glyph)
   if width == 0 { return }
   (char, size) = glyph.bytes.decode_char(0) else panic("a glyph with a width has a character")
-  add_glyph(edit cells, char, glyph[size..], width, style)
+  if emoji.is_tone(char) and cells.last() is some(left) and emoji.is_pictograph(left.char) {
+    // Blanks take a tone's two cells on every terminal.
+    add_glyph(edit cells, ' ', "", 1, style)
+    add_glyph(edit cells, ' ', glyph[size..], 1, style)
+  } else {
+    add_glyph(edit cells, char, glyph[size..], width, style)
+  }
 }
 
 fn add_glyph(edit cells: List<Cell>, char: Char, marks: Str, width: Int, style: Style) {
@@ -165,8 +178,8 @@ fn add_glyph(edit cells: List<Cell>, char: Char, marks: Str, width: Int, style: 
   }
 }
 
-// Makes the last row stop at `end`. It comes without its trailing blanks, and it can be too long
-// if characters that were written apart read as one emoji when they're put together.
+// Makes the last row stop at `end`. It comes without its trailing blanks, and its widths are
+// counted here and not by the pane, so nothing else keeps it from running into the next row.
 fn fit_row(edit cells: List<Cell>, end: Size) {
   claim if can_be_painted(old cells) { can_be_painted(cells) }
 

@@ -1,6 +1,8 @@
+import ./rig { with_stand_ins }
+
 fn screen_after(output: Str) -> Screen {
   var pane = tui.Pane.new(6, 2, 0)
-  _ = pane.push(output.bytes)
+  _ = pane.push(with_stand_ins(output))
   Screen.of(pane)
 }
 
@@ -15,9 +17,14 @@ fn first_row(output: Str) -> Text {
 expect first_row("ab") == "a|b| | | | "
 expect first_row("a水b") == "a|水|>|b| | "
 expect first_row("e\u{301}x\u{200b}y") == "e\u{301}|x\u{200b}|y| | | "
-expect first_row("👍🏽❤\u{fe0f}x") == "👍🏽|>|❤\u{fe0f}|>|x| "
-expect first_row("👍🏽🏽x") == "👍🏽|>|🏽|>|x| "
-expect first_row("❤\u{200d}❤\u{200d}❤x") == "❤\u{200d}❤\u{200d}❤|>|x| | | "
+expect first_row("👍🏽❤\u{fe0f}x") == "👍|>| | |❤|x"
+expect first_row("👍🏽🏽x") == "👍|>| | |🏽|>"
+expect first_row("❤\u{200d}❤\u{200d}❤x") == "❤|❤|❤|x| | "
+expect first_row("👍🏽\u{301}x") == "👍|>| | \u{301}|x| "
+expect first_row("☝\u{1b}[1m🏽4🏽") == "☝| | |4|🏽|>"
+expect first_row("1\u{fe0f}\u{20e3}⌚\u{fe0e}x") == "1\u{20e3}|⌚|>|x| | "
+expect first_row("🇦🇿🇫🇷\u{8}🇮x") == "🇦🇿|>|🇫🇮|>|x| "
+expect first_row("क्\u{200d}ष") == "क्\u{200d}ष|>| | | | "
 expect first_row("\u{1b}(0lqk") == "┌|─|┐| | | "
 
 expect screen_after("a\r\nbc").cursor == Place { row: 1, column: 2 }

@@ -1,8 +1,9 @@
 import extra/tui
+import ./rig { with_stand_ins }
 
 fn screen_after(output: Str) -> Screen {
   var pane = tui.Pane.new(80, 3, 0)
-  _ = pane.push(output.bytes)
+  _ = pane.push(with_stand_ins(output))
   Screen.of(pane)
 }
 

@@ -124,6 +124,33 @@ def check_pager():
         expect_same("less", f"crate {line}:")
 
 
+STOCK = r"""
+import curses, locale, time
+locale.setlocale(locale.LC_ALL, "")
+
+def show(window):
+    ends = []
+    for row, sign in enumerate(["\u26a0\ufe0f", "\U0001f44d\U0001f3fd", "1\ufe0f\u20e3", "\U0001f1f3\U0001f1f5"]):
+        window.addstr(row, 0, sign + " diesel 5000")
+        ends.append(window.getyx())
+        window.addstr(" litres")
+    window.refresh()
+    time.sleep(1)
+    for row, column in ends:
+        window.addstr(row, column - 2, "75")
+    window.getch()
+
+curses.wrapper(show)
+"""
+
+
+def check_emoji():
+    """Here it's curses that counts the widths, and the emoji arrive in their plain forms."""
+    start("emoji", RELAY, sys.executable, "-c", STOCK)
+    rows = [f"{sign} diesel 5075 litres" for sign in ["⚠", "👍  ", "1\u20e3", "🇳🇵"]]
+    wait_for("the new figures", lambda: text("emoji").split("\n")[:4] == rows)
+
+
 def check_board():
     start("board", RELAY, "--urgent", "1", sys.executable, BOARD)
     wait_for("the board", lambda: "batteries" in text("board"))
@@ -136,6 +163,7 @@ try:
     check_random_frames(range(int(os.environ.get("SEEDS", 6))))
     if shutil.which("less"):
         check_pager()
+    check_emoji()
     check_board()
 finally:
     tmux("kill-server")
