@@ -5,6 +5,7 @@ import ./emoji { StandIns }
 import ./modes
 import ./openings { Opening, Openings }
 import ./screen { Dimensions, Screen }
+import ./typing { Response, Responses }
 
 // A program is taken to have finished a frame once it has been silent for this long.
 pub const settle_time = 3ms
@@ -40,13 +41,19 @@ pub shared port Mirror = RealScreen {
 // and when the last of them was made.
 data News { first: MonotonicTime, last: MonotonicTime }
 
-pub type Frame { pub readonly screen: Screen, pub readonly is_after_resize: Bool }
+pub type Frame {
+  pub readonly screen: Screen,
+  pub readonly is_after_resize: Bool,
+  // This covers the frames that were skipped too.
+  pub readonly response: Response? = none,
+}
   claim screen.can_be_painted(@screen.cells) and modes.are_in_order(@screen.modes)
 
 pub type RealScreen {
   pane: tui.Pane,
   stand_ins: StandIns = StandIns.new(),
   openings: Openings = Openings.new(),
+  responses: Responses = Responses.new(),
   news: News? = none,
   // The newest whole screen that has been read, until it's taken.
   kept: Frame? = none,
@@ -68,20 +75,31 @@ pub fn RealScreen.piece_bytes(self) -> Size { 4_000_000.ceil_div(@pane.columns *
 
 // Returns the answers to any questions that the program asked its terminal. They're answered here,
 // since a round trip over the link would be slow, and would describe a stale screen.
-pub fn RealScreen.absorb(edit self, output: [u8], now: MonotonicTime) -> Text {
+pub fn RealScreen.absorb(
+  edit self,
+  output: [u8],
+  now: MonotonicTime,
+  last_key: MonotonicTime? = none,
+) -> Text {
+  // Each key's effect gets a look of its own, since the next may move the cursor back.
+  key = typing.recent(last_key, now)
+  if @responses.key is some(earlier) and key != earlier { @keep_if_due(now) }
+
   var answers = "", start = 0
   for Opening { at, clears } in @openings.find(output) {
-    answers.add(@draw(output[start..at], now))
+    answers.add(@draw(output[start..at], key, now))
     start = at
     if not @pane.is_updating() { @open_frame(now) }
     if clears { @cleared_at = @cleared_at else now }
   }
 
-  answers + @draw(output[start..], now)
+  answers + @draw(output[start..], key, now)
 }
 
-fn RealScreen.draw(edit self, output: [u8], now: MonotonicTime) -> Text {
-  if not output.is_empty() { @note_change(now) }
+fn RealScreen.draw(edit self, output: [u8], key: MonotonicTime?, now: MonotonicTime) -> Text {
+  if output.is_empty() { return "" }
+  @note_change(now)
+  @responses.note_output(key)
   @pane.push(@stand_ins.swap_in(output))
 }
 
@@ -89,7 +107,7 @@ fn RealScreen.draw(edit self, output: [u8], now: MonotonicTime) -> Text {
 // while it's still whole.
 fn RealScreen.open_frame(edit self, now: MonotonicTime) {
   is_too_soon = @kept_at is some(then) and now - then < keep_interval
-  if @has_news() and not is_too_soon {
+  if @news is not none and not is_too_soon {
     _ = @keep_if_filled(now)
     @kept_at = now
   }
@@ -111,17 +129,22 @@ pub fn RealScreen.close(edit self) {
   changed.wake_all()
 }
 
-pub fn RealScreen.has_news(self) -> Bool { @news is not none }
+pub fn RealScreen.has_news(self) -> Bool { @news is not none or @kept is not none }
 pub fn RealScreen.is_closed(self) -> Bool { @has_ended }
 
 // Returns the screen if it has changed. If the program seems to be in the middle of drawing it,
 // there may be an earlier one instead.
 pub fn RealScreen.take_frame(edit self, now: MonotonicTime) -> Frame? {
-  news = try @news
-  if is_due(news, @pane.is_updating(), now) and @keep_if_filled(now) { @news = none }
-  frame = try @kept.take()
+  @keep_if_due(now)
+  var frame = try @kept.take()
+  frame.response = @responses.take_seen()
   @was_resized = false
   frame
+}
+
+fn RealScreen.keep_if_due(edit self, now: MonotonicTime) {
+  news = @news else return
+  if is_due(news, @pane.is_updating(), now) and @keep_if_filled(now) { @news = none }
 }
 
 // Returns false, and keeps nothing, if a recent clear has left over a quarter of the text missing.
@@ -131,6 +154,7 @@ fn RealScreen.keep_if_filled(edit self, now: MonotonicTime) -> Bool {
   is_emptied = @text_cells - text_cells > max(@text_cells / 4, fewest_cells_to_wait_for)
   if is_emptied and @cleared_at is some(then) and now - then < longest_cleared_hold { return false }
 
+  @responses.look(current.cursor)
   @kept = Frame { screen: current, is_after_resize: @was_resized }
   @text_cells = text_cells
   @cleared_at = none

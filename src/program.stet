@@ -7,6 +7,7 @@ import queue
 import tasks
 import ./mirror { Mirror }
 import ./screen { Dimensions }
+import ./typing { Keyboard }
 
 // How long the program has to exit, once its terminal has been hung up.
 const hangup_grace = 2s
@@ -94,7 +95,7 @@ fn Program.absorb_output(self, answer: fn(take Text)) {
 
     // Keys get their turn between two pieces.
     for piece in output.chunks(Mirror.piece_bytes()) {
-      answers = Mirror.absorb(piece, Clock.monotonic())
+      answers = Mirror.absorb(piece, Clock.monotonic(), Keyboard.last_press())
       if not answers.is_empty() { answer(answers) }
       _ = tasks.yield_now()
     }
@@ -109,5 +110,5 @@ fn Program.absorb_left_over(self) {
     if count == 0 { break }
   }
 
-  _ = Mirror.absorb(output, Clock.monotonic())
+  _ = Mirror.absorb(output, Clock.monotonic(), Keyboard.last_press())
 }

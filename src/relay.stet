@@ -11,6 +11,7 @@ import ./program { Program }
 import ./region { Region }
 import ./screen { Dimensions }
 import ./tty
+import ./typing { Keyboard, Presses }
 
 pub data Settings {
   rate: Rate,
@@ -22,7 +23,7 @@ pub data Settings {
 // Returns the program's exit code once its last screen has been sent. It fails if the link breaks
 // or the task is canceled.
 pub fn run(running: Program, settings: Settings, resizes: sockets.SignalQueue) -> u8 {
-  with Mirror = RealScreen.new(settings.size) {
+  with Mirror = RealScreen.new(settings.size), Keyboard = Presses.new() {
     (_, exit_code) = tasks.cancel_when(
       () => tasks.all(() => send_screens(settings), () => running.run()),
       () => {
@@ -40,7 +41,10 @@ fn forward_keys(running: Program) {
   claim never uses Mirror
   claim never uses Stdout
 
-  while Stdin.read(4096) is :ok(keys) { running.type_in(keys) }
+  while Stdin.read(4096) is :ok(keys) {
+    Keyboard.press(Clock.monotonic())
+    running.type_in(keys)
+  }
 }
 
 // Runs until it's canceled, so the relay goes on even when there are no more keys.
