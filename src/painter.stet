@@ -133,10 +133,24 @@ pub fn Painter.next(edit self) -> Text? {
 
   @lanes.rest()
   @has_scrolled = false
+  output = @place_cursor()
+  if output.is_empty() { none } else { output }
+}
+
+// Returns the bytes that make the distant cursor as it's wanted, however stale the text is.
+pub fn Painter.place_cursor(edit self) -> Text {
+  claim @distant.screen.modes == @wanted.modes and @distant.output.is_empty()
+  claim if @wanted.cursor is some(place) {
+    @distant.cursor == Cursor { row: place.row, column: place.column }
+  }
+
+  // It spoils no cell, and sends none to the back of the line.
+  claim @distant.screen.cells == old @distant.screen.cells
+  claim @wanted == old @wanted and identical(@lanes, old @lanes)
+
   if @wanted.cursor is some(place) { @distant.move_to(place) }
   @distant.set_modes(@wanted.modes)
-  output = @distant.take_output()
-  if output.is_empty() { none } else { output }
+  @distant.take_output()
 }
 
 // Returns the last bytes to send, which leave the distant terminal fit for another program.

@@ -54,6 +54,17 @@ test "an echo goes next, in the middle of a repaint" {
   }
 }
 
+test "the cursor can be shown in the middle of a repaint, which then goes on" {
+  var rig = Rig.new()
+  rig.print("\u{1b}[?25l{page(0)}")
+  for _ in 0..each(1..5) { _ = rig.step() }
+  rig.print("{at(21, 40)}\u{1b}[?25h")
+  _ = rig.far.push(rig.painter.place_cursor().bytes)
+  expect rig.far.frame(0).cursor == (39, 20) and not rig.has_row(21)
+  expect rig.painter.place_cursor() == ""
+  _ = rig.settle()
+}
+
 // Changes the screen after every step, and returns the bytes sent before the far end shows a note.
 fn bytes_until_note(edit rig: Rig, row: Int, column: Int, churn: fn(Int) -> Text) -> Int {
   var bytes = 0, frame = 0
