@@ -4,6 +4,7 @@ import exec { Script, ScriptStep }
 import tasks
 import extra/tui
 import server/scenarios { HostProcess, becomes_true, run_command, start_command }
+import ./form { Event, Film, aside, field, figures, frames, tab, to_field }
 import ./rig { ascii_rows, at, page }
 
 with scenarios
@@ -227,4 +228,69 @@ test "bad options are refused before anything runs" {
     result = run_command(arguments)
     expect result.exit_code == 2 and result.stdout == ""
   })
+}
+
+fn film_of(events: [Event], end_ms: Int, options: Str = "") -> Film {
+  var film = Film { sights: [] }
+  with_board(form.script(events), () => {
+    film = form.watch(start_command("{options} board"), events, end_ms)
+  })
+
+  film
+}
+
+// A figure at the end of each of the form's rows, which changes with the table.
+fn figures_and_clocks(frame: Int) -> Text {
+  figures(frame) + aside("{at(21, 70)}{frame * 7919}{at(22, 70)}{frame * 613}")
+}
+
+test "on a full link, each Tab shows the cursor in its field, even if its line is busy" {
+  has_clocks = each(false, true)
+  tabs = List.filled_by(8, number => tab(number * 2007, number + 1))
+  board =
+    frames(16_000, frame => if has_clocks { figures_and_clocks(frame) } else { figures(frame) })
+  film = film_of(board + tabs, 16_000, each("", "-u 1-10"))
+  for number, key in tabs {
+    expect film.wait_for_stay(key.ms, field(number + 1)) is some(ms) and ms <= 500
+  }
+
+  expect film.pauses(0, 16_000).size == tabs.size
+}
+
+test "a held Tab starves nothing and keeps to the budget, and its last field is shown" {
+  count = each(299..=302)
+  tabs = List.filled_by(count, number => tab(number * 1000 / 30, number + 1))
+  note = Event { ms: 5000, output: aside("{at(24)}Bridge is out") }
+  film = film_of(frames(13_000, figures) + tabs + [note], 13_000)
+  expect film.wait_for_text(5000, "Bridge is out") is some(ms) and ms <= 8000
+  expect film.wait_for_stay(tabs[count - 1].ms, field(count)) is some(wait) and wait <= 1500
+  expect film.is_within_budget() and film.pauses(0, 10_000).sum() <= 10_000 / 3
+}
+
+test "with no keys, a hidden cursor or one that doesn't move, the table has the whole link" {
+  hide = Event { ms: -1000, output: "\u{1b}[?25l" }
+  events = each(
+    frames(5000, to_field),
+    List.filled_by(50, number => tab(number * 100, number + 1)) + [hide],
+    List.filled_by(50, number => tab(number * 100, 0)),
+  )
+  film = film_of(frames(5000, figures) + events, 5000)
+  expect film.pauses(0, 5000).is_empty() and film.bytes(0, 5000) >= 5 * 292
+  expect film.sights.all(sight => sight.ms < 0 or (sight.cursor?.0 else 1) <= 10)
+}
+
+test "an echo doesn't wait for a stay, whether or not it moves the cursor" {
+  (output, moved) = each(("7", 1), ("7\u{8}", 0))
+  key = Event { ms: each(1..8) * 50, key: "7", output }
+  film = film_of(frames(3000, figures) + [tab(0, 1), key], 3000)
+  wait = film.wait_for_text(key.ms, "Amount:  7") else panic("the echo arrives")
+  expect wait <= 200 and film.pauses(key.ms, key.ms + wait).sum() <= 10
+  last_move_ms = if moved == 0 { 0 } else { key.ms }
+  expect film.wait_for_stay(last_move_ms, (21, 40 + moved)) is some(ms) and ms <= 1500
+}
+
+test "a key that does nothing doesn't cut a stay short" {
+  ignored = List.filled_by(30, number => Event { ms: 33 + number * 33, key: "?", output: "" })
+  film = film_of(frames(2000, figures) + [tab(0, 1)] + ignored, 2000)
+  expect film.wait_for_stay(0, field(1)) is some(ms) and ms <= 500
 }

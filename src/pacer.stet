@@ -11,7 +11,7 @@ const second = 1_000_000
 
 // How far a byte may run ahead of its even schedule. This lets a late wake-up catch up, and it's
 // short, so that little is ever waiting inside the radio.
-const slack = 20_000
+pub const slack = 20_000
 
 // One write, which carried the bytes numbered `first..end` at some time from `began` to `ended`.
 spec data Write { first: Int, end: Int, began: Int, ended: Int }

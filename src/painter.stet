@@ -159,6 +159,23 @@ pub fn Painter.finish(edit self) -> Text {
   @distant.take_output()
 }
 
+pub fn Painter.wants_cursor(self) -> Bool { @wanted.cursor is not none }
+pub fn Painter.favors_line(self) -> Bool { @lanes.turns.cursor_line.may_go() }
+pub fn Painter.are_modes_stale(self) -> Bool { @distant.screen.modes != @wanted.modes }
+
+pub fn Painter.is_stale(self, at: Int) -> Bool {
+  @distant.screen.cells.get(at) != @wanted.cells.get(at)
+}
+
+pub fn Painter.stale_in(self, lane: Lane) -> List<Size> {
+  var cells = List<Size>()
+  for at, is_covered in @lanes.sweep(lane).covered {
+    if is_covered and @is_stale(at) { cells.push(at) }
+  }
+
+  cells
+}
+
 fn Painter.take_turn(edit self) -> Text {
   proved require @distant.screen.cells != @wanted.cells
   claim @backlog() < old @backlog()
@@ -168,7 +185,7 @@ fn Painter.take_turn(edit self) -> Text {
   }
 
   // Typing depends on the modes, so they count as part of the cursor's line.
-  are_modes_stale = @distant.screen.modes != @wanted.modes
+  are_modes_stale = @are_modes_stale()
   lane = @lanes.turns.choose(
     is_line_stale: are_modes_stale or @next_stale(:cursor_line) is not none,
     is_urgent_stale: @next_stale(:urgent) is not none,

@@ -20,10 +20,6 @@ spec fn stale_cells(shown: [Cell], wanted: [Cell]) -> Int {
   range_list(0, wanted.size).count(at => shown.get(at) != wanted[at])
 }
 
-spec fn Painter.is_stale(self, at: Int) -> Bool {
-  @distant.screen.cells.get(at) != @wanted.cells.get(at)
-}
-
 // The most turns that can go by without repairing this cell. Each turn of `everything` comes at
 // least a cell nearer to it, and each of the turns between two of those uses up some head start.
 spec fn Painter.longest_wait(self, at: Int) -> Int {

@@ -10,6 +10,7 @@ import ./painter { Painter }
 import ./program { Program }
 import ./region { Region }
 import ./screen { Dimensions }
+import ./stays { Stays }
 import ./tty
 import ./typing { Keyboard, Presses }
 
@@ -63,13 +64,13 @@ fn send_screens(settings: Settings) {
 
   var radio = Link.new(settings.rate), screens = Painter.new(settings.size, settings.urgent_regions)
   var output = Outlet.new(settings.rate)
-  send_until_closed(edit radio, edit output, edit screens) catch :interrupted {
+  send_until_closed(edit radio, edit output, edit screens, settings.rate) catch :interrupted {
     as_cleanup(() => radio.send(screens.finish().bytes))
     fail link.LinkError.interrupted
   }
 }
 
-fn send_until_closed(edit radio: Link, edit output: Outlet, edit screens: Painter) {
+fn send_until_closed(edit radio: Link, edit output: Outlet, edit screens: Painter, rate: Rate) {
   // The painter gets every frame that's taken, and plans only when the link has room and there has
   // been a look for a newer one.
   claim before Painter.next(_) {
@@ -97,15 +98,28 @@ fn send_until_closed(edit radio: Link, edit output: Outlet, edit screens: Painte
       and last Mirror.is_closed returned true
   }
 
+  var cursor = Stays.new(rate, Clock.monotonic())
   loop {
     // Planning comes after the waits, so that it works from the newest frame.
     output.wait_for_drain()
     radio.wait_for_room()
     if Mirror.take_frame(Clock.monotonic()) is some(frame) {
+      cursor.note_repairs(screens)
       screens.want(frame.screen, frame.is_after_resize)
+      if frame.response is some(response) {
+        cursor.note_response(response, screens, Clock.monotonic())
+      }
     }
 
-    if screens.next() is some(bytes) {
+    plan = cursor.plan(screens, Clock.monotonic())
+    if plan is :pause(time) {
+      wait_for_frame(time)
+    } else if plan is :place_cursor {
+      bytes = screens.place_cursor()
+      radio.send(bytes.bytes)
+      output.count_sent(bytes.size)
+      cursor.begin(bytes.size, Clock.monotonic())
+    } else if screens.next() is some(bytes) {
       radio.send(bytes.bytes)
       output.count_sent(bytes.size)
     } else if Mirror.has_news() {
@@ -114,7 +128,17 @@ fn send_until_closed(edit radio: Link, edit output: Outlet, edit screens: Painte
       radio.send(screens.finish().bytes)
       return
     } else {
-      _ = mirror.changed.wait_until(forever, () => Mirror.has_news() or Mirror.is_closed())
+      limit = cursor.idle_time(Clock.monotonic())
+      _ = mirror.changed.wait_until(limit, () => Mirror.has_news() or Mirror.is_closed())
     }
+  }
+}
+
+// Returns when there may be a frame to take, or after this long.
+fn wait_for_frame(limit: Duration) {
+  if Mirror.has_news() {
+    _ = tasks.sleep(min(mirror.settle_time, limit))
+  } else {
+    _ = mirror.changed.wait_until(limit, () => Mirror.has_news())
   }
 }

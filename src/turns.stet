@@ -15,7 +15,7 @@ pub type Lead {
 }
   claim 0 <= @in_a_row <= @used
 
-fn Lead.may_go(self) -> Bool { @used < @head_start }
+pub fn Lead.may_go(self) -> Bool { @used < @head_start }
 
 fn Lead.spend(edit self, bytes: Size) {
   self = Lead {

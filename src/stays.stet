@@ -1,0 +1,85 @@
+// Decides when the link pauses with the cursor in its place, so that the crew sees where a key has
+// moved it. On a full link it's otherwise always off painting text.
+import ./pacer { Rate }
+import ./painter { Painter }
+import ./typing { Response }
+
+// A quarter of a second, and the time that the move can still be inside the radio.
+const stay_time = 250ms + pacer.slack * 1us
+
+// A line that has used up its head start can wait seconds for a turn, so it holds back a stay only
+// for this long after the key.
+const longest_line_wait = 250ms
+
+// `travel` is the link's time that went to moving the cursor there.
+data Stay { began: MonotonicTime, travel: Duration }
+
+// What to do with the link next. A pause lasts this long, or until there's a new frame.
+pub type Plan = paint | place_cursor | pause(Duration)
+
+pub type Stays {
+  rate: Rate,
+  // The last key that moved the cursor, and whether its place has yet to be shown.
+  moved_by: MonotonicTime? = none,
+  is_owed: Bool = false,
+  current: Stay? = none,
+  // Until then the link is left to the text, to make up for the last stay.
+  rested_at: MonotonicTime,
+  // The cells that go before the next stay. Each goes once, so a busy one can't keep putting it
+  // off.
+  echo: List<Size> = [],
+}
+
+pub fn Stays.new(rate: Rate, now: MonotonicTime) -> Stays { Stays { rate, rested_at: now } }
+
+// Call this before the painter gets a frame, which may make the same cells stale again.
+pub fn Stays.note_repairs(edit self, screens: Painter) { @echo.retain(at => screens.is_stale(at)) }
+
+// Call this once the painter has the frame.
+pub fn Stays.note_response(edit self, response: Response, screens: Painter, now: MonotonicTime) {
+  // A key that has moved the cursor has had its echo, unless it moves it again.
+  if response.key == @moved_by and response.moved_by is none { return }
+
+  @echo = screens.stale_in(:cursor_line)
+  has_echo = not @echo.is_empty() or screens.are_modes_stale()
+  if has_echo and @current is not none {
+    @end(now)
+    @is_owed = true
+  }
+
+  if response.moved_by is some(key) {
+    @moved_by = key
+    @is_owed = true
+  }
+}
+
+pub fn Stays.plan(edit self, screens: Painter, now: MonotonicTime) -> Plan {
+  if not screens.wants_cursor() { @is_owed = false }
+  if @current is some(stay) and now - stay.began < stay_time {
+    return :pause(stay_time - (now - stay.began))
+  }
+
+  @end(now)
+  if not @is_owed or now < @rested_at { return :paint }
+  @note_repairs(screens)
+  is_line_late =
+    not screens.favors_line() and @moved_by is some(key) and now - key >= longest_line_wait
+  if @echo.is_empty() or is_line_late { :place_cursor } else { :paint }
+}
+
+// Call this once the bytes that place the cursor have been written.
+pub fn Stays.begin(edit self, bytes: Size, now: MonotonicTime) {
+  @current = Stay { began: now, travel: 1s * bytes / @rate }
+  @is_owed = false
+}
+
+// Returns how long a link that has nothing to paint may wait before it asks for a plan again.
+pub fn Stays.idle_time(self, now: MonotonicTime) -> Duration {
+  if @is_owed { max(@rested_at - now, 0s) } else { forever }
+}
+
+// The rest is twice the stay. A link that stalls can make a stay end late, and that isn't counted.
+fn Stays.end(edit self, now: MonotonicTime) {
+  stay = @current.take() else return
+  @rested_at = now + (stay.travel + min(now - stay.began, stay_time)) * 2
+}
