@@ -294,3 +294,22 @@ test "a key that does nothing doesn't cut a stay short" {
   film = film_of(frames(2000, figures) + [tab(0, 1)] + ignored, 2000)
   expect film.wait_for_stay(0, field(1)) is some(ms) and ms <= 500
 }
+
+test "on a quiet board, a key's small changes to other lines don't wait for a stay" {
+  hinted = Event { ms: 0, key: "\t", output: "{at(24)}How many litres?{to_field(1)}" }
+  help = Event { ms: 200, key: "?", output: aside("{at(1)}Help") }
+  film = film_of([hinted, help], 2000)
+  expect film.wait_for_text(0, "How many litres?") is some(ms) and ms <= 100
+  expect film.wait_for_text(200, "Help") is some(wait) and wait <= 50
+}
+
+test "a key that brings up a whole page shows the cursor before the page is done" {
+  film = film_of([Event { ms: 0, key: "n", output: page(0, 1, 20) + to_field(3) }], 2000)
+  expect film.wait_for_stay(0, field(3)) is some(ms) and ms <= 500
+}
+
+test "quick keys on a quiet board leave no stay to be made later" {
+  news = Event { ms: 5000, output: aside(page(0, 1, 20)) }
+  film = film_of([tab(0, 1), tab(100, 2), news], 7000)
+  expect film.pauses(5010, 7000).is_empty()
+}

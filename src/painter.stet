@@ -129,7 +129,7 @@ pub fn Painter.next(edit self) -> Text? {
     if old @is_stale(at) and @is_stale(at) { @longest_wait(at) < old @longest_wait(at) }
   }
 
-  if @distant.screen.cells != @wanted.cells { return @take_turn() }
+  if @is_text_stale() { return @take_turn() }
 
   @lanes.rest()
   @has_scrolled = false
@@ -162,6 +162,7 @@ pub fn Painter.finish(edit self) -> Text {
 pub fn Painter.wants_cursor(self) -> Bool { @wanted.cursor is not none }
 pub fn Painter.favors_line(self) -> Bool { @lanes.turns.cursor_line.may_go() }
 pub fn Painter.are_modes_stale(self) -> Bool { @distant.screen.modes != @wanted.modes }
+pub fn Painter.is_text_stale(self) -> Bool { @distant.screen.cells != @wanted.cells }
 
 pub fn Painter.is_stale(self, at: Int) -> Bool {
   @distant.screen.cells.get(at) != @wanted.cells.get(at)

@@ -11,6 +11,9 @@ const stay_time = 250ms + pacer.slack * 1us
 // for this long after the key.
 const longest_line_wait = 250ms
 
+// On a screen that was up to date, a key's changes to other lines get this long to go first.
+const longest_text_wait = 150ms
+
 // `travel` is the link's time that went to moving the cursor there.
 data Stay { began: MonotonicTime, travel: Duration }
 
@@ -28,20 +31,35 @@ pub type Stays {
   // The cells that go before the next stay. Each goes once, so a busy one can't keep putting it
   // off.
   echo: List<Size> = [],
+  // Whether the text was up to date before the last frame. All of a key's changes are then its
+  // echo.
+  was_up_to_date: Bool = true,
+  text_first_until: MonotonicTime,
 }
 
-pub fn Stays.new(rate: Rate, now: MonotonicTime) -> Stays { Stays { rate, rested_at: now } }
+pub fn Stays.new(rate: Rate, now: MonotonicTime) -> Stays {
+  Stays { rate, rested_at: now, text_first_until: now }
+}
 
 // Call this before the painter gets a frame, which may make the same cells stale again.
-pub fn Stays.note_repairs(edit self, screens: Painter) { @echo.retain(at => screens.is_stale(at)) }
+pub fn Stays.note_repairs(edit self, screens: Painter) {
+  @was_up_to_date = not screens.is_text_stale()
+  @forget_repaired(screens)
+}
+
+fn Stays.forget_repaired(edit self, screens: Painter) { @echo.retain(at => screens.is_stale(at)) }
 
 // Call this once the painter has the frame.
 pub fn Stays.note_response(edit self, response: Response, screens: Painter, now: MonotonicTime) {
   // A key that has moved the cursor has had its echo, unless it moves it again.
-  if response.key == @moved_by and response.moved_by is none { return }
+  is_new_key = response.key != @moved_by
+  if not is_new_key and response.moved_by is none { return }
 
+  if @was_up_to_date and not @is_owed { @text_first_until = now + longest_text_wait }
   @echo = screens.stale_in(:cursor_line)
-  has_echo = not @echo.is_empty() or screens.are_modes_stale()
+  has_echo = not @echo.is_empty()
+    or screens.are_modes_stale()
+    or (is_new_key and @was_up_to_date and screens.is_text_stale())
   if has_echo and @current is not none {
     @end(now)
     @is_owed = true
@@ -61,7 +79,8 @@ pub fn Stays.plan(edit self, screens: Painter, now: MonotonicTime) -> Plan {
 
   @end(now)
   if not @is_owed or now < @rested_at { return :paint }
-  @note_repairs(screens)
+  if now < @text_first_until and screens.is_text_stale() { return :paint }
+  @forget_repaired(screens)
   is_line_late =
     not screens.favors_line() and @moved_by is some(key) and now - key >= longest_line_wait
   if @echo.is_empty() or is_line_late { :place_cursor } else { :paint }
