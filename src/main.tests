@@ -313,3 +313,12 @@ test "quick keys on a quiet board leave no stay to be made later" {
   film = film_of([tab(0, 1), tab(100, 2), news], 7000)
   expect film.pauses(5010, 7000).is_empty()
 }
+
+test "under a held key, even a long urgent change waits for only one stay" {
+  tabs = List.filled_by(120, number => tab(number * 33, number + 1))
+  alert = Event { ms: 1000 + each(0..9) * 100, output: aside("{page(0, 15, 17)}{at(18)}Over") }
+  film = film_of(frames(4000, figures) + tabs + [alert], 4000, "-u 15-18")
+  lines = text_after(alert.output.bytes).lines().map(line => "{line}")
+  waits = lines.map(line => film.wait_for_text(alert.ms, line) else panic("the line arrives"))
+  expect film.pauses(alert.ms, alert.ms + (waits.max() else 0)).size <= 1
+}

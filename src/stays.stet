@@ -14,6 +14,10 @@ const longest_line_wait = 250ms
 // On a screen that was up to date, a key's changes to other lines get this long to go first.
 const longest_text_wait = 150ms
 
+// Keys that are closer together than this can't each have a stay, in a third of the time. Their
+// last place may wait this long for urgent changes.
+const quick_keys = 750ms
+
 // `travel` is the link's time that went to moving the cursor there.
 data Stay { began: MonotonicTime, travel: Duration }
 
@@ -25,14 +29,15 @@ pub type Stays {
   // The last key that moved the cursor, and whether its place has yet to be shown.
   moved_by: MonotonicTime? = none,
   is_owed: Bool = false,
+  are_keys_quick: Bool = false,
   current: Stay? = none,
   // Until then the link is left to the text, to make up for the last stay.
   rested_at: MonotonicTime,
-  // The cells that go before the next stay. Each goes once, so a busy one can't keep putting it
-  // off.
+  // The cells that go before the next stay: a key's echo, and the urgent ones that waited for the
+  // last stay. Each goes only once, so a busy cell can't keep putting it off.
   echo: List<Size> = [],
-  // Whether the text was up to date before the last frame. All of a key's changes are then its
-  // echo.
+  urgent: List<Size> = [],
+  // If the text was up to date before the last frame, all of a key's changes count as its echo.
   was_up_to_date: Bool = true,
   text_first_until: MonotonicTime,
 }
@@ -47,7 +52,10 @@ pub fn Stays.note_repairs(edit self, screens: Painter) {
   @forget_repaired(screens)
 }
 
-fn Stays.forget_repaired(edit self, screens: Painter) { @echo.retain(at => screens.is_stale(at)) }
+fn Stays.forget_repaired(edit self, screens: Painter) {
+  @echo.retain(at => screens.is_stale(at))
+  @urgent.retain(at => screens.is_stale(at))
+}
 
 // Call this once the painter has the frame.
 pub fn Stays.note_response(edit self, response: Response, screens: Painter, now: MonotonicTime) {
@@ -61,11 +69,12 @@ pub fn Stays.note_response(edit self, response: Response, screens: Painter, now:
     or screens.are_modes_stale()
     or (is_new_key and @was_up_to_date and screens.is_text_stale())
   if has_echo and @current is not none {
-    @end(now)
+    @end(screens, now)
     @is_owed = true
   }
 
   if response.moved_by is some(key) {
+    @are_keys_quick = @moved_by is some(last) and last < key < last + quick_keys
     @moved_by = key
     @is_owed = true
   }
@@ -77,13 +86,17 @@ pub fn Stays.plan(edit self, screens: Painter, now: MonotonicTime) -> Plan {
     return :pause(stay_time - (now - stay.began))
   }
 
-  @end(now)
+  @end(screens, now)
   if not @is_owed or now < @rested_at { return :paint }
-  if now < @text_first_until and screens.is_text_stale() { return :paint }
   @forget_repaired(screens)
-  is_line_late =
-    not screens.favors_line() and @moved_by is some(key) and now - key >= longest_line_wait
-  if @echo.is_empty() or is_line_late { :place_cursor } else { :paint }
+  if @waits_for_text(screens, now) { :paint } else { :place_cursor }
+}
+
+fn Stays.waits_for_text(self, screens: Painter, now: MonotonicTime) -> Bool {
+  waited = now - (@moved_by else panic("a stay is owed only after a move"))
+  (not @echo.is_empty() and (screens.favors_line() or waited < longest_line_wait))
+    or (not @urgent.is_empty() and @are_keys_quick and waited < quick_keys)
+    or (now < @text_first_until and screens.is_text_stale())
 }
 
 // Call this once the bytes that place the cursor have been written.
@@ -98,7 +111,8 @@ pub fn Stays.idle_time(self, now: MonotonicTime) -> Duration {
 }
 
 // The rest is twice the stay. A link that stalls can make a stay end late, and that isn't counted.
-fn Stays.end(edit self, now: MonotonicTime) {
+fn Stays.end(edit self, screens: Painter, now: MonotonicTime) {
   stay = @current.take() else return
+  @urgent = screens.stale_in(:urgent)
   @rested_at = now + (stay.travel + min(now - stay.began, stay_time)) * 2
 }
