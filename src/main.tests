@@ -322,3 +322,13 @@ test "under a held key, even a long urgent change waits for only one stay" {
   waits = lines.map(line => film.wait_for_text(alert.ms, line) else panic("the line arrives"))
   expect film.pauses(alert.ms, alert.ms + (waits.max() else 0)).size <= 1
 }
+
+test "on a quiet board, the cursor follows a held key without stopping" {
+  arrows = List.filled_by(60, number => Event { ms: number * 33, key: "l", output: "\u{1b}[C" })
+  film = film_of(arrows, 3000)
+  for number, key in arrows {
+    expect film.sights.any(
+      sight => sight.cursor == (21, 11 + number) and 0 <= sight.ms - key.ms <= 20
+    )
+  }
+}

@@ -61,13 +61,14 @@ fn Stays.forget_repaired(edit self, screens: Painter) {
 pub fn Stays.note_response(edit self, response: Response, screens: Painter, now: MonotonicTime) {
   // A key that has moved the cursor has had its echo, unless it moves it again.
   is_new_key = response.key != @moved_by
-  if not is_new_key and response.moved_by is none { return }
+  has_moved = response.moved_by is not none
+  if not is_new_key and not has_moved { return }
 
   if @was_up_to_date and not @is_owed { @text_first_until = now + longest_text_wait }
   @echo = screens.stale_in(:cursor_line)
   has_echo = not @echo.is_empty()
     or screens.are_modes_stale()
-    or (is_new_key and @was_up_to_date and screens.is_text_stale())
+    or (is_new_key and @was_up_to_date and (has_moved or screens.is_text_stale()))
   if has_echo and @current is not none {
     @end(screens, now)
     @is_owed = true
