@@ -55,6 +55,9 @@ pub fn script(events: [Event]) -> List<ScriptStep> {
 // What the far end shows, from when some bytes arrive until the next do.
 pub data Sight { ms: Int, until_ms: Int, bytes: Size, cursor: (Int, Int)?, text: Text }
 
+// A busy link writes every 20 ms or less.
+pub fn Sight.is_pause(self) -> Bool { @until_ms - @ms > 25 }
+
 pub data Film { sights: List<Sight> }
 
 // Presses the keys, and looks at the far end every millisecond.
@@ -104,10 +107,10 @@ pub fn Film.wait_for_text(self, ms: Int, text: Str) -> Int? {
   sight.ms - ms
 }
 
-// Returns how much of each pause lies between two times. A busy link writes every 20 ms or less.
+// Returns how much of each pause lies between two times.
 pub fn Film.pauses(self, from_ms: Int, to_ms: Int) -> List<Int> {
   @sights
-    .filter(each => each.until_ms - each.ms > 25 and each.ms < to_ms and each.until_ms > from_ms)
+    .filter(each => each.is_pause() and each.ms < to_ms and each.until_ms > from_ms)
     .map(each => min(each.until_ms, to_ms) - max(each.ms, from_ms))
 }
 

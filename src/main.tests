@@ -291,7 +291,8 @@ test "an echo doesn't wait for a stay, whether or not it moves the cursor" {
 
 test "a key that does nothing doesn't cut a stay short" {
   ignored = List.filled_by(30, number => Event { ms: 33 + number * 33, key: "?", output: "" })
-  film = film_of(frames(2000, figures) + [tab(0, 1)] + ignored, 2000)
+  load = each(Load.light, Load.full)
+  film = film_of(frames(2000, frame => board_frame(load, frame)) + [tab(0, 1)] + ignored, 2000)
   expect film.wait_for_stay(0, field(1)) is some(ms) and ms <= 500
 }
 
@@ -330,5 +331,84 @@ test "on a quiet board, the cursor follows a held key without stopping" {
     expect film.sights.any(
       sight => sight.cursor == (21, 11 + number) and 0 <= sight.ms - key.ms <= 20
     )
+  }
+}
+
+// A run of keys at an even pace. The gaps go from a held key's to over a second.
+data Keys { kind: KeyKind, count: u8, gap: u8 }
+type KeyKind = next_field | letter | letter_in_place | ignored
+type Typing = List<Keys> where it.size <= 4
+type Load = quiet | light | full | busy_form
+
+fn board_frame(load: Load, frame: Int) -> Text {
+  match load {
+    :quiet => ""
+    :light => aside("{at(1)}{frame / 3}")
+    :full => figures(frame)
+    :busy_form => figures_and_clocks(frame)
+  }
+}
+
+test "whatever is typed, the last place is seen, no echo waits, and the text keeps its share" (
+  typing: Typing,
+  load: Load,
+  is_table_urgent: Bool,
+) {
+  set_time_limit(120s)
+  var keys: List<Event> = [tab(0, 1)], echoes = List<(Int, Text)>(), row_changes = List<Int>()
+  var ms = 0, fields = 1, place = field(1), last_move_ms = 0, last_echo_ms = 0
+  for Keys { kind, count, gap } in typing {
+    for _ in 0..=count % if gap < 60 { 6 } else { 2 } {
+      ms += 10 + Int(gap) * 5
+      letter = "{Char.of(u32(0x430 + keys.size)) else '?'}"  // Each key has its own.
+      match kind {
+        :next_field => {
+          fields += 1
+          if field(fields).0 != place.0 { row_changes.push(ms) }
+          place = field(fields)
+          keys.push(tab(ms, fields))
+        }
+        :letter => {
+          place.1 += 1
+          keys.push(Event { ms, key: "x", output: letter })
+        }
+        :letter_in_place => {
+          column = 68 - keys.count(event => event.key == "y")  // No other letter gets this far.
+          keys.push(Event { ms, key: "y", output: aside(at(place.0, column) + letter) })
+        }
+        :ignored => keys.push(Event { ms, key: "?", output: "" })
+      }
+
+      if kind is :letter | :letter_in_place { echoes.push((ms, letter)) }
+
+      if kind is :next_field | :letter { last_move_ms = ms }
+
+      // On a line that never stops changing, every key seems to have an echo.
+      if kind is not :ignored or load is :busy_form { last_echo_ms = ms }
+    }
+  }
+
+  end_ms = ms + 2500
+  board = frames(end_ms, frame => board_frame(load, frame))
+  film = film_of(board + keys, end_ms, if is_table_urgent { "-u 1-10" } else { "" })
+  expect film.is_within_budget()
+  expect film.wait_for_stay(last_move_ms, place) is some(wait)
+    and last_move_ms + wait <= last_echo_ms + 1500
+  if load is :quiet | :light { return }
+
+  // This link pauses only for stays. From one to the next, it's busy for two thirds of the time.
+  stays = film.sights.filter(sight => sight.is_pause() and sight.ms >= 0)
+  for number in 1..stays.size {
+    earlier = stays[number - 1]
+    expect stays[number].ms - earlier.ms >= 3 * (earlier.until_ms - earlier.ms)
+  }
+
+  // A busy line uses up its head start, and then waits out the urgent table's, stays or no stays.
+  if load is :busy_form and is_table_urgent { return }
+  for (key_ms, letter) in echoes {
+    // Once the cursor has left its line, it's a change like any other.
+    left_ms = row_changes.first_where(then => then > key_ms) else end_ms
+    lag = min(film.wait_for_text(key_ms, letter) else end_ms, left_ms - key_ms)
+    expect lag <= 1000 and film.pauses(key_ms, key_ms + lag).sum() <= 10
   }
 }

@@ -106,9 +106,7 @@ fn send_until_closed(edit radio: Link, edit output: Outlet, edit screens: Painte
     if Mirror.take_frame(Clock.monotonic()) is some(frame) {
       cursor.note_repairs(screens)
       screens.want(frame.screen, frame.is_after_resize)
-      if frame.response is some(response) {
-        cursor.note_response(response, screens, Clock.monotonic())
-      }
+      cursor.note_frame(frame.response, screens, Clock.monotonic())
     }
 
     plan = cursor.plan(screens, Clock.monotonic())

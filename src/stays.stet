@@ -4,8 +4,10 @@ import ./pacer { Rate }
 import ./painter { Painter }
 import ./typing { Response }
 
-// A quarter of a second, and the time that the move can still be inside the radio.
-const stay_time = 250ms + pacer.slack * 1us
+// Bytes that have been written can still be inside the radio for this long.
+const slack = pacer.slack * 1us
+
+const stay_time = 250ms + slack
 
 // A line that has used up its head start can wait seconds for a turn, so it holds back a stay only
 // for this long after the key.
@@ -17,6 +19,9 @@ const longest_text_wait = 150ms
 // Keys that are closer together than this can't each have a stay, in a third of the time. Their
 // last place may wait this long for urgent changes.
 const quick_keys = 750ms
+
+// A board that has changed by itself is taken to go on doing so, until it's still for this long.
+const quiet_time = 500ms
 
 // `travel` is the link's time that went to moving the cursor there.
 data Stay { began: MonotonicTime, travel: Duration }
@@ -37,13 +42,16 @@ pub type Stays {
   // last stay. Each goes only once, so a busy cell can't keep putting it off.
   echo: List<Size> = [],
   urgent: List<Size> = [],
-  // If the text was up to date before the last frame, all of a key's changes count as its echo.
+  // If the text was up to date before the last frame, all that follows a key counts as its echo,
+  // unless the board is busy with changes of its own.
   was_up_to_date: Bool = true,
+  is_board_busy: Bool = false,
+  changed_at: MonotonicTime,
   text_first_until: MonotonicTime,
 }
 
 pub fn Stays.new(rate: Rate, now: MonotonicTime) -> Stays {
-  Stays { rate, rested_at: now, text_first_until: now }
+  Stays { rate, rested_at: now, changed_at: now, text_first_until: now }
 }
 
 // Call this before the painter gets a frame, which may make the same cells stale again.
@@ -58,7 +66,16 @@ fn Stays.forget_repaired(edit self, screens: Painter) {
 }
 
 // Call this once the painter has the frame.
-pub fn Stays.note_response(edit self, response: Response, screens: Painter, now: MonotonicTime) {
+pub fn Stays.note_frame(edit self, response: Response?, screens: Painter, now: MonotonicTime) {
+  if screens.is_text_stale() {
+    @is_board_busy = response is none or (@is_board_busy and now - @changed_at < quiet_time)
+    @changed_at = now
+  }
+
+  if response is some(found) { @note_response(found, screens, now) }
+}
+
+fn Stays.note_response(edit self, response: Response, screens: Painter, now: MonotonicTime) {
   // A key that has moved the cursor has had its echo, unless it moves it again.
   is_new_key = response.key != @moved_by
   has_moved = response.moved_by is not none
@@ -66,10 +83,11 @@ pub fn Stays.note_response(edit self, response: Response, screens: Painter, now:
 
   if @was_up_to_date and not @is_owed { @text_first_until = now + longest_text_wait }
   @echo = screens.stale_in(:cursor_line)
-  has_echo = not @echo.is_empty()
-    or screens.are_modes_stale()
-    or (is_new_key and @was_up_to_date and (has_moved or screens.is_text_stale()))
-  if has_echo and @current is not none {
+  is_echo_on_line = not @echo.is_empty() or screens.are_modes_stale()
+  is_echo_elsewhere = is_new_key
+    and @was_up_to_date
+    and (has_moved or (screens.is_text_stale() and not @is_board_busy))
+  if @current is not none and (is_echo_on_line or is_echo_elsewhere) {
     @end(screens, now)
     @is_owed = true
   }
@@ -102,7 +120,8 @@ fn Stays.waits_for_text(self, screens: Painter, now: MonotonicTime) -> Bool {
 
 // Call this once the bytes that place the cursor have been written.
 pub fn Stays.begin(edit self, bytes: Size, now: MonotonicTime) {
-  @current = Stay { began: now, travel: 1s * bytes / @rate }
+  // Even with no move to make, the cursor has been there while the link waited for room.
+  @current = Stay { began: now, travel: max(1s * bytes / @rate, slack) }
   @is_owed = false
 }
 
