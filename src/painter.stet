@@ -144,6 +144,9 @@ pub fn Painter.place_cursor(edit self) -> Text {
     @distant.cursor == Cursor { row: place.row, column: place.column }
   }
 
+  // It sends nothing if there's nothing to put right.
+  claim if not result.is_empty() { old @backlog().2 > 0 }
+
   // It spoils no cell, and sends none to the back of the line.
   claim @distant.screen.cells == old @distant.screen.cells
   claim @wanted == old @wanted and identical(@lanes, old @lanes)

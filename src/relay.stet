@@ -91,6 +91,12 @@ fn send_until_closed(edit radio: Link, edit output: Outlet, edit screens: Painte
 
   // All that the painter returns is sent, and it's the end only when there's nothing more to come.
   claim after Painter.next(_) returned some(text) { fails or Link.send(_, text.bytes) returned _ }
+  claim after Painter.place_cursor(_) returned text {
+    fails
+      or text.is_empty()
+      or (Link.send(_, text.bytes) returned _ and Outlet.count_sent(_, text.size) called)
+  }
+
   claim if succeeds { Painter.finish called }
   claim before Painter.finish(_) {
     last Painter.next returned none
@@ -100,6 +106,12 @@ fn send_until_closed(edit radio: Link, edit output: Outlet, edit screens: Painte
 
   var cursor = Stays.new(rate, Clock.monotonic())
   loop {
+    invariant after Painter.next(_) returned some(text) { Link.send(_, text.bytes) returned _ }
+    invariant after Painter.next(_) returned some(text) { Outlet.count_sent(_, text.size) called }
+    invariant after Mirror.take_frame(_) returned some(frame) {
+      Painter.want(_, frame.screen, frame.is_after_resize) called
+    }
+
     // Planning comes after the waits, so that it works from the newest frame.
     output.wait_for_drain()
     radio.wait_for_room()

@@ -49,6 +49,21 @@ pub type Stays {
   changed_at: MonotonicTime,
   text_first_until: MonotonicTime,
 }
+  // Nothing is spent on the cursor until a key has moved it.
+  claim if @moved_by is none { not @is_pending() }
+
+// Says whether there's a stay to begin or to finish.
+spec fn Stays.is_pending(self) -> Bool { @is_owed or @current is not none }
+
+// Says whether a stay that ended in this call is followed by twice its time for the text. Nothing
+// else changes that time.
+spec fn Stays.makes_up_for(self, earlier: Stays, now: MonotonicTime) -> Bool {
+  if earlier.current is some(stay) and @current is none {
+    @rested_at == now + (stay.travel + min(now - stay.began, 270ms)) * 2
+  } else {
+    @current == earlier.current and @rested_at == earlier.rested_at
+  }
+}
 
 pub fn Stays.new(rate: Rate, now: MonotonicTime) -> Stays {
   Stays { rate, rested_at: now, changed_at: now, text_first_until: now }
@@ -67,6 +82,11 @@ fn Stays.forget_repaired(edit self, screens: Painter) {
 
 // Call this once the painter has the frame.
 pub fn Stays.note_frame(edit self, response: Response?, screens: Painter, now: MonotonicTime) {
+  // Every move by a key calls for a stay, nothing else does, and no frame cancels one.
+  claim @is_pending() == (old @is_pending() or response?.moved_by is not none)
+  claim if response?.moved_by is not none { @is_owed }
+  claim @makes_up_for(old self, now)
+
   if screens.is_text_stale() {
     @is_board_busy = response is none or (@is_board_busy and now - @changed_at < quiet_time)
     @changed_at = now
@@ -100,6 +120,20 @@ fn Stays.note_response(edit self, response: Response, screens: Painter, now: Mon
 }
 
 pub fn Stays.plan(edit self, screens: Painter, now: MonotonicTime) -> Plan {
+  claim if result is not :paint { old @is_pending() }
+  claim if result is :place_cursor {
+    screens.wants_cursor() and @current is none and now >= @rested_at
+  }
+
+  claim @makes_up_for(old self, now)
+
+  // A stay that's owed is dropped only for a hidden cursor, and one that has begun lasts its time.
+  claim if old @is_owed and screens.wants_cursor() { @is_owed }
+  claim if old @current is some(stay) and now - stay.began < 250ms { result is :pause(_) }
+  claim if result is :pause(time) {
+    @current is some(stay) and time <= 270ms - (now - stay.began)
+  }
+
   if not screens.wants_cursor() { @is_owed = false }
   if @current is some(stay) and now - stay.began < stay_time {
     return :pause(stay_time - (now - stay.began))
@@ -120,6 +154,8 @@ fn Stays.waits_for_text(self, screens: Painter, now: MonotonicTime) -> Bool {
 
 // Call this once the bytes that place the cursor have been written.
 pub fn Stays.begin(edit self, bytes: Size, now: MonotonicTime) {
+  require @is_owed
+
   // Even with no move to make, the cursor has been there while the link waited for room.
   @current = Stay { began: now, travel: max(1s * bytes / @rate, slack) }
   @is_owed = false
