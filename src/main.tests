@@ -5,7 +5,7 @@ import tasks
 import extra/tui
 import server/scenarios { HostProcess, becomes_true, run_command, start_command }
 import ./form { Event, Film, aside, field, figures, frames, tab, to_field }
-import ./rig { ascii_rows, at, page }
+import ./rig { ascii_rows, at, noise, page }
 
 with scenarios
 
@@ -410,5 +410,23 @@ test "whatever is typed, the last place is seen, no echo waits, and the text kee
     left_ms = row_changes.first_where(then => then > key_ms) else end_ms
     lag = min(film.wait_for_text(key_ms, letter) else end_ms, left_ms - key_ms)
     expect lag <= 1000 and film.pauses(key_ms, key_ms + lag).sum() <= 10
+  }
+}
+
+test "a Tab is shown in time below a log whose scrolls put back a long warning" {
+  (width, lines) = (each(20, 44), each(1, 2, 4))
+  tabs = List.filled_by(10, number => tab(number * 2031, number + 1))
+  board = frames(20_500, frame => {
+    rows = List.filled_by(18, row => {
+      warning = if 8 <= row < 14 { at(row + 1, 36) + "!".repeat(width) } else { "" }
+      at(row + 1) + noise(frame / 10 * lines + row, 30) + warning
+    })
+
+    aside(rows.join(""))
+  })
+
+  film = film_of(board + tabs, 20_500)
+  for number, key in tabs {
+    expect film.wait_for_stay(key.ms, field(number + 1)) is some(ms) and ms <= 500
   }
 }

@@ -1,5 +1,5 @@
 #!/usr/bin/env python3
-"""Checks the budget, the keys and the program's speed against the real clock."""
+"""Checks the budget, the keys, the cursor and the program's speed against the real clock."""
 import contextlib
 import fcntl
 import os
@@ -31,6 +31,22 @@ threading.Thread(target=flood, daemon=True).start()
 with open("arrivals", "w", buffering=1) as arrivals:
     while os.read(0, 1):
         print(time.monotonic(), file=arrivals)
+"""
+
+# A busy table, and a form below it in which each key moves the cursor ten columns on.
+FORM = r"""
+import curses, random
+
+def show(window):
+    column = 9
+    window.timeout(50)
+    while True:
+        for cell in range(70):
+            window.addstr(cell // 7, cell % 7 * 10, str(random.randint(1000, 9999)))
+        if window.getch(20, column) != -1:
+            column += 10
+
+curses.wrapper(show)
 """
 
 
@@ -88,6 +104,23 @@ def check_keys(name, link, *options, flood="text"):
     assert median < 0.1
 
 
+def check_link_pauses_for_cursor():
+    """Only a stay makes this link pause. Where the cursor then is, is tested in src/main.tests."""
+    delays, stays = [], []
+    with relay(sys.executable, "-c", FORM, stdout=subprocess.PIPE) as process:
+        for key in [b""] + [b"\t"] * 5:
+            typed = time.monotonic()
+            process.stdin.write(key)
+            times = [time.monotonic() for _ in range(300) if process.stdout.read(1)]
+            stay, began = max((later - earlier, earlier) for earlier, later in zip(times, times[1:]))
+            if key:
+                delays.append(began - typed)
+                stays.append(stay)
+    delay, stay = statistics.median(delays), statistics.median(stays)
+    print(f"the cursor: there in {delay * 1000:.0f} ms, for {stay * 1000:.0f} ms")
+    assert delay <= 0.5 and stay >= 0.25
+
+
 def check_stalled_link_loses_nothing():
     reader, writer = full_pipe()
     started = time.monotonic()
@@ -128,6 +161,7 @@ check_keys("slow link", subprocess.DEVNULL, "--rate", "30")
 check_keys("stalled link", full_pipe()[1])
 check_keys("largest screen", subprocess.DEVNULL, "--size", "1000x1000", "--rate", "1000000")
 check_keys("costly output", subprocess.DEVNULL, "--size", "1000x1000", flood="clears")
+check_link_pauses_for_cursor()
 check_stalled_link_loses_nothing()
 for kind in ("pipe", "socket"):
     for pace in (0, 500):
