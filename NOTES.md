@@ -1,7 +1,8 @@
 # Notes
 
 ## Open questions about the spec
-- **Which changes are a key's echo?** The relay can't know, so it goes by where and when they come (see Stays). A figure that never stops changing on the cursor's own line therefore looks like an echo. There, keys that don't move the cursor keep ending its stay, and the whole stay comes a second after the last of them.
+- **Which changes are a key's echo?** The relay can't know, so it goes by where and when they come (see Stays and echoes). A figure that never stops changing on the cursor's own line therefore looks like an echo. There, keys that don't move the cursor keep ending its stay, and the whole stay comes a second after the last of them.
+- **What if an urgent change is too long to send between two stays?** The cursor's time limits win, since its line goes first. While moves are under 0.75 seconds apart, their places are skipped until the change is done, or the last of them is that old. Slower moves each get their stay, so a change of several rows can wait for more than one.
 
 ## Rules that must always hold
 1. The link never gets more bytes in a second than its budget.
@@ -23,7 +24,8 @@
 - **Echo.** Updates go in pieces of about 20 to 60 bytes, or more with a scroll, which end between words where they can. An echo waits for the piece that's under way.
 - **Keys** never wait for the link. They do share a thread with the planning of updates, which delays them by about a millisecond at 80x24, and up to a tenth of a second or so at the largest size.
 - **The cursor** is put in its place once the text is up to date, and for a stay. Otherwise it's wherever text is being painted. A hidden cursor has no line to favor, and no stays.
-- **Stays.** When a visible cursor moves within a second after a key, the distant one goes to its place, and the link pauses for a quarter of a second. At 300 bytes a second that comes within half a second, if its line has little to repaint. When keys come quickly, places may be skipped, and the last shows within a second and a half. Stays take at most a third of the link's time. An echo doesn't wait for one, and an urgent change may wait for one.
+- **Stays.** When a visible cursor moves within a second after a key, the distant one goes to its place, and the link pauses for a quarter of a second. At 300 bytes a second that comes within half a second, if its line has little to repaint, though it waits for the piece that's under way, and the longest scrolls take about that long. When keys come quickly, places may be skipped, and the last shows within a second and a half. After each stay the text has the link for twice as long, so stays take at most a third of its time. An urgent change may wait for one. Anything on standard input counts as a key, and a cursor that appears has moved.
+- **Stays and echoes.** An echo goes before a stay, and ends one that's under way, which is made again later. An echo is a change to the cursor's line or the modes that comes with a move, or within a second after a later key. If the text was up to date, a key's changes to other lines get 0.15 seconds to go first, and the next key's move ends a stay. So does that key's change to another line, unless the board is changing by itself. A line that has used up its head start holds back a stay only for a quarter of a second after the key.
 - **Half-drawn frames.** A change is held until the program has paused for 3 ms, but for no more than 30 ms, or 150 ms from the start of a frame that it marked with synchronized output. After a clear, it's held for up to half a second while more than a quarter of the text, and more than 40 characters, is still missing. Meanwhile the link works from the screen as it was before that frame, or one up to 30 ms older.
 - **"Identical"** covers the text, its colors, bold, dim, italic, underline, reverse and strike, the cursor, and the modes for arrow keys, pastes, focus and the mouse. Blinking text is steady. Bells, titles, links, the cursor's shape, the keypad's mode and scrollback aren't carried. The distant terminal has to agree with Unicode on how wide characters are.
 - **Widths** are counted one character at a time, as xterm and curses do, whether an emoji's parts come together or apart. README.md says how such an emoji is shown.
