@@ -71,6 +71,8 @@ pub fn Stays.new(rate: Rate, now: MonotonicTime) -> Stays {
 
 // Call this before the painter gets a frame, which may make the same cells stale again.
 pub fn Stays.note_repairs(edit self, screens: Painter) {
+  claim @is_owed == old @is_owed and @current == old @current and @rested_at == old @rested_at
+
   @was_up_to_date = not screens.is_text_stale()
   @forget_repaired(screens)
 }
@@ -155,6 +157,7 @@ fn Stays.waits_for_text(self, screens: Painter, now: MonotonicTime) -> Bool {
 // Call this once the bytes that place the cursor have been written.
 pub fn Stays.begin(edit self, bytes: Size, now: MonotonicTime) {
   require @is_owed
+  claim @current is some(stay) and stay.began == now and stay.travel >= 1s * bytes / @rate
 
   // Even with no move to make, the cursor has been there while the link waited for room.
   @current = Stay { began: now, travel: max(1s * bytes / @rate, slack) }
