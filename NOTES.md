@@ -1,8 +1,7 @@
 # Notes
 
 ## Open questions about the spec
-- **Which changes are a key's echo?** The relay can't know, so it goes by where and when they come (see Stays and echoes). A figure that never stops changing on the cursor's own line therefore looks like an echo. There, keys that don't move the cursor keep ending its stay, and the whole stay comes a second after the last of them.
-- **What if an urgent change is too long to send between two stays?** The cursor's time limits win, since its line goes first. While moves are under 0.75 seconds apart, their places are skipped until the change is done, or the last of them is that old. Slower moves each get their stay, so a change of several rows can wait for more than one.
+- **What goes first if the cursor stands above the newest line of a log that has outrun the link?** Repainting its row each time would push the lines that have arrived off the top, so its turns go to the newest line. At other times the cursor's line goes first in a log too.
 
 ## Rules that must always hold
 1. The link never gets more bytes in a second than its budget.
@@ -14,6 +13,8 @@
 7. Once the program is quiet, every letter and figure stands in the cell where the program put it, whatever emoji are on its row.
 8. After a key that moves the cursor, the crew sees where it went, even on a full link.
 9. No typing, however fast, breaks the budget or starves the rest of the screen.
+10. In a marked region, every finished line that the crew reads is one that the board really showed there.
+11. A marked log is never out of order, and never hides a gap between its lines.
 
 ## Other rules that a user would notice
 - **The budget** is strict: no second, wherever it starts, has more bytes than the rate. Nothing is saved up while the link is idle, and a run starts with nothing saved, so that it can follow another at the same rate.
@@ -26,6 +27,10 @@
 - **The cursor** is put in its place once the text is up to date, and for a stay. Otherwise it's wherever text is being painted. A hidden cursor has no line to favor, and no stays.
 - **Stays.** When a visible cursor moves within a second after a key, the distant one goes to its place, and the link pauses for a quarter of a second. At 300 bytes a second that comes within half a second, if its line has little to repaint, though it waits for the piece that's under way, and the longest scrolls take about that long. When keys come quickly, places may be skipped, and the last shows within a second and a half. After each stay the text has the link for twice as long, so stays take at most a third of its time. An urgent change may wait for one. Anything on standard input counts as a key, and a cursor that appears has moved.
 - **Stays and echoes.** An echo goes before a stay, and ends one that's under way, which is made again later. An echo is a change to the cursor's line or the modes that comes with a move, or within a second after a later key. If the text was up to date, a key's changes to other lines get 0.15 seconds to go first, and the next key's move ends a stay. So does that key's change to another line, unless the board is changing by itself. A line that has used up its head start holds back a stay only for a quarter of a second after the key.
+- **Limits of stays.** A figure that never stops changing on the cursor's own line looks like an echo. There, keys that don't move the cursor keep ending its stay, and the whole stay comes a second after the last of them. While moves are under 0.75 seconds apart, their places are skipped until an urgent change is done, or the last of them is that old. Slower moves each get their stay, so an urgent change of several rows can wait for more than one.
+- **Whole lines.** Each row of a `--whole` or `--log` region, within its columns, is a line, and a wide character belongs where it starts. A distant line is blank, or one that the region had on any of its rows, with its styles. It may mix old and new text for 30 bytes, within one update. Otherwise it shows the start of its new text and then blanks, and is finished as it was when begun, short of a resize or a stop. It gives way as any piece does, lines take turns, and at most three are unfinished.
+- **Logs.** A log's distant lines stand in the order written, none twice, with a blank row wherever some are missing. The newest goes first, and missing ones that are still on the real screen follow. A line stays until others push it off the top. Lines that read the same may stand for each other, and a last line that changes in place is one line. If the program uses the rows otherwise, they're only whole lines.
+- **Marks** give no priority. A line with an urgent cell is urgent as a whole, and a log with one is urgent throughout. They keep their rows and columns after a resize. A mark has to start on the screen, a log can't have columns, and no two may overlap.
 - **Half-drawn frames.** A change is held until the program has paused for 3 ms, but for no more than 30 ms, or 150 ms from the start of a frame that it marked with synchronized output. After a clear, it's held for up to half a second while more than a quarter of the text, and more than 40 characters, is still missing. Meanwhile the link works from the screen as it was before that frame, or one up to 30 ms older.
 - **"Identical"** covers the text, its colors, bold, dim, italic, underline, reverse and strike, the cursor, and the modes for arrow keys, pastes, focus and the mouse. Blinking text is steady. Bells, titles, links, the cursor's shape, the keypad's mode and scrollback aren't carried. The distant terminal has to agree with Unicode on how wide characters are.
 - **Widths** are counted one character at a time, as xterm and curses do, whether an emoji's parts come together or apart. README.md says how such an emoji is shown.
