@@ -40,6 +40,12 @@ pub fn Distant.start_over(edit self, size: Dimensions) {
   @margins = all_rows(size)
 }
 
+// Returns a terminal with only this row, for finding out what a change to it would cost.
+pub fn Distant.trial(self, row: Size) -> Distant {
+  size = Dimensions { columns: @screen.size.columns, rows: 1 }
+  Distant { screen: Screen { size, cells: @screen.row(row) }, pen: @pen, margins: all_rows(size) }
+}
+
 pub fn Distant.take_output(edit self) -> Text { replace(edit @output, "") }
 
 pub fn Distant.set_modes(edit self, wanted: [Mode]) {

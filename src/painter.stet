@@ -227,7 +227,7 @@ fn Painter.advance(edit self, lane: Lane) {
   start = @next_stale(lane) else return
   edit sweep = @lanes.sweep(lane)
   limit = sweep.stretch_end(start, @wanted.size.columns)
-  sweep.position = stroke.paint(edit @distant, @wanted, start, limit)
+  sweep.position = stroke.paint(edit @distant, @wanted, start, limit, @wanted.cells.size)
   proof repairs_help(scrolled, @distant.screen, @wanted, start)
 }
 
@@ -255,7 +255,7 @@ fn Painter.put_back(edit self, cells: [Size]) {
   for at in cells {
     spec before = @distant.screen
     if @distant.screen.cells[at] == @wanted.cells[at] { continue }
-    _ = stroke.paint(edit @distant, @wanted, at, at + 1)
+    _ = stroke.paint(edit @distant, @wanted, at, at + 1, @wanted.cells.size)
     proof repairs_help(before, @distant.screen, @wanted, at)
   }
 }

@@ -119,6 +119,13 @@ pub fn Screen.row(self, row: Size) -> [Cell] {
   @cells[row * @size.columns..(row + 1) * @size.columns]
 }
 
+pub fn Screen.place(self, at: Size) -> Place {
+  Place { row: at / @size.columns, column: at % @size.columns }
+}
+
+// Says whether there's nothing to see in these cells, not even a color.
+pub fn are_empty(cells: [Cell]) -> Bool { cells.all(cell => cell == Cell {}) }
+
 fn add_text(edit cells: List<Cell>, text: Str, style: Style) {
   claim if can_be_painted(old cells) { can_be_painted(cells) }
 

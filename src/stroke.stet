@@ -15,9 +15,9 @@ const fewest_to_erase = 10
 const fewest_to_erase_at_row_end = 3
 
 // Repairs the cell at index `start`, and others after it up to `limit`, in the same row. Returns
-// the index where it stopped.
-pub fn paint(edit distant: Distant, wanted: Screen, start: Size, limit: Size) -> Size {
-  require start < limit <= wanted.cells.size
+// the index where it stopped. An erase may run on, as far as `fence`.
+pub fn paint(edit distant: Distant, wanted: Screen, start: Size, limit: Size, fence: Size) -> Size {
+  require start < limit <= fence <= wanted.cells.size
   proved require distant.screen.size == wanted.size and can_be_painted(wanted.cells)
 
   // It always gets somewhere, leaves nothing stale behind it, and harms no other cell.
@@ -33,18 +33,26 @@ pub fn paint(edit distant: Distant, wanted: Screen, start: Size, limit: Size) ->
     invariant distant.screen.cells == old distant.screen.cells or not distant.output.is_empty()
 
     spent = distant.output.size - bytes_before
-    if spent >= most_bytes or (spent >= usual_bytes and wanted.cells[at - 1].is_blank()) { break }
+    if spent > 0 and is_over(spent, wanted.cells[at - 1]) { break }
     end = at + wanted.cells[at].width()
-    if distant.screen.cells[at..end] != wanted.cells[at..end] { repair(edit distant, wanted, at) }
+    if distant.screen.cells[at..end] != wanted.cells[at..end] {
+      repair(edit distant, wanted, at, fence)
+    }
+
     at = end
   }
 
   at
 }
 
-fn repair(edit distant: Distant, wanted: Screen, at: Size) {
+// Says whether a stroke that has spent this many bytes ends after the cell `last`.
+pub fn is_over(spent: Int, last: Cell) -> Bool {
+  spent >= most_bytes or (spent >= usual_bytes and last.is_blank())
+}
+
+fn repair(edit distant: Distant, wanted: Screen, at: Size, fence: Size) {
   proved require distant.screen.size == wanted.size and can_be_painted(wanted.cells)
-  proved require at < wanted.cells.size and wanted.cells[at].shape is not :right_half
+  proved require at < fence <= wanted.cells.size and wanted.cells[at].shape is not :right_half
   claim every each in at..at + wanted.cells[at].width() {
     distant.screen.cells[each] == wanted.cells[each]
   }
@@ -52,31 +60,36 @@ fn repair(edit distant: Distant, wanted: Screen, at: Size) {
   claim spoils_nothing(old distant.screen.cells, distant.screen.cells, wanted.cells)
   claim not distant.output.is_empty()
 
-  place = Place { row: at / wanted.size.columns, column: at % wanted.size.columns }
-  cell = wanted.cells[at]
-  if cells_to_erase(distant.screen, wanted, at) is some(count) {
-    distant.erase(place, count, cell.style.background)
-  } else {
-    distant.print(place, cell)
+  _ = put(edit distant, at, wanted.cells[at..fence])
+}
+
+// Writes the first character of `goal` at this index, or erases for the blanks that it starts
+// with. Returns how many of its cells that has put right.
+pub fn put(edit distant: Distant, at: Size, goal: [Cell]) -> Size {
+  place = distant.screen.place(at)
+  if cells_to_erase(distant.screen, at, goal) is some(count) {
+    distant.erase(place, count, goal[0].style.background)
+    return count
   }
+
+  distant.print(place, goal[0])
+  goal[0].width()
 }
 
 // Returns how many cells to erase from `start` on, or none if it's better to print.
-fn cells_to_erase(shown: Screen, wanted: Screen, start: Size) -> Size? {
+fn cells_to_erase(shown: Screen, start: Size, goal: [Cell]) -> Size? {
   claim if result is some(count) {
-    1 <= count <= wanted.cells.size - start
-      and wanted.cells[start].is_blank()
-      and every at in start..start + count { wanted.cells[at] == wanted.cells[start] }
+    1 <= count <= goal.size and goal[0].is_blank() and every at in 0..count { goal[at] == goal[0] }
   }
 
-  blank = wanted.cells[start]
+  blank = goal[0]
 
   // Terminals disagree about erasing half of a wide character, so that's never done.
   if not blank.is_blank() or shown.cells[start].shape is :right_half { return none }
 
-  row_end = (start + 1).round_up(wanted.size.columns)
-  blanks = wanted.cells[start..].find_where(cell => cell != blank) else (wanted.cells.size - start)
-  if start + blanks == wanted.cells.size and shown.cells[row_end..].any(cell => cell != blank) {
+  row_end = (start + 1).round_up(shown.size.columns)
+  blanks = goal.find_where(cell => cell != blank) else goal.size
+  if start + blanks == shown.cells.size and shown.cells[row_end..].any(cell => cell != blank) {
     return blanks
   }
 

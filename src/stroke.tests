@@ -21,7 +21,7 @@ fn paint_all(edit distant: Distant, edit far: tui.Pane, wanted: Screen) -> List<
   var sent = List<Text>()
   for at, cell in wanted.cells {
     if distant.screen.cells[at] == cell { continue }
-    expect paint(edit distant, wanted, at, (at + 1).round_up(80)) > at
+    expect paint(edit distant, wanted, at, (at + 1).round_up(80), wanted.cells.size) > at
     sent.push(distant.take_output())
   }
 

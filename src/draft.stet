@@ -1,0 +1,98 @@
+// Changes one marked line so that it's never false for long. A small change is made in one update.
+// A larger one wipes what's wrong, and then goes from left to right, a stroke at a time.
+import ./distant { Distant }
+import ./screen { Cell, Screen }
+import ./stroke
+
+// The most bytes for which a line may mix old and new text.
+const most_mixed_bytes = 30
+
+// One row of a marked region: the cells with the indexes `start..end`.
+pub data Line { start: Size, end: Size } where start < end
+
+// Returns where the line starts and ends on this screen. A wide character belongs where it starts.
+fn Line.extent(self, on: Screen) -> (Size, Size) {
+  (
+    @start + Int(on.cells[@start].shape is :right_half),
+    @end + Int(on.cells[@end - 1].shape is :left_half),
+  )
+}
+
+// Blanks the line from the index `from` on, with one sequence.
+pub fn Line.wipe(self, edit distant: Distant, from: Size) {
+  (first, end) = @extent(distant.screen)
+  start = max(first, from)
+  if start < end and not screen.are_empty(distant.screen.cells[start..end]) {
+    distant.erase(distant.screen.place(start), end - start, :usual)
+  }
+}
+
+// A line's new text, as it was when it was begun. It goes at the index `start`.
+pub type Draft {
+  pub readonly line: Line,
+  pub readonly start: Size,
+  pub readonly cells: List<Cell>,
+  // How many of the cells are known to be shown.
+  done: Size = 0,
+}
+
+pub fn Draft.new(line: Line, wanted: Screen, shown: Screen) -> Draft {
+  (start, end) = line.extent(wanted)
+  if start > line.extent(shown).0 {
+    // The first cell is a neighbor's now, but has this line's old text until the neighbor's turn.
+    return Draft { line, start: line.start, cells: [Cell {}] + wanted.cells[start..end] }
+  }
+
+  Draft { line, start, cells: wanted.cells[start..end] }
+}
+
+pub fn Draft.is_finished(self) -> Bool { @done == @cells.size }
+
+// Makes the first stroke, or the whole change if it's small.
+pub fn Draft.begin(edit self, edit distant: Distant) {
+  @pass_right_cells(distant.screen)
+  if @is_finished() or @is_small_change(distant) {
+    @finish(edit distant)
+    return
+  }
+
+  bytes_before = distant.output.size
+  @line.wipe(edit distant, @start + @done)
+  @add_stroke(edit distant, bytes_before)
+}
+
+// The stroke's length is counted from when the output had this many bytes.
+pub fn Draft.add_stroke(edit self, edit distant: Distant, bytes_before: Size) {
+  while not @is_finished() {
+    @put_next(edit distant)
+    if stroke.is_over(distant.output.size - bytes_before, @cells[@done - 1]) { return }
+  }
+}
+
+pub fn Draft.finish(edit self, edit distant: Distant) {
+  while not @is_finished() { @put_next(edit distant) }
+}
+
+fn Draft.put_next(edit self, edit distant: Distant) {
+  @done += stroke.put(edit distant, @start + @done, @cells[@done..])
+  @pass_right_cells(distant.screen)
+}
+
+fn Draft.pass_right_cells(edit self, shown: Screen) {
+  while not @is_finished() {
+    end = @done + @cells[@done].width()
+    if shown.cells[@start + @done..@start + end] != @cells[@done..end] { return }
+    @done = end
+  }
+}
+
+// The line is mixed from its first new character on, so getting to that one isn't counted.
+fn Draft.is_small_change(self, distant: Distant) -> Bool {
+  place = distant.screen.place(@start)
+  var trial = distant.trial(place.row), rest = Draft { ..self, start: place.column }
+  rest.put_next(edit trial)
+  first = @cells[@done]
+  unmixed_bytes = trial.output.size - first.char.utf8_size() - first.marks.size
+  rest.finish(edit trial)
+  trial.output.size - unmixed_bytes <= most_mixed_bytes
+}

@@ -1,0 +1,47 @@
+import extra/tui
+
+fn row_with(output: Str) -> Screen {
+  var pane = tui.Pane.new(80, 1, 0)
+  _ = pane.push(output.bytes)
+  Screen.of(pane)
+}
+
+// Returns the updates that turn one text into the other, in a line of the first 60 columns.
+fn updates(before: Str, after: Str) -> List<Text> {
+  var distant = Distant.new(row_with("").size), sent = List<Text>()
+  var first = Draft.new(Line { start: 0, end: 80 }, row_with(before), distant.screen)
+  first.finish(edit distant)
+  _ = distant.take_output()
+
+  var second = Draft.new(Line { start: 0, end: 60 }, row_with(after), distant.screen)
+  second.begin(edit distant)
+  while not distant.output.is_empty() {
+    sent.push(distant.take_output())
+    second.add_stroke(edit distant, 0)
+  }
+
+  expect distant.screen.cells == row_with(after).cells
+  sent
+}
+
+const harbor = "Harbor diesel 5000 litres, rice 4000 sacks, tents 300"
+
+test "a small change is made in place" {
+  expect updates(harbor, harbor) == []
+  expect updates(harbor, harbor.replace("5000", "5075")) == ["\u{1b}[37D75"]
+}
+
+test "a line is mixed for 30 bytes, and no more" {
+  expect updates("a".repeat(30), "b".repeat(30)) == ["\r" + "b".repeat(30)]
+  expect updates("a".repeat(31), "b".repeat(31)) == ["\r\u{1b}[60X" + "b".repeat(31)]
+}
+
+test "a long change keeps the start that's right, wipes the rest, and breaks between words" {
+  expect updates(harbor, "Harbor water 120 crates, soap 75 boxes, blankets 4100")
+    == ["\u{1b}[8G\u{1b}[53Xwater 120 crates,", " soap 75 boxes, blankets", " 4100"]
+}
+
+test "a wide character at the line's end is wiped whole, and its neighbor is left alone" {
+  (before, after) = ("a".repeat(59) + "水note", "b".repeat(40).pad_end(61) + "note")
+  expect updates(before, after) == ["\r\u{1b}[61X" + "b".repeat(40)]
+}
