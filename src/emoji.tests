@@ -9,7 +9,7 @@ const size = Dimensions { columns: 16, rows: 2 }
 
 // Returns what's sent if the program goes quiet after each write, which is read in pieces.
 fn relayed(writes: [Text], piece_bytes: Size) -> Text {
-  var real = RealScreen.new(size), screens = Painter.new(size, []), sent = ""
+  var real = RealScreen.new(size), screens = Painter.new(size, [], []), sent = ""
   now = Clock.monotonic()
   for text in writes {
     for piece in text.bytes.chunks(piece_bytes) { _ = real.absorb(piece, now) }

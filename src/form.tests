@@ -53,7 +53,7 @@ pub fn script(events: [Event]) -> List<ScriptStep> {
 }
 
 // What the far end shows, from when some bytes arrive until the next do.
-pub data Sight { ms: Int, until_ms: Int, bytes: Size, cursor: (Int, Int)?, text: Text }
+pub data Sight { ms: Int, until_ms: Int, bytes: List<u8>, cursor: (Int, Int)?, text: Text }
 
 // A busy link writes every 20 ms or less.
 pub fn Sight.is_pause(self) -> Bool { @until_ms - @ms > 25 }
@@ -78,13 +78,7 @@ pub fn watch(process: HostProcess, events: [Event], end_ms: Int) -> Film {
       frame = far.frame(0)
       cursor = frame.cursor.map(((column, row)) => (row + 1, column + 1))
       if edit sights.last() is some(last) { last.until_ms = ms }
-      sights.push(Sight {
-        ms,
-        until_ms: end_ms,
-        bytes: sent.size - seen,
-        cursor,
-        text: frame.text(),
-      })
+      sights.push(Sight { ms, until_ms: end_ms, bytes: sent[seen..], cursor, text: frame.text() })
 
       seen = sent.size
     }
@@ -115,7 +109,7 @@ pub fn Film.pauses(self, from_ms: Int, to_ms: Int) -> List<Int> {
 }
 
 pub fn Film.bytes(self, from_ms: Int, to_ms: Int) -> Int {
-  @sights.sum(each => if from_ms <= each.ms < to_ms { each.bytes } else { 0 })
+  @sights.sum(each => if from_ms <= each.ms < to_ms { each.bytes.size } else { 0 })
 }
 
 pub fn Film.is_within_budget(self) -> Bool {

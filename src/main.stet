@@ -1,9 +1,11 @@
-// trickle [--rate BYTES] [--size COLUMNSxROWS] [--urgent REGION]... PROGRAM [ARGUMENT]...
+// trickle [--rate BYTES] [--size COLUMNSxROWS] [--urgent REGION]... [--whole REGION]...
+//   PROGRAM [ARGUMENT]...
 import cli
 import io
 import sockets
 import system
 import ./link { Link, LinkError }
+import ./marks { Mark }
 import ./outlet
 import ./pacer { Rate }
 import ./painter { Painter }
@@ -19,6 +21,7 @@ data Options {
   rate: Rate = 300,      // the most bytes to send in any second
   size: Dimensions?,     // the distant screen's size (by default the terminal's, or 80x24)
   urgent: List<Region>,  // send these first: ROWS or ROWS:COLUMNS, as in 1-2 or 24:60-80
+  whole: List<Region>,   // never splice this region's lines from different moments
   program: cli.Setting,
   arguments: cli.Rest,
 }
@@ -27,17 +30,22 @@ Options is cli.Cli {
   rate as "-r --rate BYTES"
   size as "-s --size COLUMNSxROWS"
   urgent as "-u --urgent REGION"
+  whole as "--whole REGION"
   program as "PROGRAM"
   arguments as "ARGUMENT"
 }
+
+fn Options.marked(self) -> List<Mark> { @whole.map(area => Mark { kind: :whole, area }) }
 
 // The link and the painter get the rate and the regions that the operator gave.
 claim before Link.new(rate) {
   any cli.read<Options>(_, _, _, _, _) returned options { rate == options.rate }
 }
 
-claim before Painter.new(_, regions) {
-  any cli.read<Options>(_, _, _, _, _) returned options { regions == options.urgent }
+claim before Painter.new(_, regions, marked) {
+  any cli.read<Options>(_, _, _, _, _) returned options {
+    regions == options.urgent and marked == options.marked()
+  }
 }
 
 // There's one link, and but for the help text it's all that writes to standard output.
@@ -60,11 +68,17 @@ fn run(options: Options, resizes: sockets.SignalQueue) -> u8 {
     return cli.report(cli.invalid("trickle", "--urgent {region} is off the screen"))
   }
 
+  marked = options.marked()
+  if marks.refusal(marked, size) is some(reason) {
+    return cli.report(cli.invalid("trickle", reason))
+  }
+
   settings = relay.Settings {
     rate: options.rate,
     size,
     is_size_fixed: options.size is not none,
     urgent_regions: options.urgent,
+    marked,
   }
 
   running = Program.start(options.program, options.arguments.texts(), size) catch e {

@@ -1,10 +1,12 @@
 // These tests run the real main with a scripted program, in simulated time. The scripts in test/
 // use real programs and terminals.
 import exec { Script, ScriptStep }
+import random
 import tasks
 import extra/tui
 import server/scenarios { HostProcess, becomes_true, run_command, start_command }
 import ./form { Event, Film, aside, field, figures, frames, tab, to_field }
+import ./reader { Reader, whole_mark }
 import ./rig { ascii_rows, at, noise, page }
 
 with scenarios
@@ -429,4 +431,75 @@ test "a Tab is shown in time below a log whose scrolls put back a long warning" 
   for number, key in tabs {
     expect film.wait_for_stay(key.ms, field(number + 1)) is some(ms) and ms <= 500
   }
+}
+
+test "a bad mark is refused by its option's name, before anything runs" {
+  (options, name) = each(
+    ("--whole 25", "--whole"),
+    ("--whole 1:81", "--whole"),
+    ("--whole 2-1", "--whole"),
+    ("--whole 1-5:1-40 --whole 5:40-80", "--whole"),
+  )
+  with_board([], () => {
+    result = run_command("{options} board")
+    expect result.exit_code == 2 and result.stdout == "" and Exec.calls.is_empty()
+    expect result.stderr.lines()[0].contains(name)
+  })
+}
+
+test "marks may touch each other, and overlap urgent regions" {
+  options = each("--whole 1:1-40 --whole 1:41-80", "--whole 1-22 --urgent 22")
+  with_board([], () => { expect run_command("{options} board").exit_code == 3 })
+}
+
+// Runs a board that starts blank, with the cursor on row 24. A reader judges every byte, and then
+// `check` gets the time and the marked lines.
+fn read_board(
+  mark: Mark,
+  options: Str,
+  events: [Event],
+  end_ms: Int,
+  check: fn(Int, [Text]),
+) -> Film {
+  board = [Event { ms: -4000, output: "\u{1b}[2J{at(24)}" }] + events.sorted_by(event => event.ms)
+  var crew = Reader.new(usual_size, [mark]), near = tui.Pane.new(80, 24, 0)
+  for event in board {
+    _ = near.push(event.output.bytes)
+    crew.learn(screen.Screen.of(near))
+  }
+
+  film = film_of(board, end_ms, "{mark.kind.option} {mark.area} {options}")
+  for sight in film.sights {
+    for byte in sight.bytes {
+      crew.receive(byte)
+      check(sight.ms, crew.lines())
+    }
+  }
+
+  check(end_ms, crew.lines())
+  expect film.is_within_budget() and crew.shown == screen.Screen.of(near)
+  film
+}
+
+test "on a table that keeps sorting itself, no row is spliced, and each is renewed in time" {
+  var rng = random.new(1), depots = List.filled_by(20, depot => depot)
+  events = List.filled_by(200, frame => {
+    rng.shuffle(edit depots)
+    var output = ""
+    for row, depot in depots {
+      output.add("{at(row + 1)}Depot{depot}\u{1b}[K{at(row + 1, 10)}")
+      for _ in 0..6 { output.add("{rng.below(100_000)}".pad_start(9)) }
+    }
+
+    Event { ms: frame * 100, output: aside(output) }
+  })
+
+  var renewed_ms = List.filled(20, 0), seen = Set<Text>()
+  _ = read_board(whole_mark("1-20"), "", events, 26_000, (ms, lines) => {
+    for row, line in lines {
+      if line.size == 63 and not seen.has(line) { renewed_ms[row] = ms }
+      seen.add(line)
+      expect ms - renewed_ms[row] <= 8000
+    }
+  })
 }

@@ -3,6 +3,7 @@ part painter_terms, proofs/painter
 
 import ./distant { Distant }
 import ./escapes { Cursor }
+import ./marks { Mark }
 import ./modes
 import ./region { Region }
 import ./screen { Cell, Dimensions, Screen }
@@ -10,12 +11,15 @@ import ./scroll
 import ./stroke
 import ./sweep { Sweep }
 import ./turns { Lane, Turns }
+import ./whole { WholeLines }
 
 pub type Painter {
   urgent_regions: List<Region>,
+  marked: List<Mark>,
   wanted: Screen,
   distant: Distant,
   lanes: Lanes,
+  lines: WholeLines,
   // Whether there has been a scroll since the distant screen was last up to date.
   has_scrolled: Bool = false,
 }
@@ -28,7 +32,9 @@ pub type Painter {
   claim @lanes.everything.covered == List.filled(@wanted.cells.size, true)
   claim @lanes.turns.cursor_line.head_start == 64 + 3 * @wanted.size.columns
   claim @lanes.turns.urgent.head_start == 64 + 3 * @lanes.urgent.covered.count(is_in => is_in)
-  claim every method { @urgent_regions == old @urgent_regions }
+  claim every method {
+    @urgent_regions == old @urgent_regions and @marked == old @marked
+  }
 
 type Lanes { turns: Turns, cursor_line: Sweep, urgent: Sweep, everything: Sweep }
 
@@ -69,12 +75,15 @@ fn Lanes.rest(edit self) {
   for lane in Lane.all { @sweep(lane).position = 0 }
 }
 
-pub fn Painter.new(size: Dimensions, urgent_regions: [Region]) -> Painter {
-  claim result.urgent_regions == urgent_regions
+pub fn Painter.new(size: Dimensions, urgent: [Region], marked: [Mark]) -> Painter {
+  claim result.urgent_regions == urgent + marks.urgent_parts(marked, urgent)
+  claim result.marked == marked
 
+  urgent_regions = urgent + marks.urgent_parts(marked, urgent)
   wanted = Screen.new(size)
   lanes = Lanes.new(wanted, urgent_regions)
-  Painter { urgent_regions, wanted, distant: Distant.new(size), lanes }
+  lines = WholeLines.new(marked, size)
+  Painter { urgent_regions, marked, wanted, distant: Distant.new(size), lanes, lines }
 }
 
 pub fn Painter.want(edit self, take wanted: Screen, is_after_resize: Bool = false) {
@@ -94,6 +103,7 @@ pub fn Painter.want(edit self, take wanted: Screen, is_after_resize: Bool = fals
   if is_after_resize or wanted.size != @wanted.size {
     @distant.start_over(wanted.size)
     @lanes = Lanes.new(wanted, @urgent_regions)
+    @lines = WholeLines.new(@marked, wanted.size)
   }
 
   @lanes.cursor_line.covered = cursor_line(wanted)
@@ -129,6 +139,7 @@ pub fn Painter.next(edit self) -> Text? {
     if old @is_stale(at) and @is_stale(at) { @longest_wait(at) < old @longest_wait(at) }
   }
 
+  @lines.forget_finished(@distant.screen, @wanted)
   if @is_text_stale() { return @take_turn() }
 
   @lanes.rest()
@@ -222,13 +233,27 @@ fn Painter.advance(edit self, lane: Lane) {
     @lanes.everything == old @lanes.everything
   }
 
+  if @lines.resume(edit @distant, @wanted, lane) { return }
   @scroll_toward(@next_stale(lane) else panic("the lane that's chosen has a stale cell"))
   spec scrolled = @distant.screen
   start = @next_stale(lane) else return
-  edit sweep = @lanes.sweep(lane)
-  limit = sweep.stretch_end(start, @wanted.size.columns)
-  sweep.position = stroke.paint(edit @distant, @wanted, start, limit, @wanted.cells.size)
+  if @lines.line_at(@wanted.start_of(start)) is some(line) {
+    was_served = @lines.serve(edit @distant, @wanted, line, lane)
+    @lanes.sweep(lane).position = if was_served { max(line.end, start + 1) } else { start }
+    return
+  }
+
+  limit = @lanes.sweep(lane).stretch_end(start, @wanted.size.columns)
+  end = @paint_unmarked(start, limit)
+  @lanes.sweep(lane).position = end
   proof repairs_help(scrolled, @distant.screen, @wanted, start)
+}
+
+// Makes a stroke that stops short of the marked lines, and returns where it ended.
+fn Painter.paint_unmarked(edit self, start: Size, limit: Size) -> Size {
+  next_line = @lines.next_line_start(@wanted.start_of(start)) else @wanted.cells.size
+  fence = max(next_line, start + 1)
+  stroke.paint(edit @distant, @wanted, start, min(limit, fence), fence)
 }
 
 fn Painter.scroll_toward(edit self, stale: Size) {
@@ -237,6 +262,7 @@ fn Painter.scroll_toward(edit self, stale: Size) {
 
   row = stale / @wanted.size.columns
   found = scroll.find(@distant.screen, @wanted, row, may_blank: not @has_scrolled) else return
+  if not @lines.allow(found) { return }
   lost = found.cells_to_put_back(@distant.screen, @wanted)
   can_put_back = scroll.are_quick_to_paint(lost, @wanted)
 
@@ -255,7 +281,7 @@ fn Painter.put_back(edit self, cells: [Size]) {
   for at in cells {
     spec before = @distant.screen
     if @distant.screen.cells[at] == @wanted.cells[at] { continue }
-    _ = stroke.paint(edit @distant, @wanted, at, at + 1, @wanted.cells.size)
+    _ = @paint_unmarked(at, at + 1)
     proof repairs_help(before, @distant.screen, @wanted, at)
   }
 }

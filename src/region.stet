@@ -1,4 +1,5 @@
-// A rectangle of the screen that the operator has marked as urgent.
+// A rectangle of the screen that the operator has marked.
+import ./escapes { Margins }
 import ./screen { Dimensions }
 
 // Counts from 1, and includes both ends.
@@ -41,6 +42,33 @@ fn Region.has(self, row: Int, column: Int) -> Bool {
 
 pub fn Region.is_on_screen(self, size: Dimensions) -> Bool {
   @rows.first <= size.rows and (@columns?.first else 1) <= size.columns
+}
+
+fn Span.meets(self, other: Span) -> Bool { @first <= other.last and other.first <= @last }
+
+pub fn Region.overlaps(self, other: Region) -> Bool {
+  @rows.meets(other.rows)
+    and if @columns is some(own) and other.columns is some(span) { own.meets(span) } else { true }
+}
+
+// Returns those of its rows that have a cell in the other region.
+pub fn Region.rows_that_meet(self, other: Region) -> Region? {
+  if not @overlaps(other) { return none }
+  rows = Span { first: max(@rows.first, other.rows.first), last: min(@rows.last, other.rows.last) }
+  Region { rows, columns: @columns }
+}
+
+// The part of a region that's on a screen. It counts from 0, and includes both ends.
+pub data Rectangle { rows: Margins, left: Size, right: Size }
+
+pub fn Region.on_screen(self, size: Dimensions) -> Rectangle? {
+  if not @is_on_screen(size) { return none }
+  columns = @columns else Span { first: 1, last: size.columns }
+  Rectangle {
+    rows: Margins { top: @rows.first - 1, bottom: min(@rows.last, size.rows) - 1 },
+    left: columns.first - 1,
+    right: min(columns.last, size.columns) - 1,
+  }
 }
 
 // Says whether the operator has marked this row and column, which are counted from 1.

@@ -3,6 +3,7 @@
 import sockets
 import tasks
 import ./link { Link }
+import ./marks { Mark }
 import ./mirror { Mirror, RealScreen }
 import ./outlet { Outlet }
 import ./pacer { Rate }
@@ -19,6 +20,7 @@ pub data Settings {
   size: Dimensions,
   is_size_fixed: Bool,
   urgent_regions: List<Region>,
+  marked: List<Mark>,
 }
 
 // Returns the program's exit code once its last screen has been sent. It fails if the link breaks
@@ -62,8 +64,8 @@ fn send_screens(settings: Settings) {
     Stdout.write_unbuffered never returned :malformed | :failed(_)
   }
 
-  var radio = Link.new(settings.rate), screens = Painter.new(settings.size, settings.urgent_regions)
-  var output = Outlet.new(settings.rate)
+  var radio = Link.new(settings.rate), output = Outlet.new(settings.rate)
+  var screens = Painter.new(settings.size, settings.urgent_regions, settings.marked)
   send_until_closed(edit radio, edit output, edit screens, settings.rate) catch :interrupted {
     as_cleanup(() => radio.send(screens.finish().bytes))
     fail link.LinkError.interrupted

@@ -3,18 +3,24 @@
 import unicode
 import extra/tui
 import ./emoji { StandIns }
+import ./marks { Mark }
 import ./painter { Painter }
 import ./region { Region }
 import ./screen { Dimensions, Length, Screen }
 
 pub type Rig { pub near: tui.Pane, pub far: tui.Pane, pub painter: Painter }
 
-pub fn Rig.new(columns: Length = 80, rows: Length = 24, urgent: [Str] = []) -> Rig {
+pub fn Rig.new(
+  columns: Length = 80,
+  rows: Length = 24,
+  urgent: [Str] = [],
+  marked: [Mark] = [],
+) -> Rig {
   regions = urgent.map(text => Region.read(text) else panic("it's a region"))
   var rig = Rig {
     near: tui.Pane.new(columns, rows, 0),
     far: tui.Pane.new(columns, rows, 0),
-    painter: Painter.new(Dimensions { columns, rows }, regions),
+    painter: Painter.new(Dimensions { columns, rows }, regions, marked),
   }
 
   _ = rig.far.push("\u{1b}[7mleft by an earlier program".bytes)
@@ -43,7 +49,7 @@ pub fn Rig.resize(edit self, columns: Length, rows: Length) {
 // Starts a new program and a new painter, and leaves the distant terminal as it is.
 pub fn Rig.restart(edit self) {
   @near = tui.Pane.new(@near.columns, @near.rows, 0)
-  @painter = Painter.new(Screen.of(@near).size, [])
+  @painter = Painter.new(Screen.of(@near).size, [], [])
 }
 
 // Sends the painter's next bytes, and returns them.

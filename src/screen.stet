@@ -123,6 +123,11 @@ pub fn Screen.place(self, at: Size) -> Place {
   Place { row: at / @size.columns, column: at % @size.columns }
 }
 
+// Returns the index where the character that's in this cell starts.
+pub fn Screen.start_of(self, at: Size) -> Size {
+  if @cells[at].shape is :right_half { at - 1 } else { at }
+}
+
 // Says whether there's nothing to see in these cells, not even a color.
 pub fn are_empty(cells: [Cell]) -> Bool { cells.all(cell => cell == Cell {}) }
 

@@ -27,7 +27,7 @@ pub fn paint(edit distant: Distant, wanted: Screen, start: Size, limit: Size, fe
   claim if old distant.screen.cells[start] != wanted.cells[start] { not distant.output.is_empty() }
 
   bytes_before = distant.output.size
-  var at: Size = if wanted.cells[start].shape is :right_half { start - 1 } else { start }
+  var at = wanted.start_of(start)
   while at < limit {
     invariant if at < wanted.cells.size { wanted.cells[at].shape is not :right_half }
     invariant distant.screen.cells == old distant.screen.cells or not distant.output.is_empty()

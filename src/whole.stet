@@ -1,0 +1,114 @@
+// Paints the marked regions a line at a time, and keeps other updates from damaging their lines.
+import ./distant { Distant }
+import ./draft { Draft, Line }
+import ./marks { Mark }
+import ./region { Rectangle }
+import ./screen { Dimensions, Screen }
+import ./scroll { Scroll }
+import ./turns { Lane }
+
+const most_unfinished = 3
+
+// A line that's under way, and the lane that last took it up.
+data Job { draft: Draft, lane: Lane }
+
+pub type WholeLines {
+  columns: screen.Length,
+  areas: List<Rectangle>,
+  // The oldest is first.
+  jobs: List<Job> = [],
+  // The lanes that have found too many lines unfinished to begin one, in the order that they asked.
+  waiting: List<Lane> = [],
+}
+
+pub fn WholeLines.new(marked: [Mark], size: Dimensions) -> WholeLines {
+  WholeLines { columns: size.columns, areas: marked.filter_map(mark => mark.area.on_screen(size)) }
+}
+
+fn WholeLines.line(self, area: Rectangle, row: Size) -> Line {
+  Line { start: row * @columns + area.left, end: row * @columns + area.right + 1 }
+}
+
+pub fn WholeLines.line_at(self, at: Size) -> Line? {
+  (row, column) = (at / @columns, at % @columns)
+  area = try @areas.first_where(each => each.rows.has(row) and each.left <= column <= each.right)
+  @line(area, row)
+}
+
+// Returns where the next line starts, after a cell that isn't in one.
+pub fn WholeLines.next_line_start(self, at: Size) -> Size? {
+  starts = @areas.filter_map(area => {
+    row = max(at / @columns + Int(at % @columns >= area.left), area.rows.top)
+    if area.rows.has(row) { @line(area, row).start } else { none }
+  })
+
+  starts.min()
+}
+
+// A line that's under way needs no more if the program has changed it to just what's shown.
+pub fn WholeLines.forget_finished(edit self, shown: Screen, wanted: Screen) {
+  @jobs.retain(job => {
+    Line { start, end } = job.draft.line
+    shown.cells[start..end] != wanted.cells[start..end]
+  })
+
+  if @jobs.is_empty() { @waiting.clear() }
+}
+
+// Goes on with the line that this lane has under way, or returns false if it has none. One that
+// the cursor has left waits for a sweep to reach it.
+pub fn WholeLines.resume(edit self, edit distant: Distant, wanted: Screen, lane: Lane) -> Bool {
+  found = @jobs.find_where(job => {
+    job.lane == lane and (lane is not :cursor_line or @row_of(job) == wanted.cursor?.row)
+  })
+
+  @add_stroke(edit distant, found else return false)
+  true
+}
+
+fn WholeLines.row_of(self, job: Job) -> Size { job.draft.line.start / @columns }
+
+// Gives a stale line its turn. Returns false if that went to making room for it.
+pub fn WholeLines.serve(
+  edit self,
+  edit distant: Distant,
+  wanted: Screen,
+  line: Line,
+  lane: Lane,
+) -> Bool {
+  if @jobs.find_where(job => job.draft.line == line) is some(index) {
+    @jobs[index].lane = lane
+    @add_stroke(edit distant, index)
+  } else if @ask_for_room(lane) {
+    @begin(edit distant, Draft.new(line, wanted, distant.screen), lane)
+  } else {
+    @add_stroke(edit distant, 0)
+    return false
+  }
+
+  true
+}
+
+// Room is kept for the lanes that asked earlier, so a roaming cursor can't take all of it.
+fn WholeLines.ask_for_room(edit self, lane: Lane) -> Bool {
+  ahead = @waiting.find(lane) else @waiting.size
+  has_room = @jobs.size + ahead < most_unfinished
+  if has_room { @waiting.retain(each => each != lane) } else { @waiting.push_unique(lane) }
+  has_room
+}
+
+fn WholeLines.begin(edit self, edit distant: Distant, take text: Draft, lane: Lane) {
+  text.begin(edit distant)
+  if not text.is_finished() { @jobs.push(Job { draft: text, lane }) }
+}
+
+fn WholeLines.add_stroke(edit self, edit distant: Distant, index: Size) {
+  edit text = @jobs[index].draft
+  text.add_stroke(edit distant, distant.output.size)
+  if text.is_finished() { _ = @jobs.remove(index) }
+}
+
+// Says whether every line would be whole all through this scroll.
+pub fn WholeLines.allow(self, scroll: Scroll) -> Bool {
+  @areas.all(area => area.rows.bottom < scroll.margins.top or area.rows.top > scroll.margins.bottom)
+}

@@ -1,0 +1,74 @@
+import ./reader { Crew, entry, whole_mark }
+import ./rig { Rig, at, noise, page }
+
+test "one changed figure costs what it does without the mark" {
+  var crew = Crew.new(each([], [whole_mark("1")]))
+  crew.print("Harbor diesel 5000 litres, rice 4000 sacks, tents 300{at(24)}")
+  _ = crew.settle()
+  crew.print("{at(1, 17)}75{at(24)}")
+  expect crew.settle().size == 14
+}
+
+test "a line is finished as it was when it was begun" {
+  var crew = Crew.new([whole_mark("1")])
+  crew.print(entry(1) + at(24))
+  _ = crew.step()
+  crew.print("{at(1)}{each(entry(2), "")}\u{1b}[K{at(24)}")
+  while crew.reader.unfinished() > 0 { _ = crew.step() }
+  expect crew.reader.lines() == [entry(1)]
+  _ = crew.settle()
+}
+
+test "a line gives way to an urgent one, and that to the cursor's" {
+  var crew = Crew.new([whole_mark("1-24")], urgent: ["10:70"])
+  for number, row in [1, 10, 24] {
+    crew.print(at(row) + entry(row) + at(24))
+    _ = crew.step()
+    expect crew.reader.unfinished() == number + 1
+    expect entry(row).starts_with(crew.reader.lines()[row - 1] + " ")
+  }
+
+  _ = crew.settle()
+}
+
+test "lines take turns, even if all of them change and the cursor roams" {
+  var crew = Crew.new([whole_mark("1-8")], urgent: each([], ["2"]), rows: 8)
+  var waits = List.filled(8, 0), last_read: List<Text> = List.filled(8, "")
+  stride = each(0, 1, 3, 4)
+  for frame in 0..200 {
+    crew.print(page(frame, 1, 8) + at(frame * stride % 8 + 1))
+    bytes = (crew.step() else "").size
+    for row, line in crew.reader.lines() {
+      waits[row] += bytes
+      if line.size == 80 and line != last_read[row] { (waits[row], last_read[row]) = (0, line) }
+
+      // That's both head starts, and a round at a fifth of the link.
+      expect waits[row] <= 2 * 304 + 5 * 8 * 100
+    }
+  }
+}
+
+test "an erase beside or above a line that's under way leaves it alone" {
+  var crew = Crew.new([whole_mark("2:21-80")])
+  crew.print("{noise(0, 80)}{at(2)}{noise(1, 20)}")
+  _ = crew.settle()
+  crew.print(entry(1) + at(24))
+  _ = crew.step()
+  crew.print("\u{1b}[2J{at(each(1, 2))}")
+  _ = crew.settle()
+}
+
+test "a mark keeps its rows and columns through resizes" {
+  var crew = Crew.new([whole_mark("5-12:3-70")], rows: 12)
+  crew.print(page(0, 1, 12))
+  _ = crew.step()
+  crew.resize(each(2, 30), each(3, 8))
+  _ = crew.settle()
+  crew.resize(80, 12)
+  for frame in 0..60 {
+    crew.print(page(frame, 5, 12))
+    _ = crew.step()
+  }
+
+  _ = crew.settle()
+}
