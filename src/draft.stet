@@ -18,6 +18,10 @@ fn Line.extent(self, on: Screen) -> (Size, Size) {
   )
 }
 
+pub fn Line.differs(self, shown: Screen, wanted: Screen) -> Bool {
+  shown.cells[@start..@end] != wanted.cells[@start..@end]
+}
+
 // Blanks the line from the index `from` on, with one sequence.
 pub fn Line.wipe(self, edit distant: Distant, from: Size) {
   (first, end) = @extent(distant.screen)

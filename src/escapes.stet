@@ -13,6 +13,8 @@ pub data Margins { top: Size, bottom: Size }
 
 pub fn Margins.has(self, row: Int) -> Bool { @top <= row <= @bottom }
 
+pub fn Margins.meets(self, other: Margins) -> Bool { @top <= other.bottom and other.top <= @bottom }
+
 // Where a terminal's cursor is. The column is none when terminals disagree about it, as they do
 // after a character is written in the last column.
 pub data Cursor { row: Size, column: Size? }

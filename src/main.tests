@@ -6,7 +6,7 @@ import tasks
 import extra/tui
 import server/scenarios { HostProcess, becomes_true, run_command, start_command }
 import ./form { Event, Film, aside, field, figures, frames, tab, to_field }
-import ./reader { Reader, whole_mark }
+import ./reader { Reader, entry, whole_mark }
 import ./rig { ascii_rows, at, noise, page }
 
 with scenarios
@@ -502,4 +502,28 @@ test "on a table that keeps sorting itself, no row is spliced, and each is renew
       expect ms - renewed_ms[row] <= 8000
     }
   })
+}
+
+test "entries that move up beside still notes aren't spliced, and the notes arrive and stay" {
+  notes: List<Str> = ["Bridge is out", "Ford is open", "Fuel at noon"]
+  events = List.filled_by(120, last => {
+    rows = List.filled_by(22, row => {
+      text = if last + row >= 21 { entry(last + row - 20) } else { "" }
+      at(row + 1) + text.pad_end(60) + (notes.get(row - 4) else "")
+    })
+
+    Event { ms: last * 100, output: aside(rows.join("")) }
+  })
+
+  film = read_board(whole_mark("1-22:1-58"), "", events, 19_000, (_, _) => {})
+  for note in notes {
+    arrived_ms = film.wait_for_text(0, note) else panic("the note arrives")
+    expect arrived_ms <= 8000
+
+    // One update lasts under half a second.
+    for sight in film.sights {
+      if sight.ms < arrived_ms { continue }
+      expect film.wait_for_text(sight.ms, note) is some(ms) and ms <= 500
+    }
+  }
 }

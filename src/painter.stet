@@ -262,8 +262,8 @@ fn Painter.scroll_toward(edit self, stale: Size) {
 
   row = stale / @wanted.size.columns
   found = scroll.find(@distant.screen, @wanted, row, may_blank: not @has_scrolled) else return
-  if not @lines.allow(found) { return }
-  lost = found.cells_to_put_back(@distant.screen, @wanted)
+  if not @lines.allow(found, @distant.screen, @wanted) { return }
+  lost = @without_stale_lines(found.cells_to_put_back(@distant.screen, @wanted))
   can_put_back = scroll.are_quick_to_paint(lost, @wanted)
 
   // A larger loss is left to the sweeps, so it mustn't happen again until they've caught up.
@@ -275,12 +275,29 @@ fn Painter.scroll_toward(edit self, stale: Size) {
   if can_put_back { @put_back(lost) }
 }
 
+// A marked line is worth putting back only if all of it is right.
+fn Painter.without_stale_lines(self, cells: [Size]) -> List<Size> {
+  var kept = List<Size>()
+  for run in cells.chunks_by(at => @lines.line_at(@wanted.start_of(at))) {
+    is_stale = @lines.line_at(@wanted.start_of(run[0])) is some(line)
+      and line.differs(@distant.screen, @wanted)
+    if not is_stale { kept.extend(run) }
+  }
+
+  kept
+}
+
 fn Painter.put_back(edit self, cells: [Size]) {
   claim scroll.work_left(@distant.screen, @wanted) <= old scroll.work_left(@distant.screen, @wanted)
 
   for at in cells {
     spec before = @distant.screen
     if @distant.screen.cells[at] == @wanted.cells[at] { continue }
+    if @lines.line_at(@wanted.start_of(at)) is some(line) {
+      @lines.put_back(edit @distant, @wanted, line)
+      continue
+    }
+
     _ = @paint_unmarked(at, at + 1)
     proof repairs_help(before, @distant.screen, @wanted, at)
   }

@@ -1,6 +1,7 @@
 // Paints the marked regions a line at a time, and keeps other updates from damaging their lines.
 import ./distant { Distant }
 import ./draft { Draft, Line }
+import ./escapes { Margins }
 import ./marks { Mark }
 import ./region { Rectangle }
 import ./screen { Dimensions, Screen }
@@ -47,11 +48,7 @@ pub fn WholeLines.next_line_start(self, at: Size) -> Size? {
 
 // A line that's under way needs no more if the program has changed it to just what's shown.
 pub fn WholeLines.forget_finished(edit self, shown: Screen, wanted: Screen) {
-  @jobs.retain(job => {
-    Line { start, end } = job.draft.line
-    shown.cells[start..end] != wanted.cells[start..end]
-  })
-
+  @jobs.retain(job => job.draft.line.differs(shown, wanted))
   if @jobs.is_empty() { @waiting.clear() }
 }
 
@@ -108,7 +105,36 @@ fn WholeLines.add_stroke(edit self, edit distant: Distant, index: Size) {
   if text.is_finished() { _ = @jobs.remove(index) }
 }
 
-// Says whether every line would be whole all through this scroll.
-pub fn WholeLines.allow(self, scroll: Scroll) -> Bool {
-  @areas.all(area => area.rows.bottom < scroll.margins.top or area.rows.top > scroll.margins.bottom)
+// Says whether every line would be whole all through this scroll, and could then be put back.
+pub fn WholeLines.allow(self, scroll: Scroll, shown: Screen, wanted: Screen) -> Bool {
+  @jobs.size < most_unfinished
+    and not @jobs.any(job => scroll.margins.has(@row_of(job)))
+    and not @areas.any(area => @brings_in_other_text(scroll, area, shown, wanted))
+}
+
+// Text from outside may pass through a region only on its way to where it's wanted there.
+fn WholeLines.brings_in_other_text(
+  self,
+  scroll: Scroll,
+  area: Rectangle,
+  shown: Screen,
+  wanted: Screen,
+) -> Bool {
+  Margins { top, bottom } = scroll.margins
+  for row in top..=bottom {
+    to = row - scroll.lines
+    path = Margins { top: max(min(row, to), top), bottom: min(max(row, to), bottom) }
+    text = shown.row(row)[area.left..area.right + 1]
+    if area.rows.has(row) or not area.rows.meets(path) or screen.are_empty(text) { continue }
+    if not area.rows.has(to) or text != wanted.row(to)[area.left..area.right + 1] { return true }
+  }
+
+  false
+}
+
+// Paints all of a line that a scroll has taken away.
+pub fn WholeLines.put_back(edit self, edit distant: Distant, wanted: Screen, line: Line) {
+  var text = Draft.new(line, wanted, distant.screen)
+  text.begin(edit distant)
+  text.finish(edit distant)
 }

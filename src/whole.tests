@@ -72,3 +72,36 @@ test "a mark keeps its rows and columns through resizes" {
 
   _ = crew.settle()
 }
+
+test "marked lines still scroll cheaply, alone or along with other rows" {
+  var crew = Crew.new([whole_mark(each("3-22", "1-24", "5-10:9-30"))])
+  crew.print(page(0))
+  _ = crew.settle()
+  crew.print("\u{1b}[3;22r\u{1b}[3{each("S", "T")}")
+  expect crew.settle().size <= 31
+}
+
+test "no scroll carries other rows through a marked one" {
+  var crew = Crew.new([whole_mark("4")], rows: 12)
+  crew.print(page(0, 1, 12))
+  _ = crew.settle()
+  crew.print("\u{1b}[3{each("S", "T")}")
+  _ = crew.settle()
+}
+
+test "a note that a scroll blanks is put back by the same update, whether or not it's marked" {
+  var crew = Crew.new([whole_mark("1-10:1-58")] + each([], [whole_mark("5-7:61-80")]), rows: 10)
+  for last in 0..6 {
+    rows = List.filled_by(10, row => {
+      note = if 4 <= row <= 6 { "{at(row + 1, 61)}NOTE {noise(row, 9)}" } else { "" }
+      "{at(row + 1)}{entry(last + row)}\u{1b}[K{note}"
+    })
+
+    crew.print(rows.join(""))
+    var bytes = 0
+    while crew.step() is some(sent) {
+      bytes += sent.size
+      expect last == 0 or (crew.rig.far.frame(0).text().count("NOTE") == 3 and bytes < 400)
+    }
+  }
+}
