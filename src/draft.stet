@@ -34,8 +34,8 @@ pub fn Line.wipe(self, edit distant: Distant, from: Size) {
 // A line's new text, as it was when it was begun. It goes at the index `start`.
 pub type Draft {
   pub readonly line: Line,
-  pub readonly start: Size,
-  pub readonly cells: List<Cell>,
+  start: Size,
+  cells: List<Cell>,
   // How many of the cells are known to be shown.
   done: Size = 0,
 }
@@ -51,6 +51,9 @@ pub fn Draft.new(line: Line, wanted: Screen, shown: Screen) -> Draft {
 }
 
 pub fn Draft.is_finished(self) -> Bool { @done == @cells.size }
+
+// The index of the first cell that has yet to be looked at, and the cells from there on.
+pub fn Draft.rest(self) -> (Size, [Cell]) { (@start + @done, @cells[@done..]) }
 
 // Makes the first stroke, or the whole change if it's small.
 pub fn Draft.begin(edit self, edit distant: Distant) {
@@ -93,10 +96,10 @@ fn Draft.pass_right_cells(edit self, shown: Screen) {
 // The line is mixed from its first new character on, so getting to that one isn't counted.
 fn Draft.is_small_change(self, distant: Distant) -> Bool {
   place = distant.screen.place(@start)
-  var trial = distant.trial(place.row), rest = Draft { ..self, start: place.column }
-  rest.put_next(edit trial)
+  var trial = distant.trial(place.row), tried = Draft { ..self, start: place.column }
+  tried.put_next(edit trial)
   first = @cells[@done]
   unmixed_bytes = trial.output.size - first.char.utf8_size() - first.marks.size
-  rest.finish(edit trial)
+  tried.finish(edit trial)
   trial.output.size - unmixed_bytes <= most_mixed_bytes
 }

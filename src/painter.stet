@@ -251,9 +251,15 @@ fn Painter.advance(edit self, lane: Lane) {
 
 // Makes a stroke that stops short of the marked lines, and returns where it ended.
 fn Painter.paint_unmarked(edit self, start: Size, limit: Size) -> Size {
-  next_line = @lines.next_line_start(@wanted.start_of(start)) else @wanted.cells.size
-  fence = max(next_line, start + 1)
-  stroke.paint(edit @distant, @wanted, start, min(limit, fence), fence)
+  first = @wanted.start_of(start)
+  fence = max(@lines.next_line_start(first) else @wanted.cells.size, start + 1)
+  end = min(limit, fence)
+  @lines.make_way(
+    edit @distant,
+    first,
+    @wanted.cells[first..end - 1 + @wanted.cells[end - 1].width()],
+  )
+  stroke.paint(edit @distant, @wanted, start, end, fence)
 }
 
 fn Painter.scroll_toward(edit self, stale: Size) {

@@ -1,5 +1,5 @@
 import extra/tui
-import ./rig { Rig, at, noise, page }
+import ./rig { Print, Rig, at, noise, page }
 
 test "frames that were never sent cost nothing" {
   var rig = Rig.new()
@@ -141,38 +141,6 @@ test "at the end, a hidden cursor is shown below the text" {
   _ = rig.far.push("{rig.painter.finish()}$".bytes)
   expect rig.far.frame(0).cursor == (1, 3)
   expect rig.far.frame(0).runs()[3] == [tui.Run { text: "$" }]
-}
-
-table Print   | text: Str {
-  word        | "water"
-  line        | "rice 40\r\n"
-  other_line  | "tents 7 ok\r\n"
-  spaces      | "   "
-  wide        | "水米"
-  accent      | "e\u{301}"
-  emoji       | "👍🏽"
-  thumb       | "👍"
-  skin_tone   | "🏽"
-  joiner      | "\u{200d}"
-  heart       | "❤"
-  as_emoji    | "\u{fe0f}"
-  flag_letter | "🇫"
-  blue        | "\u{1b}[44m"
-  loud        | "\u{1b}[1;7;91m"
-  plain       | "\u{1b}[m"
-  erase_row   | "\u{1b}[K"
-  erase_below | "\u{1b}[J"
-  insert_cell | "\u{1b}[@"
-  delete_cell | "\u{1b}[P"
-  insert_row  | "\u{1b}[L"
-  delete_row  | "\u{1b}[M"
-  scroll_up   | "\u{1b}[2S"
-  scroll_down | "\u{1b}[T"
-  margins     | "\u{1b}[2;6r"
-  alternate   | "\u{1b}[?1049h"
-  normal      | "\u{1b}[?1049l"
-  hide        | "\u{1b}[?25l"
-  show        | "\u{1b}[?25h"
 }
 
 type Action = print(Print) | print_any(Text) | go_to(u8) | send(u8) | resize(u8)

@@ -1,5 +1,7 @@
 // A crew member who reads the marked regions after every byte, and checks their rules, for tests.
 import extra/tui
+import ./emoji
+import ./escapes
 import ./marks { Mark }
 import ./region { Rectangle, Region }
 import ./rig { Rig }
@@ -19,13 +21,20 @@ pub fn entry(number: Int) -> Text {
 
 // Returns the characters that start in these columns, with their styles, up to the last that shows.
 fn glyphs(on: Screen, area: Rectangle, row: Size) -> List<Text> {
-  cells = on.row(row)[area.left..area.right + 1].map(cell => {
-    if cell.shape is :right_half { Cell {} } else { copy cell }
+  var cells = on.row(row)[area.left..area.right + 1].map(as_read)
+  if on.row(row)[area.left].shape is :right_half { cells[0] = Cell {} }
+  cells[..(cells.find_last_where(cell => cell != Cell {}) else -1) + 1].filter_map(cell => {
+    if cell.shape is :right_half { return none }
+    "{cell.char}{cell.marks}{if cell.style == tui.Style {} { "" } else { "<{escapes.restyle(tui.Style {}, cell.style)[2..]}>" }}"
   })
+}
 
-  cells[..(cells.find_last_where(cell => cell != Cell {}) else -1) + 1].map(cell => {
-    "{cell.char}{cell.marks}{if cell.style == tui.Style {} { "" } else { "{cell.style}" }}"
-  })
+// `Screen.of` reads a skin tone as blanks if the row above ends with an emoji, so here it always
+// is.
+fn as_read(cell: Cell) -> Cell {
+  if not emoji.is_tone(cell.char) { return cell }
+  space = Cell { style: cell.style, marks: if cell.shape is :right_half { cell.marks } else { "" } }
+  if space.is_blank() { screen.blank(cell.style.background) } else { space }
 }
 
 // All the lines that a region has had, and all their starts.
@@ -95,6 +104,9 @@ pub fn Reader.receive(edit self, byte: u8) {
   @mixed_bytes = if @readings.any(line => line.state is :mixed) { @mixed_bytes + 1 } else { 0 }
   expect @mixed_bytes < 30
   expect @readings.count(line => line.state is not :finished) <= 3
+  @under_way.retain(text => {
+    not @readings.any(line => line.state is :finished and line.text.starts_with(text))
+  })
 }
 
 // No line is left mixed, and each that was under way has only been added to.

@@ -113,6 +113,39 @@ pub fn page(seed: Int, first: Int = 1, last: Int = 24) -> Text {
   text
 }
 
+// Things that a program may print.
+pub table Print | text: Str {
+  word          | "water"
+  line          | "rice 40\r\n"
+  other_line    | "tents 7 ok\r\n"
+  spaces        | "   "
+  wide          | "水米"
+  accent        | "e\u{301}"
+  emoji         | "👍🏽"
+  thumb         | "👍"
+  skin_tone     | "🏽"
+  joiner        | "\u{200d}"
+  heart         | "❤"
+  as_emoji      | "\u{fe0f}"
+  flag_letter   | "🇫"
+  blue          | "\u{1b}[44m"
+  loud          | "\u{1b}[1;7;91m"
+  plain         | "\u{1b}[m"
+  erase_row     | "\u{1b}[K"
+  erase_below   | "\u{1b}[J"
+  insert_cell   | "\u{1b}[@"
+  delete_cell   | "\u{1b}[P"
+  insert_row    | "\u{1b}[L"
+  delete_row    | "\u{1b}[M"
+  scroll_up     | "\u{1b}[2S"
+  scroll_down   | "\u{1b}[T"
+  margins       | "\u{1b}[2;6r"
+  alternate     | "\u{1b}[?1049h"
+  normal        | "\u{1b}[?1049l"
+  hide          | "\u{1b}[?25l"
+  show          | "\u{1b}[?25h"
+}
+
 // Returns the rows that a terminal shows after this output, if it counts widths one character at a
 // time. Only ASCII is kept, and other cells are blank, so a letter's index is its column. The
 // emulator is given no emoji to join: each character is swapped for an ordinary one that's as wide.

@@ -72,6 +72,12 @@ pub fn put(edit distant: Distant, at: Size, goal: [Cell]) -> Size {
     return count
   }
 
+  // Half of an old wide character would be left past the goal's end, and may keep its color.
+  last = at + goal.size - 1
+  if goal.size == goal[0].width() and distant.screen.cells[last].shape is :left_half {
+    distant.erase(distant.screen.place(last), 2, :usual)
+  }
+
   distant.print(place, goal[0])
   goal[0].width()
 }

@@ -4,7 +4,7 @@ import ./draft { Draft, Line }
 import ./escapes { Margins }
 import ./marks { Mark }
 import ./region { Rectangle }
-import ./screen { Dimensions, Screen }
+import ./screen { Cell, Dimensions, Screen }
 import ./scroll { Scroll }
 import ./turns { Lane }
 
@@ -16,7 +16,7 @@ data Job { draft: Draft, lane: Lane }
 pub type WholeLines {
   columns: screen.Length,
   areas: List<Rectangle>,
-  // The oldest is first.
+  // The first is the one to finish when there's no room for another.
   jobs: List<Job> = [],
   // The lanes that have found too many lines unfinished to begin one, in the order that they asked.
   waiting: List<Lane> = [],
@@ -65,6 +65,10 @@ pub fn WholeLines.resume(edit self, edit distant: Distant, wanted: Screen, lane:
 
 fn WholeLines.row_of(self, job: Job) -> Size { job.draft.line.start / @columns }
 
+fn WholeLines.find_job(self, line: Line) -> Size? {
+  @jobs.find_where(job => job.draft.line == line)
+}
+
 // Gives a stale line its turn. Returns false if that went to making room for it.
 pub fn WholeLines.serve(
   edit self,
@@ -73,7 +77,7 @@ pub fn WholeLines.serve(
   line: Line,
   lane: Lane,
 ) -> Bool {
-  if @jobs.find_where(job => job.draft.line == line) is some(index) {
+  if @find_job(line) is some(index) {
     @jobs[index].lane = lane
     @add_stroke(edit distant, index)
   } else if @ask_for_room(lane) {
@@ -95,14 +99,47 @@ fn WholeLines.ask_for_room(edit self, lane: Lane) -> Bool {
 }
 
 fn WholeLines.begin(edit self, edit distant: Distant, take text: Draft, lane: Lane) {
+  @make_way_for(edit distant, text)
   text.begin(edit distant)
   if not text.is_finished() { @jobs.push(Job { draft: text, lane }) }
 }
 
 fn WholeLines.add_stroke(edit self, edit distant: Distant, index: Size) {
-  edit text = @jobs[index].draft
-  text.add_stroke(edit distant, distant.output.size)
-  if text.is_finished() { _ = @jobs.remove(index) }
+  var job = @jobs.remove(index)
+  @make_way_for(edit distant, job.draft)
+  job.draft.add_stroke(edit distant, distant.output.size)
+  if not job.draft.is_finished() { @jobs.insert(0, job) }
+}
+
+fn WholeLines.make_way_for(edit self, edit distant: Distant, text: Draft) {
+  (start, cells) = text.rest()
+  @make_way(edit distant, start, cells)
+}
+
+// Call this before painting `cells` at the index `start`. A wide character that lies across either
+// end would cost the line on that side a character, so that line is blanked until its turn.
+pub fn WholeLines.make_way(edit self, edit distant: Distant, start: Size, cells: [Cell]) {
+  last_cell = cells.last() else return
+  if distant.screen.cells[start].shape is :right_half
+      and @line_at(start - 1) is some(left)
+      and left.end == start {
+    @blank(edit distant, left)
+  }
+
+  last = start + cells.size - 1
+  covered = distant.screen.cells[last]
+  covers_text = covered.shape is :narrow | :left_half and covered != Cell {}
+  if last_cell.shape is :right_half
+      and covers_text
+      and @line_at(last) is some(right)
+      and right.start == last {
+    @blank(edit distant, right)
+  }
+}
+
+fn WholeLines.blank(edit self, edit distant: Distant, line: Line) {
+  while @find_job(line) is some(index) { @add_stroke(edit distant, index) }
+  line.wipe(edit distant, line.start)
 }
 
 // Says whether every line would be whole all through this scroll, and could then be put back.
@@ -135,6 +172,7 @@ fn WholeLines.brings_in_other_text(
 // Paints all of a line that a scroll has taken away.
 pub fn WholeLines.put_back(edit self, edit distant: Distant, wanted: Screen, line: Line) {
   var text = Draft.new(line, wanted, distant.screen)
+  @make_way_for(edit distant, text)
   text.begin(edit distant)
   text.finish(edit distant)
 }

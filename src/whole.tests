@@ -1,5 +1,6 @@
+import random
 import ./reader { Crew, entry, whole_mark }
-import ./rig { Rig, at, noise, page }
+import ./rig { Print, at, noise, page }
 
 test "one changed figure costs what it does without the mark" {
   var crew = Crew.new(each([], [whole_mark("1")]))
@@ -104,4 +105,43 @@ test "a note that a scroll blanks is put back by the same update, whether or not
       expect last == 0 or (crew.rig.far.frame(0).text().count("NOTE") == 3 and bytes < 400)
     }
   }
+}
+
+test "a wide character across an edge costs neither side a character" {
+  marked = each(["1:1-40"], ["1:41-80"], ["1:1-40", "1:41-80"]).map(whole_mark)
+  var crew = Crew.new(marked, urgent: [each("1:1-40", "1:41-80")], rows: 2)
+  steps = each(1, 2, 3, 9)
+  for frame in 0..8 {
+    middle = if frame % 2 == 0 { "水" } else { "12" }
+    crew.print("{at(1)}{entry(frame)[..39]}{middle}{entry(frame + 50)[..39]}{at(2)}")
+    for _ in 0..steps { _ = crew.step() }
+  }
+
+  _ = crew.settle()
+}
+
+test "whatever a program does, its marked lines are whole, and the screens end up identical" (
+  seed: u16,
+) {
+  set_time_limit(120s)
+  var rng = random.new(seed)
+  choices: List<Str> = ["1-3:1-9", "1-2:10-39", "2-3:40", "4-5", "6:2-38"]
+  marked = choices.filter(_ => rng.below(3) > 0).map(whole_mark)
+  var crew = Crew.new(marked, ["2:4-9", "6:39"], 40, 6)
+  for _ in 0..40 {
+    var output = at(rng.below(6) + 1, if rng.below(2) == 0 { 1 } else { rng.below(40) + 1 })
+    for _ in 0..rng.below(12) {
+      output.add(match rng.below(4) {
+        0 => Print.all[rng.below(Print.all.size)].text
+        1 => "水米"
+        else => "{noise(rng.below(99), 5)} "
+      })
+    }
+
+    crew.print(output)
+    for _ in 0..rng.below(6) { _ = crew.step() }
+    if rng.below(80) == 0 { crew.resize(rng.below(40) + 2, rng.below(7) + 1) }
+  }
+
+  _ = crew.settle()
 }
