@@ -133,7 +133,7 @@ fn likely_distances(shown: Screen, wanted: Screen) -> List<Int> {
 }
 
 // It's 0 for a row with no text.
-fn fingerprint(row: [Cell]) -> Int {
+pub fn fingerprint(row: [Cell]) -> Int {
   var hash = 0
   for cell in row { hash = hash *% 1_000_003 +% (Int(cell.char) - Int(' ')) }
   hash

@@ -1,0 +1,35 @@
+// Each character stands for a row.
+fn shift_of(before: Str, after: Str) -> Size? {
+  cells = (before + after).char_list().map(char => Cell { char })
+  rows = cells.chunks(1).list()
+  between(Page { rows: rows[..before.size] }, Page { rows: rows[before.size..] })?.shift
+}
+
+test "a log that fills, scrolls or runs past all its lines is followed" {
+  expect shift_of("     ", "ab   ") == 0
+  expect shift_of("ab   ", "abcd ") == 0
+  expect shift_of("   ab", " abcd") == 2
+  expect shift_of("abcd ", "defg ") == 3
+  expect shift_of("abcde", "vwxyz") == 5
+}
+
+test "the newest line may change, even as the log moves" {
+  expect shift_of("a", "A") == 0
+  expect shift_of("abcde", "abcdE") == 0
+  expect shift_of("abcde", "abcd ") == 0
+  expect shift_of("abcde", "cdEfg") == 2
+  expect shift_of("    a", "   Ab") == 1
+}
+
+test "blank or repeated lines aren't taken to show that a line has changed" {
+  expect shift_of("    a", "vwxyz") == 5
+  expect shift_of("a b c", " x y ") == 5
+  expect shift_of("ab--c", "--xyz") == 5
+  expect shift_of("-----", "----a") == 1
+  expect shift_of("$abc$", "$abcd") == 0
+}
+
+test "paging back, or changing an older line, isn't how a log moves" {
+  expect shift_of("bcdef", "abcde") is none
+  expect shift_of("abcde", "aBcde") is none
+}
