@@ -50,7 +50,19 @@ pub fn Draft.new(line: Line, wanted: Screen, shown: Screen) -> Draft {
   Draft { line, start, cells: wanted.cells[start..end] }
 }
 
+// A draft of a whole row, whose text may have left the real screen.
+pub fn Draft.of_row(row: Size, take cells: List<Cell>) -> Draft {
+  start = row * cells.size
+  Draft { line: Line { start, end: start + cells.size }, start, cells }
+}
+
 pub fn Draft.is_finished(self) -> Bool { @done == @cells.size }
+
+// Says that a scroll has moved the line this many cells nearer to the screen's start.
+pub fn Draft.move_back(edit self, cells: Size) {
+  @line = Line { start: @line.start - cells, end: @line.end - cells }
+  @start -= cells
+}
 
 // The index of the first cell that has yet to be looked at, and the cells from there on.
 pub fn Draft.rest(self) -> (Size, [Cell]) { (@start + @done, @cells[@done..]) }

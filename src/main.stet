@@ -1,5 +1,5 @@
 // trickle [--rate BYTES] [--size COLUMNSxROWS] [--urgent REGION]... [--whole REGION]...
-//   PROGRAM [ARGUMENT]...
+//   [--log ROWS]... PROGRAM [ARGUMENT]...
 import cli
 import io
 import sockets
@@ -22,6 +22,7 @@ data Options {
   size: Dimensions?,     // the distant screen's size (by default the terminal's, or 80x24)
   urgent: List<Region>,  // send these first: ROWS or ROWS:COLUMNS, as in 1-2 or 24:60-80
   whole: List<Region>,   // never splice this region's lines from different moments
+  log: List<Region>,     // the same for a log's rows, which also stay in order and show their gaps
   program: cli.Setting,
   arguments: cli.Rest,
 }
@@ -31,11 +32,14 @@ Options is cli.Cli {
   size as "-s --size COLUMNSxROWS"
   urgent as "-u --urgent REGION"
   whole as "--whole REGION"
+  log as "--log ROWS"
   program as "PROGRAM"
   arguments as "ARGUMENT"
 }
 
-fn Options.marked(self) -> List<Mark> { @whole.map(area => Mark { kind: :whole, area }) }
+fn Options.marked(self) -> List<Mark> {
+  @whole.map(area => Mark { kind: :whole, area }) + @log.map(area => Mark { kind: :log, area })
+}
 
 // The link and the painter get the rate and the regions that the operator gave.
 claim before Link.new(rate) {

@@ -6,7 +6,7 @@ import tasks
 import extra/tui
 import server/scenarios { HostProcess, becomes_true, run_command, start_command }
 import ./form { Event, Film, aside, field, figures, frames, tab, to_field }
-import ./reader { Reader, entry, whole_mark }
+import ./reader { Reader, entry, expect_in_order, log_mark, number_of, whole_mark }
 import ./rig { ascii_rows, at, noise, page }
 
 with scenarios
@@ -435,6 +435,11 @@ test "a Tab is shown in time below a log whose scrolls put back a long warning" 
 
 test "a bad mark is refused by its option's name, before anything runs" {
   (options, name) = each(
+    ("--log 1-5:1-40", "--log"),
+    ("--log 5-2", "--log"),
+    ("--log 25-30", "--log"),
+    ("--whole 1-5 --log 5-9", "--log"),
+    ("--log 1-5 --log 2", "--log"),
     ("--whole 25", "--whole"),
     ("--whole 1:81", "--whole"),
     ("--whole 2-1", "--whole"),
@@ -448,9 +453,12 @@ test "a bad mark is refused by its option's name, before anything runs" {
 }
 
 test "marks may touch each other, and overlap urgent regions" {
-  options = each("--whole 1:1-40 --whole 1:41-80", "--whole 1-22 --urgent 22")
+  options =
+    each("--whole 1:1-40 --whole 1:41-80", "--whole 1-22 --urgent 22", "--log 1-22 --urgent 22")
   with_board([], () => { expect run_command("{options} board").exit_code == 3 })
 }
+
+const blank_start = Event { ms: -4000, output: "\u{1b}[2J{at(24)}" }
 
 // Runs a board that starts blank, with the cursor on row 24. A reader judges every byte, and then
 // `check` gets the time and the marked lines.
@@ -461,7 +469,7 @@ fn read_board(
   end_ms: Int,
   check: fn(Int, [Text]),
 ) -> Film {
-  board = [Event { ms: -4000, output: "\u{1b}[2J{at(24)}" }] + events.sorted_by(event => event.ms)
+  board = [blank_start] + events.sorted_by(event => event.ms)
   var crew = Reader.new(usual_size, [mark]), near = tui.Pane.new(80, 24, 0)
   for event in board {
     _ = near.push(event.output.bytes)
@@ -526,4 +534,73 @@ test "entries that move up beside still notes aren't spliced, and the notes arri
       expect film.wait_for_text(sight.ms, note) is some(ms) and ms <= 500
     }
   }
+}
+
+// Scrolls entries up rows 1 to 22 for this many seconds.
+fn convoy_log(per_second: Int, seconds: Int) -> List<Event> {
+  List.filled_by(per_second * seconds, index => {
+    output = aside("\u{1b}[1;22r{at(22)}\n{entry(index + 1)}\u{1b}[r")
+    Event { ms: index * 1000 / per_second, output }
+  })
+}
+
+test "a log that outruns the link shows fresh entries, in order, with their gaps" {
+  set_time_limit(120s)
+  per_second = each(10, 40, 1000)
+  _ = read_board(log_mark("1-22"), "", convoy_log(per_second, 10), 17_000, (ms, lines) => {
+    expect_in_order(lines)
+    numbers = lines.filter_map(line => number_of(line))
+    expect ms < 7000 or numbers.size >= 7
+    if 7000 <= ms <= 10_000 {
+      expect ms - (numbers[numbers.size - 1] - 1) * 1000 / per_second < 1000
+    }
+  })
+}
+
+test "a log that fits the link loses no entry, has no gaps, and costs little more" {
+  var seen = Set<Int>()
+  events = convoy_log(2, 15)
+  film = read_board(log_mark("1-22"), "", events, 15_000, (_, lines) => {
+    expect_in_order(lines)
+    expect not lines.join("\n").trim().contains("\n\n")
+    seen.extend(lines.filter_map(line => number_of(line)))
+  })
+
+  unmarked = film_of([blank_start] + events, 15_000)
+  expect seen.size == 30 and film.bytes(0, 15_000) * 5 <= unmarked.bytes(0, 15_000) * 6
+}
+
+test "a log's entries give way to echoes and to urgent news" {
+  word = "blankets"
+  keys = List.filled_by(word.size, index => {
+    Event { ms: 3010 + index * 500, key: word[index..index + 1], output: word[index..index + 1] }
+  })
+
+  alert = Event { ms: each(6520, 7010), output: aside("{at(23)}Bridge is out") }
+  events = convoy_log(10, 9) + keys + [alert]
+  film = read_board(log_mark("1-22"), "-u 23", events, 16_000, (_, lines) => expect_in_order(lines))
+  for index, key in keys {
+    expect film.wait_for_text(key.ms, "\n{word[..index + 1]}") is some(ms) and ms <= 400
+  }
+
+  expect film.wait_for_text(alert.ms, "Bridge is out") is some(ms) and ms <= 600
+}
+
+test "a progress figure is on one row, and doesn't keep out the entries above it" {
+  set_time_limit(120s)
+  (bar_width, pause_ms) = each((0, 0), (0, 10), (60, 0))
+  entries = List.filled_by(100, index => {
+    Event { ms: if index < 40 { 0 } else { pause_ms }, output: "{entry(index + 1)}\r\n" }
+  })
+
+  progress = List.filled_by(440, step => {
+    Event { ms: pause_ms + step * 50, output: "\rDone {step}{noise(step, bar_width)}" }
+  })
+
+  wanted = List.filled_by(23, row => entry(78 + row))
+  _ = read_board(log_mark("1-24"), "", entries + progress, 23_000, (ms, lines) => {
+    expect_in_order(lines)
+    expect lines.count(line => line.starts_with("D")) <= 1
+    expect ms < 20_000 or lines[..23] == wanted
+  })
 }

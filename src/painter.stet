@@ -104,6 +104,8 @@ pub fn Painter.want(edit self, take wanted: Screen, is_after_resize: Bool = fals
     @distant.start_over(wanted.size)
     @lanes = Lanes.new(wanted, @urgent_regions)
     @lines = WholeLines.new(@marked, wanted.size)
+  } else {
+    @lines.follow(@distant.screen, @wanted, wanted)
   }
 
   @lanes.cursor_line.covered = cursor_line(wanted)

@@ -11,12 +11,32 @@ pub fn whole_mark(text: Str) -> Mark {
   Mark { kind: :whole, area: Region.read(text) else panic("it's a region") }
 }
 
+pub fn log_mark(text: Str) -> Mark { Mark { ..whole_mark(text), kind: :log } }
+
 // An entry of the convoy log, which has its number at both ends.
 pub fn entry(number: Int) -> Text {
   depots: List<Str> = ["School", "Harbor", "Airstrip", "Ridge", "Clinic"]
   goods: List<Str> = ["diesel", "rice", "blankets"]
   load = "{goods[number % 3]} x{100 + number * 461 % 900}"
   "{number.zero_pad(5)} convoy left {depots[number % 5]} with {load} end {number.zero_pad(5)}"
+}
+
+// Returns the number of a finished entry.
+pub fn number_of(line: Str) -> Int? {
+  number = try line.first_bytes(5).to_int()
+  if line.ends_with(" end {line.first_bytes(5)}") { number } else { none }
+}
+
+// The numbers rise down the screen, and those on adjacent rows are consecutive. An entry counts
+// as soon as its number can be read.
+pub fn expect_in_order(lines: [Text]) {
+  var last = (-2, -1)
+  for row, line in lines {
+    if line.size < 5 { continue }
+    number = line.first_bytes(5).to_int() else continue
+    expect number > last.1 and (row > last.0 + 1 or number == last.1 + 1)
+    last = (row, number)
+  }
 }
 
 // Returns the characters that start in these columns, with their styles, up to the last that shows.

@@ -40,6 +40,8 @@ fn Region.has(self, row: Int, column: Int) -> Bool {
   @rows.has(row) and (@columns?.has(column) else true)
 }
 
+pub fn Region.has_columns(self) -> Bool { @columns is not none }
+
 pub fn Region.is_on_screen(self, size: Dimensions) -> Bool {
   @rows.first <= size.rows and (@columns?.first else 1) <= size.columns
 }

@@ -2,6 +2,7 @@
 import ./distant { Distant }
 import ./draft { Draft, Line }
 import ./escapes { Margins }
+import ./log { MarkedLog }
 import ./marks { Mark }
 import ./region { Rectangle }
 import ./screen { Cell, Dimensions, Screen }
@@ -16,6 +17,7 @@ data Job { draft: Draft, lane: Lane }
 pub type WholeLines {
   columns: screen.Length,
   areas: List<Rectangle>,
+  logs: List<MarkedLog>,
   // The first is the one to finish when there's no room for another.
   jobs: List<Job> = [],
   // The lanes that have found too many lines unfinished to begin one, in the order that they asked.
@@ -23,7 +25,11 @@ pub type WholeLines {
 }
 
 pub fn WholeLines.new(marked: [Mark], size: Dimensions) -> WholeLines {
-  WholeLines { columns: size.columns, areas: marked.filter_map(mark => mark.area.on_screen(size)) }
+  areas = marked.filter_map(mark => mark.area.on_screen(size))
+  logs = marked
+    .filter(mark => mark.kind is :log)
+    .filter_map(mark => MarkedLog.new((try mark.area.on_screen(size)).rows))
+  WholeLines { columns: size.columns, areas, logs }
 }
 
 fn WholeLines.line(self, area: Rectangle, row: Size) -> Line {
@@ -46,10 +52,25 @@ pub fn WholeLines.next_line_start(self, at: Size) -> Size? {
   starts.min()
 }
 
-// A line that's under way needs no more if the program has changed it to just what's shown.
+pub fn WholeLines.follow(edit self, shown: Screen, before: Screen, after: Screen) {
+  @forget_finished(shown, before)
+  for edit each in @logs { each.follow(shown, before, after) }
+}
+
+fn WholeLines.flowing_log(self, line: Line) -> Size? {
+  @logs.find_where(each => each.is_flowing and each.rows.has(line.start / @columns))
+}
+
+// A line that's under way needs no more if the program has changed it to just what's shown. In a
+// log, that row may have another line by now, so all of the log has to match.
 pub fn WholeLines.forget_finished(edit self, shown: Screen, wanted: Screen) {
-  @jobs.retain(job => job.draft.line.differs(shown, wanted))
+  @jobs = @jobs.filter(job => @with_its_log(job.draft.line).differs(shown, wanted))
   if @jobs.is_empty() { @waiting.clear() }
+}
+
+fn WholeLines.with_its_log(self, line: Line) -> Line {
+  rows = @logs[@flowing_log(line) else return line].rows
+  Line { start: rows.top * @columns, end: (rows.bottom + 1) * @columns }
 }
 
 // Goes on with the line that this lane has under way, or returns false if it has none. One that
@@ -78,16 +99,61 @@ pub fn WholeLines.serve(
   lane: Lane,
 ) -> Bool {
   if @find_job(line) is some(index) {
-    @jobs[index].lane = lane
-    @add_stroke(edit distant, index)
-  } else if @ask_for_room(lane) {
-    @begin(edit distant, Draft.new(line, wanted, distant.screen), lane)
-  } else {
+    @take_over(edit distant, index, lane)
+  } else if not @ask_for_room(lane) {
     @add_stroke(edit distant, 0)
     return false
+  } else if @flowing_log(line) is some(index) {
+    @serve_log(edit distant, wanted, index, line.start / @columns, lane)
+  } else {
+    @begin(edit distant, Draft.new(line, wanted, distant.screen), lane)
   }
 
   true
+}
+
+// A turn that scrolls also paints.
+fn WholeLines.serve_log(
+  edit self,
+  edit distant: Distant,
+  wanted: Screen,
+  index: Size,
+  stale_row: Size,
+  lane: Lane,
+) {
+  rows = @logs[index].rows
+  loop {
+    job_rows = @jobs.map(job => @row_of(job) - rows.top)
+    unfinished = job_rows.filter_map(row => Size.of(row))
+    turn = log.Turn { row: stale_row - rows.top, is_for_cursor: lane is :cursor_line, unfinished }
+    match @logs[index].step(wanted, turn) else return {
+      :scroll(Scroll { margins, lines }) => {
+        on_screen = Margins { top: rows.top, bottom: rows.top + margins.bottom }
+        @scroll_up(edit distant, Scroll { margins: on_screen, lines })
+        continue
+      }
+      :paint(row, cells) => @begin(edit distant, Draft.of_row(rows.top + row, cells), lane)
+      :finish(row) =>
+        @take_over(edit distant, job_rows.find(row) else panic("it's unfinished"), lane)
+    }
+
+    // A line that has changed and changed back takes no bytes.
+    if not distant.output.is_empty() { return }
+  }
+}
+
+fn WholeLines.scroll_up(edit self, edit distant: Distant, scroll: Scroll) {
+  distant.scroll(scroll)
+  for edit job in @jobs {
+    if scroll.margins.has(job.draft.line.start / @columns) {
+      job.draft.move_back(scroll.lines * @columns)
+    }
+  }
+}
+
+fn WholeLines.take_over(edit self, edit distant: Distant, index: Size, lane: Lane) {
+  @jobs[index].lane = lane
+  @add_stroke(edit distant, index)
 }
 
 // Room is kept for the lanes that asked earlier, so a roaming cursor can't take all of it.
@@ -146,6 +212,7 @@ fn WholeLines.blank(edit self, edit distant: Distant, line: Line) {
 pub fn WholeLines.allow(self, scroll: Scroll, shown: Screen, wanted: Screen) -> Bool {
   @jobs.size < most_unfinished
     and not @jobs.any(job => scroll.margins.has(@row_of(job)))
+    and not @logs.any(each => each.is_flowing and each.rows.meets(scroll.margins))
     and not @areas.any(area => @brings_in_other_text(scroll, area, shown, wanted))
 }
 

@@ -1,0 +1,74 @@
+// Which of a log's lines is on each of its distant rows. Lines are numbered in the order that they
+// were written, and rows are counted from the log's top.
+//
+// A line is only ever painted on its real row. When the real log scrolls, the line lags behind,
+// and it's moved up just as far as it takes to make room for another.
+import ./escapes { Margins }
+import ./scroll { Scroll }
+
+// A stray is text that isn't known to be one of the log's lines.
+pub type Slot = empty | stray | line(Int)
+
+pub type Layout {
+  pub readonly slots: List<Slot>,
+  // The number of the line on the real log's top row.
+  pub readonly first: Int = 0,
+}
+
+// What a distant row has, compared with the real one.
+pub type Content = nothing | other_text | same_text
+
+pub fn Layout.new(rows: [Content]) -> Layout {
+  Layout { slots: List.filled_by(rows.size, row => first_slot(rows[row], row)) }
+}
+
+table first_slot(content: Content, row: Int) -> Slot {
+  :nothing    | _ => :empty
+  :other_text | _ => :stray
+  :same_text  | _ => :line(row)
+}
+
+// Says that the real log has scrolled by this many rows.
+pub fn Layout.advance(edit self, shift: Size) { @first += shift }
+
+// Says whether this row has the line that the real one has.
+pub fn Layout.holds(self, row: Size) -> Bool { @slots[row] == :line(@first + row) }
+
+// The lowest row that a line may stand on, once the real line of `row` is shown.
+fn Layout.lowest_row(self, number: Int, row: Size) -> Int {
+  real_row = number - @first
+  if real_row >= row - 1 { real_row } else { row - 2 }
+}
+
+// Returns the next scroll that's needed before this row can be given its real line.
+pub fn Layout.scroll_for(self, row: Size) -> Scroll? {
+  for at, slot in reverse @slots {
+    :line(number) = slot else continue
+    lines = at - max(@lowest_row(number, row), -1)
+    if lines <= 0 { continue }
+
+    // Taking in the blank rows below saves changing the margins.
+    var bottom = at
+    while @slots.get(bottom + 1) == :empty { bottom += 1 }
+    return Scroll { margins: Margins { top: 0, bottom }, lines }
+  }
+
+  none
+}
+
+// Makes that scroll.
+pub fn Layout.make_room(edit self, row: Size) {
+  Scroll { margins, lines } = @scroll_for(row) else return
+  @slots = List.filled_by(@slots.size, at => {
+    if at > margins.bottom { return @slots[at] }
+    if at + lines > margins.bottom { :empty } else { @slots[at + lines] }
+  })
+}
+
+pub fn Layout.place(edit self, row: Size) {
+  require @scroll_for(row) is none
+
+  @slots[row] = :line(@first + row)
+}
+
+pub fn Layout.clear(edit self, row: Size) { @slots[row] = :empty }

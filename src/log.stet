@@ -1,0 +1,121 @@
+// Decides which of a marked log's lines goes next, and where.
+import ./escapes { Margins }
+import ./flow { Flow, Page }
+import ./layout { Content, Layout }
+import ./screen { Cell, Screen }
+import ./scroll { Scroll }
+
+// What to do next. Its rows are counted from the log's top.
+pub type Step = scroll(Scroll) | paint(row: Size, cells: List<Cell>) | finish(row: Size)
+
+// A turn that a stale row has won for its log, and the rows whose lines are under way.
+pub data Turn { row: Size, is_for_cursor: Bool, unfinished: List<Size> }
+
+pub type MarkedLog {
+  pub readonly rows: Margins,
+  layout: Layout,
+  // While the program uses the rows otherwise, they're only whole lines, and the layout is unused.
+  pub readonly is_flowing: Bool = true,
+  // Whether lines have come in while earlier ones were still waiting.
+  is_outrun: Bool = false,
+  // By number, the latest text of the lines that have changed since they were begun.
+  revised: Map<Int, List<Cell>> = Map(),
+}
+
+pub fn MarkedLog.new(rows: Margins) -> MarkedLog {
+  MarkedLog { rows, layout: Layout.new(List.filled(rows.bottom - rows.top + 1, Content.nothing)) }
+}
+
+fn page_of(on: Screen, rows: Margins) -> Page {
+  Page { rows: List.filled_by(rows.bottom - rows.top + 1, row => on.row(rows.top + row)) }
+}
+
+// Takes note of a new frame.
+pub fn MarkedLog.follow(edit self, shown: Screen, before: Screen, after: Screen) {
+  (far, earlier, later) = (page_of(shown, @rows), page_of(before, @rows), page_of(after, @rows))
+  found = flow.between(earlier, later)
+  has_new_lines = found?.has_new_lines == true
+  is_behind = far.rows != earlier.rows
+  @is_outrun = is_behind and (@is_outrun or has_new_lines)
+  if not is_behind or (has_new_lines and not @is_flowing) { @start_from(far, earlier) }
+  if found is some(change) { @apply(change, earlier, later) } else { @is_flowing = false }
+}
+
+fn MarkedLog.start_from(edit self, far: Page, real: Page) {
+  @layout = Layout.new(List.filled_by(far.rows.size, row => content(far.rows[row], real.rows[row])))
+  @revised.clear()
+  @is_flowing = true
+}
+
+fn content(shown: [Cell], real: [Cell]) -> Content {
+  if screen.are_empty(shown) { :nothing } else if shown == real { :same_text } else { :other_text }
+}
+
+fn MarkedLog.apply(edit self, change: Flow, earlier: Page, later: Page) {
+  if earlier.newest() is some(row)
+      and later.rows.get(row - change.shift) is some(text)
+      and text != earlier.rows[row] {
+    @revised[@layout.first + row] = text
+  }
+
+  @revised.retain((number, _) => @layout.slots.has(:line(number)))
+  @layout.advance(change.shift)
+}
+
+// Returns the next step of this turn, which the caller has to make.
+pub fn MarkedLog.step(edit self, wanted: Screen, turn: Turn) -> Step? {
+  real = page_of(wanted, @rows)
+  if @layout.holds(turn.row) { return @bring(turn.row, real, turn) }
+
+  newest = real.newest() else 0
+  is_favored = turn.is_for_cursor and (turn.row >= newest or not @is_outrun)
+  if not is_favored and @complete_older_line(newest, turn) is some(next) { return next }
+  if @layout.slots.find(:stray) is some(row) { return @erase(row, real, turn) }
+  if is_favored { return @bring(turn.row, real, turn) }
+
+  for row, text in reverse real.rows {
+    if not @layout.holds(row) and not screen.are_empty(text) { return @bring(row, real, turn) }
+  }
+
+  @make_room(0, real, turn)
+}
+
+// The newest line may never stop changing, so it's left to wait for its own row's turn.
+fn MarkedLog.complete_older_line(edit self, newest: Size, turn: Turn) -> Step? {
+  for row, slot in reverse @layout.slots {
+    :line(number) = slot else continue
+    if number == @layout.first + newest { continue }
+    if turn.unfinished.has(row) { return :finish(row) }
+    text = @revised.swap_remove(number) else continue
+    if screen.are_empty(text) { @layout.clear(row) }
+    return :paint(row, text)
+  }
+
+  none
+}
+
+// Returns the next step toward giving this row what the real one has.
+fn MarkedLog.bring(edit self, row: Size, real: Page, turn: Turn) -> Step? {
+  if @make_room(row, real, turn) is some(next) { return next }
+  if screen.are_empty(real.rows[row]) { return @erase(row, real, turn) }
+  if turn.unfinished.has(row) { return :finish(row) }
+  @layout.place(row)
+  _ = @revised.swap_remove(@layout.first + row)
+  :paint(row, real.rows[row])
+}
+
+fn MarkedLog.make_room(edit self, row: Size, real: Page, turn: Turn) -> Step? {
+  needed = try @layout.scroll_for(row)
+  if turn.unfinished.first_where(each => each < needed.lines) is some(top) { return :finish(top) }
+
+  // A terminal can't scroll a single row.
+  if needed.margins.bottom == 0 { return @erase(0, real, turn) }
+  @layout.make_room(row)
+  :scroll(needed)
+}
+
+fn MarkedLog.erase(edit self, row: Size, real: Page, turn: Turn) -> Step {
+  if turn.unfinished.has(row) { return :finish(row) }
+  @layout.clear(row)
+  :paint(row, List.filled(real.rows[row].size, Cell {}))
+}
