@@ -66,7 +66,7 @@ pub fn Layout.make_room(edit self, row: Size) {
 }
 
 pub fn Layout.place(edit self, row: Size) {
-  require @scroll_for(row) is none
+  proved require @scroll_for(row) is none
 
   @slots[row] = :line(@first + row)
 }

@@ -69,7 +69,7 @@ pub fn MarkedLog.step(edit self, wanted: Screen, turn: Turn) -> Step? {
 
   newest = real.newest() else 0
   is_favored = turn.is_for_cursor and (turn.row >= newest or not @is_outrun)
-  if not is_favored and @complete_older_line(newest, turn) is some(next) { return next }
+  if @complete_older_line(newest, turn, is_favored) is some(next) { return next }
   if @layout.slots.find(:stray) is some(row) { return @erase(row, real, turn) }
   if is_favored { return @bring(turn.row, real, turn) }
 
@@ -80,11 +80,12 @@ pub fn MarkedLog.step(edit self, wanted: Screen, turn: Turn) -> Step? {
   @make_room(0, real, turn)
 }
 
-// The newest line may never stop changing, so it's left to wait for its own row's turn.
-fn MarkedLog.complete_older_line(edit self, newest: Size, turn: Turn) -> Step? {
+// The newest line may never stop changing, so it's left to wait for its own row's turn. Even the
+// cursor's line waits for an older one that has changed, whose old text might read as its own.
+fn MarkedLog.complete_older_line(edit self, newest: Size, turn: Turn, is_favored: Bool) -> Step? {
   for row, slot in reverse @layout.slots {
     :line(number) = slot else continue
-    if number == @layout.first + newest { continue }
+    if number == @layout.first + newest or (is_favored and not @revised.has(number)) { continue }
     if turn.unfinished.has(row) { return :finish(row) }
     text = @revised.swap_remove(number) else continue
     if screen.are_empty(text) { @layout.clear(row) }

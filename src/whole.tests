@@ -1,5 +1,5 @@
 import random
-import ./reader { Crew, entry, whole_mark }
+import ./reader { Crew, entry, log_mark, whole_mark }
 import ./rig { Print, at, noise, page }
 
 test "one changed figure costs what it does without the mark" {
@@ -126,7 +126,17 @@ test "whatever a program does, its marked lines are whole, and the screens end u
   set_time_limit(120s)
   var rng = random.new(seed)
   choices: List<Str> = ["1-3:1-9", "1-2:10-39", "2-3:40", "4-5", "6:2-38"]
-  marked = choices.filter(_ => rng.below(3) > 0).map(whole_mark)
+  marked = if rng.below(4) == 0 {
+    [log_mark("{rng.below(6) + 1}-6")]
+  } else {
+    chosen = choices.filter(_ => rng.below(3) > 0)
+    chosen.map(text => if text == "4-5" and seed % 2 == 0 {
+      log_mark(text)
+    } else {
+      whole_mark(text)
+    })
+  }
+
   var crew = Crew.new(marked, ["2:4-9", "6:39"], 40, 6)
   for _ in 0..40 {
     var output = at(rng.below(6) + 1, if rng.below(2) == 0 { 1 } else { rng.below(40) + 1 })

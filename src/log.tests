@@ -1,0 +1,152 @@
+import random
+import ./reader { Crew, entry, expect_in_order, log_mark, number_of }
+import ./rig { at, noise, page }
+
+// Draws the entries up to `last` on these rows.
+fn entries(last: Int, top: Int, bottom: Int) -> Text {
+  rows = List.filled_by(bottom - top + 1, up => "{at(bottom - up)}{entry(last - up)}\u{1b}[K")
+  rows.join("")
+}
+
+// Sends until the painter is idle, and returns the entries in the order that they were first read.
+fn arrivals(edit crew: Crew) -> List<Int> {
+  var order = List<Int>()
+  while crew.step() is not none {
+    for number in crew.reader.lines().filter_map(line => number_of(line)) {
+      order.push_unique(number)
+    }
+  }
+
+  _ = crew.settle()
+  order
+}
+
+test "the newest line goes first, and the missing ones follow" {
+  var crew = Crew.new([log_mark("1-6")], rows: 8)
+  crew.print(entries(6, 1, 6) + at(8))
+  _ = crew.settle()
+  crew.print(entries(10, 1, 6) + at(8))
+  expect arrivals(edit crew).filter(number => number > 6) == [10, 9, 8, 7]
+}
+
+test "a log with an urgent cell is urgent throughout, and the cursor's line still goes first" {
+  var crew = Crew.new([log_mark("1-4"), log_mark("5-8")], urgent: ["6:80"], rows: 8)
+  crew.print(entries(4, 1, 4) + entries(54, 5, 8) + at(2))
+  expect arrivals(edit crew) == [2, 54, 53, 52, 51, 4, 3, 1]
+}
+
+test "a fast log starves neither another log nor a note" {
+  var crew = Crew.new([log_mark("1-5"), log_mark("6-10")], urgent: each([], ["1"]), rows: 11)
+  cursor = at(each(1, 5, 11))
+  for frame in 1..300 {
+    note = if frame > 20 { "{at(11)}NOTE" } else { "" }
+    crew.print(entries(frame * 9, 1, 5) + entries(5000 + frame * 2, 6, 10) + note + cursor)
+    _ = crew.watch_step(lines => {
+      for half in lines.chunks(5) { expect_in_order(half) }
+    })
+  }
+
+  // At a fifth of the link, a round takes about 125 updates.
+  numbers = crew.reader.lines().filter_map(line => number_of(line))
+  expect numbers.any(number => 150 * 9 < number < 5000)
+    and numbers.any(number => number > 5000 + 150 * 2)
+  expect crew.rig.shows("NOTE")
+}
+
+test "a log that's cleared, paged back or edited has whole lines, and then is a log again" {
+  var crew = Crew.new([log_mark("1-10")], rows: 11)
+  crew.print(entries(50, 1, 10) + at(11))
+  _ = crew.settle()
+  crew.print(each("\u{1b}[2J", entries(48, 1, 10), entries(30, 1, 10), page(0, 3, 4)) + at(11))
+  for _ in 0..each(0, 1, 4, 40) { _ = crew.step() }
+  for frame in 0..30 {
+    crew.print(entries(50 + frame, 1, 10) + at(11))
+    _ = crew.watch_step(lines => if frame >= 25 { expect_in_order(lines) })
+  }
+
+  _ = crew.settle()
+}
+
+// Every line that a program has written, with each text that it has had.
+type Written { lines: List<List<Text>> = [] }
+
+fn Written.add(edit self, text: Str) { @lines.push([text]) }
+
+fn Written.change_last(edit self, text: Str) { @lines[@lines.size - 1].push(text) }
+
+fn Written.draw(self, top: Int, height: Size) -> Text {
+  var output = ""
+  for row, texts in @lines.last_items(height) {
+    output.add("{at(top + row)}{texts[texts.size - 1]}\u{1b}[K")
+  }
+
+  output
+}
+
+// Says whether these rows can be found in this order, with no line left out between adjacent ones.
+// A row that's in the middle of a small change may be any line.
+fn Written.accounts_for(self, rows: [Text]) -> Bool {
+  var next = 0
+  for block in rows.split_where(row => row.is_empty()) {
+    fits = block.map(row => @lines.map(texts => texts.any(text => text.starts_with(row))))
+    while not fits_at(fits, next) {
+      next += 1
+      if next >= @lines.size { return false }
+    }
+
+    next += block.size
+  }
+
+  true
+}
+
+fn fits_at(fits: [List<Bool>], start: Int) -> Bool {
+  for down, row in fits {
+    if row.has(true) and row.get(start + down) != true { return false }
+  }
+
+  true
+}
+
+test "whatever is logged, the lines are in order, show their gaps, and leave only by the top" (
+  seed: u16,
+) {
+  set_time_limit(120s)
+  var rng = random.new(seed), written = Written {}
+  (height, pace) = (rng.below(9) + 1, rng.below(3) * 5 + 2)
+  urgent: List<Str> = if rng.below(3) == 0 { ["2"] } else { [] }
+  var crew = Crew.new([log_mark("2-{height + 1}")], urgent, 60, height + 2)
+  cursor = if rng.below(2) == 0 { "" } else { at(rng.below(height + 2) + 1) }
+  has_repeats = rng.below(2) == 0
+
+  // In a low log, a repeat can give the very frames that a change to the last line would.
+  may_replace = has_repeats and height < 6
+  var last_read = List<Text>()
+  for frame in 0..30 {
+    for _ in 0..rng.below(pace) + Int(frame == 0) {
+      if rng.below(6) == 0 { written.add("") }
+      written.add(
+        if has_repeats and rng.below(6) == 0 { "All is well" } else { entry(written.lines.size) }
+      )
+    }
+
+    if rng.below(3) == 0 {
+      written.change_last("{written.lines[written.lines.size - 1][0]} {rng.below(100)}%")
+    }
+
+    crew.print(at(1) + noise(frame / 4, 30) + written.draw(2, height) + cursor)
+    for _ in 0..rng.below(7) {
+      _ = crew.watch_step(lines => {
+        if lines == last_read { return }
+        expect written.accounts_for(lines)
+        for line in last_read.last_items(height - 1) {
+          expect may_replace or number_of(line) is none or lines.any(each => each.starts_with(line))
+        }
+
+        last_read = lines
+      })
+    }
+  }
+
+  _ = crew.settle()
+}
