@@ -13,17 +13,50 @@ pub data Flow {
   // How many rows the lines have moved up. It's the log's height if none of them is left.
   shift: Size,
   has_new_lines: Bool,
+  // Whether they came in above the last line, as they do above a prompt.
+  has_footer: Bool,
 }
 
+// It remembers what earlier frames have shown about a log.
+pub type Tracker { is_last_line_changing: Bool = false }
+
+pub fn Tracker.new() -> Tracker { Tracker {} }
+
 // Returns none if the rows haven't been used as a log.
-pub fn between(before: Page, after: Page) -> Flow? {
+pub fn Tracker.compare(edit self, before: Page, after: Page) -> Flow? {
   height = before.rows.size
   ids = identify(before.rows + after.rows)
   (earlier, later) = (ids[..height], ids[height..])
   shift = find_shift(earlier, later) else height
   if shift == height and is_rearranged(earlier, later) { return none }
   has_new_lines = after.newest() is some(row) and row + shift > (before.newest() else -1)
-  Flow { shift, has_new_lines }
+  has_footer = has_new_lines and @is_last_line_kept(before, after, shift)
+  if earlier != later { @is_last_line_changing = has_footer or not has_new_lines }
+  Flow { shift, has_new_lines, has_footer }
+}
+
+fn Tracker.is_last_line_kept(self, before: Page, after: Page, shift: Size) -> Bool {
+  (some(row), some(new_row)) = (before.newest(), after.newest()) else return false
+  last = before.rows[row]
+  score = likeness(last, after.rows[new_row])
+  if after.rows.get(row - shift) is some(in_its_place) {
+    return score > likeness(last, in_its_place)
+  }
+
+  // What became of its place can't be seen, so it has to be the only line of its kind.
+  others = before.rows[..row] + after.rows[..new_row]
+  (@is_last_line_changing or last == after.rows[new_row])
+    and others.all(other => 2 * likeness(last, other) < score)
+}
+
+// How many characters the two have in the same places.
+fn likeness(line: [Cell], other: [Cell]) -> Size {
+  var count = 0
+  for column, cell in line {
+    if cell == other[column] and cell != Cell {} { count += 1 }
+  }
+
+  count
 }
 
 // Rows that read the same have the same id.

@@ -2,7 +2,8 @@
 fn shift_of(before: Str, after: Str) -> Size? {
   cells = (before + after).char_list().map(char => Cell { char })
   rows = cells.chunks(1).list()
-  between(Page { rows: rows[..before.size] }, Page { rows: rows[before.size..] })?.shift
+  var tracker = Tracker.new()
+  tracker.compare(Page { rows: rows[..before.size] }, Page { rows: rows[before.size..] })?.shift
 }
 
 test "a log that fills, scrolls or runs past all its lines is followed" {

@@ -6,8 +6,9 @@
 import ./escapes { Margins }
 import ./scroll { Scroll }
 
-// A stray is text that isn't known to be one of the log's lines.
-pub type Slot = empty | stray | line(Int)
+// A stray is text that isn't known to be one of the log's lines. A footer is the last line, on
+// its real row, after others have come in above it.
+pub type Slot = empty | stray | footer | line(Int)
 
 pub type Layout {
   pub readonly slots: List<Slot>,
@@ -32,7 +33,9 @@ table first_slot(content: Content, row: Int) -> Slot {
 pub fn Layout.advance(edit self, shift: Size) { @first += shift }
 
 // Says whether this row has the line that the real one has.
-pub fn Layout.holds(self, row: Size) -> Bool { @slots[row] == :line(@first + row) }
+pub fn Layout.holds(self, row: Size) -> Bool {
+  @slots[row] is :footer or @slots[row] == :line(@first + row)
+}
 
 // The lowest row that a line may stand on, once the real line of `row` is shown.
 fn Layout.lowest_row(self, number: Int, row: Size) -> Int {
@@ -72,3 +75,17 @@ pub fn Layout.place(edit self, row: Size) {
 }
 
 pub fn Layout.clear(edit self, row: Size) { @slots[row] = :empty }
+
+// Says that the line on the real row `from` is now the footer on the real row `to`.
+pub fn Layout.pin(edit self, from: Size, to: Size) {
+  @slots = List.filled_by(@slots.size, at => {
+    if @slots[at] is not :footer and @slots[at] != :line(@first + from) { return @slots[at] }
+    if at == to { :footer } else { :stray }
+  })
+}
+
+// Makes the footer a line like any other, if it can be one where it is.
+pub fn Layout.unpin(edit self) {
+  row = @slots.find(:footer) else return
+  if @scroll_for(row) is none { @place(row) } else { @slots[row] = :stray }
+}

@@ -1,6 +1,6 @@
 // Decides which of a marked log's lines goes next, and where.
 import ./escapes { Margins }
-import ./flow { Flow, Page }
+import ./flow { Flow, Page, Tracker }
 import ./layout { Content, Layout }
 import ./screen { Cell, Screen }
 import ./scroll { Scroll }
@@ -13,6 +13,7 @@ pub data Turn { row: Size, is_for_cursor: Bool, unfinished: List<Size> }
 
 pub type MarkedLog {
   pub readonly rows: Margins,
+  tracker: Tracker = Tracker.new(),
   layout: Layout,
   // While the program uses the rows otherwise, they're only whole lines, and the layout is unused.
   pub readonly is_flowing: Bool = true,
@@ -33,7 +34,7 @@ fn page_of(on: Screen, rows: Margins) -> Page {
 // Takes note of a new frame.
 pub fn MarkedLog.follow(edit self, shown: Screen, before: Screen, after: Screen) {
   (far, earlier, later) = (page_of(shown, @rows), page_of(before, @rows), page_of(after, @rows))
-  found = flow.between(earlier, later)
+  found = @tracker.compare(earlier, later)
   has_new_lines = found?.has_new_lines == true
   is_behind = far.rows != earlier.rows
   @is_outrun = is_behind and (@is_outrun or has_new_lines)
@@ -52,10 +53,16 @@ fn content(shown: [Cell], real: [Cell]) -> Content {
 }
 
 fn MarkedLog.apply(edit self, change: Flow, earlier: Page, later: Page) {
-  if earlier.newest() is some(row)
-      and later.rows.get(row - change.shift) is some(text)
-      and text != earlier.rows[row] {
-    @revised[@layout.first + row] = text
+  last = earlier.newest() else return
+  if change.has_footer {
+    @layout.pin(last, later.newest() else panic("a footer is a line"))
+  } else {
+    text = later.rows.get(last - change.shift) else earlier.rows[last]
+    if text != earlier.rows[last] or @layout.slots[last] is :footer {
+      @revised[@layout.first + last] = text
+    }
+
+    if change.shift > 0 or later.newest() != last { @layout.unpin() }
   }
 
   @revised.retain((number, _) => @layout.slots.has(:line(number)))

@@ -67,6 +67,50 @@ test "a log that's cleared, paged back or edited has whole lines, and then is a 
   _ = crew.settle()
 }
 
+test "a prompt below the new entries stays on its row, and its echoes go first" {
+  var crew = Crew.new([log_mark("1-12")], rows: 12), typed = "> "
+  pace = each(1, 3, 40)
+  crew.print(entries(20, 1, 11) + at(12) + typed)
+  _ = crew.settle()
+  for frame in 1..=60 {
+    if frame % 4 == 0 { typed.add("x") }
+    crew.print(entries(20 + frame * pace, 1, 11) + at(12) + typed)
+    _ = crew.watch_step(lines => {
+      expect_in_order(lines)
+      expect lines.find_where(line => line.starts_with(">")) == 11
+    })
+
+    expect crew.rig.has_row(12)
+  }
+
+  expect crew.reader.lines().count(line => number_of(line) is some(n) and n > 30 * pace) >= 4
+  _ = crew.settle()
+}
+
+test "a figure below the new entries is never on two rows, and doesn't keep them out" {
+  var crew = Crew.new([log_mark("1-12")], rows: 12)
+  (pace, width) = (each(1, 3, 40), each(0, 60))
+  crew.print(each("", "\u{1b}[?25l"))
+  var frame = 0, bytes = 0
+  while bytes < 4000 {
+    last = max(frame - 2, 0) * pace
+    row = min(last, 11) + 1
+    crew.print(
+      "{entries(last, 1, row - 1)}{at(row)}Downloading {frame} {"{frame % 10}".repeat(width)}"
+    )
+    sent = crew.watch_step(lines => {
+      expect_in_order(lines)
+      expect lines.count(line => line.starts_with("D")) <= 1
+    })
+
+    bytes += (sent else "").size
+    frame += 1
+  }
+
+  expect crew.reader.lines().count(line => number_of(line) is some(n) and n > frame * pace / 2) >= 4
+  _ = crew.settle()
+}
+
 // Every line that a program has written, with each text that it has had.
 type Written { lines: List<List<Text>> = [] }
 
