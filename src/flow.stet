@@ -3,6 +3,10 @@
 import ./screen { Cell }
 import ./scroll
 
+// Rows are taken for a table after this many changes like a table's. A log may have a few by
+// chance.
+const fewest_table_changes = 8
+
 // The rows of a log in one frame.
 pub data Page { rows: List<[Cell]> }
 
@@ -18,18 +22,28 @@ pub data Flow {
 }
 
 // It remembers what earlier frames have shown about a log.
-pub type Tracker { is_last_line_changing: Bool = false }
+pub type Tracker {
+  is_last_line_changing: Bool = false,
+  // How many changes in a row have looked like a table's.
+  table_changes: Size = 0,
+}
 
 pub fn Tracker.new() -> Tracker { Tracker {} }
 
-// Returns none if the rows haven't been used as a log.
-pub fn Tracker.compare(edit self, before: Page, after: Page) -> Flow? {
+// Returns none if the rows haven't been used as a log. `has_scrolled` says that the real terminal
+// was seen to scroll them.
+pub fn Tracker.compare(edit self, before: Page, after: Page, has_scrolled: Bool) -> Flow? {
   height = before.rows.size
   ids = identify(before.rows + after.rows)
   (earlier, later) = (ids[..height], ids[height..])
   shift = find_shift(earlier, later) else height
-  if shift == height and is_rearranged(earlier, later) { return none }
+  is_like_table = shift == height and not has_scrolled and resembles_table(before, after, ids)
+  if is_like_table { @table_changes += 1 }
+  if is_like_table and @table_changes >= fewest_table_changes { return none }
+  if shift == height and is_rearranged(earlier, later, has_scrolled) { return none }
+
   has_new_lines = after.newest() is some(row) and row + shift > (before.newest() else -1)
+  if has_new_lines and not is_like_table { @table_changes = 0 }
   has_footer = has_new_lines and @is_last_line_kept(before, after, shift)
   if earlier != later { @is_last_line_changing = has_footer or not has_new_lines }
   Flow { shift, has_new_lines, has_footer }
@@ -112,7 +126,36 @@ fn is_convincing(lost: [Id], kept: [Id], singles: Set<Id>) -> Bool {
 }
 
 // If no shift fits and yet most of the lines are still there, the log can't have run past them.
-fn is_rearranged(earlier: [Id], later: [Id]) -> Bool {
-  kept = single_lines(earlier).intersection(single_lines(later))
-  2 * kept.size > min(lines_in(earlier).size, lines_in(later).size)
+// But after a scroll, a line that's no higher than it was must have been written again.
+fn is_rearranged(earlier: [Id], later: [Id], has_scrolled: Bool) -> Bool {
+  common = single_lines(earlier).intersection(single_lines(later))
+  kept = common.count(
+    id => not has_scrolled or (later.find(id) is some(row) and earlier[row + 1..].has(id))
+  )
+  2 * kept > min(lines_in(earlier).size, lines_in(later).size)
+}
+
+// Nearly all of a table's rows may change at once, as a fast log's do. But it keeps a heading in
+// its place, or the names that its rows start with.
+fn resembles_table(before: Page, after: Page, ids: [Id]) -> Bool {
+  height = before.rows.size
+  names = identify((before.rows + after.rows).map(row => first_word(row)))
+  keeps_one_in_place(ids[..height], ids[height..])
+    or keeps_one_in_place(names[..height], names[height..])
+    or is_rearranged(names[..height], names[height..], has_scrolled: false)
+}
+
+// The last line isn't counted, since it may be a log's footer.
+fn keeps_one_in_place(earlier: [Id], later: [Id]) -> Bool {
+  common = single_lines(earlier).intersection(single_lines(later))
+  for row in 0..(earlier.find_last_where(id => id != blank) else 0) {
+    if earlier[row] == later[row] and common.has(later[row]) { return true }
+  }
+
+  false
+}
+
+fn first_word(row: [Cell]) -> [Cell] {
+  text = row[(row.find_where(cell => not cell.is_blank()) else row.size)..]
+  text[..(text.find_where(cell => cell.is_blank()) else text.size)]
 }

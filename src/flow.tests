@@ -1,9 +1,13 @@
 // Each character stands for a row.
-fn shift_of(before: Str, after: Str) -> Size? {
+fn shift_of(before: Str, after: Str, has_scrolled: Bool = false) -> Size? {
   cells = (before + after).char_list().map(char => Cell { char })
   rows = cells.chunks(1).list()
   var tracker = Tracker.new()
-  tracker.compare(Page { rows: rows[..before.size] }, Page { rows: rows[before.size..] })?.shift
+  tracker.compare(
+    Page { rows: rows[..before.size] },
+    Page { rows: rows[before.size..] },
+    has_scrolled,
+  )?.shift
 }
 
 test "a log that fills, scrolls or runs past all its lines is followed" {
@@ -33,4 +37,9 @@ test "blank or repeated lines aren't taken to show that a line has changed" {
 test "paging back, or changing an older line, isn't how a log moves" {
   expect shift_of("bcdef", "abcde") is none
   expect shift_of("abcde", "aBcde") is none
+}
+
+test "a report that has scrolled in again is all new lines, however like the last one it is" {
+  expect shift_of("abcde", "aBcde", has_scrolled: true) == 5
+  expect shift_of("abcde", "bCdef", has_scrolled: true) is none
 }

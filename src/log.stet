@@ -32,9 +32,15 @@ fn page_of(on: Screen, rows: Margins) -> Page {
 }
 
 // Takes note of a new frame.
-pub fn MarkedLog.follow(edit self, shown: Screen, before: Screen, after: Screen) {
+pub fn MarkedLog.follow(
+  edit self,
+  shown: Screen,
+  before: Screen,
+  after: Screen,
+  has_scrolled: Bool,
+) {
   (far, earlier, later) = (page_of(shown, @rows), page_of(before, @rows), page_of(after, @rows))
-  found = @tracker.compare(earlier, later)
+  found = @tracker.compare(earlier, later, has_scrolled)
   has_new_lines = found?.has_new_lines == true
   is_behind = far.rows != earlier.rows
   @is_outrun = is_behind and (@is_outrun or has_new_lines)

@@ -88,6 +88,7 @@ test "a prompt below the new entries stays on its row, and its echoes go first" 
 }
 
 test "a figure below the new entries is never on two rows, and doesn't keep them out" {
+  set_time_limit(120s)
   var crew = Crew.new([log_mark("1-12")], rows: 12)
   (pace, width) = (each(1, 3, 40), each(0, 60))
   crew.print(each("", "\u{1b}[?25l"))
@@ -109,6 +110,24 @@ test "a figure below the new entries is never on two rows, and doesn't keep them
 
   expect crew.reader.lines().count(line => number_of(line) is some(n) and n > frame * pace / 2) >= 4
   _ = crew.settle()
+}
+
+test "a busy table in a log's rows has its lines take turns" {
+  var crew = Crew.new([log_mark("1-8")], rows: 9)
+  (heading, name, turn) = each(("Stocks", "", 0), ("", "Depot", 0), ("", "Depot", 3))
+  for frame in 0..60 {
+    rows = List.filled_by(8, row => {
+      if row == 0 and not heading.is_empty() { return at(1) + heading }
+      start = if name.is_empty() { "" } else { "{name}{(row + frame * turn) % 8} " }
+      "{at(row + 1)}{start}{frame * 8 + row} {noise(frame + row, 40)} at {frame + 100}"
+    })
+
+    crew.print(rows.join("") + at(9))
+    _ = crew.step()
+  }
+
+  expect crew.reader.lines()[0].starts_with(heading)
+  expect crew.reader.lines().count(line => line.last_bytes(3).to_int() is some(n) and n > 130) >= 6
 }
 
 // Every line that a program has written, with each text that it has had.

@@ -604,3 +604,16 @@ test "a progress figure is on one row, and doesn't keep out the entries above it
     expect ms < 20_000 or lines[..23] == wanted
   })
 }
+
+test "a report that's logged again and again is never mixed with the one before" {
+  events = List.filled_by(3, round => {
+    lines =
+      List.filled_by(30, row => if row % 4 == 1 { entry(round * 30 + row) } else { noise(row, 40) })
+    Event {
+      ms: round * 6000,
+      output: aside("\u{1b}[3;22r{at(22)}\r\n{lines.join("\r\n")}\u{1b}[r"),
+    }
+  })
+
+  _ = read_board(log_mark("3-22"), "", events, 19_000, (_, lines) => expect_in_order(lines))
+}

@@ -2,6 +2,7 @@
 import tasks
 import extra/tui
 import ./emoji { StandIns }
+import ./marks { Mark }
 import ./modes
 import ./openings { Opening, Openings }
 import ./screen { Dimensions, Screen }
@@ -46,11 +47,15 @@ pub type Frame {
   pub readonly is_after_resize: Bool,
   // This covers the frames that were skipped too.
   pub readonly response: Response? = none,
+  // The top rows of the marked logs that were seen to scroll since the last frame was taken.
+  pub readonly scrolled: List<Size> = [],
 }
   claim screen.can_be_painted(@screen.cells) and modes.are_in_order(@screen.modes)
 
 pub type RealScreen {
   pane: tui.Pane,
+  log_tops: List<Size>,
+  scrolled: List<Size> = [],
   stand_ins: StandIns = StandIns.new(),
   openings: Openings = Openings.new(),
   responses: Responses = Responses.new(),
@@ -65,8 +70,9 @@ pub type RealScreen {
   has_ended: Bool = false,
 }
 
-pub fn RealScreen.new(size: Dimensions) -> RealScreen {
-  RealScreen { pane: tui.Pane.new(size.columns, size.rows, 0) }
+pub fn RealScreen.new(size: Dimensions, marked: [Mark] = []) -> RealScreen {
+  log_tops = marked.filter(mark => mark.kind is :log).map(mark => mark.area.top_row())
+  RealScreen { pane: tui.Pane.new(size.columns, size.rows, 0), log_tops }
 }
 
 // Returns how much output can be absorbed in a few milliseconds, even if every few bytes of it
@@ -100,7 +106,20 @@ fn RealScreen.draw(edit self, output: [u8], key: MonotonicTime?, now: MonotonicT
   if output.is_empty() { return "" }
   @note_change(now)
   @responses.note_output(key)
-  @pane.push(@stand_ins.swap_in(output))
+  bytes = @stand_ins.swap_in(output)
+  at = bytes.find_last('\n') else return @pane.push(bytes)
+  answers = @pane.push(bytes[..at])
+  @feed_line()
+  answers + @pane.push(bytes[at + 1..])
+}
+
+// A line feed changes a row only by scrolling it. One of them in each piece of output is watched.
+fn RealScreen.feed_line(edit self) {
+  before = @log_tops.map(top => @pane.row(@pane.lines_scrolled + top))
+  _ = @pane.push("\n")
+  for index, top in @log_tops {
+    if @pane.row(@pane.lines_scrolled + top) != before[index] { @scrolled.push_unique(top) }
+  }
 }
 
 // A busy program may be in the middle of a frame whenever the link has room, so its screen is kept
@@ -138,6 +157,7 @@ pub fn RealScreen.take_frame(edit self, now: MonotonicTime) -> Frame? {
   @keep_if_due(now)
   var frame = try @kept.take()
   frame.response = @responses.take_seen()
+  frame.scrolled = replace(edit @scrolled, [])
   @was_resized = false
   frame
 }

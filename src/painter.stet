@@ -86,7 +86,12 @@ pub fn Painter.new(size: Dimensions, urgent: [Region], marked: [Mark]) -> Painte
   Painter { urgent_regions, marked, wanted, distant: Distant.new(size), lanes, lines }
 }
 
-pub fn Painter.want(edit self, take wanted: Screen, is_after_resize: Bool = false) {
+pub fn Painter.want(
+  edit self,
+  take wanted: Screen,
+  is_after_resize: Bool = false,
+  scrolled: [Size] = [],
+) {
   proved require screen.can_be_painted(wanted.cells) and modes.are_in_order(wanted.modes)
   claim @wanted == old wanted
 
@@ -105,7 +110,7 @@ pub fn Painter.want(edit self, take wanted: Screen, is_after_resize: Bool = fals
     @lanes = Lanes.new(wanted, @urgent_regions)
     @lines = WholeLines.new(@marked, wanted.size)
   } else {
-    @lines.follow(@distant.screen, @wanted, wanted)
+    @lines.follow(@distant.screen, @wanted, wanted, scrolled)
   }
 
   @lanes.cursor_line.covered = cursor_line(wanted)

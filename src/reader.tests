@@ -93,14 +93,19 @@ pub fn Reader.learn(edit self, real: Screen) {
     }
   }
 
-  @readings = @read_lines()
+  @readings = @read_lines(_ => true)
   @under_way.retain(text => not @histories.any(history => history.lines.has(text)))
 }
 
-fn Reader.read_lines(self) -> List<Reading> {
+fn Reader.read_lines(self, may_differ: fn(Size) -> Bool) -> List<Reading> {
   var readings = List<Reading>()
   for history in @histories {
     for row in history.area.rows.top..=history.area.rows.bottom {
+      if not may_differ(row) {
+        readings.push(@readings[readings.size])
+        continue
+      }
+
       text = glyphs(@shown, history.area, row).join("")
       state: State = if history.lines.has(text) {
         :finished
@@ -119,8 +124,8 @@ fn Reader.read_lines(self) -> List<Reading> {
 
 pub fn Reader.receive(edit self, byte: u8) {
   _ = @far.push([byte])
-  now = Screen.of(@far)
-  if now.cells != replace(edit @shown, copy now).cells { @readings = @read_lines() }
+  before = replace(edit @shown, Screen.of(@far))
+  @readings = @read_lines(row => @shown.row(row) != before.row(row))
   @mixed_bytes = if @readings.any(line => line.state is :mixed) { @mixed_bytes + 1 } else { 0 }
   expect @mixed_bytes < 30
   expect @readings.count(line => line.state is not :finished) <= 3

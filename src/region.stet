@@ -40,6 +40,9 @@ fn Region.has(self, row: Int, column: Int) -> Bool {
   @rows.has(row) and (@columns?.has(column) else true)
 }
 
+// It's counted from 0.
+pub fn Region.top_row(self) -> Size { @rows.first - 1 }
+
 pub fn Region.has_columns(self) -> Bool { @columns is not none }
 
 pub fn Region.is_on_screen(self, size: Dimensions) -> Bool {

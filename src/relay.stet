@@ -26,7 +26,7 @@ pub data Settings {
 // Returns the program's exit code once its last screen has been sent. It fails if the link breaks
 // or the task is canceled.
 pub fn run(running: Program, settings: Settings, resizes: sockets.SignalQueue) -> u8 {
-  with Mirror = RealScreen.new(settings.size), Keyboard = Presses.new() {
+  with Mirror = RealScreen.new(settings.size, settings.marked), Keyboard = Presses.new() {
     (_, exit_code) = tasks.cancel_when(
       () => tasks.all(() => send_screens(settings), () => running.run()),
       () => {
@@ -81,7 +81,7 @@ fn send_until_closed(edit radio: Link, edit output: Outlet, edit screens: Painte
       and after Link.send(_, _) returned _ { Link.wait_for_room returned _ }
       and after Link.wait_for_room(_) returned _ { Mirror.take_frame called }
       and after Mirror.take_frame(_) returned some(frame) {
-        Painter.want(_, frame.screen, frame.is_after_resize) called
+        Painter.want(_, frame.screen, frame.is_after_resize, frame.scrolled) called
       }
   }
 
@@ -111,7 +111,7 @@ fn send_until_closed(edit radio: Link, edit output: Outlet, edit screens: Painte
     invariant after Painter.next(_) returned some(text) { Link.send(_, text.bytes) returned _ }
     invariant after Painter.next(_) returned some(text) { Outlet.count_sent(_, text.size) called }
     invariant after Mirror.take_frame(_) returned some(frame) {
-      Painter.want(_, frame.screen, frame.is_after_resize) called
+      Painter.want(_, frame.screen, frame.is_after_resize, frame.scrolled) called
     }
 
     // Planning comes after the waits, so that it works from the newest frame.
@@ -119,7 +119,7 @@ fn send_until_closed(edit radio: Link, edit output: Outlet, edit screens: Painte
     radio.wait_for_room()
     if Mirror.take_frame(Clock.monotonic()) is some(frame) {
       cursor.note_repairs(screens)
-      screens.want(frame.screen, frame.is_after_resize)
+      screens.want(frame.screen, frame.is_after_resize, frame.scrolled)
       cursor.note_frame(frame.response, screens, Clock.monotonic())
     }
 

@@ -52,9 +52,18 @@ pub fn WholeLines.next_line_start(self, at: Size) -> Size? {
   starts.min()
 }
 
-pub fn WholeLines.follow(edit self, shown: Screen, before: Screen, after: Screen) {
+// `scrolled` has the top rows of the logs that were seen to scroll between the two frames.
+pub fn WholeLines.follow(
+  edit self,
+  shown: Screen,
+  before: Screen,
+  after: Screen,
+  scrolled: [Size],
+) {
   @forget_finished(shown, before)
-  for edit each in @logs { each.follow(shown, before, after) }
+  for edit each in @logs {
+    each.follow(shown, before, after, scrolled.has(each.rows.top))
+  }
 }
 
 fn WholeLines.flowing_log(self, line: Line) -> Size? {
