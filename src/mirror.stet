@@ -16,6 +16,10 @@ pub const settle_time = 3ms
 const longest_hold = 30ms
 const longest_marked_hold = 150ms
 
+// With marked regions, a program that hasn't paused for this long is read at the end of a row.
+// `longest_hold` could catch a row half overwritten.
+const row_end_hold = 20ms
+
 // A screen that's been cleared is usually about to be filled again. Erasing the distant one takes
 // three bytes and filling it takes seconds, so that's worth a longer wait.
 const longest_cleared_hold = 500ms
@@ -54,6 +58,7 @@ pub type Frame {
 
 pub type RealScreen {
   pane: tui.Pane,
+  has_marks: Bool,
   log_tops: List<Size>,
   scrolled: List<Size> = [],
   stand_ins: StandIns = StandIns.new(),
@@ -72,7 +77,11 @@ pub type RealScreen {
 
 pub fn RealScreen.new(size: Dimensions, marked: [Mark] = []) -> RealScreen {
   log_tops = marked.filter(mark => mark.kind is :log).map(mark => mark.area.top_row())
-  RealScreen { pane: tui.Pane.new(size.columns, size.rows, 0), log_tops }
+  RealScreen {
+    pane: tui.Pane.new(size.columns, size.rows, 0),
+    has_marks: not marked.is_empty(),
+    log_tops,
+  }
 }
 
 // Returns how much output can be absorbed in a few milliseconds, even if every few bytes of it
@@ -91,6 +100,33 @@ pub fn RealScreen.absorb(
   key = typing.recent(last_key, now)
   if @responses.key is some(earlier) and key != earlier { @keep_if_due(now) }
 
+  cut = @place_to_look(output, now) else return @draw_frames(output, key, now)
+
+  // In the middle of its output, a program may have hidden the cursor or taken it elsewhere.
+  cursor = screen.cursor_in(@pane.frame(0))
+  modes_on = modes.of(@pane, cursor is not none)
+  answers = @draw_frames(output[..cut], key, now)
+  if not @pane.is_updating() {
+    _ = @keep_if_filled(Screen { ..Screen.of(@pane), cursor, modes: modes_on }, now)
+    @news = News { first: now, last: now }
+  }
+
+  answers + @draw_frames(output[cut..], key, now)
+}
+
+// If a frame is nearly due, returns where in this output the marked lines are whole.
+fn RealScreen.place_to_look(self, output: [u8], now: MonotonicTime) -> Size? {
+  news = try @news
+  if not @has_marks or @pane.is_updating() or now - news.first < row_end_hold { return none }
+  if now - news.last >= settle_time { 0 } else { openings.find_row_end(output) }
+}
+
+fn RealScreen.draw_frames(
+  edit self,
+  output: [u8],
+  key: MonotonicTime?,
+  now: MonotonicTime,
+) -> Text {
   var answers = "", start = 0
   for Opening { at, clears } in @openings.find(output) {
     answers.add(@draw(output[start..at], key, now))
@@ -127,7 +163,7 @@ fn RealScreen.feed_line(edit self) {
 fn RealScreen.open_frame(edit self, now: MonotonicTime) {
   is_too_soon = @kept_at is some(then) and now - then < keep_interval
   if @news is not none and not is_too_soon {
-    _ = @keep_if_filled(now)
+    _ = @keep_if_filled(Screen.of(@pane), now)
     @kept_at = now
   }
 
@@ -157,25 +193,29 @@ pub fn RealScreen.take_frame(edit self, now: MonotonicTime) -> Frame? {
   @keep_if_due(now)
   var frame = try @kept.take()
   frame.response = @responses.take_seen()
-  frame.scrolled = replace(edit @scrolled, [])
   @was_resized = false
   frame
 }
 
 fn RealScreen.keep_if_due(edit self, now: MonotonicTime) {
   news = @news else return
-  if is_due(news, @pane.is_updating(), now) and @keep_if_filled(now) { @news = none }
+  if is_due(news, @pane.is_updating(), now) and @keep_if_filled(Screen.of(@pane), now) {
+    @news = none
+  }
 }
 
 // Returns false, and keeps nothing, if a recent clear has left over a quarter of the text missing.
-fn RealScreen.keep_if_filled(edit self, now: MonotonicTime) -> Bool {
-  current = Screen.of(@pane)
+fn RealScreen.keep_if_filled(edit self, take current: Screen, now: MonotonicTime) -> Bool {
+  proved require screen.can_be_painted(current.cells) and modes.are_in_order(current.modes)
+
   text_cells = current.cells.count(cell => not cell.is_blank())
   is_emptied = @text_cells - text_cells > max(@text_cells / 4, fewest_cells_to_wait_for)
   if is_emptied and @cleared_at is some(then) and now - then < longest_cleared_hold { return false }
 
   @responses.look(current.cursor)
-  @kept = Frame { screen: current, is_after_resize: @was_resized }
+  var scrolled = replace(edit @scrolled, [])
+  for top in @kept?.scrolled else [] { scrolled.push_unique(top) }
+  @kept = Frame { screen: current, is_after_resize: @was_resized, scrolled }
   @text_cells = text_cells
   @cleared_at = none
   true

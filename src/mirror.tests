@@ -1,4 +1,5 @@
-import ./rig { noise }
+import ./reader { whole_mark }
+import ./rig { at, noise }
 
 const size = Dimensions { columns: 10, rows: 2 }
 
@@ -163,4 +164,28 @@ test "a frame that's kept for a key is still news, even if no output follows" {
   _ = real.absorb([], start + 2s, start)
   expect real.has_news() and real.take_frame(start + 2s) is not none
   expect not real.has_news()
+}
+
+test "with a mark, a board that never pauses isn't read in the middle of a row" {
+  var real = RealScreen.new(Dimensions { columns: 20, rows: 6 }, [whole_mark("1-5")])
+  var output = "", frames = 0
+  uses_line_feeds = each(true, false)
+  for number in 1000..2000 {
+    row = number % 5 + 1
+    output.add(if uses_line_feeds and row > 1 { "\r\n" } else { at(row) })
+    output.add("{number}{at(row, 11)}{number}")
+  }
+
+  start = Clock.monotonic()
+  for ms, piece in output.bytes.chunks(each(37, 64)).list() {
+    _ = real.absorb(piece, start + ms * 1ms)
+    frame = real.take_frame(start + ms * 1ms) else continue
+    for row in 0..5 {
+      expect frame.screen.row(row)[..10] == frame.screen.row(row)[10..]
+    }
+
+    frames += 1
+  }
+
+  expect frames >= 10
 }

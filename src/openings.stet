@@ -1,4 +1,5 @@
 // Finds where a program starts on a new frame. Its screen is whole just before that.
+import ./escapes { csi }
 
 // A move to the top left is taken with the erase after it, so that the cursor is still in place.
 table Sequence   | text: Str           | clears: Bool {
@@ -33,4 +34,22 @@ pub fn Openings.find(edit self, output: [u8]) -> List<Opening> {
 
   @tail = bytes.last_items(longest_sequence)
   found
+}
+
+const parameter_bytes = ascii_set("0123456789;")
+
+// Returns the first place in this output where the program is seen to leave the row that it's on.
+pub fn find_row_end(output: [u8]) -> Size? {
+  var last_row: [u8]? = none
+  for at, byte in output {
+    if byte == '\n' { return at }
+    rest = output[at..].strip_prefix(csi) else continue
+    size = rest.skip(0, parameter_bytes)
+    if rest.get(size) is not some('H' | 'f' | 'd') { continue }
+    (row, column) = rest[..size].cut(';')
+    if (column?.to_int() else 1) == 1 or (last_row is some(last) and last != row) { return at }
+    last_row = row
+  }
+
+  none
 }

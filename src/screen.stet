@@ -108,8 +108,12 @@ pub fn Screen.of(pane: tui.Pane) -> Screen {
     fit_row(edit cells, end)
   }
 
-  cursor = frame.cursor.map(((column, row)) => Place { row, column })
+  cursor = cursor_in(frame)
   Screen { size, cells, cursor, modes: modes.of(pane, cursor is not none) }
+}
+
+pub fn cursor_in(frame: tui.Frame) -> Place? {
+  frame.cursor.map(((column, row)) => Place { row, column })
 }
 
 pub fn Screen.row(self, row: Size) -> [Cell] {
