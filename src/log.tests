@@ -130,6 +130,14 @@ test "a busy table in a log's rows has its lines take turns" {
   expect crew.reader.lines().count(line => line.last_bytes(3).to_int() is some(n) and n > 130) >= 6
 }
 
+test "the rows next to a log still scroll cheaply" {
+  var crew = Crew.new([log_mark("7-12")], rows: 12)
+  crew.print(entries(6, 1, 6))
+  _ = crew.settle()
+  crew.print(entries(7, 1, 6))
+  expect crew.settle().size < 80
+}
+
 // Every line that a program has written, with each text that it has had.
 type Written { lines: List<List<Text>> = [] }
 

@@ -261,11 +261,8 @@ fn Painter.paint_unmarked(edit self, start: Size, limit: Size) -> Size {
   first = @wanted.start_of(start)
   fence = max(@lines.next_line_start(first) else @wanted.cells.size, start + 1)
   end = min(limit, fence)
-  @lines.make_way(
-    edit @distant,
-    first,
-    @wanted.cells[first..end - 1 + @wanted.cells[end - 1].width()],
-  )
+  reach = end - 1 + @wanted.cells[end - 1].width()
+  @lines.make_way(edit @distant, first, @wanted.cells[first..reach])
   stroke.paint(edit @distant, @wanted, start, end, fence)
 }
 
@@ -274,7 +271,9 @@ fn Painter.scroll_toward(edit self, stale: Size) {
     or scroll.work_left(@distant.screen, @wanted) < old scroll.work_left(@distant.screen, @wanted)
 
   row = stale / @wanted.size.columns
-  found = scroll.find(@distant.screen, @wanted, row, may_blank: not @has_scrolled) else return
+  free_rows = @lines.rows_free_to_scroll(row, @wanted.size) else return
+  found =
+    scroll.find(@distant.screen, @wanted, row, free_rows, may_blank: not @has_scrolled) else return
   if not @lines.allow(found, @distant.screen, @wanted) { return }
   lost = @without_stale_lines(found.cells_to_put_back(@distant.screen, @wanted))
   can_put_back = scroll.are_quick_to_paint(lost, @wanted)

@@ -55,12 +55,12 @@ pub spec fn Scroll.helps(self, shown: Screen, wanted: Screen) -> Bool {
       < work_left(shown, wanted)
 }
 
-// Returns the scroll that saves the most bytes, among those that include `row`.
+// Returns the scroll that saves the most bytes, among those `inside` these rows that include `row`.
 //
 // A scroll never puts wrong text on the screen. Nor does it push out text that's right where it is,
 // or a busy log could keep wiping out a note beside it. But in a long jump some characters always
 // match by chance, so `may_blank` lets it lose those in the rows that it leaves blank.
-pub fn find(shown: Screen, wanted: Screen, row: Size, may_blank: Bool) -> Scroll? {
+pub fn find(shown: Screen, wanted: Screen, row: Size, inside: Margins, may_blank: Bool) -> Scroll? {
   proved require shown.size == wanted.size
   claim if result is some(scroll) { scroll.helps(shown, wanted) and scroll.margins.has(row) }
 
@@ -70,7 +70,7 @@ pub fn find(shown: Screen, wanted: Screen, row: Size, may_blank: Bool) -> Scroll
       and if best is some(scroll) { scroll.helps(shown, wanted) and scroll.margins.has(row) }
 
     outcomes = List.filled_by(wanted.size.rows, each_row => outcome(shown, wanted, each_row, lines))
-    for run in fitting_runs(outcomes) {
+    for run in fitting_runs(outcomes, lines, inside) {
       scroll = harmless_part(run, lines, outcomes, may_blank) else continue
       saving = scroll.saving(outcomes)
       proof saving_is_real(scroll, outcomes, shown, wanted)
@@ -195,10 +195,10 @@ fn repair_cost(row: [Cell], goal: [Cell]) -> Int {
 // Consecutive rows that can all take the text that would be moved into them.
 data Run { first: Size, last: Size }
 
-fn fitting_runs(outcomes: [Outcome]) -> List<Run> {
+fn fitting_runs(outcomes: [Outcome], lines: Int, inside: Margins) -> List<Run> {
   var runs = List<Run>()
   for row, outcome in outcomes {
-    if outcome.moved is none { continue }
+    if outcome.moved is none or not (inside.has(row) and inside.has(row + lines)) { continue }
     if edit runs.last() is some(run) and run.last == row - 1 {
       run.last = row
     } else {

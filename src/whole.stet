@@ -217,11 +217,24 @@ fn WholeLines.blank(edit self, edit distant: Distant, line: Line) {
   line.wipe(edit distant, line.start)
 }
 
+// Returns the rows around this one that hold neither an unfinished line nor a log, which makes its
+// own scrolls.
+pub fn WholeLines.rows_free_to_scroll(self, row: Size, size: Dimensions) -> Margins? {
+  held = @jobs.map(job => Margins { top: @row_of(job), bottom: @row_of(job) })
+    + @logs.filter_map(each => if each.is_flowing { each.rows } else { none })
+  var free = Margins { top: 0, bottom: size.rows - 1 }
+  for rows in held {
+    if rows.has(row) { return none }
+    if rows.top > row { free.bottom = min(free.bottom, rows.top - 1) }
+    if rows.bottom < row { free.top = max(free.top, rows.bottom + 1) }
+  }
+
+  free
+}
+
 // Says whether every line would be whole all through this scroll, and could then be put back.
 pub fn WholeLines.allow(self, scroll: Scroll, shown: Screen, wanted: Screen) -> Bool {
   @jobs.size < most_unfinished
-    and not @jobs.any(job => scroll.margins.has(@row_of(job)))
-    and not @logs.any(each => each.is_flowing and each.rows.meets(scroll.margins))
     and not @areas.any(area => @brings_in_other_text(scroll, area, shown, wanted))
 }
 
