@@ -16,10 +16,6 @@ pub const settle_time = 3ms
 const longest_hold = 30ms
 const longest_marked_hold = 150ms
 
-// With marked regions, a program that hasn't paused for this long is read at the end of a row.
-// `longest_hold` could catch a row half overwritten.
-const row_end_hold = 20ms
-
 // A screen that's been cleared is usually about to be filled again. Erasing the distant one takes
 // three bytes and filling it takes seconds, so that's worth a longer wait.
 const longest_cleared_hold = 500ms
@@ -34,6 +30,7 @@ pub const changed = tasks.Notify.new()
 
 pub shared port Mirror = RealScreen {
   absorb,
+  ask_for_row_end,
   close,
   has_news,
   is_closed,
@@ -56,9 +53,12 @@ pub type Frame {
 }
   claim screen.can_be_painted(@screen.cells) and modes.are_in_order(@screen.modes)
 
+type RowEnd = not_needed | asked_for | found
+
 pub type RealScreen {
   pane: tui.Pane,
   has_marks: Bool,
+  row_end: RowEnd = :not_needed,
   log_tops: List<Size>,
   scrolled: List<Size> = [],
   stand_ins: StandIns = StandIns.new(),
@@ -98,27 +98,35 @@ pub fn RealScreen.absorb(
 ) -> Text {
   // Each key's effect gets a look of its own, since the next may move the cursor back.
   key = typing.recent(last_key, now)
-  if @responses.key is some(earlier) and key != earlier { @keep_if_due(now) }
+  if @responses.key is some(earlier) and key != earlier {
+    news = @news
+    @keep_if_due(now)
+    if @has_marks { @news = news }  // That look may have been in the middle of a row.
+  }
 
-  cut = @place_to_look(output, now) else return @draw_frames(output, key, now)
+  if @row_end is not :asked_for { return @draw_frames(output, key, now) }
+  cut = openings.find_row_end(output) else return @draw_frames(output, key, now)
 
   // In the middle of its output, a program may have hidden the cursor or taken it elsewhere.
   cursor = screen.cursor_in(@pane.frame(0))
   modes_on = modes.of(@pane, cursor is not none)
   answers = @draw_frames(output[..cut], key, now)
-  if not @pane.is_updating() {
-    _ = @keep_if_filled(Screen { ..Screen.of(@pane), cursor, modes: modes_on }, now)
-    @news = News { first: now, last: now }
+  @row_end = :found
+  is_still_due = @news is some(news) and is_due(news, @pane.is_updating(), now)
+  if is_still_due and @keep_if_filled(Screen { ..Screen.of(@pane), cursor, modes: modes_on }, now) {
+    @news = none
   }
 
   answers + @draw_frames(output[cut..], key, now)
 }
 
-// If a frame is nearly due, returns where in this output the marked lines are whole.
-fn RealScreen.place_to_look(self, output: [u8], now: MonotonicTime) -> Size? {
-  news = try @news
-  if not @has_marks or @pane.is_updating() or now - news.first < row_end_hold { return none }
-  if now - news.last >= settle_time { 0 } else { openings.find_row_end(output) }
+// A frame that's due before the program has paused could catch a marked line half overwritten. If
+// this returns true, wait `settle_time` before taking it, so that it's read at the end of a row.
+pub fn RealScreen.ask_for_row_end(edit self, now: MonotonicTime) -> Bool {
+  news = @news else return false
+  if not @has_marks or now - news.last >= settle_time { return false }
+  if is_due(news, @pane.is_updating(), now) { @row_end = :asked_for }
+  @row_end is :asked_for
 }
 
 fn RealScreen.draw_frames(
@@ -190,7 +198,7 @@ pub fn RealScreen.is_closed(self) -> Bool { @has_ended }
 // Returns the screen if it has changed. If the program seems to be in the middle of drawing it,
 // there may be an earlier one instead.
 pub fn RealScreen.take_frame(edit self, now: MonotonicTime) -> Frame? {
-  @keep_if_due(now)
+  if replace(edit @row_end, :not_needed) is not :found { @keep_if_due(now) }
   var frame = try @kept.take()
   frame.response = @responses.take_seen()
   @was_resized = false

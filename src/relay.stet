@@ -117,6 +117,7 @@ fn send_until_closed(edit radio: Link, edit output: Outlet, edit screens: Painte
     // Planning comes after the waits, so that it works from the newest frame.
     output.wait_for_drain()
     radio.wait_for_room()
+    if Mirror.ask_for_row_end(Clock.monotonic()) { _ = tasks.sleep(mirror.settle_time) }
     if Mirror.take_frame(Clock.monotonic()) is some(frame) {
       cursor.note_repairs(screens)
       screens.want(frame.screen, frame.is_after_resize, frame.scrolled)
