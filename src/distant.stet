@@ -21,6 +21,13 @@ pub type Distant {
   claim every method except [start_over] { @screen.size == old @screen.size }
   claim every method except [set_modes, release] { @screen.modes == old @screen.modes }
 
+// Says whether this is the earlier terminal, with the same size and modes and no output lost.
+pub spec fn Distant.is_repainted(self, earlier: Distant) -> Bool {
+  @screen.size == earlier.screen.size
+    and @screen.modes == earlier.screen.modes
+    and @output.size >= earlier.output.size
+}
+
 pub fn Distant.new(size: Dimensions) -> Distant {
   // A run whose link failed will have left its modes on.
   var distant = Distant { screen: Screen.new(size), margins: all_rows(size), output: modes.reset() }

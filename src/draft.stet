@@ -56,7 +56,7 @@ pub fn Draft.of_row(row: Size, take cells: List<Cell>) -> Draft {
   Draft { line: Line { start, end: start + cells.size }, start, cells }
 }
 
-pub fn Draft.is_finished(self) -> Bool { @done == @cells.size }
+pub fn Draft.is_finished(self) -> Bool { @done >= @cells.size }
 
 // Says that a scroll has moved the line this many cells nearer to the screen's start.
 pub fn Draft.move_back(edit self, cells: Size) {
@@ -83,13 +83,19 @@ pub fn Draft.begin(edit self, edit distant: Distant) {
 // The stroke's length is counted from when the output had this many bytes.
 pub fn Draft.add_stroke(edit self, edit distant: Distant, bytes_before: Size) {
   while not @is_finished() {
+    decreases @cells.size - @done
+
     @put_next(edit distant)
     if stroke.is_over(distant.output.size - bytes_before, @cells[@done - 1]) { return }
   }
 }
 
 pub fn Draft.finish(edit self, edit distant: Distant) {
-  while not @is_finished() { @put_next(edit distant) }
+  while not @is_finished() {
+    decreases @cells.size - @done
+
+    @put_next(edit distant)
+  }
 }
 
 fn Draft.put_next(edit self, edit distant: Distant) {
@@ -99,6 +105,8 @@ fn Draft.put_next(edit self, edit distant: Distant) {
 
 fn Draft.pass_right_cells(edit self, shown: Screen) {
   while not @is_finished() {
+    decreases @cells.size - @done
+
     end = @done + @cells[@done].width()
     if shown.cells[@start + @done..@start + end] != @cells[@done..end] { return }
     @done = end

@@ -32,6 +32,7 @@ pub type Painter {
   claim @lanes.everything.covered == List.filled(@wanted.cells.size, true)
   claim @lanes.turns.cursor_line.head_start == 64 + 3 * @wanted.size.columns
   claim @lanes.turns.urgent.head_start == 64 + 3 * @lanes.urgent.covered.count(is_in => is_in)
+  claim if @marked.is_empty() { @lines.is_unused() }
   claim every method {
     @urgent_regions == old @urgent_regions and @marked == old @marked
   }
@@ -130,8 +131,9 @@ pub fn Painter.next(edit self) -> Text? {
 
   claim @wanted == old @wanted
 
-  // Whatever it sends brings the screens nearer together, and none of it is kept back.
-  claim if result is not none { @backlog() < old @backlog() }
+  // Whatever it sends brings the screens nearer together, and none of it is kept back. But a marked
+  // line may be wiped, or finished with text that's no longer wanted.
+  claim if result is not none and @marked.is_empty() { @backlog() < old @backlog() }
   claim @distant.output.is_empty()
 
   // The favored lanes go first, and have their head starts back once the text is up to date.
@@ -141,9 +143,11 @@ pub fn Painter.next(edit self) -> Text? {
     result is some(sent) and @was_fair(old self, sent)
   }
 
-  // Each turn either repairs a stale cell or shortens its wait, for every cell at once.
+  // With no marks, each turn repairs a stale cell or shortens its wait, for every cell at once.
   claim every at in 0..@wanted.cells.size {
-    if old @is_stale(at) and @is_stale(at) { @longest_wait(at) < old @longest_wait(at) }
+    if @marked.is_empty() and old @is_stale(at) and @is_stale(at) {
+      @longest_wait(at) < old @longest_wait(at)
+    }
   }
 
   @lines.forget_finished(@distant.screen, @wanted)
@@ -200,10 +204,12 @@ pub fn Painter.stale_in(self, lane: Lane) -> List<Size> {
 
 fn Painter.take_turn(edit self) -> Text {
   proved require @distant.screen.cells != @wanted.cells
-  claim @backlog() < old @backlog()
+  claim if @marked.is_empty() { @backlog() < old @backlog() }
   claim @was_fair(old self, result)
   claim every at in 0..@wanted.cells.size {
-    if @is_stale(at) and old @is_stale(at) { @longest_wait(at) < old @longest_wait(at) }
+    if @marked.is_empty() and @is_stale(at) and old @is_stale(at) {
+      @longest_wait(at) < old @longest_wait(at)
+    }
   }
 
   // Typing depends on the modes, so they count as part of the cursor's line.
@@ -227,33 +233,49 @@ fn Painter.take_turn(edit self) -> Text {
 
 // A turn that scrolls also paints, so that endless scrolling can't hold a sweep still.
 fn Painter.advance(edit self, lane: Lane) {
-  claim (@backlog().0, @backlog().1) < (old @backlog().0, old @backlog().1)
-  claim not @distant.output.is_empty()
-  claim @has_served(old self, lane)
-  claim if lane is :everything {
+  claim if @marked.is_empty() {
+    (@backlog().0, @backlog().1) < (old @backlog().0, old @backlog().1)
+  }
+
+  claim if @marked.is_empty() { not @distant.output.is_empty() }
+  claim if @marked.is_empty() { @has_served(old self, lane) }
+  claim if @marked.is_empty() and lane is :everything {
     every at in 0..@wanted.cells.size {
       if @is_stale(at) {
         @lanes.everything.distance(at) < old @lanes.everything.distance(at)
       }
     }
-  } else {
-    @lanes.everything == old @lanes.everything
   }
+
+  claim if lane is not :everything { @lanes.everything == old @lanes.everything }
 
   if @lines.resume(edit @distant, @wanted, lane) { return }
   @scroll_toward(@next_stale(lane) else panic("the lane that's chosen has a stale cell"))
   spec scrolled = @distant.screen
   start = @next_stale(lane) else return
-  if @lines.line_at(@wanted.start_of(start)) is some(line) {
-    was_served = @lines.serve(edit @distant, @wanted, line, lane)
-    @lanes.sweep(lane).position = if was_served { max(line.end, start + 1) } else { start }
-    return
+  end = @paint_from(start, lane)
+  @lanes.sweep(lane).position = end
+  if @marked.is_empty() {
+    proof repairs_help(scrolled, @distant.screen, @wanted, start)
+  }
+}
+
+// Returns where the lane's sweep goes on from.
+fn Painter.paint_from(edit self, start: Size, lane: Lane) -> Size {
+  claim @wanted == old @wanted and identical(@lanes, old @lanes)
+  claim if @marked.is_empty() {
+    start < result <= @wanted.cells.size
+      and every at in start..result { not @is_stale(at) }
+      and screen.spoils_nothing(old @distant.screen.cells, @distant.screen.cells, @wanted.cells)
+      and if old @is_stale(start) { not @distant.output.is_empty() }
   }
 
-  limit = @lanes.sweep(lane).stretch_end(start, @wanted.size.columns)
-  end = @paint_unmarked(start, limit)
-  @lanes.sweep(lane).position = end
-  proof repairs_help(scrolled, @distant.screen, @wanted, start)
+  if @lines.line_at(@wanted.start_of(start)) is some(line) {
+    was_served = @lines.serve(edit @distant, @wanted, line, lane)
+    return if was_served { max(line.end, start + 1) } else { start }
+  }
+
+  @paint_unmarked(start, @lanes.sweep(lane).stretch_end(start, @wanted.size.columns))
 }
 
 // Makes a stroke that stops short of the marked lines, and returns where it ended.
@@ -267,7 +289,11 @@ fn Painter.paint_unmarked(edit self, start: Size, limit: Size) -> Size {
 }
 
 fn Painter.scroll_toward(edit self, stale: Size) {
+  claim @distant.screen == old @distant.screen or not @distant.output.is_empty()
   claim @distant.screen == old @distant.screen
+    or any Distant.scroll(_, made) returned _ { made.margins.has(stale / @wanted.size.columns) }
+  claim not @marked.is_empty()
+    or @distant.screen == old @distant.screen
     or scroll.work_left(@distant.screen, @wanted) < old scroll.work_left(@distant.screen, @wanted)
 
   row = stale / @wanted.size.columns
@@ -300,7 +326,9 @@ fn Painter.without_stale_lines(self, cells: [Size]) -> List<Size> {
 }
 
 fn Painter.put_back(edit self, cells: [Size]) {
-  claim scroll.work_left(@distant.screen, @wanted) <= old scroll.work_left(@distant.screen, @wanted)
+  claim if @marked.is_empty() {
+    scroll.work_left(@distant.screen, @wanted) <= old scroll.work_left(@distant.screen, @wanted)
+  }
 
   for at in cells {
     spec before = @distant.screen
@@ -311,7 +339,9 @@ fn Painter.put_back(edit self, cells: [Size]) {
     }
 
     _ = @paint_unmarked(at, at + 1)
-    proof repairs_help(before, @distant.screen, @wanted, at)
+    if @marked.is_empty() {
+      proof repairs_help(before, @distant.screen, @wanted, at)
+    }
   }
 }
 

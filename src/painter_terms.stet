@@ -56,7 +56,8 @@ spec fn Painter.has_served(self, earlier: Painter, lane: Lane) -> Bool {
   }
 }
 
-// Says whether the turn went to the lane that was due, and was charged to it.
+// Says whether the turn went to the lane that was due, and was charged to it. With marks, it may
+// be spent on a line that's under way, or on another of a log's rows.
 spec fn Painter.was_fair(self, earlier: Painter, sent: Str) -> Bool {
   lane = earlier.lane_due()
   are_modes_due = lane is :cursor_line and earlier.distant.screen.modes != @wanted.modes
@@ -64,6 +65,6 @@ spec fn Painter.was_fair(self, earlier: Painter, sent: Str) -> Bool {
     and if are_modes_due {
       @distant.screen.modes == @wanted.modes
     } else {
-      @has_served(earlier, lane)
+      not @marked.is_empty() or @has_served(earlier, lane)
     }
 }

@@ -73,9 +73,10 @@ pub fn put(edit distant: Distant, at: Size, goal: [Cell]) -> Size {
   }
 
   // Half of an old wide character would be left past the goal's end, and may keep its color.
-  last = at + goal.size - 1
-  if goal.size == goal[0].width() and distant.screen.cells[last].shape is :left_half {
-    distant.erase(distant.screen.place(last), 2, :usual)
+  end = at + goal.size
+  if goal.size == goal[0].width() and distant.screen.cells.get(end)?.shape == :right_half {
+    if distant.screen.cells.get(end + 1)?.shape == :right_half { panic("halves come in pairs") }
+    distant.erase(distant.screen.place(end - 1), 2, :usual)
   }
 
   distant.print(place, goal[0])

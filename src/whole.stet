@@ -23,6 +23,11 @@ pub type WholeLines {
   // The lanes that have found too many lines unfinished to begin one, in the order that they asked.
   waiting: List<Lane> = [],
 }
+  claim @jobs.size <= 3
+
+pub spec fn WholeLines.is_unused(self) -> Bool {
+  @areas.is_empty() and @logs.is_empty() and @jobs.is_empty()
+}
 
 pub fn WholeLines.new(marked: [Mark], size: Dimensions) -> WholeLines {
   areas = marked.filter_map(mark => mark.area.on_screen(size))
@@ -130,8 +135,15 @@ fn WholeLines.serve_log(
   stale_row: Size,
   lane: Lane,
 ) {
+  proved require @jobs.size < most_unfinished
+  claim distant.is_repainted(old distant)
+
   rows = @logs[index].rows
-  loop {
+
+  // Before a line is painted, each of the others takes at most a scroll and a correction.
+  for _ in 0..=2 * (rows.bottom - rows.top + 1) {
+    invariant @jobs.size < most_unfinished
+
     job_rows = @jobs.map(job => @row_of(job) - rows.top)
     unfinished = job_rows.filter_map(row => Size.of(row))
     turn = log.Turn { row: stale_row - rows.top, is_for_cursor: lane is :cursor_line, unfinished }
@@ -152,6 +164,8 @@ fn WholeLines.serve_log(
 }
 
 fn WholeLines.scroll_up(edit self, edit distant: Distant, scroll: Scroll) {
+  require scroll.margins.top < scroll.margins.bottom < distant.screen.size.rows, scroll.lines > 0
+
   distant.scroll(scroll)
   for edit job in @jobs {
     if scroll.margins.has(job.draft.line.start / @columns) {
@@ -174,12 +188,17 @@ fn WholeLines.ask_for_room(edit self, lane: Lane) -> Bool {
 }
 
 fn WholeLines.begin(edit self, edit distant: Distant, take text: Draft, lane: Lane) {
+  proved require @jobs.size < most_unfinished
+  claim @jobs.size <= old @jobs.size or not distant.output.is_empty()
+
   @make_way_for(edit distant, text)
   text.begin(edit distant)
   if not text.is_finished() { @jobs.push(Job { draft: text, lane }) }
 }
 
 fn WholeLines.add_stroke(edit self, edit distant: Distant, index: Size) {
+  claim @jobs.size <= old @jobs.size and distant.is_repainted(old distant)
+
   var job = @jobs.remove(index)
   @make_way_for(edit distant, job.draft)
   job.draft.add_stroke(edit distant, distant.output.size)
@@ -187,6 +206,9 @@ fn WholeLines.add_stroke(edit self, edit distant: Distant, index: Size) {
 }
 
 fn WholeLines.make_way_for(edit self, edit distant: Distant, text: Draft) {
+  claim @jobs.size <= old @jobs.size and distant.is_repainted(old distant)
+  decreases (@jobs.size, 2)
+
   (start, cells) = text.rest()
   @make_way(edit distant, start, cells)
 }
@@ -194,6 +216,10 @@ fn WholeLines.make_way_for(edit self, edit distant: Distant, text: Draft) {
 // Call this before painting `cells` at the index `start`. A wide character that lies across either
 // end would cost the line on that side a character, so that line is blanked until its turn.
 pub fn WholeLines.make_way(edit self, edit distant: Distant, start: Size, cells: [Cell]) {
+  claim @jobs.size <= old @jobs.size and distant.is_repainted(old distant)
+  claim if old @is_unused() { @is_unused() and identical(distant, old distant) }
+  decreases (@jobs.size, 1)
+
   last_cell = cells.last() else return
   if distant.screen.cells[start].shape is :right_half
       and @line_at(start - 1) is some(left)
@@ -213,7 +239,15 @@ pub fn WholeLines.make_way(edit self, edit distant: Distant, start: Size, cells:
 }
 
 fn WholeLines.blank(edit self, edit distant: Distant, line: Line) {
-  while @find_job(line) is some(index) { @add_stroke(edit distant, index) }
+  claim @jobs.size <= old @jobs.size and distant.is_repainted(old distant)
+  decreases (@jobs.size, 0)
+
+  if @find_job(line) is some(index) {
+    var job = @jobs.remove(index)
+    @make_way_for(edit distant, job.draft)
+    job.draft.finish(edit distant)
+  }
+
   line.wipe(edit distant, line.start)
 }
 

@@ -1,8 +1,10 @@
-// What follows from the painter's claims about a single turn, over any number of turns.
+// What follows from the painter's claims about a single turn, over any number of turns. They're
+// for a painter with no marked lines.
 part of painter
 
 // Once the program is quiet, the painter comes to rest, with nothing left to send.
 pub fn catch_up(edit painter: Painter) {
+  proved require painter.marked.is_empty()
   claim terminates
   claim painter.wanted == old painter.wanted and painter.backlog() == (0, 0, 0)
 
@@ -16,7 +18,7 @@ pub fn catch_up(edit painter: Painter) {
 // Gives the painter any frames at all, one before each turn, and returns how many turns leave the
 // cell `at` stale before one of them doesn't.
 pub fn turns_waited(edit painter: Painter, frames: [Screen], at: Size) -> Size {
-  proved require at < painter.wanted.cells.size
+  proved require painter.marked.is_empty() and at < painter.wanted.cells.size
   proved require every frame in frames {
     frame.size == painter.wanted.size
       and screen.can_be_painted(frame.cells)
