@@ -39,6 +39,7 @@ pub type Draft {
   // How many of the cells are known to be shown.
   done: Size = 0,
 }
+  claim every method { @cells == old @cells }
 
 pub fn Draft.new(line: Line, wanted: Screen, shown: Screen) -> Draft {
   (start, end) = line.extent(wanted)
@@ -67,8 +68,28 @@ pub fn Draft.move_back(edit self, cells: Size) {
 // The index of the first cell that has yet to be looked at, and the cells from there on.
 pub fn Draft.rest(self) -> (Size, [Cell]) { (@start + @done, @cells[@done..]) }
 
+// Says whether the text has no half of a wide character, and hasn't been left in the middle of one.
+spec fn Draft.is_sound(self) -> Bool {
+  screen.can_be_painted(@cells) and @done <= @cells.size and @cells.get(@done)?.shape != :right_half
+}
+
+spec fn Draft.shows_its_start(self, shown: Screen) -> Bool {
+  every at in 0..@done { shown.cells.get(@start + at) == @cells.get(at) }
+}
+
+spec fn Draft.is_blank_from(self, offset: Int, shown: Screen) -> Bool {
+  every at in @start + offset..@line.end { shown.cells.get(at) == Cell {} }
+}
+
 // Makes the first stroke, or the whole change if it's small.
 pub fn Draft.begin(edit self, edit distant: Distant) {
+  // No old text is left beside the new.
+  claim if old @is_sound() and old @done == 0 and @start >= @line.start {
+    @is_sound()
+      and @shows_its_start(distant.screen)
+      and (@is_finished() or @is_blank_from(@done, distant.screen))
+  }
+
   @pass_right_cells(distant.screen)
   if @is_finished() or @is_small_change(distant) {
     @finish(edit distant)
@@ -82,6 +103,17 @@ pub fn Draft.begin(edit self, edit distant: Distant) {
 
 // The stroke's length is counted from when the output had this many bytes.
 pub fn Draft.add_stroke(edit self, edit distant: Distant, bytes_before: Size) {
+  // A line that shows the start of its text and then blanks goes on doing so, and gets further.
+  claim if old @is_sound() and old @shows_its_start(distant.screen) {
+    @is_sound() and @shows_its_start(distant.screen)
+  }
+
+  claim if old @is_blank_from(@done + Int(not @is_finished()), distant.screen) and old @is_sound() {
+    @is_blank_from(@done, distant.screen)
+  }
+
+  claim old @is_finished() or @done > old @done
+
   while not @is_finished() {
     decreases @cells.size - @done
 
@@ -99,6 +131,16 @@ pub fn Draft.finish(edit self, edit distant: Distant) {
 }
 
 fn Draft.put_next(edit self, edit distant: Distant) {
+  claim if old @is_sound() and old @shows_its_start(distant.screen) {
+    @is_sound() and @shows_its_start(distant.screen)
+  }
+
+  claim if old @is_blank_from(@done + 1, distant.screen) and old @is_sound() {
+    @is_blank_from(@done, distant.screen) and @is_sound()
+  }
+
+  claim @done > old @done
+
   @done += stroke.put(edit distant, @start + @done, @cells[@done..])
   @pass_right_cells(distant.screen)
 }

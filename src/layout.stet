@@ -15,6 +15,23 @@ pub type Layout {
   // The number of the line on the real log's top row.
   pub readonly first: Int = 0,
 }
+  // The lines stand in the order that they were written, and none shows twice. No gap has more
+  // rows than it has missing lines.
+  claim every upper, above in @slots {
+    every lower, below in @slots {
+      if upper < lower and above is :line(older) and below is :line(newer) {
+        newer - older >= lower - upper
+      }
+    }
+  }
+  // No line is missing between two that are on adjacent rows.
+  claim every row in 1..@slots.size {
+    if @slots[row - 1] is :line(older) and @slots[row] is :line(newer) { newer == older + 1 }
+  }
+  // No line is higher than the real screen has it, so scrolling up can always catch up.
+  claim every row, slot in @slots {
+    if slot is :line(number) { number <= @first + row }
+  }
 
 // What a distant row has, compared with the real one.
 pub type Content = nothing | other_text | same_text
@@ -43,8 +60,27 @@ fn Layout.lowest_row(self, number: Int, row: Size) -> Int {
   if real_row >= row - 1 { real_row } else { row - 2 }
 }
 
+// Says whether the row `at` has a line that lags, and is next to `row` or lower.
+spec fn Layout.is_in_way(self, at: Int, row: Size) -> Bool {
+  @slots.get(at) is some(:line(number)) and at > number - @first and at >= row - 1
+}
+
 // Returns the next scroll that's needed before this row can be given its real line.
 pub fn Layout.scroll_for(self, row: Size) -> Scroll? {
+  claim if result is none {
+    every at in 0..@slots.size { not @is_in_way(at, row) }
+  }
+
+  claim if result is some(found) {
+    found.lines > 0 and found.margins.bottom < @slots.size and any at in 0..=found.margins.bottom {
+      @slots[at] is :line(number)
+        and found.lines <= at - @lowest_row(number, row)
+        and every lower in at + 1..@slots.size {
+          not @is_in_way(lower, row) and (lower > found.margins.bottom or @slots[lower] is :empty)
+        }
+    }
+  }
+
   for at, slot in reverse @slots {
     :line(number) = slot else continue
     lines = at - max(@lowest_row(number, row), -1)
@@ -69,7 +105,7 @@ pub fn Layout.make_room(edit self, row: Size) {
 }
 
 pub fn Layout.place(edit self, row: Size) {
-  proved require @scroll_for(row) is none
+  proved require every at in 0..@slots.size { not @is_in_way(at, row) }
 
   @slots[row] = :line(@first + row)
 }

@@ -15,6 +15,14 @@ pub Mark is Shown {
 
 // Says what's wrong with these marks, if anything is.
 pub fn refusal(marks: [Mark], size: Dimensions) -> LogLine? {
+  claim if result is none {
+    every index, mark in marks {
+      mark.area.is_on_screen(size)
+        and not (mark.kind is :log and mark.area.has_columns())
+        and every earlier in marks[..index] { not earlier.area.overlaps(mark.area) }
+    }
+  }
+
   for index, mark in marks {
     if mark.kind is :log and mark.area.has_columns() { return "{mark} can't have columns" }
     if not mark.area.is_on_screen(size) { return "{mark} is off the screen" }

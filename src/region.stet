@@ -52,6 +52,12 @@ pub fn Region.is_on_screen(self, size: Dimensions) -> Bool {
 fn Span.meets(self, other: Span) -> Bool { @first <= other.last and other.first <= @last }
 
 pub fn Region.overlaps(self, other: Region) -> Bool {
+  claim every row: Int {
+    every column: Int {
+      if is_marked([self], row, column) and is_marked([other], row, column) { result }
+    }
+  }
+
   @rows.meets(other.rows)
     and if @columns is some(own) and other.columns is some(span) { own.meets(span) } else { true }
 }
