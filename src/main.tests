@@ -251,7 +251,7 @@ test "on a full link, each Tab shows the cursor in its field, even if its line i
   tabs = List.filled_by(8, number => tab(number * 2007, number + 1))
   board =
     frames(16_000, frame => if has_clocks { figures_and_clocks(frame) } else { figures(frame) })
-  film = film_of(board + tabs, 16_000, each("", "-u 1-10"))
+  film = film_of(board + tabs, 16_000, each("", "-u 1-10", "--whole 1-24", "--log 1-10"))
   for number, key in tabs {
     expect film.wait_for_stay(key.ms, field(number + 1)) is some(ms) and ms <= 500
   }

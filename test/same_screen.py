@@ -78,9 +78,9 @@ def expect_same(name, last_words):
         raise
 
 
-def start_both(name, rate, *command):
+def start_both(name, rate, *command, marks=()):
     start(f"{name}-near", "env", "TERM=xterm-256color", *command)
-    start(f"{name}-far", RELAY, "--rate", str(rate), "--urgent", "3:10-40", *command)
+    start(f"{name}-far", RELAY, "--rate", str(rate), "--urgent", "3:10-40", *marks, *command)
 
 
 def random_frame(rng):
@@ -101,27 +101,27 @@ def random_frame(rng):
     return frame
 
 
-def check_random_frames(seeds):
+def check_random_frames(seeds, marks=()):
     for seed in seeds:
         rng = random.Random(seed)
         with open(f"frames{seed}", "w", encoding="utf-8") as file:
             file.writelines(random_frame(rng) + "\n" for _ in range(100))
         play = f'while IFS= read -r frame; do printf %s "$frame"; sleep 0.02; done < frames{seed}'
         ending = r"printf '\033[m\033[9H\033[Kthe end'; cat"
-        start_both(f"random{seed}", [1500, 20000][seed % 2], "sh", "-c", f"{play}; {ending}")
+        start_both(f"random{seed}", [1500, 20000][seed % 2], "sh", "-c", f"{play}; {ending}", marks=marks)
     for seed in seeds:
         expect_same(f"random{seed}", "the end")
 
 
-def check_pager():
+def check_pager(name, marks=()):
     with open("list", "w") as file:
         file.writelines(f"crate {n}: {'supplies ' * (n % 8)}\n" for n in range(1, 500))
-    start_both("less", 2000, "env", "LESS=", "LESSHISTFILE=-", "less", "list")
-    expect_same("less", "crate 23:")
+    start_both(name, 2000, "env", "LESS=", "LESSHISTFILE=-", "less", "list", marks=marks)
+    expect_same(name, "crate 23:")
     for key, line in [("Down", 24), ("d", 36), ("G", 499), ("Up", 476), ("u", 464)]:
         for side in ("near", "far"):
-            tmux("send-keys", "-t", f"less-{side}", key)
-        expect_same("less", f"crate {line}:")
+            tmux("send-keys", "-t", f"{name}-{side}", key)
+        expect_same(name, f"crate {line}:")
 
 
 STOCK = r"""
@@ -161,8 +161,10 @@ def check_board():
 
 try:
     check_random_frames(range(int(os.environ.get("SEEDS", 6))))
+    check_random_frames([1000, 1001], ["--whole", "1-8:2-10", "--whole", "1-12:11-79", "--log", "14-22"])
     if shutil.which("less"):
-        check_pager()
+        check_pager("less")
+        check_pager("marked", ["--log", "1-24"])
     check_emoji()
     check_board()
 finally:

@@ -161,6 +161,7 @@ check_keys("slow link", subprocess.DEVNULL, "--rate", "30")
 check_keys("stalled link", full_pipe()[1])
 check_keys("largest screen", subprocess.DEVNULL, "--size", "1000x1000", "--rate", "1000000")
 check_keys("costly output", subprocess.DEVNULL, "--size", "1000x1000", flood="clears")
+check_keys("largest marks", subprocess.DEVNULL, "--size", "1000x1000", "--whole", "1-500", "--log", "501-1000")
 check_link_pauses_for_cursor()
 check_stalled_link_loses_nothing()
 for kind in ("pipe", "socket"):
