@@ -2,6 +2,7 @@
 
 ## Open questions about the spec
 - **What goes first if the cursor stands above the newest line of a log that has outrun the link?** Repainting its row each time would push the lines that have arrived off the top, so its turns go to the newest line. At other times the cursor's line goes first in a log too.
+- **How can a fast log be told from a table in its rows?** Two frames with no line in common look the same either way, so the log's rules win. The rows count as used otherwise if most of their lines are still there but didn't move as a log's do, or after eight changes in a row that kept a heading or the rows' first words and weren't seen to scroll. They're a log again once they're up to date or get new lines.
 
 ## Rules that must always hold
 1. The link never gets more bytes in a second than its budget.
@@ -29,9 +30,11 @@
 - **Stays and echoes.** An echo goes before a stay, and ends one that's under way, which is made again later. An echo is a change to the cursor's line or the modes that comes with a move, or within a second after a later key. If the text was up to date, a key's changes to other lines get 0.15 seconds to go first, and the next key's move ends a stay. So does that key's change to another line, unless the board is changing by itself. A line that has used up its head start holds back a stay only for a quarter of a second after the key.
 - **Limits of stays.** A figure that never stops changing on the cursor's own line looks like an echo. There, keys that don't move the cursor keep ending its stay, and the whole stay comes a second after the last of them. While moves are under 0.75 seconds apart, their places are skipped until an urgent change is done, or the last of them is that old. Slower moves each get their stay, so an urgent change of several rows can wait for more than one.
 - **Whole lines.** Each row of a `--whole` or `--log` region, within its columns, is a line, and a wide character belongs where it starts. A distant line is blank, or one that the region had on any of its rows, with its styles. It may mix old and new text for 30 bytes, within one update. Otherwise it shows the start of its new text and then blanks, and is finished as it was when begun, short of a resize or a stop. It gives way as any piece does, lines take turns, and at most three are unfinished.
+- **Unfinished lines.** If three are unfinished, another marked line waits for one of them, even the cursor's. One that the cursor has left waits for its turn. One needs no finishing if the program changes it to just what's shown. If a wide character comes or goes across a line's edge, that line may be blanked until its turn.
 - **Logs.** A log's distant lines stand in the order written, none twice, with a blank row wherever some are missing. The newest goes first, and missing ones that are still on the real screen follow. A line stays until others push it off the top. Lines that read the same may stand for each other, and a last line that changes in place is one line. If the program uses the rows otherwise, they're only whole lines.
+- **A prompt or a figure below a log's new entries** is one line too, and stays on its row. It's known by being more like the new last line than like the one in its old place. After more than a pageful at once, it has to be the only line of its kind, and be unchanged or have been seen to change before. Otherwise its old text stays as an entry. A line that changed just before another came in below it is corrected first, even before the cursor's line.
 - **Marks** give no priority. A line with an urgent cell is urgent as a whole, and a log with one is urgent throughout. They keep their rows and columns after a resize. A mark has to start on the screen, a log can't have columns, and no two may overlap.
-- **Half-drawn frames.** A change is held until the program has paused for 3 ms, but for no more than 30 ms, or 150 ms from the start of a frame that it marked with synchronized output. After a clear, it's held for up to half a second while more than a quarter of the text, and more than 40 characters, is still missing. Meanwhile the link works from the screen as it was before that frame, or one up to 30 ms older.
+- **Half-drawn frames.** A change is held until the program has paused for 3 ms, but for no more than 30 ms, or 150 ms from the start of a frame that it marked with synchronized output. After a clear, it's held for up to half a second while more than a quarter of the text, and more than 40 characters, is still missing. Meanwhile the link works from the screen as it was before that frame, or one up to 30 ms older. With marks, a program that hasn't paused gets 3 ms more to reach the end of a row.
 - **"Identical"** covers the text, its colors, bold, dim, italic, underline, reverse and strike, the cursor, and the modes for arrow keys, pastes, focus and the mouse. Blinking text is steady. Bells, titles, links, the cursor's shape, the keypad's mode and scrollback aren't carried. The distant terminal has to agree with Unicode on how wide characters are.
 - **Widths** are counted one character at a time, as xterm and curses do, whether an emoji's parts come together or apart. README.md says how such an emoji is shown.
 - **The program's terminal** is an xterm-256color. The relay answers its queries without using the link. If it leaves thousands of answers unread, later ones are dropped.
