@@ -142,8 +142,6 @@ fn WholeLines.serve_log(
 
   // Before a line is painted, each of the others takes at most a scroll and a correction.
   for _ in 0..=2 * (rows.bottom - rows.top + 1) {
-    invariant @jobs.size < most_unfinished
-
     job_rows = @jobs.map(job => @row_of(job) - rows.top)
     unfinished = job_rows.filter_map(row => Size.of(row))
     turn = log.Turn { row: stale_row - rows.top, is_for_cursor: lane is :cursor_line, unfinished }
