@@ -32,7 +32,7 @@
 - **Whole lines.** Each row of a `--whole` or `--log` region, within its columns, is a line, and a wide character belongs where it starts. A distant line is blank, or one that the region had on any of its rows, with its styles. It may mix old and new text for 30 bytes, within one update. Otherwise it shows the start of its new text and then blanks, and is finished as it was when begun, short of a resize or a stop. It gives way as any piece does, lines take turns, and at most three are unfinished.
 - **Unfinished lines.** If three are unfinished, another marked line waits for one of them, even the cursor's. One that the cursor has left waits for its turn. One needs no finishing if the program changes it to just what's shown. If a wide character comes or goes across a line's edge, that line may be blanked until its turn.
 - **Logs.** A log's distant lines stand in the order written, none twice, with a blank row wherever some are missing. The newest goes first, and missing ones that are still on the real screen follow. A line stays until others push it off the top. Lines that read the same may stand for each other, and a last line that changes in place is one line. If the program uses the rows otherwise, they're only whole lines.
-- **A prompt or a figure below a log's new entries** is one line too, and stays on its row. It's known by being more like the new last line than like the one in its old place. After more than a pageful at once, it has to be the only line of its kind, and be unchanged or have been seen to change before. Otherwise its old text stays as an entry. A line that changed just before another came in below it is corrected first, even before the cursor's line.
+- **A prompt or a figure below a log's new entries** is one line too, and stays on its row. It's known by being more like the new last line than like the one in its old place. After more than a pageful at once, it has to be the only line of its kind among several, and be unchanged or have been seen to change before. Otherwise its old text stays as an entry. The first time, it's brought up to date before the entries are sent, and after that it takes turns with them. A line that changed just before another came in below it is corrected first, even before the cursor's line. That takes two of the lines above it to be still on the real screen, or else its new text counts as a new line.
 - **Marks** give no priority. A line with an urgent cell is urgent as a whole, and a log with one is urgent throughout. They keep their rows and columns after a resize. A mark has to start on the screen, a log can't have columns, and no two may overlap.
 - **Half-drawn frames.** A change is held until the program has paused for 3 ms, but for no more than 30 ms, or 150 ms from the start of a frame that it marked with synchronized output. After a clear, it's held for up to half a second while more than a quarter of the text, and more than 40 characters, is still missing. Meanwhile the link works from the screen as it was before that frame, or one up to 30 ms older. With marks, a program that hasn't paused gets 3 ms more to reach the end of a row.
 - **"Identical"** covers the text, its colors, bold, dim, italic, underline, reverse and strike, the cursor, and the modes for arrow keys, pastes, focus and the mouse. Blinking text is steady. Bells, titles, links, the cursor's shape, the keypad's mode and scrollback aren't carried. The distant terminal has to agree with Unicode on how wide characters are.

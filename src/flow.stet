@@ -7,6 +7,9 @@ import ./scroll
 // chance.
 const fewest_table_changes = 8
 
+// It takes this many other lines in two frames to show that one is unlike the rest.
+const fewest_to_compare = 4
+
 // The rows of a log in one frame.
 pub data Page { rows: List<[Cell]> }
 
@@ -58,9 +61,15 @@ fn Tracker.is_last_line_kept(self, before: Page, after: Page, shift: Size) -> Bo
   }
 
   // What became of its place can't be seen, so it has to be the only line of its kind.
-  others = before.rows[..row] + after.rows[..new_row]
+  others = (before.rows[..row] + after.rows[..new_row]).filter(other => not screen.are_empty(other))
   (@is_last_line_changing or last == after.rows[new_row])
-    and others.all(other => 2 * likeness(last, other) < score)
+    and others.size >= fewest_to_compare
+    and others.all(other => 2 * likeness(last, other) < score and kind(other) != kind(last))
+}
+
+// A line's first word, with every digit as 0.
+fn kind(line: [Cell]) -> List<Char> {
+  first_word(line).map(cell => if cell.char.is_digit() { '0' } else { cell.char })
 }
 
 // How many characters the two have in the same places.
@@ -121,8 +130,9 @@ fn find_shift(earlier: [Id], later: [Id]) -> Size? {
 fn is_convincing(lost: [Id], kept: [Id], singles: Set<Id>) -> Bool {
   if kept.is_empty() { return lost.is_empty() }
   (lost_count, lines) = (lines_in(lost).size, lines_in(kept))
-  kept.count(id => singles.has(id)) >= 2
-    or (lines.size >= lost_count and Set.of(lines).size >= min(lost_count, 2))
+  lost_count == 0
+    or kept.count(id => singles.has(id)) >= 2
+    or (lines.size >= lost_count and Set.of(lines).size >= 2)
 }
 
 // If no shift fits and yet most of the lines are still there, the log can't have run past them.
@@ -132,7 +142,7 @@ fn is_rearranged(earlier: [Id], later: [Id], has_scrolled: Bool) -> Bool {
   kept = common.count(
     id => not has_scrolled or (later.find(id) is some(row) and earlier[row + 1..].has(id))
   )
-  2 * kept > min(lines_in(earlier).size, lines_in(later).size)
+  kept >= 2 and 2 * kept > min(lines_in(earlier).size, lines_in(later).size)
 }
 
 // Nearly all of a table's rows may change at once, as a fast log's do. But it keeps a heading in

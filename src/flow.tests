@@ -30,6 +30,8 @@ test "blank or repeated lines aren't taken to show that a line has changed" {
   expect shift_of("    a", "vwxyz") == 5
   expect shift_of("a b c", " x y ") == 5
   expect shift_of("ab--c", "--xyz") == 5
+  expect shift_of("a-b", "-xy") == 3
+  expect shift_of("-a", " -") == 2
   expect shift_of("-----", "----a") == 1
   expect shift_of("$abc$", "$abcd") == 0
 }

@@ -11,6 +11,10 @@ pub type Step = scroll(Scroll) | paint(row: Size, cells: List<Cell>) | finish(ro
 // A turn that a stale row has won for its log, and the rows whose lines are under way.
 pub data Turn { row: Size, is_for_cursor: Bool, unfinished: List<Size> }
 
+// A line that looks like a footer just once may be an older entry, so it's brought up to date
+// before any is placed above it.
+type Footer = absent | doubtful | trusted
+
 pub type MarkedLog {
   pub readonly rows: Margins,
   tracker: Tracker = Tracker.new(),
@@ -19,6 +23,7 @@ pub type MarkedLog {
   pub readonly is_flowing: Bool = true,
   // Whether lines have come in while earlier ones were still waiting.
   is_outrun: Bool = false,
+  footer: Footer = :absent,
   // By number, the latest text of the lines that have changed since they were begun.
   revised: Map<Int, List<Cell>> = Map(),
 }
@@ -51,6 +56,7 @@ pub fn MarkedLog.follow(
 fn MarkedLog.start_from(edit self, far: Page, real: Page) {
   @layout = Layout.new(List.filled_by(far.rows.size, row => content(far.rows[row], real.rows[row])))
   @revised.clear()
+  @footer = :absent
   @is_flowing = true
 }
 
@@ -62,13 +68,17 @@ fn MarkedLog.apply(edit self, change: Flow, earlier: Page, later: Page) {
   last = earlier.newest() else return
   if change.has_footer {
     @layout.pin(last, later.newest() else panic("a footer is a line"))
+    if @footer is :absent { @footer = :doubtful }
   } else {
     text = later.rows.get(last - change.shift) else earlier.rows[last]
     if text != earlier.rows[last] or @layout.slots[last] is :footer {
       @revised[@layout.first + last] = text
     }
 
-    if change.shift > 0 or later.newest() != last { @layout.unpin() }
+    if change.shift > 0 or later.newest() != last {
+      @layout.unpin()
+      @footer = :absent
+    }
   }
 
   @revised.retain((number, _) => @layout.slots.has(:line(number)))
@@ -84,6 +94,7 @@ pub fn MarkedLog.step(edit self, wanted: Screen, turn: Turn) -> Step? {
   is_favored = turn.is_for_cursor and (turn.row >= newest or not @is_outrun)
   if @complete_older_line(newest, turn, is_favored) is some(next) { return next }
   if @layout.slots.find(:stray) is some(row) { return @erase(row, real, turn) }
+  if @footer is :doubtful { return @bring(newest, real, turn) }
   if is_favored { return @bring(turn.row, real, turn) }
 
   for row, text in reverse real.rows {
@@ -114,6 +125,7 @@ fn MarkedLog.bring(edit self, row: Size, real: Page, turn: Turn) -> Step? {
   if screen.are_empty(real.rows[row]) { return @erase(row, real, turn) }
   if turn.unfinished.has(row) { return :finish(row) }
   @layout.place(row)
+  if @footer is :doubtful and real.newest() == row { @footer = :trusted }
   _ = @revised.swap_remove(@layout.first + row)
   :paint(row, real.rows[row])
 }

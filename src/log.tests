@@ -138,6 +138,21 @@ test "the rows next to a log still scroll cheaply" {
   expect crew.settle().size < 80
 }
 
+test "a line that only once looks like a footer isn't left below newer entries" {
+  var crew = Crew.new([log_mark("1-3")], rows: 4)
+  for figure in [30, 50] {
+    crew.print("{entries(91, 1, 2)}{at(3)}All is well {figure}%{at(4)}")
+    _ = crew.settle()
+  }
+
+  crew.print("{entries(97, 1, 2)}{at(3)}All is well\u{1b}[K{at(each(1, 4))}")
+  while crew.step() is not none {
+    expect not ((crew.rig.shows("00096") or crew.rig.shows("00097")) and crew.rig.shows("50%"))
+  }
+
+  _ = crew.settle()
+}
+
 // Every line that a program has written, with each text that it has had.
 type Written { lines: List<List<Text>> = [] }
 
@@ -155,11 +170,12 @@ fn Written.draw(self, top: Int, height: Size) -> Text {
 }
 
 // Says whether these rows can be found in this order, with no line left out between adjacent ones.
-// A row that's in the middle of a small change may be any line.
+// A row that's in the middle of a small change may have any figure at its end, or be any line.
 fn Written.accounts_for(self, rows: [Text]) -> Bool {
   var next = 0
   for block in rows.split_where(row => row.is_empty()) {
-    fits = block.map(row => @lines.map(texts => texts.any(text => text.starts_with(row))))
+    fits =
+      block.map(row => @lines.map(texts => texts[0].starts_with(row) or row.starts_with(texts[0])))
     while not fits_at(fits, next) {
       next += 1
       if next >= @lines.size { return false }
@@ -189,10 +205,7 @@ test "whatever is logged, the lines are in order, show their gaps, and leave onl
   var crew = Crew.new([log_mark("2-{height + 1}")], urgent, 60, height + 2)
   cursor = if rng.below(2) == 0 { "" } else { at(rng.below(height + 2) + 1) }
   has_repeats = rng.below(2) == 0
-
-  // In a low log, a repeat can give the very frames that a change to the last line would.
-  may_replace = has_repeats and height < 6
-  var last_read = List<Text>()
+  var last_read = List<Text>(), has_changed_repeat = false, lone_entries = Set<Int>()
   for frame in 0..30 {
     for _ in 0..rng.below(pace) + Int(frame == 0) {
       if rng.below(6) == 0 { written.add("") }
@@ -202,16 +215,28 @@ test "whatever is logged, the lines are in order, show their gaps, and leave onl
     }
 
     if rng.below(3) == 0 {
-      written.change_last("{written.lines[written.lines.size - 1][0]} {rng.below(100)}%")
+      text = written.lines[written.lines.size - 1][0]
+      has_changed_repeat = has_changed_repeat or number_of(text) is none
+      written.change_last("{text} {rng.below(100)}%")
+    }
+
+    // With only blanks and repeats above it, a line that's gone can look just like one that
+    // changed.
+    if written.lines.last_items(height).count(texts => number_of(texts[0]) is not none) == 1 {
+      lone_entries.add(written.lines.size - 1)
     }
 
     crew.print(at(1) + noise(frame / 4, 30) + written.draw(2, height) + cursor)
     for _ in 0..rng.below(7) {
       _ = crew.watch_step(lines => {
         if lines == last_read { return }
-        expect written.accounts_for(lines)
+
+        // If such a line is last time after time, the frames are those of a changing footer.
+        may_be_footer = has_changed_repeat and lines[height - 1].starts_with("A")
+        expect written.accounts_for(lines[..height - Int(may_be_footer)])
         for line in last_read.last_items(height - 1) {
-          expect may_replace or number_of(line) is none or lines.any(each => each.starts_with(line))
+          number = number_of(line) else continue
+          expect lone_entries.has(number) or lines.any(each => each.starts_with(line))
         }
 
         last_read = lines
