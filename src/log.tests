@@ -174,8 +174,9 @@ fn Written.draw(self, top: Int, height: Size) -> Text {
 fn Written.accounts_for(self, rows: [Text]) -> Bool {
   var next = 0
   for block in rows.split_where(row => row.is_empty()) {
-    fits =
-      block.map(row => @lines.map(texts => texts[0].starts_with(row) or row.starts_with(texts[0])))
+    fits = block.map(
+      row => @lines.map(texts => texts[0].starts_with(row) or row.starts_with("{texts[0]} "))
+    )
     while not fits_at(fits, next) {
       next += 1
       if next >= @lines.size { return false }
