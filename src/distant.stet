@@ -30,7 +30,12 @@ pub spec fn Distant.is_repainted(self, earlier: Distant) -> Bool {
 
 pub fn Distant.new(size: Dimensions) -> Distant {
   // A run whose link failed will have left its modes on.
-  var distant = Distant { screen: Screen.new(size), margins: all_rows(size), output: modes.reset() }
+  var distant = Distant {
+    screen: Screen.new(size),
+    margins: all_rows(size),
+    output: modes.reset(modes.usual),
+  }
+
   distant.start_over(size)
   distant
 }
@@ -45,6 +50,12 @@ pub fn Distant.start_over(edit self, size: Dimensions) {
   @cursor = Cursor { row: 0, column: 0 }
   @pen = Style {}
   @margins = all_rows(size)
+}
+
+// Clears a terminal that noise or a power cut may have left in some other state.
+pub fn Distant.recover(edit self) {
+  @output.add(escapes.end_any_sequence + escapes.write_plainly + modes.reset(@screen.modes))
+  @start_over(@screen.size)
 }
 
 // Returns a terminal with only this row, for finding out what a change to it would cost.

@@ -8,6 +8,15 @@ pub const csi = "\u{1b}["
 pub const row_down = "\u{1b}D"
 pub const row_up = "\u{1b}M"
 
+// CAN abandons a control sequence. Some terminals stay inside a string until its terminator.
+pub const end_any_sequence = "\u{18}\u{1b}\\"
+
+// This undoes what changes how text is written, and that the link never asks for.
+pub const write_plainly = "\u{f}\u{1b}(B"  // Letters in place of lines, however those were chosen.
+  + "{csi}4l"        // No insert mode.
+  + "{csi}?5;6;69l"  // No reversed screen, places counted from a margin, or margins at the sides.
+  + "{csi}?7h"       // Wrapping, without which an accent in the last column may go astray.
+
 // The rows that scroll, from `top` to `bottom` inclusive.
 pub data Margins { top: Size, bottom: Size }
 

@@ -63,8 +63,8 @@ pub fn switch(from: [Mode], to: [Mode]) -> Text {
     + sequence(to.filter(mode => not from.has(mode)), "h")
 }
 
-// Returns the sequences that set the usual modes, whichever are on now.
-pub fn reset() -> Text { switch(Mode.all.filter(mode => not usual.has(mode)), usual) }
+// Returns the sequences that set just these modes, whichever are on now.
+pub fn reset(to: [Mode]) -> Text { switch(Mode.all.filter(mode => not to.has(mode)), to) }
 
 fn sequence(modes: [Mode], letter: Str) -> Text {
   claim result.is_empty() == modes.is_empty()

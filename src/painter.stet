@@ -118,6 +118,15 @@ pub fn Painter.want(
   @wanted = wanted
 }
 
+// Returns the bytes that wipe the distant screen, whatever has happened to it. It's then painted as
+// it was at the start.
+pub fn Painter.repaint(edit self) -> Text {
+  @distant.recover()
+  @lanes = Lanes.new(@wanted, @urgent_regions)
+  @lines = WholeLines.new(@marked, @wanted.size)
+  @distant.take_output()
+}
+
 // Returns the next few bytes to send, or none if the distant screen is up to date. They all have
 // to be sent, so call this only when the link is ready for more.
 pub fn Painter.next(edit self) -> Text? {

@@ -1,5 +1,5 @@
 import extra/tui
-import ./rig { Print, Rig, at, noise, page }
+import ./rig { Damage, Print, Rig, at, noise, page }
 
 test "frames that were never sent cost nothing" {
   var rig = Rig.new()
@@ -126,6 +126,26 @@ test "after a resize, the screen is painted afresh" {
   _ = rig.settle()
 }
 
+test "a repaint has the usual order, however far the painting had got" {
+  var rig = Rig.new(urgent: ["20-21"])
+  rig.print(page(0) + at(12))
+  for _ in 0..each(0, 3, 20, 100) { _ = rig.step() }
+  rig.repaint()
+  expect rows_in_order(edit rig)[..5] == [12, 20, 21, 1, 2]
+}
+
+test "a repaint undoes any two kinds of damage, and later changes arrive as they should" {
+  var rig = Rig.new(24, 7)
+  rig.print(each("", "\u{1b}[?1;1002;1006h\u{1b}[?25l"))
+  for row in 1..=6 { rig.print(at(row) + noise(row, 20)) }
+  _ = rig.settle()
+  _ = rig.far.push("{each(Damage.all).text}{each(Damage.all).text}".bytes)
+  rig.repaint()
+  _ = rig.settle()
+  rig.print("\u{1b}[2;6r\u{1b}[S\u{1b}[r{at(6)}water{at(3, 2)}#")
+  _ = rig.settle()
+}
+
 test "the ending leaves a full screen as it is" {
   var rig = Rig.new()
   rig.print(page(0) + at(5, 5))
@@ -187,4 +207,23 @@ test "wherever an earlier run was cut off, the next one's screens end up identic
     rig.print("\r\n{noise(row, 20)}")
     _ = rig.settle()
   }
+}
+
+test "whatever bytes are lost or added, a repaint makes the screens identical" (
+  prints: List<Print>,
+  damage: List<Damage>,
+  bytes_lost: u8,
+  static: List<u8>,
+) {
+  var rig = Rig.new(24, 7, ["2:4-9"])
+  for index, print in prints {
+    rig.print(print.text)
+    sent = rig.painter.next() else continue
+    _ = rig.far.push(sent.bytes[..max(sent.size - bytes_lost % 8, 0)])
+    if damage.get(index) is some(next) { _ = rig.far.push(next.text.bytes) }
+  }
+
+  _ = rig.far.push(static)
+  rig.repaint()
+  _ = rig.settle()
 }

@@ -46,6 +46,8 @@ pub fn Rig.resize(edit self, columns: Length, rows: Length) {
   @painter.want(Screen.of(@near), is_after_resize: true)
 }
 
+pub fn Rig.repaint(edit self) { _ = @far.push(@painter.repaint().bytes) }
+
 // Starts a new program and a new painter, and leaves the distant terminal as it is.
 pub fn Rig.restart(edit self) {
   @near = tui.Pane.new(@near.columns, @near.rows, 0)
@@ -144,6 +146,28 @@ pub table Print | text: Str {
   normal        | "\u{1b}[?1049l"
   hide          | "\u{1b}[?25l"
   show          | "\u{1b}[?25h"
+}
+
+// Things that noise may do to the distant terminal.
+pub table Damage | text: Str {
+  switched_off   | "\u{1b}c"
+  stray_text     | "xq#水"
+  last_row       | "\u{1b}[99;9H"
+  colors         | "\u{1b}[1;7;31;44m"
+  margins        | "\u{1b}[2;4r"
+  origin         | "\u{1b}[?6h"
+  no_wrap        | "\u{1b}[?7l"
+  insert         | "\u{1b}[4h"
+  lines          | "\u{1b}(0"
+  shifted_lines  | "\u{1b})0\u{e}"
+  modes_on       | "\u{1b}[?1;25;1003;1004;1006;2004h"
+  modes_off      | "\u{1b}[?1;25;1003;1004;1006;2004l"
+  open_escape    | "\u{1b}"
+  open_charset   | "\u{1b}("
+  open_style     | "\u{1b}[1"
+  open_title     | "\u{1b}]0;x"
+  open_string    | "\u{1b}Pqx"
+  open_command   | "\u{1b}_x"
 }
 
 // Returns the rows that a terminal shows after this output, if it counts widths one character at a
