@@ -32,6 +32,11 @@ pub fn MarkedLog.new(rows: Margins) -> MarkedLog {
   MarkedLog { rows, layout: Layout.new(List.filled(rows.bottom - rows.top + 1, Content.nothing)) }
 }
 
+// Forgets the distant rows, which have been wiped, but not how the program uses the real ones.
+pub fn MarkedLog.start_over(edit self) {
+  self = MarkedLog { ..MarkedLog.new(@rows), tracker: @tracker, is_flowing: @is_flowing }
+}
+
 fn page_of(on: Screen, rows: Margins) -> Page {
   Page { rows: List.filled_by(rows.bottom - rows.top + 1, row => on.row(rows.top + row)) }
 }

@@ -112,6 +112,21 @@ test "a figure below the new entries is never on two rows, and doesn't keep them
   _ = crew.settle()
 }
 
+test "after a repaint, a figure below a fast log is still known for one line" {
+  var crew = Crew.new([log_mark("1-12")], rows: 12)
+  pace = each(1, 40)
+  for frame in 0..60 {
+    crew.print("{entries(20 + max(frame - 2, 0) * pace, 1, 11)}{at(12)}Downloading {frame}")
+    if frame == 20 { crew.repaint() }
+    _ = crew.watch_step(lines => {
+      expect_in_order(lines)
+      expect lines.count(line => line.starts_with("D")) <= 1
+    })
+  }
+
+  _ = crew.settle()
+}
+
 test "a busy table in a log's rows has its lines take turns" {
   var crew = Crew.new([log_mark("1-8")], rows: 9)
   (heading, name, turn) = each(("Stocks", "", 0), ("", "Depot", 0), ("", "Depot", 3))
@@ -228,6 +243,11 @@ test "whatever is logged, the lines are in order, show their gaps, and leave onl
     }
 
     crew.print(at(1) + noise(frame / 4, 30) + written.draw(2, height) + cursor)
+    if frame == seed % 60 {
+      crew.repaint()
+      last_read.clear()
+    }
+
     for _ in 0..rng.below(7) {
       _ = crew.watch_step(lines => {
         if lines == last_read { return }

@@ -123,7 +123,7 @@ pub fn Painter.want(
 pub fn Painter.repaint(edit self) -> Text {
   @distant.recover()
   @lanes = Lanes.new(@wanted, @urgent_regions)
-  @lines = WholeLines.new(@marked, @wanted.size)
+  @lines.start_over()
   @distant.take_output()
 }
 

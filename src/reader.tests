@@ -170,6 +170,14 @@ pub fn Crew.resize(edit self, columns: Length, rows: Length) {
   @print("")
 }
 
+// The lines that were under way needn't be finished.
+pub fn Crew.repaint(edit self) {
+  sent = @rig.painter.repaint()
+  _ = @rig.far.push(sent.bytes)
+  for byte in sent.bytes { @reader.receive(byte) }
+  @reader.under_way.clear()
+}
+
 // Sends the next update, and passes the marked lines to `check` after each of its bytes.
 pub fn Crew.watch_step(edit self, check: fn([Text])) -> Text? {
   sent = try @rig.step()

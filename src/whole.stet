@@ -37,6 +37,13 @@ pub fn WholeLines.new(marked: [Mark], size: Dimensions) -> WholeLines {
   WholeLines { columns: size.columns, areas, logs }
 }
 
+// Call this when the distant screen has been wiped.
+pub fn WholeLines.start_over(edit self) {
+  @jobs.clear()
+  @waiting.clear()
+  for edit each in @logs { each.start_over() }
+}
+
 fn WholeLines.line(self, area: Rectangle, row: Size) -> Line {
   Line { start: row * @columns + area.left, end: row * @columns + area.right + 1 }
 }

@@ -74,6 +74,17 @@ test "a mark keeps its rows and columns through resizes" {
   _ = crew.settle()
 }
 
+test "a repaint drops the lines that are under way, and paints every line whole" {
+  var crew = Crew.new([whole_mark("1-4"), log_mark("5-8")], urgent: ["3"], rows: 9)
+  for frame in 0..each(1..9) {
+    crew.print(page(frame, 1, 8) + at(frame % 8 + 1))
+    _ = crew.step()
+  }
+
+  crew.repaint()
+  _ = crew.settle()
+}
+
 test "marked lines still scroll cheaply, alone or along with other rows" {
   var crew = Crew.new([whole_mark(each("3-22", "1-24", "5-10:9-30"))])
   crew.print(page(0))
@@ -138,7 +149,7 @@ test "whatever a program does, its marked lines are whole, and the screens end u
   }
 
   var crew = Crew.new(marked, ["2:4-9", "6:39"], 40, 6)
-  for _ in 0..40 {
+  for frame in 0..40 {
     var output = at(rng.below(6) + 1, if rng.below(2) == 0 { 1 } else { rng.below(40) + 1 })
     for _ in 0..rng.below(12) {
       output.add(match rng.below(4) {
@@ -150,6 +161,7 @@ test "whatever a program does, its marked lines are whole, and the screens end u
 
     crew.print(output)
     for _ in 0..rng.below(6) { _ = crew.step() }
+    if frame == seed % 80 { crew.repaint() }
     if rng.below(80) == 0 { crew.resize(rng.below(40) + 2, rng.below(7) + 1) }
   }
 
