@@ -16,7 +16,8 @@ import ./screen { Dimensions }
 import ./tty
 
 // Runs a terminal program, and keeps its screen up to date over a very slow link. The link is
-// standard output, and keys come from standard input.
+// standard output, and keys come from standard input. If the distant screen is wrong or blank,
+// press Ctrl-L to repaint it. The program gets that key too.
 data Options {
   rate: Rate = 300,      // the most bytes to send in any second
   size: Dimensions?,     // the distant screen's size (by default the terminal's, or 80x24)

@@ -26,6 +26,7 @@ const fewest_cells_to_wait_for = 40
 // Reading the whole screen takes time, so a fast program has only some of its frames kept.
 const keep_interval = 30ms
 
+// This is woken when there may be something new to send.
 pub const changed = tasks.Notify.new()
 
 pub shared port Mirror = RealScreen {

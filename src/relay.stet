@@ -45,7 +45,7 @@ fn forward_keys(running: Program) {
   claim never uses Stdout
 
   while Stdin.read(4096) is :ok(keys) {
-    Keyboard.press(Clock.monotonic())
+    Keyboard.press(keys, Clock.monotonic())
     running.type_in(keys)
   }
 }
@@ -127,6 +127,11 @@ fn send_until_closed(edit radio: Link, edit output: Outlet, edit screens: Painte
     plan = cursor.plan(screens, Clock.monotonic())
     if plan is :pause(time) {
       wait_for_frame(time)
+    } else if Keyboard.take_repaint_key() is not none {
+      bytes = screens.repaint()
+      radio.send(bytes.bytes)
+      output.count_sent(bytes.size)
+      cursor.note_repaint(screens)
     } else if plan is :place_cursor {
       bytes = screens.place_cursor()
       radio.send(bytes.bytes)
@@ -142,7 +147,9 @@ fn send_until_closed(edit radio: Link, edit output: Outlet, edit screens: Painte
       return
     } else {
       limit = cursor.idle_time(Clock.monotonic())
-      _ = mirror.changed.wait_until(limit, () => Mirror.has_news() or Mirror.is_closed())
+      _ = mirror.changed.wait_until(limit, () => {
+        Mirror.has_news() or Mirror.is_closed() or Keyboard.has_repaint_key()
+      })
     }
   }
 }

@@ -121,6 +121,9 @@ fn Stays.note_response(edit self, response: Response, screens: Painter, now: Mon
   }
 }
 
+// Call this after a repaint has wiped the screen. The cursor says nothing without its line.
+pub fn Stays.note_repaint(edit self, screens: Painter) { @echo = screens.stale_in(:cursor_line) }
+
 pub fn Stays.plan(edit self, screens: Painter, now: MonotonicTime) -> Plan {
   claim if result is not :paint { old @is_pending() }
   claim if result is :place_cursor {

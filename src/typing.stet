@@ -1,17 +1,35 @@
-// Works out which of the program's output responds to a key, and whether it moved the cursor.
+// Notes the keys, and works out which of the program's output responds to one, and whether it moved
+// the cursor.
+import ./mirror
 import ./screen { Place }
+
+const ctrl_l: u8 = 12
 
 // Output that comes later than this after a key has nothing to do with it.
 const response_time = 1s
 
 // It's a port of its own, so that the task that forwards keys needs nothing of the screen's.
-pub shared port Keyboard = Presses { last_press, press }
+pub shared port Keyboard = Presses { has_repaint_key, last_press, press, take_repaint_key }
 
-pub type Presses { last: MonotonicTime? = none }
+pub type Presses {
+  last: MonotonicTime? = none,
+  // The last Ctrl-L, until it's taken.
+  repaint_key: MonotonicTime? = none,
+}
 
 pub fn Presses.new() -> Presses { Presses {} }
-pub fn Presses.press(edit self, now: MonotonicTime) { @last = now }
+
+pub fn Presses.press(edit self, keys: [u8], now: MonotonicTime) {
+  @last = now
+  if keys.has(ctrl_l) {
+    @repaint_key = now
+    mirror.changed.wake_all()
+  }
+}
+
 pub fn Presses.last_press(self) -> MonotonicTime? { @last }
+pub fn Presses.has_repaint_key(self) -> Bool { @repaint_key is not none }
+pub fn Presses.take_repaint_key(edit self) -> MonotonicTime? { @repaint_key.take() }
 
 // Returns the key, if output at `now` may be a response to it. A key is known by its time.
 pub fn recent(key: MonotonicTime?, now: MonotonicTime) -> MonotonicTime? {
