@@ -756,3 +756,64 @@ test "a move just before Ctrl-L is still shown, along with its line" {
     sight.cursor == field(1) and sight.until_ms - sight.ms >= 250 and sight.text.contains("Amount:")
   })
 }
+
+test "a second Ctrl-L trusts nothing of the first one's repaint, and doesn't wait for it" {
+  with_supplies("--urgent 12", [], (process, edit far) => {
+    process.type_text(ctrl_l)
+    _ = far.listen(process, each(10ms, 300ms, 1s, 3s, 4100ms))
+    far.replace_terminal()
+    process.type_text(ctrl_l)
+    _ = far.listen(process, 1s)
+    expect far.has_row(24, supplies) and far.has_row(12, supplies)
+    _ = far.listen(process, 4s)
+    expect far.shows(supplies) and far.listen(process, 10s) == 0
+  })
+}
+
+// Presses Ctrl-L at this interval, and replaces the terminal just before the last time.
+fn keep_pressing(process: HostProcess, edit far: FarEnd, gap: Duration, time: Duration) {
+  for _ in 0..time.ms() / gap.ms() {
+    process.type_text(ctrl_l)
+    _ = far.listen(process, gap)
+  }
+
+  far.replace_terminal()
+  process.type_text(ctrl_l)
+}
+
+test "however often Ctrl-L is pressed, the last press is answered" {
+  (gap, limit) = each((33ms, 6s), (400ms, 9s), (1s, 9s))
+  with_supplies("", [], (process, edit far) => {
+    keep_pressing(process, edit far, gap, 1s * each(1..=7))
+    _ = far.listen(process, limit)
+    expect far.shows(supplies) and far.listen(process, 10s) == 0
+  })
+}
+
+test "Ctrl-L that's held or pressed again and again starves no row, and keeps to the budget" {
+  set_time_limit(120s)
+  gap_ms = each(33, 400, 1500)
+  keys = List.filled_by(20_000 / gap_ms, n => Event { ms: n * gap_ms, key: ctrl_l, output: "" })
+  note = Event { ms: 1000, output: aside("{at(24)}Bridge is out") }
+  load = each(Load.quiet, Load.busy_form)
+  board = [Event { ms: -4000, output: aside(page(0, 11, 14)) }, note]
+    + frames(20_000, frame => board_frame(load, frame))
+  film = film_of(board + keys, 20_000, each("", "--whole 1-24", "--log 1-10"))
+  expect film.is_within_budget()
+  expect film.sights.sum(sight => {
+    if sight.text.contains("Bridge is out") { sight.until_ms - sight.ms } else { 0 }
+  }) >= 900
+}
+
+test "a held Ctrl-L doesn't keep the relay from ending, with its last screen" {
+  with_board([:stdout(supplies)], () => {
+    process = start_command("--rate {each(100, 300, 10_000)} board")
+    gap = each(33ms, 400ms)
+    for _ in 0..(30s).ms() / gap.ms() {
+      process.type_text(ctrl_l)
+      if process.wait_for_exit(gap) is not none { break }
+    }
+
+    expect process.wait_for_exit(0s) == 3 and far_text(process) == text_after(supplies.bytes)
+  })
+}

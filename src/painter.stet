@@ -37,7 +37,14 @@ pub type Painter {
     @urgent_regions == old @urgent_regions and @marked == old @marked
   }
 
-type Lanes { turns: Turns, cursor_line: Sweep, urgent: Sweep, everything: Sweep }
+type Lanes {
+  turns: Turns,
+  cursor_line: Sweep,
+  urgent: Sweep,
+  everything: Sweep,
+  // Whether `everything` has passed the end of the screen since that was last wiped.
+  has_wrapped: Bool = false,
+}
 
 fn Lanes.new(wanted: Screen, urgent_regions: [Region]) -> Lanes {
   urgent = region.cover(urgent_regions, wanted.size)
@@ -198,6 +205,9 @@ pub fn Painter.favors_line(self) -> Bool { @lanes.turns.cursor_line.may_go() }
 pub fn Painter.are_modes_stale(self) -> Bool { @distant.screen.modes != @wanted.modes }
 pub fn Painter.is_text_stale(self) -> Bool { @distant.screen.cells != @wanted.cells }
 
+// Says whether every cell has had its turn since the distant screen was last wiped.
+pub fn Painter.has_gone_round(self) -> Bool { @lanes.has_wrapped or not @is_text_stale() }
+
 pub fn Painter.is_stale(self, at: Int) -> Bool {
   @distant.screen.cells.get(at) != @wanted.cells.get(at)
 }
@@ -262,6 +272,7 @@ fn Painter.advance(edit self, lane: Lane) {
   @scroll_toward(@next_stale(lane) else panic("the lane that's chosen has a stale cell"))
   spec scrolled = @distant.screen
   start = @next_stale(lane) else return
+  if lane is :everything and start < @lanes.everything.position { @lanes.has_wrapped = true }
   end = @paint_from(start, lane)
   @lanes.sweep(lane).position = end
   if @marked.is_empty() {

@@ -10,6 +10,7 @@ import ./pacer { Rate }
 import ./painter { Painter }
 import ./program { Program }
 import ./region { Region }
+import ./repaints { Repaints }
 import ./screen { Dimensions }
 import ./stays { Stays }
 import ./tty
@@ -106,7 +107,7 @@ fn send_until_closed(edit radio: Link, edit output: Outlet, edit screens: Painte
       and last Mirror.is_closed returned true
   }
 
-  var cursor = Stays.new(rate, Clock.monotonic())
+  var cursor = Stays.new(rate, Clock.monotonic()), wipes = Repaints.new()
   loop {
     invariant after Painter.next(_) returned some(text) { Link.send(_, text.bytes) returned _ }
     invariant after Painter.next(_) returned some(text) { Outlet.count_sent(_, text.size) called }
@@ -124,10 +125,14 @@ fn send_until_closed(edit radio: Link, edit output: Outlet, edit screens: Painte
       cursor.note_frame(frame.response, screens, Clock.monotonic())
     }
 
+    if Keyboard.take_repaint_key() is some(key) { wipes.ask(key) }
+    if wipes.is_painting() and screens.has_gone_round() { wipes.finish(Clock.monotonic()) }
+
     plan = cursor.plan(screens, Clock.monotonic())
     if plan is :pause(time) {
       wait_for_frame(time)
-    } else if Keyboard.take_repaint_key() is not none {
+    } else if wipes.is_due(Clock.monotonic()) {
+      wipes.begin(Mirror.is_closed())
       bytes = screens.repaint()
       radio.send(bytes.bytes)
       output.count_sent(bytes.size)
@@ -142,6 +147,9 @@ fn send_until_closed(edit radio: Link, edit output: Outlet, edit screens: Painte
       output.count_sent(bytes.size)
     } else if Mirror.has_news() {
       _ = tasks.sleep(mirror.settle_time)
+    } else if wipes.due_at() is some(time) {
+      now = Clock.monotonic()
+      wait_for_frame(min(max(time - now, 0s), cursor.idle_time(now)))
     } else if Mirror.is_closed() {
       radio.send(screens.finish().bytes)
       return
