@@ -128,6 +128,11 @@ pub fn Painter.want(
 // Returns the bytes that wipe the distant screen, whatever has happened to it. It's then painted as
 // it was at the start.
 pub fn Painter.repaint(edit self) -> Text {
+  // The record keeps no cell that was sent before, so catching up sends all the text again.
+  claim every cell in @distant.screen.cells { cell == Cell {} }
+  claim @wanted == old @wanted and @distant.output.is_empty()
+  claim @lanes.turns.head_starts_left() == @lanes.turns.head_starts()
+
   @distant.recover()
   @lanes = Lanes.new(@wanted, @urgent_regions)
   @lines.start_over()

@@ -100,10 +100,18 @@ fn send_until_closed(edit radio: Link, edit output: Outlet, edit screens: Painte
       or (Link.send(_, text.bytes) returned _ and Outlet.count_sent(_, text.size) called)
   }
 
+  // The screen is wiped only when a repaint is due, and each Ctrl-L that's taken asks for one.
+  claim before Painter.repaint(_) { last Repaints.is_due returned true }
+  claim after Keyboard.take_repaint_key() returned some(key) { Repaints.ask(_, key) called }
+  claim after Painter.repaint(_) returned text {
+    fails or (Link.send(_, text.bytes) returned _ and Outlet.count_sent(_, text.size) called)
+  }
+
   claim if succeeds { Painter.finish called }
   claim before Painter.finish(_) {
     last Painter.next returned none
       and last Mirror.has_news returned false
+      and last Repaints.due_at returned none
       and last Mirror.is_closed returned true
   }
 

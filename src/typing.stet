@@ -20,6 +20,8 @@ pub type Presses {
 pub fn Presses.new() -> Presses { Presses {} }
 
 pub fn Presses.press(edit self, keys: [u8], now: MonotonicTime) {
+  claim @repaint_key == if keys.has(12) { now } else { old @repaint_key }
+
   @last = now
   if keys.has(ctrl_l) {
     @repaint_key = now
