@@ -151,6 +151,29 @@ def check_emoji():
     wait_for("the new figures", lambda: text("emoji").split("\n")[:4] == rows)
 
 
+DAMAGE = [
+    "\x1bc",
+    "\x1b[3;5H9\x1b[22Hxq#\x1b[5;9r\x1b[31;44m\x1b[4h\x1b(0\x1b[?1000h\x1b[?25l\x1b[1",
+    "\x1b[?6h\x1b[?7l\x1b)0\x0exq#\x1b]0;title",
+    "xq#\x1b[?1l\x1bPq",
+]
+
+
+def check_repaints():
+    """Noise is written straight to the distant terminal, and the program ignores the keys."""
+    flags = "#{cursor_flag} #{insert_flag} #{mouse_any_flag} #{origin_flag} #{wrap_flag} #{scroll_region_lower}"
+    script = r"stty -echo; printf '\033[?1h'; seq -f 'crate %g of diesel' 20; printf '\033[24H> '; cat > /dev/null"
+    start_both("repaint", 2000, "sh", "-c", script)
+    expect_same("repaint", ">")
+    for noise in DAMAGE:
+        with open(tmux("display", "-p", "-t", "repaint-far", "#{pane_tty}").strip(), "w") as terminal:
+            terminal.write(noise)
+        wait_for("the damage", lambda: picture("repaint-far") != picture("repaint-near"))
+        tmux("send-keys", "-t", "repaint-far", "C-l")
+        expect_same("repaint", ">")
+        assert tmux("display", "-p", "-t", "repaint-far", flags) == "1 0 0 0 1 23\n", repr(noise)
+
+
 def check_board():
     start("board", RELAY, "--urgent", "1", sys.executable, BOARD)
     wait_for("the board", lambda: "batteries" in text("board"))
@@ -166,6 +189,7 @@ try:
         check_pager("less")
         check_pager("marked", ["--log", "1-24"])
     check_emoji()
+    check_repaints()
     check_board()
 finally:
     tmux("kill-server")
