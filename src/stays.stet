@@ -122,7 +122,11 @@ fn Stays.note_response(edit self, response: Response, screens: Painter, now: Mon
 }
 
 // Call this after a repaint has wiped the screen. The cursor says nothing without its line.
-pub fn Stays.note_repaint(edit self, screens: Painter) { @echo = screens.stale_in(:cursor_line) }
+pub fn Stays.note_repaint(edit self, screens: Painter) {
+  claim @is_owed == old @is_owed and @current == old @current and @rested_at == old @rested_at
+
+  @echo = screens.stale_in(:cursor_line)
+}
 
 pub fn Stays.plan(edit self, screens: Painter, now: MonotonicTime) -> Plan {
   claim if result is not :paint { old @is_pending() }
