@@ -60,3 +60,64 @@ A blank row should stand wherever entries are missing (rule 11). The log is neit
 - **Ctrl-L does nothing behind a great many unread keys.** With a program in raw mode that had stopped reading, it repainted after 10,000 bytes of keys, but not after 30,000. Neither README.md nor NOTES.md gives this limit.
 
 Two limits that the owner has already accepted were seen too. A stalled pseudo-terminal queued ten seconds of frames in ten seconds, and a busy table under `--log` was treated as a fast log.
+
+## 2027-01-08, at fc4e720
+
+This looked where the review above didn't, and found six more bugs. Each was seen in the built program, at 80x24 and 300 bytes a second, with no marks.
+
+### What was tried
+- Hangups, signals, job control, nohup, launcher scripts, and what the program inherits.
+- Pipes, FIFOs and five kinds of socket as the link, with fast, slow and vanishing readers.
+- Keys at the radio's pace, 31 queries, echoes on busy boards, and several ways of clearing the screen.
+- less, bash, watch and tmux through the relay, and 31 sets of control sequences, compared with tmux. Also 40,073 characters, each before a figure that changes.
+- 400 random boards under rapid resizes, down to 1x1 and 0x0, with marks and keys. Also 20 MB of random bytes, huge parameters and 100,000 accents. None panicked or hung.
+
+### Bugs, worst first
+
+**1. A board that a script starts is killed at once when the link drops, and loses its data.** Put some text in the file `orders`, and this in save.py. Run `tmp/main sh -c 'python3 save.py; echo bye'`, and then close the link, hang up, or send the relay SIGTERM.
+
+    import json, signal, sys, time
+    def save(*_):
+        signal.signal(signal.SIGHUP, signal.SIG_IGN)
+        with open("orders", "w") as file: json.dump(list(range(20000)), file)
+        sys.exit()
+    signal.signal(signal.SIGHUP, save)
+    for n in range(200): print(n); time.sleep(0.1)
+
+The board should have 2 seconds after SIGHUP (Stopping, in NOTES.md). It saved in none of 15 runs, and in 10 of them **`orders` was left empty**. It always saved with `exec python3 save.py`, and when the same script's terminal was hung up without the relay.
+
+A program that prints a lot before it saves loses its data too, with no launcher. With `trap 'seq 5000; echo saved > orders; exit' HUP`, it was killed after 2 seconds, and hadn't saved. It saved with `seq 3000`, and without the relay.
+
+**2. A board that clears its screen with other sequences never gets its lower rows through.** Run this:
+
+    while :; do
+      printf '\033[1;1H\033[0J'; sleep 0.1
+      seq -f '%02g Harbor depot has diesel, rice and water for nine days' 20; sleep 2
+    done
+
+A clear should be held for up to half a second (Half-drawn frames), and no row should starve (rule 4). The distant screen was wiped every time. In 60 seconds and 17,279 bytes, **rows 12 to 20 were never sent**, though the report never changes. `ESC [ H ESC [ 0 J` does the same, and so does clearing below a heading with `ESC [ 2 H ESC [ J`. With `ESC [ H ESC [ 2 J`, all 20 rows arrive and stay, for 1,225 bytes. With a pause of only 10 ms, all arrive, but the last is missing 95% of the time.
+
+**3. On a board that never pauses, an echo takes 18 seconds.** Run this Python, and type a letter now and then:
+
+    import os, random, select, tty
+    tty.setraw(0); typed = b""
+    while True:
+        if select.select([0], [], [], 0)[0]: typed += os.read(0, 99)
+        rows = b"".join(b"\033[%dH%075d" % (r, random.getrandbits(245)) for r in range(1, 22))
+        os.write(1, rows + b"\033[24H> " + typed)
+
+Each frame is one write, which leaves a visible cursor at the prompt, so that line should go first (rule 3). Of 24 echoes, 19 took over 12 seconds, and the median was 18. With a pause of 1 ms between frames, all took under 0.2 seconds, and with `--urgent 24`, under 0.5.
+
+**4. The menu sign `☰` changes the figure on its row.** A curses program shows `☰ Harbor diesel 5000 litres`, changes the figure to 5075 a second later, and goes quiet. Then press Ctrl-L. It should read `5075` (rules 7 and 12), as it does directly in tmux. Through the relay it reads 5075 before the key, and **5750** after it. It's wrong without the key too, if the change comes before the row has been sent.
+
+This isn't just the limit about the distant terminal's widths, since the digits themselves are wrong. The system's C library gives this sign one cell. Beyond the number signs of the last review and their like, figures also went wrong after U+2630–2637, U+268A–268F, U+3248–324F, U+1171E, U+1D300–1D356 and U+1D360–1D376.
+
+**5. The relay's answers land in the middle of keys.** A program in raw mode asks for the cursor's place with `ESC [ 6 n` ten times a second, and records what it reads. Press Up 300 times, with each key's three bytes 1/300 of a second apart, as the radio would deliver them. Each should arrive as `ESC [ A` (rule 5), since a terminal never answers inside a key. But 28 were cut in two, as in `ESC [ ESC [ 1 ; 1 R A`. With one query a second, one was.
+
+**6. After the relay is stopped and continued, keys wait for Enter.** From bash, run `tmp/main sh -c 'stty raw -echo; cat > keys'`, send the relay SIGSTOP, and type `fg`. Keys should still reach the program at once and unchanged (rule 5). Instead, `abc` and Ctrl-L were echoed onto the link, nothing was repainted, and the program got nothing until Enter, which came as byte 10 in place of 13. Ctrl-C then ended the relay. SIGTSTP loses raw mode too. A link on another terminal than the shell's kept its mode.
+
+### For the owner to decide
+- **A report that takes over half a second after `clear` never gets its lower rows through either.** With `ESC [ H ESC [ 2 J` and `sleep 0.6` in bug 2, rows 14 to 20 were never sent in 60 seconds. NOTES.md gives the half second, but not this result.
+- **Making the terminal smaller for a moment loses text for good.** A quiet board that doesn't redraw went from 24 rows to 15 and back. Its top seven rows were gone, with the alert on row 1. Narrowing it does the same. Directly in tmux, they come back.
+- **Some queries get no answer,** though NOTES.md says that the relay answers them. Among them are the terminal's version (`ESC [ > c`), its size (`ESC [ 18 t`) and its colors. A script that waited for the first went on in tmux, and stayed blank through the relay.
+- **A link that closes while the board is quiet isn't noticed.** A minute after its socket's peer had gone, the relay was still running the program. With one relay to a connection, they would pile up.
