@@ -1,0 +1,93 @@
+#!/usr/bin/env python3
+"""Stops the relay while a board runs, and checks that the board can save its orders."""
+import contextlib
+import os
+import shlex
+import signal
+import subprocess
+import sys
+import tempfile
+import time
+
+from harness import RELAY, contents, wait_for
+
+# It prints ten lines a second. On SIGHUP it empties its file, runs its argument, and then saves.
+BOARD = r"""
+import os, signal, sys, time
+
+def save(*_):
+    signal.signal(signal.SIGHUP, signal.SIG_IGN)
+    with open("orders", "w") as orders:
+        exec(sys.argv[1])
+        orders.write("saved\n")
+    os._exit(0)
+
+signal.signal(signal.SIGHUP, signal.SIG_IGN if sys.argv[1] == "ignore" else save)
+with open("pid", "w") as file:
+    print(os.getpid(), file=file)
+for line in range(300):
+    print("busy", line, flush=True)
+    time.sleep(0.1)
+"""
+
+EXIT_CODES = {"term": -signal.SIGTERM, "close": 125}
+
+
+def board(on_hangup):
+    return shlex.join([sys.executable, "board.py", on_hangup])
+
+
+def is_running(pid):
+    with contextlib.suppress(ProcessLookupError):
+        return contents(f"/proc/{pid}/stat").rpartition(b") ")[2][:1] not in (b"", b"Z")
+    return False
+
+
+class Run:
+    """Runs a script that writes the file `pid` when it's ready, and then stops the relay."""
+
+    def __init__(self, script, stop):
+        self.what, self.stop = f"{stop}: {script}", stop
+        self.folder = tempfile.mkdtemp(dir=".")
+        for name, text in [("board.py", BOARD), ("orders", "old\n")]:
+            with open(f"{self.folder}/{name}", "w") as file:
+                file.write(text)
+        self.relay = subprocess.Popen(
+            [RELAY, "sh", "-c", script],
+            cwd=self.folder,
+            stdin=subprocess.PIPE,
+            stdout=subprocess.PIPE,
+            stderr=subprocess.DEVNULL,
+            bufsize=0,
+        )
+        wait_for(self.what, lambda: self.read("pid").endswith(b"\n"))
+        self.pid = int(self.read("pid"))
+        if stop == "close":
+            self.relay.stdout.close()
+        else:
+            self.relay.terminate()
+        self.stopped = time.monotonic()
+
+    def read(self, name):
+        return contents(f"{self.folder}/{name}")
+
+    def expect_end(self, seconds):
+        assert self.relay.wait(30) == EXIT_CODES[self.stop], (self.what, self.relay.returncode)
+        wait_for(f"the end of {self.what}", lambda: not is_running(self.pid), seconds)
+        assert time.monotonic() - self.stopped < seconds, f"too slow: {self.what}"
+
+    def expect_saved(self, seconds):
+        self.expect_end(seconds)
+        assert self.read("orders") == b"saved\n", (self.what, self.read("orders"))
+
+    def expect_killed(self):
+        time.sleep(1)
+        assert is_running(self.pid), f"killed too soon: {self.what}"
+        self.expect_end(3)
+
+
+for stop in ("term", "close"):
+    Run(f"{board('time.sleep(0.5)')}; echo bye", stop).expect_saved(1.5)
+    Run(f"{board('ignore')}; echo bye", stop).expect_killed()
+    talker = "trap 'seq 5000; echo saved > orders; exit' HUP; echo $$ > pid; while :; do echo busy; sleep 0.1; done"
+    Run(talker, stop).expect_saved(1.5)
