@@ -1,7 +1,10 @@
 #!/usr/bin/env python3
 """Stops the relay while a board runs, and checks that the board can save its orders."""
+import concurrent.futures
 import contextlib
+import itertools
 import os
+import random
 import shlex
 import signal
 import subprocess
@@ -30,7 +33,7 @@ for line in range(300):
     time.sleep(0.1)
 """
 
-EXIT_CODES = {"term": -signal.SIGTERM, "close": 125}
+EXIT_CODES = {"term": -signal.SIGTERM, "hup": -signal.SIGHUP, "int": -signal.SIGINT, "close": 125}
 
 
 def board(on_hangup):
@@ -46,7 +49,7 @@ def is_running(pid):
 class Run:
     """Runs a script that writes the file `pid` when it's ready, and then stops the relay."""
 
-    def __init__(self, script, stop):
+    def __init__(self, script, stop, keys=b""):
         self.what, self.stop = f"{stop}: {script}", stop
         self.folder = tempfile.mkdtemp(dir=".")
         for name, text in [("board.py", BOARD), ("orders", "old\n")]:
@@ -62,10 +65,13 @@ class Run:
         )
         wait_for(self.what, lambda: self.read("pid").endswith(b"\n"))
         self.pid = int(self.read("pid"))
+        if keys:
+            self.relay.stdin.write(keys)
+            time.sleep(0.3)
         if stop == "close":
             self.relay.stdout.close()
         else:
-            self.relay.terminate()
+            self.relay.send_signal(-EXIT_CODES[stop])
         self.stopped = time.monotonic()
 
     def read(self, name):
@@ -91,3 +97,52 @@ for stop in ("term", "close"):
     Run(f"{board('ignore')}; echo bye", stop).expect_killed()
     talker = "trap 'seq 5000; echo saved > orders; exit' HUP; echo $$ > pid; while :; do echo busy; sleep 0.1; done"
     Run(talker, stop).expect_saved(1.5)
+
+LAUNCHERS = [
+    "exec {}",
+    "{}; echo bye",
+    "{} & wait",
+    "({}; echo inner); echo outer",
+    "({} &); sleep 30",  # The script that started it has long gone.
+    "trap 'sleep 0.2; exit' HUP; {} & wait",
+    "trap : HUP; {}; echo bye",
+    "set -m; {}; echo bye",  # It has a process group of its own.
+    "{} | (trap '' HUP; cat)",
+]
+
+# What a board may do between emptying its file and saving.
+DELAYS = [
+    "pass",
+    "time.sleep(0.5)",
+    "print('convoy left School\\n' * 100_000, flush=True)",
+    "os.closerange(0, 3); time.sleep(0.5)",
+    "os.fork() and os._exit(0); time.sleep(0.5)",
+]
+
+
+def check(launcher, on_hangup, stop):
+    run = Run(launcher.format(board(on_hangup)), stop)
+    if on_hangup == "ignore":
+        run.expect_killed()
+    else:
+        run.expect_saved(1.5)
+
+
+# However it was started and whatever it does first, a board has its time, and no more than it needs.
+rng = random.Random(1)
+with concurrent.futures.ThreadPoolExecutor(3) as pool:
+    cases = itertools.product(LAUNCHERS, DELAYS + ["ignore"])
+    for result in [pool.submit(check, *case, rng.choice(list(EXIT_CODES))) for case in cases]:
+        result.result()
+
+Run(f"{board('time.sleep(1.6)')}; echo bye", "term").expect_saved(3)
+
+# Ctrl-S has stopped the board's output.
+Run(f"exec {board('os.write(1, bytes(100))')}", "term", keys=b"\x13").expect_saved(1.5)
+
+# A job that was set apart from the terminal isn't the board, and is neither waited for nor killed.
+for start in ("setsid sh -c '{}' &", "set -m; nohup sh -c '{}' &"):
+    run = Run(start.format("echo $$ > job; exec sleep 10") + f" sleep 0.2; {board('pass')}; :", "term")
+    run.expect_saved(1.5)
+    assert is_running(int(run.read("job"))), run.what
+    os.kill(int(run.read("job")), signal.SIGKILL)
