@@ -16,6 +16,7 @@
 10. In a marked region, every finished line that the crew reads is one that the board really showed there.
 11. A marked log is never out of order, and never hides a gap between its lines.
 12. After Ctrl-L, once the program is quiet, the distant screen becomes identical to the real one, whichever of the kinds of damage under Repaints came before the key.
+13. When the relay stops, the board has 2 seconds to save, whether or not a script started it and however much it prints.
 
 ## Other rules that a user would notice
 - **The budget** is strict: no second, wherever it starts, has more bytes than the rate. Nothing is saved up while the link is idle, and a run starts with nothing saved, so that it can follow another at the same rate.
@@ -45,4 +46,4 @@
 - **Repeated repaints.** A Ctrl-L during a repaint begins it again, once there has been no other for a quarter of a second. A repaint that was begun again isn't cut short. If a Ctrl-L is still waiting when a repaint has been once round the screen, the next begins a second later, so that all of it can be read. The relay doesn't end while a Ctrl-L waits, unless it has already finished a repaint that began after the program ended.
 - **Size.** A screen has at most 1,000 columns and 1,000 rows. It follows the terminal's size unless `--size` is given, and any resize repaints it. An urgent region has to start on the screen, and what's beyond the edge is ignored.
 - **Starting and ending.** At the start the distant screen is cleared, and its modes are reset. At the end its text stays, and its modes are reset again. Those bytes count toward the budget too.
-- **Stopping.** Ctrl-C is a key like any other, and goes to the program. The end of standard input stops nothing. If the link fails, or the relay gets SIGTERM, SIGINT, SIGHUP or SIGQUIT, the program gets SIGHUP, and is killed 2 seconds later. After a signal, resetting the distant terminal is given 5 seconds.
+- **Stopping.** Ctrl-C is a key like any other, and goes to the program. The end of standard input stops nothing. If the link fails, or the relay gets SIGTERM, SIGINT, SIGHUP or SIGQUIT, the program's process group gets SIGHUP, and so does the job in its terminal's foreground. A board may get a second one from the system when its script ends. What they print from then on is dropped, even after Ctrl-S. The relay ends as soon as both groups are empty, and kills what's left in them after 2 seconds. Other groups, such as a daemon's or a shell's background job, are left alone. After a signal, resetting the distant terminal is given 5 seconds.

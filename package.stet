@@ -5,6 +5,7 @@ limits src/main.stet
   may run anything  // The operator names the program and its arguments.
   may edit /proc/self/fd/1  // It's opened to see whether a pipe has been read.
   only src/program may use exec.any_program
+  only src/hangup may use ProcessControl.signal_group
   only src/link may use Stdout.write_unbuffered
   // A stream is another way to standard output, so the modules that have one can't write to it.
   only src/tty, src/outlet may use Exec.standard_stream

@@ -67,7 +67,7 @@ const shutdown_grace = 10s
 const relay_failed: u8 = 125
 const cannot_run: u8 = 127
 
-fn run(options: Options, resizes: sockets.SignalQueue) -> u8 {
+fn run(options: Options, signals: sockets.SignalQueue) -> u8 {
   size = options.size else tty.size() else usual_size
   if options.urgent.first_where(region => not region.is_on_screen(size)) is some(region) {
     return cli.report(cli.invalid("trickle", "--urgent {region} is off the screen"))
@@ -90,7 +90,7 @@ fn run(options: Options, resizes: sockets.SignalQueue) -> u8 {
     return io.report(cannot_run, "trickle: {e}")
   }
 
-  tty.while_raw(() => relay.run(running, settings, resizes)) catch e {
+  tty.while_raw(() => relay.run(running, settings, signals)) catch e {
     match e {
       LinkError(:broken(cause)) => io.report(relay_failed, "trickle: the link failed: {cause}")
       LinkError(:interrupted) => relay_failed
@@ -103,7 +103,7 @@ fn run(options: Options, resizes: sockets.SignalQueue) -> u8 {
 fn main() -> u8 {
   options = cli.read<Options>("trickle") catch e { return cli.report(e) }
   (exit_code, received) = sockets.until_signal([:term, :int, :hup, :quit], shutdown_grace, () => {
-    sockets.receive_signals([:winch], resizes => run(options, resizes))
+    sockets.receive_signals([:winch, :chld], signals => run(options, signals))
   })
 
   if received is some(signal) { Signals.exit_with_signal(signal) }

@@ -5,12 +5,10 @@ import exec
 import net
 import queue
 import tasks
+import ./hangup
 import ./mirror { Mirror }
 import ./screen { Dimensions }
 import ./typing { Keyboard }
-
-// How long the program has to exit, once its terminal has been hung up.
-const hangup_grace = 2s
 
 // This is more than a pseudo-terminal holds. After the program has exited, anything beyond it
 // comes from a process that was left running.
@@ -40,6 +38,7 @@ pub fn Program.start(name: cli.Setting, arguments: [Text], size: Dimensions) -> 
     ],
   }
 
+  hangup.adopt_orphans()
   child = match exec.start(exec.any_program(name.setting(), arguments), options) {
     :started(started) => started
     :not_runnable => fail error.other("{name.text()} can't be found, or can't be run")
@@ -68,7 +67,7 @@ pub fn Program.run(self) -> u8? {
     :exited(code) => u8(code)
     :killed(signal) => u8(128 + signal)
     :gone | :timed_out => {
-      _ = exec.stop(@child, :hup, hangup_grace)
+      _ = as_cleanup(() => tasks.race(() => hangup.stop(@child, @terminal), () => @drop_output()))
       none
     }
   }
@@ -85,21 +84,30 @@ pub fn Program.resize(self, size: Dimensions) {
   _ = Exec.resize(@terminal, size.rows, size.columns)
 }
 
-// Runs until it's canceled, since a program may close its terminal, and open it again as /dev/tty.
 fn Program.absorb_output(self, answer: fn(take Text)) {
-  var output = List<u8>()
-  loop {
-    if Net.read(@terminal, edit output, 4096) is not :ok(_) {
-      if tasks.sleep(reopen_interval) is not :woke { return }
-    }
-
+  @read_output(output => {
     // Keys get their turn between two pieces.
     for piece in output.chunks(Mirror.piece_bytes()) {
       answers = Mirror.absorb(piece, Clock.monotonic(), Keyboard.last_press())
       if not answers.is_empty() { answer(answers) }
       _ = tasks.yield_now()
     }
+  })
+}
 
+fn Program.drop_output(self) {
+  @read_output(_ => { _ = tasks.yield_now() })
+}
+
+// Runs until it's canceled, since a program may close its terminal, and open it again as /dev/tty.
+fn Program.read_output(self, handle: fn([u8])) {
+  var output = List<u8>()
+  loop {
+    if Net.read(@terminal, edit output, 4096) is not :ok(_) {
+      if tasks.sleep(reopen_interval) is not :woke { return }
+    }
+
+    handle(output)
     output.clear()
   }
 }

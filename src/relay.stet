@@ -2,6 +2,7 @@
 // none of them waits for another.
 import sockets
 import tasks
+import ./hangup
 import ./link { Link }
 import ./marks { Mark }
 import ./mirror { Mirror, RealScreen }
@@ -26,12 +27,12 @@ pub data Settings {
 
 // Returns the program's exit code once its last screen has been sent. It fails if the link breaks
 // or the task is canceled.
-pub fn run(running: Program, settings: Settings, resizes: sockets.SignalQueue) -> u8 {
+pub fn run(running: Program, settings: Settings, signals: sockets.SignalQueue) -> u8 {
   with Mirror = RealScreen.new(settings.size, settings.marked), Keyboard = Presses.new() {
     (_, exit_code) = tasks.cancel_when(
       () => tasks.all(() => send_screens(settings), () => running.run()),
       () => {
-        _ = tasks.all(() => forward_keys(running), () => follow_size(running, settings, resizes))
+        _ = tasks.all(() => forward_keys(running), () => follow_signals(running, settings, signals))
       },
     )
     exit_code else fail link.LinkError.interrupted
@@ -52,10 +53,13 @@ fn forward_keys(running: Program) {
 }
 
 // Runs until it's canceled, so the relay goes on even when there are no more keys.
-fn follow_size(running: Program, settings: Settings, resizes: sockets.SignalQueue) {
-  while resizes.next() is not none {
-    size = tty.size() else continue
-    running.resize(if settings.is_size_fixed { settings.size } else { size })
+fn follow_signals(running: Program, settings: Settings, signals: sockets.SignalQueue) {
+  while signals.next() is some(signal) {
+    if signal is :chld {
+      hangup.reap_orphans()
+    } else if tty.size() is some(size) {
+      running.resize(if settings.is_size_fixed { settings.size } else { size })
+    }
   }
 }
 

@@ -146,3 +146,7 @@ for start in ("setsid sh -c '{}' &", "set -m; nohup sh -c '{}' &"):
     run.expect_saved(1.5)
     assert is_running(int(run.read("job"))), run.what
     os.kill(int(run.read("job")), signal.SIGKILL)
+
+# The orphans that the relay adopts don't pile up, and don't change its exit code.
+script = "for n in 1 2 3; do (true & echo $! >> orphans); done; sleep 0.5; for n in $(cat orphans); do kill -0 $n && exit 1; done; exit 7"
+assert subprocess.run([RELAY, "sh", "-c", script], stdin=subprocess.DEVNULL, capture_output=True).returncode == 7
