@@ -176,6 +176,28 @@ test "an emoji whose parts are written apart doesn't shift its row" {
   expect_row(writes, "👍", 6, "diesel 5000".pad_end(24) + "|")
 }
 
+test "a sign takes the cells that curses gives it, also after Ctrl-L" {
+  (sign, column) = each(
+    ("\u{2630}", 12),
+    ("\u{268a}", 12),
+    ("\u{1d300}", 12),
+    ("\u{601}", 12),
+    ("\u{6dd}", 12),
+    ("\u{3248}", 13),
+    ("a\u{1171e}", 12),
+  )
+  change: List<ScriptStep> = [:sleep(each(0ms, 1s)), :stdout("{at(1, column)}75"), :sleep(1h)]
+  with_board([:stdout("{sign} diesel 5000")] + change, () => {
+    process = start_command("board")
+    for _ in 0..2 {
+      _ = tasks.sleep(3s)
+      expect ascii_rows(process.stdout())[0][1..] == "diesel 5075".pad_start(column)
+      expect process.stdout().contains(sign)
+      process.type_text(ctrl_l)
+    }
+  })
+}
+
 test "single emoji, flags, accents and writing systems show whole" {
   rows = ["✅", "🇳🇵", "e\u{301}", "पानी"].map(symbol => "{symbol} diesel 5000")
   with_board([:stdout(rows.join("\r\n"))], () => {

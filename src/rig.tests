@@ -178,10 +178,20 @@ pub fn ascii_rows(output: Str, columns: Length = 80, rows: Length = 24) -> List<
   var pane = tui.Pane.new(columns, rows, 0)
   for char in output.chars {
     text = "{char}"
-    _ = pane.push(if text.is_ascii() { text } else { stand_ins[unicode.char_width(char)] })
+    _ = pane.push(if text.is_ascii() { text } else { stand_ins[curses_width(char)] })
   }
 
   pane.frame(0).runs().map(runs => only_ascii(runs.map(run => run.text).join("")))
+}
+
+// These are the signs that the GNU C library 2.36, and so curses, counts otherwise than Unicode 17.
+pub table curses_width(char: Char) -> Int {
+  '\u{600}'..='\u{605}' or '\u{6dd}' or '\u{70f}' or '\u{890}' or '\u{891}' or '\u{8e2}' => 1
+  '\u{110bd}' or '\u{110cd}' or '☰'..='☷' or '⚊'..='⚏' => 1
+  '\u{1d300}'..='\u{1d356}' or '\u{1d360}'..='\u{1d376}' => 1
+  '\u{3248}'..='\u{324f}' => 2
+  '\u{1171e}'             => 0
+  else                    => unicode.char_width(char)
 }
 
 fn only_ascii(row: Str) -> Text { row.replace("é", " ").replace("水", "  ").trim_end() }
