@@ -10,7 +10,7 @@
 4. A region that changes constantly never starves another.
 5. Keystrokes reach the program unchanged, and never wait behind screen updates.
 6. A slow or stalled link never slows the program, and stale frames never queue up for it beyond a second's worth, on a stream that can be watched (see Pace).
-7. Once the program is quiet, every letter and figure stands in the cell where the program put it, whatever emoji are on its row.
+7. Once the program is quiet, every letter and figure stands in the cell where the program put it, whatever signs are on its row.
 8. After a key that moves the cursor, the crew sees where it went, even on a full link.
 9. No typing, however fast, breaks the budget or starves the rest of the screen.
 10. In a marked region, every finished line that the crew reads is one that the board really showed there.
@@ -37,7 +37,7 @@
 - **A prompt or a figure below a log's new entries** is one line too, and stays on its row. It's known by being more like the new last line than like the one in its old place. After more than a pageful at once, it has to be the only line of its kind among several, and be unchanged or have been seen to change before. Otherwise its old text stays as an entry. The first time, it's brought up to date before the entries are sent, and after that it takes turns with them. A line that changed just before another came in below it is corrected first, even before the cursor's line. That takes two of the lines above it to be still on the real screen, or else its new text counts as a new line.
 - **Marks** give no priority. A line with an urgent cell is urgent as a whole, and a log with one is urgent throughout. They keep their rows and columns after a resize. A mark has to start on the screen, a log can't have columns, and no two may overlap.
 - **Half-drawn frames.** A change is held until the program has paused for 3 ms, but for no more than 30 ms, or 150 ms from the start of a frame that it marked with synchronized output. After a clear, it's held for up to half a second while more than a quarter of the text, and more than 40 characters, is still missing. Meanwhile the link works from the screen as it was before that frame, or one up to 30 ms older. With marks, a program that hasn't paused gets 3 ms more to reach the end of a row.
-- **"Identical"** covers the text, its colors, bold, dim, italic, underline, reverse and strike, the cursor, and the modes for arrow keys, pastes, focus and the mouse. Blinking text is steady. Bells, titles, links, the cursor's shape, the keypad's mode and scrollback aren't carried. The distant terminal has to agree with Unicode on how wide characters are.
+- **"Identical"** covers the text, its colors, bold, dim, italic, underline, reverse and strike, the cursor, and the modes for arrow keys, pastes, focus and the mouse. Blinking text is steady. Bells, titles, links, the cursor's shape, the keypad's mode and scrollback aren't carried. The distant terminal has to agree with curses on how wide characters are.
 - **Widths** are counted one character at a time, as xterm and curses do, whether an emoji's parts come together or apart. README.md says how such an emoji is shown.
 - **The program's terminal** is an xterm-256color. The relay answers its queries without using the link. If it leaves thousands of answers unread, later ones are dropped.
 - **Pace.** The rate can be from 1 to 1,000,000. A busy link runs at about 98% of it, until planning sets the pace, at some 25,000 bytes a second for 80x24 and 5,000 for the largest screen. Planning waits while a pipe, a socket or a serial line holds more than a second's worth, so a pipe has to be read while the relay runs. What's in a pseudo-terminal, or has left this machine's stream for a modem or a TCP peer, can't be seen. After a stall there, a busy screen stays nearly that far behind until it goes quiet. So set the rate no higher than the radio really carries.

@@ -1,12 +1,12 @@
 // The real screen: a terminal emulator that takes in the program's output as fast as it comes.
 import tasks
 import extra/tui
-import ./emoji { StandIns }
 import ./marks { Mark }
 import ./modes
 import ./openings { Opening, Openings }
 import ./screen { Dimensions, Screen }
 import ./typing { Response, Responses }
+import ./widths { StandIns }
 
 // A program is taken to have finished a frame once it has been silent for this long.
 pub const settle_time = 3ms

@@ -2,11 +2,11 @@
 // painter's bytes go to `far`.
 import unicode
 import extra/tui
-import ./emoji { StandIns }
 import ./marks { Mark }
 import ./painter { Painter }
 import ./region { Region }
 import ./screen { Dimensions, Length, Screen }
+import ./widths { StandIns }
 
 pub type Rig { pub near: tui.Pane, pub far: tui.Pane, pub painter: Painter }
 
@@ -79,10 +79,10 @@ pub fn Rig.settle(edit self) -> Text {
 fn plain_rows(pane: tui.Pane) -> List<Text> {
   var text = ""
   for held in pane.frame(0).text().chars {
-    match emoji.original(held) {
+    match widths.original(held) {
       '\u{200d}' | '\u{fe0e}' | '\u{fe0f}' => {}
       '🏻'..='🏿' => text.add("  ")
-      else => text.push_char(emoji.original(held))
+      else => text.push_char(widths.original(held))
     }
   }
 

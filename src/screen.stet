@@ -3,6 +3,7 @@ import unicode
 import extra/tui { Style }
 import ./emoji
 import ./modes { Mode }
+import ./widths
 
 // Planning an update reads the whole screen, so its size has to be limited.
 pub const max_length = 1000
@@ -92,7 +93,7 @@ pub fn Screen.new(size: Dimensions) -> Screen {
   Screen { size, cells: List.filled(size.columns * size.rows, Cell {}) }
 }
 
-// The pane mustn't have joined any emoji, so a program's output goes through `emoji.StandIns`.
+// The pane mustn't have joined any emoji, so a program's output goes through `widths.StandIns`.
 pub fn Screen.of(pane: tui.Pane) -> Screen {
   claim can_be_painted(result.cells) and modes.are_in_order(result.modes)
 
@@ -145,7 +146,7 @@ fn add_text(edit cells: List<Cell>, text: Str, style: Style) {
 
   var glyph = ""
   for held in text.chars {
-    char = emoji.original(held)
+    char = widths.original(held)
     if emoji.is_left_out(glyph, char) { continue }
     if emoji.is_tone(char) or not joins(glyph, char) {
       add_joined(edit cells, replace(edit glyph, ""), style)
@@ -161,13 +162,13 @@ fn add_text(edit cells: List<Cell>, text: Str, style: Style) {
 // an accent, a part of an emoji or the second letter of a flag.
 pub fn joins(glyph: Str, char: Char) -> Bool {
   if Int(char) < 0x80 { return false }
-  if unicode.char_width(char) == 0 { return true }
+  if widths.of(char) == 0 { return true }
   joined = "{glyph}{char}"
-  unicode.grapheme_count(joined) == 1 and unicode.display_width(joined) <= 2
+  unicode.grapheme_count(joined) == 1 and widths.of_glyph(joined) <= 2
 }
 
 fn add_joined(edit cells: List<Cell>, glyph: Str, style: Style) {
-  width = unicode.display_width(glyph)
+  width = widths.of_glyph(glyph)
   if width == 0 { return }
   (char, size) = glyph.bytes.decode_char(0) else panic("a glyph with a width has a character")
   if emoji.is_tone(char) and cells.last() is some(left) and emoji.is_pictograph(left.char) {
