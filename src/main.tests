@@ -6,7 +6,7 @@ import tasks
 import extra/tui
 import server/scenarios { HostProcess, becomes_true, run_command, start_command }
 import ./form { Event, Film, aside, field, figures, frames, tab, to_field }
-import ./reader { Reader, entry, expect_in_order, log_mark, number_of, whole_mark }
+import ./reader { Reader, entry, expect_in_order, log_mark, number_of, unstyled, whole_mark }
 import ./rig { ascii_rows, at, noise, page }
 import ./screen { Screen }
 
@@ -576,6 +576,26 @@ test "a log that outruns the link shows fresh entries, in order, with their gaps
     expect ms < 7000 or numbers.size >= 7
     if 7000 <= ms <= 10_000 {
       expect ms - (numbers[numbers.size - 1] - 1) * 1000 / per_second < 1000
+    }
+  })
+}
+
+test "a fast log whose newest entry stands out is in order too, and shows fresh entries" {
+  set_time_limit(120s)
+  (per_second, style) = each((10, "\u{1b}[1m"), (40, "\u{1b}[7m"))
+  events = List.filled_by(per_second * 12, index => {
+    older = if index == 0 { "\u{1b}[1;22r{at(22)}" } else { at(22) + entry(index) }
+    output = "{older}\r\n{style}{entry(index + 1)}\u{1b}[m{at(24)}"
+    Event { ms: index * 1000 / per_second, output }
+  })
+
+  _ = read_board(log_mark("1-22"), "", events, 22_000, (ms, styled_lines) => {
+    lines = styled_lines.map(unstyled)
+    expect_in_order(lines)
+    numbers = lines.filter_map(line => number_of(line))
+    expect ms < 7000 or numbers.size >= 7
+    if 7000 <= ms <= 12_000 {
+      expect ms - (numbers[numbers.size - 1] - 1) * 1000 / per_second < 2000
     }
   })
 }

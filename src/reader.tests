@@ -49,6 +49,11 @@ fn glyphs(on: Screen, area: Rectangle, row: Size) -> List<Text> {
   })
 }
 
+// Returns a line without the styles that `glyphs` puts in angle brackets.
+pub fn unstyled(line: Str) -> Text {
+  line.split('>').map(part => part.cut('<').0).join("").trim_end()
+}
+
 // `Screen.of` reads a skin tone as blanks if the row above ends with an emoji, so here it always
 // is.
 fn as_read(cell: Cell) -> Cell {
