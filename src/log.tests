@@ -1,5 +1,5 @@
 import random
-import ./reader { Crew, entry, expect_in_order, log_mark, number_of }
+import ./reader { Crew, entry, expect_in_order, log_mark, number_of, unstyled }
 import ./rig { at, noise, page }
 
 // Draws the entries up to `last` on these rows.
@@ -165,6 +165,67 @@ test "a line that only once looks like a footer isn't left below newer entries" 
     expect not ((crew.rig.shows("00096") or crew.rig.shows("00097")) and crew.rig.shows("50%"))
   }
 
+  _ = crew.settle()
+}
+
+// With a background, the rest of the row has it too.
+const styles: List<Text> = ["0", "1", "2", "7", "4;31", "44"]
+
+fn in_style(style: Str, row: Int, text: Str) -> Text {
+  "{at(row)}\u{1b}[{style}m{text}\u{1b}[K\u{1b}[m"
+}
+
+test "the newest line goes before older ones get their new styles" {
+  var crew = Crew.new([log_mark("1-6")], rows: 8)
+  (last, style) = (each(3, 5), each(styles[1..]))
+  crew.print(List.filled_by(last, row => in_style(style, row + 1, entry(row + 1))).join("") + at(8))
+  _ = crew.settle()
+  crew.print(entries(last + 1, 1, last + 1) + at(8))
+  for _ in 0..3 { _ = crew.step() }
+  expect crew.rig.has_row(last + 1)
+  _ = crew.settle()
+}
+
+// Which of a log's rows have a style in a frame.
+type Styling = newest | newest_three | stripes | any_rows | all_rows
+
+test "however its styles change, a log is in order, shows its gaps, and gets its entries through" (
+  styling: Styling,
+  seed: u16,
+) {
+  set_time_limit(120s)
+  var rng = random.new(seed), last = 0, seen = Set<Int>()
+  (height, pace) = (rng.below(8) + 2, rng.below(3) * 5 + 2)
+  var crew = Crew.new([log_mark("1-{height}")], [], 60, height + 1)
+  cursor = at(if rng.below(2) == 0 { height + 1 } else { rng.below(height) + 1 })
+  usual = styles[rng.below(styles.size)]
+  for frame in 0..30 {
+    last += rng.below(pace) + Int(frame % 3 == 0)
+    first = max(last - height, 0) + 1
+    rows = List.filled_by(height, row => {
+      number = first + row
+      style = match styling {
+        :newest => if number == last { usual } else { "0" }
+        :newest_three => if 0 <= last - number < 3 { styles[last - number + 1] } else { "0" }
+        :stripes => if row % 2 == 0 { usual } else { "0" }
+        :any_rows => styles[rng.below(styles.size)]
+        :all_rows => styles[frame % styles.size]
+      }
+
+      in_style(style, row + 1, if number <= last { entry(number) } else { "" })
+    })
+
+    crew.print(rows.join("") + cursor)
+    for _ in 0..rng.below(5) + 1 {
+      _ = crew.watch_step(styled_lines => {
+        lines = styled_lines.map(unstyled)
+        expect_in_order(lines)
+        seen.extend(lines.filter_map(line => number_of(line)))
+      })
+    }
+  }
+
+  expect seen.any(number => number > last / 2)
   _ = crew.settle()
 }
 
