@@ -14,7 +14,7 @@
 8. After a key that moves the cursor, the crew sees where it went, even on a full link.
 9. No typing, however fast, breaks the budget or starves the rest of the screen.
 10. In a marked region, every finished line that the crew reads is one that the board really showed there.
-11. A marked log is never out of order, and never hides a gap between its lines.
+11. A marked log is never out of order, and never hides a gap between its lines, however its entries' styles change.
 12. After Ctrl-L, once the program is quiet, the distant screen becomes identical to the real one, whichever of the kinds of damage under Repaints came before the key.
 13. When the relay stops, the board has 2 seconds to save, whether or not a script started it and however much it prints.
 
@@ -33,6 +33,7 @@
 - **Whole lines.** Each row of a `--whole` or `--log` region, within its columns, is a line, and a wide character belongs where it starts. A distant line is blank, or one that the region had on any of its rows, with its styles. It may mix old and new text for 30 bytes, within one update. Otherwise it shows the start of its new text and then blanks, and is finished as it was when begun, short of a resize, a repaint or a stop. It gives way as any piece does, lines take turns, and at most three are unfinished.
 - **Unfinished lines.** If three are unfinished, another marked line waits for one of them, even the cursor's. One that the cursor has left waits for its turn. One needs no finishing if the program changes it to just what's shown. If a wide character comes or goes across a line's edge, that line may be blanked until its turn.
 - **Logs.** A log's distant lines stand in the order written, none twice, with a blank row wherever some are missing. The newest goes first, and missing ones that are still on the real screen follow. A line stays until others push it off the top, or a resize or a repaint wipes it. Lines that read the same may stand for each other, and a last line that changes in place is one line. If the program uses the rows otherwise, they're only whole lines.
+- **A log's styles** don't tell its lines apart, and a row with styles but no text counts as blank. A line keeps its older styles until the newest and the missing lines have been sent, unless it's the last line or the cursor's. Then it's painted again, as any whole line is.
 - **Limits of logs.** If the cursor stands above the newest line of a log that has outrun the link, its turns go to the newest line, since repainting its own row would push off the lines that have arrived. A table that looks like a fast log is treated as one. The rows count as used otherwise if most of their lines are still there but didn't move as a log's do, or after eight changes in a row that kept a heading or the rows' first words and weren't seen to scroll. They're a log again once they're up to date or get new lines.
 - **A prompt or a figure below a log's new entries** is one line too, and stays on its row. It's known by being more like the new last line than like the one in its old place. After more than a pageful at once, it has to be the only line of its kind among several, and be unchanged or have been seen to change before. Otherwise its old text stays as an entry. The first time, it's brought up to date before the entries are sent, and after that it takes turns with them. A line that changed just before another came in below it is corrected first, even before the cursor's line. That takes two of the lines above it to be still on the real screen, or else its new text counts as a new line.
 - **Marks** give no priority. A line with an urgent cell is urgent as a whole, and a log with one is urgent throughout. They keep their rows and columns after a resize. A mark has to start on the screen, a log can't have columns, and no two may overlap.

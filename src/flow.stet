@@ -1,5 +1,5 @@
 // Works out from two frames how a log has moved on. It goes by the text, since a program may
-// redraw its log as well as scroll it.
+// redraw its log as well as scroll it. Styles count for nothing, since a line's may change.
 import ./screen { Cell }
 import ./scroll
 
@@ -13,8 +13,8 @@ const fewest_to_compare = 4
 // The rows of a log in one frame.
 pub data Page { rows: List<[Cell]> }
 
-// The row of the newest line, which is the last that isn't blank.
-pub fn Page.newest(self) -> Size? { @rows.find_last_where(row => not screen.are_empty(row)) }
+// The row of the newest line, which is the last that has text.
+pub fn Page.newest(self) -> Size? { @rows.find_last_where(row => screen.have_text(row)) }
 
 pub data Flow {
   // How many rows the lines have moved up. It's the log's height if none of them is left.
@@ -61,8 +61,8 @@ fn Tracker.is_last_line_kept(self, before: Page, after: Page, shift: Size) -> Bo
   }
 
   // What became of its place can't be seen, so it has to be the only line of its kind.
-  others = (before.rows[..row] + after.rows[..new_row]).filter(other => not screen.are_empty(other))
-  (@is_last_line_changing or last == after.rows[new_row])
+  others = (before.rows[..row] + after.rows[..new_row]).filter(other => screen.have_text(other))
+  (@is_last_line_changing or screen.read_the_same(last, after.rows[new_row]))
     and others.size >= fewest_to_compare
     and others.all(other => 2 * likeness(last, other) < score and kind(other) != kind(last))
 }
@@ -76,7 +76,7 @@ fn kind(line: [Cell]) -> List<Char> {
 fn likeness(line: [Cell], other: [Cell]) -> Size {
   var count = 0
   for column, cell in line {
-    if cell == other[column] and cell != Cell {} { count += 1 }
+    if cell.has_text() and cell.reads_as(other[column]) { count += 1 }
   }
 
   count
@@ -91,9 +91,9 @@ fn identify(rows: [[Cell]]) -> List<Id> {
   var ids = List<Id>(), by_print = Map<Int, List<Id>>()
   for index, row in rows {
     edit alike = by_print.get_or_insert(scroll.fingerprint(row), [])
-    id = alike.first_where(other => rows[other] == row) else index
+    id = alike.first_where(other => screen.read_the_same(rows[other], row)) else index
     if id == index { alike.push(id) }
-    ids.push(if screen.are_empty(row) { blank } else { id })
+    ids.push(if screen.have_text(row) { id } else { blank })
   }
 
   ids
@@ -166,6 +166,6 @@ fn keeps_one_in_place(earlier: [Id], later: [Id]) -> Bool {
 }
 
 fn first_word(row: [Cell]) -> [Cell] {
-  text = row[(row.find_where(cell => not cell.is_blank()) else row.size)..]
-  text[..(text.find_where(cell => cell.is_blank()) else text.size)]
+  text = row[(row.find_where(cell => cell.has_text()) else row.size)..]
+  text[..(text.find_where(cell => not cell.has_text()) else text.size)]
 }

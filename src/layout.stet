@@ -7,8 +7,9 @@ import ./escapes { Margins }
 import ./scroll { Scroll }
 
 // A stray is text that isn't known to be one of the log's lines. A footer is the last line, on
-// its real row, after others have come in above it.
-pub type Slot = empty | stray | footer | line(Int)
+// its real row, after others have come in above it. Shading is a row with styles but no text,
+// which reads as a gap.
+pub type Slot = empty | shading | stray | footer | line(Int)
 
 pub type Layout {
   pub readonly slots: List<Slot>,
@@ -34,16 +35,17 @@ pub type Layout {
   }
 
 // What a distant row has, compared with the real one.
-pub type Content = nothing | other_text | same_text
+pub type Content = nothing | only_styles | other_text | same_text
 
 pub fn Layout.new(rows: [Content]) -> Layout {
   Layout { slots: List.filled_by(rows.size, row => first_slot(rows[row], row)) }
 }
 
 table first_slot(content: Content, row: Int) -> Slot {
-  :nothing    | _ => :empty
-  :other_text | _ => :stray
-  :same_text  | _ => :line(row)
+  :nothing     | _ => :empty
+  :only_styles | _ => :shading
+  :other_text  | _ => :stray
+  :same_text   | _ => :line(row)
 }
 
 // Says that the real log has scrolled by this many rows.
@@ -110,7 +112,9 @@ pub fn Layout.place(edit self, row: Size) {
   @slots[row] = :line(@first + row)
 }
 
-pub fn Layout.clear(edit self, row: Size) { @slots[row] = :empty }
+pub fn Layout.clear(edit self, row: Size, is_shaded: Bool) {
+  @slots[row] = if is_shaded { :shading } else { :empty }
+}
 
 // Says that the line on the real row `from` is now the footer on the real row `to`.
 pub fn Layout.pin(edit self, from: Size, to: Size) {

@@ -24,7 +24,7 @@ pub type MarkedLog {
   // Whether lines have come in while earlier ones were still waiting.
   is_outrun: Bool = false,
   footer: Footer = :absent,
-  // By number, the latest text of the lines that have changed since they were begun.
+  // By number, the latest text of the lines whose words have changed since they were begun.
   revised: Map<Int, List<Cell>> = Map(),
 }
 
@@ -66,7 +66,9 @@ fn MarkedLog.start_from(edit self, far: Page, real: Page) {
 }
 
 fn content(shown: [Cell], real: [Cell]) -> Content {
-  if screen.are_empty(shown) { :nothing } else if shown == real { :same_text } else { :other_text }
+  if screen.are_empty(shown) { return :nothing }
+  if not screen.have_text(shown) { return :only_styles }
+  if screen.read_the_same(shown, real) { :same_text } else { :other_text }
 }
 
 fn MarkedLog.apply(edit self, change: Flow, earlier: Page, later: Page) {
@@ -76,7 +78,7 @@ fn MarkedLog.apply(edit self, change: Flow, earlier: Page, later: Page) {
     if @footer is :absent { @footer = :doubtful }
   } else {
     text = later.rows.get(last - change.shift) else earlier.rows[last]
-    if text != earlier.rows[last] or @layout.slots[last] is :footer {
+    if not screen.read_the_same(text, earlier.rows[last]) or @layout.slots[last] is :footer {
       @revised[@layout.first + last] = text
     }
 
@@ -93,9 +95,15 @@ fn MarkedLog.apply(edit self, change: Flow, earlier: Page, later: Page) {
 // Returns the next step of this turn, which the caller has to make.
 pub fn MarkedLog.step(edit self, wanted: Screen, turn: Turn) -> Step? {
   real = page_of(wanted, @rows)
-  if @layout.holds(turn.row) { return @bring(turn.row, real, turn) }
-
   newest = real.newest() else 0
+  if @layout.holds(turn.row) and (turn.row >= newest or turn.is_for_cursor) {
+    return @bring(turn.row, real, turn)
+  }
+
+  if turn.row > newest and @layout.slots[turn.row] is :empty | :shading {
+    return @paint_blank(turn.row, real.rows[turn.row], turn)
+  }
+
   is_favored = turn.is_for_cursor and (turn.row >= newest or not @is_outrun)
   if @complete_older_line(newest, turn, is_favored) is some(next) { return next }
   if @layout.slots.find(:stray) is some(row) { return @erase(row, real, turn) }
@@ -103,10 +111,11 @@ pub fn MarkedLog.step(edit self, wanted: Screen, turn: Turn) -> Step? {
   if is_favored { return @bring(turn.row, real, turn) }
 
   for row, text in reverse real.rows {
-    if not @layout.holds(row) and not screen.are_empty(text) { return @bring(row, real, turn) }
+    if not @layout.holds(row) and screen.have_text(text) { return @bring(row, real, turn) }
   }
 
-  @make_room(0, real, turn)
+  // New styles come last.
+  @make_room(0, real, turn) else @bring(turn.row, real, turn)
 }
 
 // The newest line may never stop changing, so it's left to wait for its own row's turn. Even the
@@ -117,8 +126,7 @@ fn MarkedLog.complete_older_line(edit self, newest: Size, turn: Turn, is_favored
     if number == @layout.first + newest or (is_favored and not @revised.has(number)) { continue }
     if turn.unfinished.has(row) { return :finish(row) }
     text = @revised.swap_remove(number) else continue
-    if screen.are_empty(text) { @layout.clear(row) }
-    return :paint(row, text)
+    return if screen.have_text(text) { :paint(row, text) } else { @paint_blank(row, text, turn) }
   }
 
   none
@@ -127,7 +135,7 @@ fn MarkedLog.complete_older_line(edit self, newest: Size, turn: Turn, is_favored
 // Returns the next step toward giving this row what the real one has.
 fn MarkedLog.bring(edit self, row: Size, real: Page, turn: Turn) -> Step? {
   if @make_room(row, real, turn) is some(next) { return next }
-  if screen.are_empty(real.rows[row]) { return @erase(row, real, turn) }
+  if not screen.have_text(real.rows[row]) { return @paint_blank(row, real.rows[row], turn) }
   if turn.unfinished.has(row) { return :finish(row) }
   @layout.place(row)
   if @footer is :doubtful and real.newest() == row { @footer = :trusted }
@@ -146,7 +154,12 @@ fn MarkedLog.make_room(edit self, row: Size, real: Page, turn: Turn) -> Step? {
 }
 
 fn MarkedLog.erase(edit self, row: Size, real: Page, turn: Turn) -> Step {
+  @paint_blank(row, List.filled(real.rows[row].size, Cell {}), turn)
+}
+
+// The cells have no text, but may have styles.
+fn MarkedLog.paint_blank(edit self, row: Size, cells: [Cell], turn: Turn) -> Step {
   if turn.unfinished.has(row) { return :finish(row) }
-  @layout.clear(row)
-  :paint(row, List.filled(real.rows[row].size, Cell {}))
+  @layout.clear(row, is_shaded: not screen.are_empty(cells))
+  :paint(row, cells)
 }

@@ -186,6 +186,24 @@ test "the newest line goes before older ones get their new styles" {
   _ = crew.settle()
 }
 
+test "a bar with no text below a fast log stays on its row, and takes turns with the entries" {
+  var crew = Crew.new([log_mark("1-12")], rows: 13)
+  pace = each(1, 40)
+  for frame in 0..60 {
+    // A round of the rows takes up to 36 updates.
+    bar = "{at(12)}\u{1b}[7m{" ".repeat(min(frame, 20) / 5 + 1)}\u{1b}[m"
+    crew.print(entries(20 + frame * pace, 1, 11) + bar + at(13))
+    _ = crew.watch_step(lines => {
+      expect_in_order(lines)
+      expect not lines[..11].any(line => line.contains("<"))
+    })
+  }
+
+  expect crew.rig.has_row(12)
+  expect crew.reader.lines().count(line => number_of(line) is some(n) and n > 30 * pace) >= 4
+  _ = crew.settle()
+}
+
 // Which of a log's rows have a style in a frame.
 type Styling = newest | newest_three | stripes | any_rows | all_rows
 

@@ -48,6 +48,13 @@ pub fn Cell.is_blank(self) -> Bool {
   @char == ' ' and @marks.is_empty() and @shape is :narrow and shows_only_background(@style)
 }
 
+// Says whether it's anything but a space, whatever its style.
+pub fn Cell.has_text(self) -> Bool { @char != ' ' or not @marks.is_empty() }
+
+pub fn Cell.reads_as(self, other: Cell) -> Bool {
+  @char == other.char and @marks == other.marks and @shape == other.shape
+}
+
 // How many cells are written along with this one.
 pub fn Cell.width(self) -> Size {
   if @shape is :left_half { 2 } else { 1 }
@@ -135,6 +142,18 @@ pub fn Screen.start_of(self, at: Size) -> Size {
 
 // Says whether there's nothing to see in these cells, not even a color.
 pub fn are_empty(cells: [Cell]) -> Bool { cells.all(cell => cell == Cell {}) }
+
+pub fn have_text(cells: [Cell]) -> Bool { cells.any(cell => cell.has_text()) }
+
+// Says whether these cells differ in nothing but their styles.
+pub fn read_the_same(cells: [Cell], others: [Cell]) -> Bool {
+  if cells.size != others.size { return false }
+  for at, cell in cells {
+    if not cell.reads_as(others[at]) { return false }
+  }
+
+  true
+}
 
 fn add_text(edit cells: List<Cell>, text: Str, style: Style) {
   claim if can_be_painted(old cells) { can_be_painted(cells) }
