@@ -124,6 +124,47 @@ test "a board that's redrawn by `clear; report` isn't wiped while the report sta
   expect_steady("\u{1b}[H\u{1b}[2J\u{1b}[3J", each(20ms, 300ms), "", each(0ms, 700ms))
 }
 
+const report = List
+  .filled_by(20, row => {
+    "{(row + 1).zero_pad(2)} Harbor depot has diesel, rice and water for nine days\r\n"
+  })
+  .join("")
+
+// Clears the screen and prints the report, this many times.
+fn reports(clear: Str, count: Int) -> List<ScriptStep> {
+  var steps = List<ScriptStep>()
+  for _ in 0..count {
+    steps.append([:stdout(clear), :sleep(100ms), :stdout(report), :sleep(2s)])
+  }
+
+  steps
+}
+
+test "a report that clears its screen arrives and stays, however the clear is written" {
+  (heading, clear) = each(
+    ("", "\u{1b}[1;1H\u{1b}[0J"),
+    ("", "\u{1b}[H\u{1b}[0J"),
+    ("Supply report\r\n", "\u{1b}[2H\u{1b}[J"),
+  )
+  with_board([:stdout(heading)] + reports(clear, 15), () => {
+    process = start_command("board")
+    _ = tasks.sleep(8s)
+    expect far_text(process) == text_after((heading + report).bytes)
+    cost = process.stdout_bytes().size
+    _ = tasks.sleep(22s)
+    expect process.stdout_bytes().size == cost and cost < 1500
+  })
+}
+
+test "a report that's cleared for good is gone within a second" {
+  clear = "\u{1b}[1;1H\u{1b}[0J"
+  with_board(reports(clear, 4) + [:stdout("{clear}Closed"), :sleep(1h)], () => {
+    process = start_command("board")
+    _ = tasks.sleep(2100ms * 4 + 1s)
+    expect far_text(process) == "Closed"
+  })
+}
+
 // A row of output, and then a pause. The pauses straddle the times that a frame is held for.
 data Burst { row: u8, is_marked: Bool, pause_ms: u8 }
 type Bursts = List<Burst> where it.size <= 12
