@@ -101,7 +101,7 @@ fn expect_whole_frames(ticks: [Tick], interval: u8) {
     for output in tick.writes { _ = real.absorb(output, start + ms * 1ms) }
     if ms % (Int(interval) + 1) != 0 { continue }
     if real.take_frame(start + ms * 1ms) is some(frame) {
-      taken = frame.screen.cells.map(cell => "{cell.char}").join("")
+      taken = text_of(frame.screen)
       expect ticks[..ms + 1].any(earlier => earlier.whole.has(taken))
     }
 
@@ -122,9 +122,95 @@ test "however it's timed, a screen that's cleared and filled again is taken whol
   drawings: Drawings,
   interval: u8,
 ) {
-  opening =
-    each("\u{1b}[H\u{1b}[2J\u{1b}[3J", "\u{1b}[2J\u{1b}[1;1H", "\u{1b}[H\u{1b}[J", "\u{1b}c")
+  opening = each(
+    "\u{1b}[H\u{1b}[2J\u{1b}[3J",
+    "\u{1b}[2J\u{1b}[1;1H",
+    "\u{1b}[H\u{1b}[J",
+    "\u{1b}c",
+    "\u{1b}[1;1H\u{1b}[0J",
+    "\u{1b}[10;20H\u{1b}[1J\u{1b}[H",
+  )
   expect_whole_frames(timeline(opening, "", drawings), interval)
+}
+
+table Move     | text: Str {
+  home         | "\u{1b}[H"
+  home_in_full | "\u{1b}[1;1H"
+  home_as_f    | "\u{1b}[;f"
+  home_and_pen | "\u{1b}[01;01H\u{1b}[0m"
+  second_row   | "\u{1b}[2H"
+  up           | "\u{1b}[6A\r"
+  middle       | "\u{1b}[5;8H"
+  last_row     | "\u{1b}[10;12H"
+  last_cell    | "\u{1b}[99;99H"
+}
+
+const erase_parameters: List<Text> = ["", "0", "00", ";", "0;0", "1", "01", "2", "02", "2;0"]
+
+fn text_of(frame: Screen) -> Text { frame.cells.map(cell => "{cell.char}").join("") }
+
+// Returns the screens that are taken in the 600 ms from the output on, with their times. It follows
+// a full screen, and is cut in two at some byte.
+fn screens_after(output: Str, cut: Size, is_page_taken: Bool) -> List<(Int, Screen)> {
+  var real = RealScreen.new(board_size), taken = List<(Int, Screen)>()
+  start = Clock.monotonic()
+  _ = real.absorb(noise(0, 200).bytes, start - 2s)
+  _ = real.take_frame(start - 1s)
+  if not is_page_taken { _ = real.absorb("{at(1)}{noise(1, 200)}".bytes, start) }
+  _ = real.absorb(output.bytes[..cut], start)
+  _ = real.absorb(output.bytes[cut..], start)
+  for ms in 0..600 {
+    if real.take_frame(start + ms * 1ms) is some(frame) { taken.push((ms, frame.screen)) }
+  }
+
+  taken
+}
+
+test "however an erase is written, it's held if and only if it takes over a quarter of the text" (
+  move: Move,
+  spelling: u8,
+  cut: u8,
+  is_page_taken: Bool,
+) {
+  output = "{move.text}\u{1b}[{erase_parameters[spelling % erase_parameters.size]}J"
+  var pane = tui.Pane.new(20, 10, 0)
+  _ = pane.push(noise(Int(not is_page_taken), 200).bytes)
+  page = Screen.of(pane)
+  _ = pane.push(output.bytes)
+  erased = Screen.of(pane)
+
+  is_cut = cut > 127
+  taken = screens_after(output, if is_cut { cut % output.size } else { 0 }, is_page_taken)
+  if text_of(erased).count(" ") <= 50 {
+    expect taken == [(3, erased)]
+    return
+  }
+
+  // Meanwhile the link has the whole page, with its cursor unless the move came apart.
+  expect taken.last() is some((ms, last)) and 500 <= ms <= 503 and last == erased
+  held = taken[..taken.size - 1]
+  expect is_page_taken or not held.is_empty()
+  expect held.all(((_, each)) => each.cells == page.cells and (is_cut or each == page))
+}
+
+test "erasing all the upper or lower rows in other ways is held too" {
+  output = each(
+    List.filled_by(10, row => "{at(row + 1)}\u{1b}[2K").join(""),
+    "\u{1b}[2K\u{1b}[A".repeat(5),
+    "\u{1b}[A\r\u{1b}[J".repeat(5),
+    "{at(2)}\u{1b}[99M",
+    "\u{1b}[?1049h",
+  )
+  expect screens_after(output, 0, is_page_taken: true) is [(ms, _)] and 500 <= ms <= 503
+}
+
+test "a shell's erase at its prompt delays nothing, even after its output has scrolled text away" {
+  output = "{"\r\nok".repeat(each(0, 20))}\r\n\r\u{1b}[J$ "
+  expect screens_after(output, 0, is_page_taken: each(true, false)) is [(3, _)]
+}
+
+test "a row isn't taken half overwritten, just before the erase that ends it" {
+  expect screens_after("{at(1)}Closed\u{1b}[J", 0, is_page_taken: true) is [(ms, _)] and ms >= 500
 }
 
 // Absorbs each output at its time after the last key's time, both in milliseconds, and then takes
