@@ -37,7 +37,7 @@
 - **Limits of logs.** If the cursor stands above the newest line of a log that has outrun the link, its turns go to the newest line, since repainting its own row would push off the lines that have arrived. A table that looks like a fast log is treated as one. The rows count as used otherwise if most of their lines are still there but didn't move as a log's do, or after eight changes in a row that kept a heading or the rows' first words and weren't seen to scroll. They're a log again once they're up to date or get new lines.
 - **A prompt or a figure below a log's new entries** is one line too, and stays on its row. It's known by being more like the new last line than like the one in its old place. After more than a pageful at once, it has to be the only line of its kind among several, and be unchanged or have been seen to change before. Otherwise its old text stays as an entry. The first time, it's brought up to date before the entries are sent, and after that it takes turns with them. A line that changed just before another came in below it is corrected first, even before the cursor's line. That takes two of the lines above it to be still on the real screen, or else its new text counts as a new line.
 - **Marks** give no priority. A line with an urgent cell is urgent as a whole, and a log with one is urgent throughout. They keep their rows and columns after a resize. A mark has to start on the screen, a log can't have columns, and no two may overlap.
-- **Half-drawn frames.** A change is held until the program has paused for 3 ms, but for no more than 30 ms, or 150 ms from the start of a frame that it marked with synchronized output. After a clear, it's held for up to half a second while more than a quarter of the text, and more than 40 characters, is still missing. Meanwhile the link works from the screen as it was before that frame, or one up to 30 ms older. With marks, a program that hasn't paused gets 3 ms more to reach the end of a row.
+- **Half-drawn frames.** A change is held until the program has paused for 3 ms, but for no more than 30 ms, or 150 ms from the start of a frame that it marked with synchronized output. A clear is an erase of the screen, or of all that's below or above the cursor, however it's spelled. Blanking the top or bottom rows of the text in any other way counts too, from when the link next wants a frame. After a clear, a change is held for up to half a second while more than a quarter of the text, and more than 40 characters, is still missing. Meanwhile the link works from the screen as it was before that frame, or one up to 30 ms older. With marks, a program that hasn't paused gets 3 ms more to reach the end of a row.
 - **"Identical"** covers the text, its colors, bold, dim, italic, underline, reverse and strike, the cursor, and the modes for arrow keys, pastes, focus and the mouse. Blinking text is steady. Bells, titles, links, the cursor's shape, the keypad's mode and scrollback aren't carried. The distant terminal has to agree with curses on how wide characters are.
 - **Widths** are counted one character at a time, as xterm and curses do, whether an emoji's parts come together or apart. README.md says how such an emoji is shown.
 - **The program's terminal** is an xterm-256color. The relay answers its queries without using the link. If it leaves thousands of answers unread, later ones are dropped.

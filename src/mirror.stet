@@ -3,8 +3,8 @@ import tasks
 import extra/tui
 import ./marks { Mark }
 import ./modes
-import ./openings { Opening, Openings }
-import ./screen { Dimensions, Screen }
+import ./openings { Extent, Sequences }
+import ./screen { Cell, Dimensions, Place, Screen }
 import ./typing { Response, Responses }
 import ./widths { StandIns }
 
@@ -44,6 +44,9 @@ pub shared port Mirror = RealScreen {
 // and when the last of them was made.
 data News { first: MonotonicTime, last: MonotonicTime }
 
+// How things stood at the end of a frame, before the jump to where the next one starts.
+data Ending { has_news: Bool, cursor: Place? }
+
 pub type Frame {
   pub readonly screen: Screen,
   pub readonly is_after_resize: Bool,
@@ -63,14 +66,15 @@ pub type RealScreen {
   log_tops: List<Size>,
   scrolled: List<Size> = [],
   stand_ins: StandIns = StandIns.new(),
-  openings: Openings = Openings.new(),
+  sequences: Sequences = Sequences.new(),
   responses: Responses = Responses.new(),
   news: News? = none,
   // The newest whole screen that has been read, until it's taken.
   kept: Frame? = none,
   kept_at: MonotonicTime? = none,
-  // How many cells of the last frame had text, and when the screen was first cleared after it.
-  text_cells: Size = 0,
+  // How many cells had text on each row of the last frame, and when the screen was first cleared
+  // after it.
+  text_cells: List<Size> = [],
   cleared_at: MonotonicTime? = none,
   was_resized: Bool = false,
   has_ended: Bool = false,
@@ -93,10 +97,12 @@ pub fn RealScreen.piece_bytes(self) -> Size { 4_000_000.ceil_div(@pane.columns *
 // since a round trip over the link would be slow, and would describe a stale screen.
 pub fn RealScreen.absorb(
   edit self,
-  output: [u8],
+  piece: [u8],
   now: MonotonicTime,
   last_key: MonotonicTime? = none,
 ) -> Text {
+  output = @sequences.keep_whole(piece)
+
   // Each key's effect gets a look of its own, since the next may move the cursor back.
   key = typing.recent(last_key, now)
   if @responses.key is some(earlier) and key != earlier {
@@ -137,15 +143,61 @@ fn RealScreen.draw_frames(
   now: MonotonicTime,
 ) -> Text {
   var answers = "", start = 0
-  for Opening { at, clears } in @openings.find(output) {
-    answers.add(@draw(output[start..at], key, now))
-    start = at
-    if not @pane.is_updating() { @open_frame(now) }
-    if clears { @cleared_at = @cleared_at else now }
+  for cue in @sequences.find_cues(output) {
+    if cue.kind is :jump { continue }
+    opening = max(cue.opening, start)
+    answers.add(@draw(output[start..opening], key, now))
+    before = Ending { has_news: @news is not none, cursor: screen.ask_cursor(edit @pane) }
+    answers.add(@draw(output[opening..cue.at], key, now))
+    start = cue.at
+    match cue.kind {
+      :erase(extent) => @note_erase(extent, cue.follows_jump, before, now)
+      else => @open_frame(before, now)
+    }
   }
 
   answers + @draw(output[start..], key, now)
 }
+
+// Call this just before the erase. One that takes only a little text is like any other output.
+fn RealScreen.note_erase(
+  edit self,
+  extent: Extent,
+  follows_jump: Bool,
+  before: Ending,
+  now: MonotonicTime,
+) {
+  place = screen.ask_place(edit @pane) else return
+  if not @is_clear(extent, place) { return }
+  is_mid_row = extent is :below and not follows_jump and place.column > 0
+  if not is_mid_row { @open_frame(before, now) }
+  @cleared_at = @cleared_at else now
+}
+
+// Says whether an erase from this place would take the whole screen, or much of its text.
+fn RealScreen.is_clear(self, extent: Extent, place: Place) -> Bool {
+  if extent is :all or (extent is :below and place == Place { row: 0, column: 0 }) { return true }
+  line = screen.row_of(@pane, place.row)
+  (part, top, end) = if extent is :below {
+    (line[min(place.column, line.size)..], place.row + 1, @pane.rows)
+  } else {
+    (line.first_items(place.column + 1), 0, place.row)
+  }
+
+  little = @little_text()
+  var erased = count_text(part)
+  for row in top..end {
+    if erased > little { break }
+    erased += count_text(screen.row_of(@pane, row))
+  }
+
+  erased > little
+}
+
+fn count_text(cells: [Cell]) -> Size { cells.count(cell => not cell.is_blank()) }
+
+// The most text that can go missing and not be waited for.
+fn RealScreen.little_text(self) -> Int { max(@text_cells.sum() / 4, fewest_cells_to_wait_for) }
 
 fn RealScreen.draw(edit self, output: [u8], key: MonotonicTime?, now: MonotonicTime) -> Text {
   if output.is_empty() { return "" }
@@ -169,21 +221,28 @@ fn RealScreen.feed_line(edit self) {
 
 // A busy program may be in the middle of a frame whenever the link has room, so its screen is kept
 // while it's still whole.
-fn RealScreen.open_frame(edit self, now: MonotonicTime) {
+fn RealScreen.open_frame(edit self, before: Ending, now: MonotonicTime) {
+  if @pane.is_updating() { return }
   is_too_soon = @kept_at is some(then) and now - then < keep_interval
-  if @news is not none and not is_too_soon {
-    _ = @keep_if_filled(Screen.of(@pane), now)
+  if before.has_news and not is_too_soon {
+    _ = @keep_if_filled(@screen_with(before.cursor), now)
     @kept_at = now
   }
 
   @news = News { first: now, last: now }
 }
 
+fn RealScreen.screen_with(self, cursor: Place?) -> Screen {
+  claim screen.can_be_painted(result.cells) and modes.are_in_order(result.modes)
+
+  Screen { ..Screen.of(@pane), cursor, modes: modes.of(@pane, cursor is not none) }
+}
+
 pub fn RealScreen.resize(edit self, size: Dimensions, now: MonotonicTime) {
   @note_change(now)
   @was_resized = true
   @kept = none
-  @text_cells = 0
+  @text_cells = []
   @pane.resize(size.columns, size.rows)
 }
 
@@ -217,8 +276,9 @@ fn RealScreen.keep_if_due(edit self, now: MonotonicTime) {
 fn RealScreen.keep_if_filled(edit self, take current: Screen, now: MonotonicTime) -> Bool {
   proved require screen.can_be_painted(current.cells) and modes.are_in_order(current.modes)
 
-  text_cells = current.cells.count(cell => not cell.is_blank())
-  is_emptied = @text_cells - text_cells > max(@text_cells / 4, fewest_cells_to_wait_for)
+  text_cells = List.filled_by(current.size.rows, row => count_text(current.row(row)))
+  if lost_at_ends(@text_cells, text_cells) > @little_text() { @cleared_at = @cleared_at else now }
+  is_emptied = @text_cells.sum() - text_cells.sum() > @little_text()
   if is_emptied and @cleared_at is some(then) and now - then < longest_cleared_hold { return false }
 
   @responses.look(current.cursor)
@@ -228,6 +288,14 @@ fn RealScreen.keep_if_filled(edit self, take current: Screen, now: MonotonicTime
   @text_cells = text_cells
   @cleared_at = none
   true
+}
+
+// Returns how much text there was above and below all that there is now. A program may clear those
+// rows one by one, or in other ways that no one sequence shows.
+fn lost_at_ends(before: [Size], after: [Size]) -> Int {
+  top = after.find_where(count => count > 0) else return before.sum()
+  bottom = after.find_last_where(count => count > 0) else top
+  before.first_items(top).sum() + before.last_items(after.size - 1 - bottom).sum()
 }
 
 fn is_due(news: News, is_inside_frame: Bool, now: MonotonicTime) -> Bool {

@@ -172,7 +172,8 @@ test "however an erase is written, it's held if and only if it takes over a quar
   cut: u8,
   is_page_taken: Bool,
 ) {
-  output = "{move.text}\u{1b}[{erase_parameters[spelling % erase_parameters.size]}J"
+  parameters = erase_parameters[spelling % erase_parameters.size]
+  output = "{move.text}\u{1b}[{parameters}J"
   var pane = tui.Pane.new(20, 10, 0)
   _ = pane.push(noise(Int(not is_page_taken), 200).bytes)
   page = Screen.of(pane)
@@ -186,11 +187,19 @@ test "however an erase is written, it's held if and only if it takes over a quar
     return
   }
 
-  // Meanwhile the link has the whole page, with its cursor unless the move came apart.
+  // Meanwhile the link has the whole page. A move that the erase needs isn't part of it.
   expect taken.last() is some((ms, last)) and 500 <= ms <= 503 and last == erased
   held = taken[..taken.size - 1]
   expect is_page_taken or not held.is_empty()
-  expect held.all(((_, each)) => each.cells == page.cells and (is_cut or each == page))
+  may_move = is_cut or (parameters.contains("2") and erased.cursor != Place { row: 0, column: 0 })
+  expect held.all(((_, each)) => each.cells == page.cells and (may_move or each == page))
+}
+
+test "a cursor that's left at a prompt stays there, though the next frame follows at once" {
+  opening = each("\u{1b}[2J\u{1b}[H", "\u{1b}[H\u{1b}[2J", "\u{1b}[2H\u{1b}[J", "\u{1b}[?2026h")
+  switch = each("", "\u{1b}[?1049h" + noise(2, 200))
+  taken = screens_after(switch + at(4, 7) + opening, 0, is_page_taken: false)
+  expect taken[0].0 == 0 and taken[0].1.cursor == Place { row: 3, column: 6 }
 }
 
 test "erasing all the upper or lower rows in other ways is held too" {
@@ -207,6 +216,23 @@ test "erasing all the upper or lower rows in other ways is held too" {
 test "a shell's erase at its prompt delays nothing, even after its output has scrolled text away" {
   output = "{"\r\nok".repeat(each(0, 20))}\r\n\r\u{1b}[J$ "
   expect screens_after(output, 0, is_page_taken: each(true, false)) is [(3, _)]
+}
+
+test "an erase that comes apart from its jump still ends the frame before it" {
+  taken = screens_after("{at(5, 8)}\u{1b}[J", 6, is_page_taken: false)
+  expect taken.map(((ms, _)) => ms) == [0, 500]
+}
+
+test "however output is split, the emulator gets all of it, in order" (bytes: List<u8>, piece: u8) {
+  output = concat([bytes, "\u{1b}[1;", bytes, "\u{1b}\u{1b}[2J", bytes, "\u{1b}[m."])
+  var sequences = Sequences.new(), passed = List<u8>(), cues = List<openings.Cue>()
+  for chunk in output.chunks(piece % 8 + 1) {
+    whole = sequences.keep_whole(chunk)
+    cues.append(sequences.find_cues(whole))
+    passed.append(whole)
+  }
+
+  expect passed == output and cues.any(cue => cue.kind == :erase(:all))
 }
 
 test "a row isn't taken half overwritten, just before the erase that ends it" {

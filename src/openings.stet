@@ -1,42 +1,111 @@
-// Finds where a program starts on a new frame. Its screen is whole just before that.
+// Finds where a program may start on a new frame. Its screen is whole just before that.
 import ./escapes { csi }
 
-// A move to the top left is taken with the erase after it, so that the cursor is still in place.
-table Sequence   | text: Str           | clears: Bool {
-  synchronize    | "\u{1b}[?2026h"     | false
-  home_and_erase | "\u{1b}[H\u{1b}[2J" | true
-  home_and_below | "\u{1b}[H\u{1b}[J"  | true
-  erase          | "\u{1b}[2J"         | true
-  reset          | "\u{1b}c"           | true
-}
-
-const longest_sequence = Sequence.all.map(sequence => sequence.text.size).max() else 0
-
-// `at` is an index in the output. It's 0 if the sequence began in earlier output.
-pub data Opening { at: Size, clears: Bool }
-
-// It remembers the end of the last output, since a sequence may be cut in two.
-pub type Openings { tail: List<u8> = [] }
-
-pub fn Openings.new() -> Openings { Openings {} }
-
-pub fn Openings.find(edit self, output: [u8]) -> List<Opening> {
-  bytes = concat([@tail, output])
-  var found = List<Opening>(), at = 0
-  while bytes[at..].find('\u{1b}') is some(distance) {
-    start = at + distance
-    sequence = Sequence.all.first_where(each => bytes[start..].starts_with(each.text))
-    at = start + (sequence?.text.size else 1)
-    if sequence is some(opener) and at > @tail.size {
-      found.push(Opening { at: max(start - @tail.size, 0), clears: opener.clears })
-    }
-  }
-
-  @tail = bytes.last_items(longest_sequence)
-  found
-}
+// A sequence that's longer than this isn't kept in one piece, and may be missed.
+const longest_sequence = 64
 
 const parameter_bytes = ascii_set("0123456789;")
+const private_parameter_bytes = ascii_set("0123456789;:?")
+
+// The part of the screen that an erase covers. The first two include the cursor's cell.
+pub type Extent = below | above | all
+
+pub type Kind = synchronize | erase(Extent) | jump
+
+// `at` and `opening` are indexes in the output. The second is where a new frame would start, which
+// may be at a jump that leads in to an erase.
+pub data Cue { kind: Kind, at: Size, opening: Size, follows_jump: Bool }
+
+// `at` is 0 if it came in earlier output.
+data Jump { at: Size, is_home: Bool }
+
+pub type Sequences {
+  // The end of the last output, if that was only the start of a sequence.
+  unfinished: List<u8> = [],
+  // The last jump, until something is drawn.
+  jump: Jump? = none,
+}
+
+pub fn Sequences.new() -> Sequences { Sequences {} }
+
+// Returns the output without a sequence that's cut short, which is held back for the next.
+pub fn Sequences.keep_whole(edit self, output: [u8]) -> List<u8> {
+  var bytes = concat([@unfinished, output])
+  last = bytes.find_last('\u{1b}') else bytes.size
+  is_cut = bytes.size - last < longest_sequence and size_of(bytes[last..]) is none
+  @unfinished = bytes.split_off(if is_cut { last } else { bytes.size })
+  bytes
+}
+
+// Returns the size of the sequence that these bytes start with, or none if they end before it does.
+fn size_of(bytes: [u8]) -> Size? {
+  size = match try bytes.get(1) {
+    '[' => bytes.skip(2, private_parameter_bytes) + 1
+    '(' => 3
+    else => 2
+  }
+
+  if size <= bytes.size { size } else { none }
+}
+
+// The output has to have been through `keep_whole`.
+pub fn Sequences.find_cues(edit self, output: [u8]) -> List<Cue> {
+  if edit @jump is some(earlier) { earlier.at = 0 }
+  var cues = List<Cue>(), at = 0
+  loop {
+    start = at + output[at..].find_or_end('\u{1b}')
+    if output[at..start].any(byte => byte != '\r') { @jump = none }
+    at = start + (size_of(output[start..]) else return cues)
+    body = output[start + 1..at]
+    if body.last() == '\u{1b}' { at -= 1 }  // Another sequence has cut this one short.
+    kind = kind_of(body)
+    if kind is some(found) {
+      opening = @lead_in(found) else start
+      cues.push(Cue { kind: found, at: start, opening, follows_jump: @jump is not none })
+    }
+
+    if kind == :jump {
+      @jump = Jump { at: start, is_home: is_home(body) }
+    } else if not draws_nothing(body) {
+      @jump = none
+    }
+  }
+}
+
+// A jump belongs to the new frame if the erase needs it, or if it goes to the top left. Any other
+// has put the last frame's cursor in its place.
+fn Sequences.lead_in(self, kind: Kind) -> Size? {
+  jump = try @jump
+  if kind is :erase(extent) and (extent is not :all or jump.is_home) { jump.at } else { none }
+}
+
+fn is_home(body: [u8]) -> Bool {
+  body is ['[', .., 'H' | 'f']
+    and body[1..body.size - 1].split(';').all(number => (number.to_int() else 1) <= 1)
+}
+
+// `body` is a sequence without its escape.
+fn kind_of(body: [u8]) -> Kind? {
+  match body {
+    ['c'] => :erase(:all)
+    ['M' | '8'] | ['[', .., 'H' | 'f' | 'd' | 'A' | 'B' | 'E' | 'F' | 'u'] => :jump
+    ['[', .., 'J'] => :erase(try extent_of(body[1..body.size - 1]))
+    else => if body == "[?2026h" { :synchronize } else { none }
+  }
+}
+
+fn extent_of(parameters: [u8]) -> Extent? {
+  first = parameters.cut(';').0.cut(':').0
+  match first[first.skip(0, "0")..] {
+    [] => :below
+    ['1'] => :above
+    ['2'] => :all
+    else => none
+  }
+}
+
+// These set the pen or a mode, or save the cursor.
+fn draws_nothing(body: [u8]) -> Bool { body is ['7'] | ['(', _] | ['[', .., 'm' | 'h' | 'l' | 's'] }
 
 // Returns the first place in this output where the program is seen to leave the row that it's on.
 pub fn find_row_end(output: [u8]) -> Size? {

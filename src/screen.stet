@@ -124,6 +124,30 @@ pub fn cursor_in(frame: tui.Frame) -> Place? {
   frame.cursor.map(((column, row)) => Place { row, column })
 }
 
+// Returns the cursor's place, whether or not it's shown. It's much quicker than a frame, but
+// mustn't be called in the middle of a sequence. In origin mode, rows count from the top margin.
+pub fn ask_place(edit pane: tui.Pane) -> Place? {
+  answer = pane.push("\u{1b}[6n")
+  (row, some(column)) =
+    (try answer.strip_prefix("\u{1b}[")).trim_suffix("R").cut(';') else return none
+  Place { row: (try row.to_int()) - 1, column: (try column.to_int()) - 1 }
+}
+
+// The same, but it's none while the cursor is hidden.
+pub fn ask_cursor(edit pane: tui.Pane) -> Place? {
+  if pane.push("\u{1b}[?25$p").ends_with(";1$y") { ask_place(edit pane) } else { none }
+}
+
+// Returns one of the pane's rows, which may lack its trailing blanks.
+pub fn row_of(pane: tui.Pane, row: Size) -> List<Cell> {
+  var cells = List<Cell>()
+  for run in pane.row(pane.lines_scrolled + row) {
+    add_text(edit cells, run.text.trim_suffix("\n"), run.style)
+  }
+
+  cells
+}
+
 pub fn Screen.row(self, row: Size) -> [Cell] {
   require row < @size.rows
   claim never panics
