@@ -5,11 +5,10 @@ import ctypes
 import locale
 import os
 import platform
-import re
 import subprocess
 import sys
 
-from harness import RELAY
+from harness import RELAY, ascii_rows
 
 if platform.libc_ver() != ("glibc", "2.36"):
     with open(os.environ["SKIP_FILE"], "w") as reason:
@@ -20,32 +19,6 @@ locale.setlocale(locale.LC_ALL, "C.UTF-8")
 wcwidth = ctypes.CDLL(None).wcwidth
 
 
-def ascii_rows(output):
-    """Returns what a terminal shows, with blanks for all but ASCII. It can't wrap or scroll."""
-    cells, row, column = {}, 0, 0
-    for short, usual in [("\r", "G"), ("\n", "B"), ("\b", "D"), ("\x1bD", "B"), ("\x1bM", "A")]:
-        output = output.replace(short, f"\x1b[{usual}")
-    for numbers, command, char in re.findall(r"\x1b\[\??([\d;]*)(.)|(.)", output):
-        count, second = [int(number or 1) for number in (numbers + ";").split(";")[:2]]
-        if char:
-            for _ in range(wcwidth(ord(char))):
-                cells[row, column] = char if char.isascii() else " "
-                column += 1
-        elif command in "KX":
-            cells.update({(row, column + right): " " for right in range(count if command == "X" else 80)})
-        elif command not in "hlmrJ":
-            row, column = {
-                "A": (row - count, column),
-                "B": (row + count, column),
-                "C": (row, column + count),
-                "D": (row, column - count),
-                "G": (row, count - 1),
-                "H": (count - 1, second - 1),
-                "d": (count - 1, column),
-            }[command]
-    return ["".join(cells.get((row, column), " ") for column in range(80)).rstrip() for row in range(24)]
-
-
 def wrong_rows(rows):
     output = ""
     for row, signs in enumerate(rows, 1):
@@ -53,7 +26,7 @@ def wrong_rows(rows):
         output += f"\x1b[{row}H{text}\x1b[{row};{sum(wcwidth(ord(char)) for char in text) - 1}H75"
     command = [RELAY, "--rate", "1000000", "printf", "%s", output + "\x1b[H"]
     sent = subprocess.run(command, stdin=subprocess.DEVNULL, stdout=subprocess.PIPE, check=True).stdout
-    pairs = zip(rows, ascii_rows(sent.decode()), ascii_rows(output))
+    pairs = zip(rows, ascii_rows(sent.decode(), wcwidth), ascii_rows(output, wcwidth))
     return [f"from U+{ord(signs[0]):04X}: {shown}" for signs, shown, wanted in pairs if shown != wanted]
 
 
