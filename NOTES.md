@@ -27,6 +27,7 @@
 - **Echo.** Updates go in pieces of about 20 to 60 bytes, or more with a scroll, which end between words where they can. An echo waits for the piece that's under way.
 - **Keys** never wait for the link. They do share a thread with the planning of updates, which delays them by about a millisecond at 80x24, and up to a tenth of a second or so at the largest size.
 - **The cursor** is put in its place once the text is up to date, and for a stay. Otherwise it's wherever text is being painted. A hidden cursor has no line to favor, and no stays.
+- **Where the cursor rests.** Once output has run on for 20 ms with no pause of 3 ms, the cursor is taken to rest at the lowest place that it has jumped from in the last second, while it was visible. A place that it goes up to without drawing there comes first, unless that's in the first column. If three looks in a row find it in one place, as when the board pauses briefly after each frame, it's taken as it is for as long as it keeps to that row. Its true place is used again within a tenth of a second after the output stops.
 - **Stays.** When a visible cursor moves within a second after a key, the distant one goes to its place, and the link pauses for a quarter of a second. At 300 bytes a second that comes within half a second, if its line has little to repaint, though it waits for the piece that's under way, and the longest scrolls take about that long. When keys come quickly, places may be skipped, and the last shows within a second and a half. After each stay the text has the link for twice as long, so stays take at most a third of its time. An urgent change may wait for one. Anything on standard input counts as a key, and a cursor that appears has moved.
 - **Stays and echoes.** An echo goes before a stay, and ends one that's under way, which is made again later. An echo is a change to the cursor's line or the modes that comes with a move, or within a second after a later key. If the text was up to date, a key's changes to other lines get 0.15 seconds to go first, and the next key's move ends a stay. So does that key's change to another line, unless the board is changing by itself. A line that has used up its head start holds back a stay only for a quarter of a second after the key.
 - **Limits of stays.** A figure that never stops changing on the cursor's own line looks like an echo. There, keys that don't move the cursor keep ending its stay, and the whole stay comes a second after the last of them. While moves are under 0.75 seconds apart, their places are skipped until an urgent change is done, or the last of them is that old. Slower moves each get their stay, so an urgent change of several rows can wait for more than one.

@@ -4,6 +4,7 @@ import extra/tui
 import ./marks { Mark }
 import ./modes
 import ./openings { Extent, Sequences }
+import ./rests { Rests }
 import ./screen { Cell, Dimensions, Place, Screen }
 import ./typing { Response, Responses }
 import ./widths { StandIns }
@@ -67,6 +68,7 @@ pub type RealScreen {
   scrolled: List<Size> = [],
   stand_ins: StandIns = StandIns.new(),
   sequences: Sequences = Sequences.new(),
+  rests: Rests = Rests.new(),
   responses: Responses = Responses.new(),
   news: News? = none,
   // The newest whole screen that has been read, until it's taken.
@@ -111,11 +113,12 @@ pub fn RealScreen.absorb(
     if @has_marks { @news = news }  // That look may have been in the middle of a row.
   }
 
+  if not output.is_empty() { @rests.note_output(now) }
   if @row_end is not :asked_for { return @draw_frames(output, key, now) }
   cut = openings.find_row_end(output) else return @draw_frames(output, key, now)
 
   // In the middle of its output, a program may have hidden the cursor or taken it elsewhere.
-  cursor = screen.cursor_in(@pane.frame(0))
+  cursor = @rests.look(screen.cursor_in(@pane.frame(0)), now)
   modes_on = modes.of(@pane, cursor is not none)
   answers = @draw_frames(output[..cut], key, now)
   @row_end = :found
@@ -143,16 +146,22 @@ fn RealScreen.draw_frames(
   now: MonotonicTime,
 ) -> Text {
   var answers = "", start = 0
+  is_restless = @rests.is_restless(now)
   for cue in @sequences.find_cues(output) {
-    if cue.kind is :jump { continue }
-    opening = max(cue.opening, start)
+    if cue.kind is :jump | :hide and not is_restless { continue }
+    opening = max(cue.lead_in else cue.at, start)
     answers.add(@draw(output[start..opening], key, now))
-    before = Ending { has_news: @news is not none, cursor: screen.ask_cursor(edit @pane) }
+
+    // A restless program's lead-in has been noted, and may have come in an earlier piece.
+    is_noted = is_restless and cue.lead_in is not none
+    cursor = if is_noted { @rests.last_stop } else { screen.ask_cursor(edit @pane) }
+    before = Ending { has_news: @news is not none, cursor }
     answers.add(@draw(output[opening..cue.at], key, now))
     start = cue.at
     match cue.kind {
       :erase(extent) => @note_erase(extent, cue.follows_jump, before, now)
-      else => @open_frame(before, now)
+      :synchronize => @open_frame(before, now)
+      :jump | :hide => @rests.note_stop(cursor, cue.follows_jump, now)
     }
   }
 
@@ -225,17 +234,17 @@ fn RealScreen.open_frame(edit self, before: Ending, now: MonotonicTime) {
   if @pane.is_updating() { return }
   is_too_soon = @kept_at is some(then) and now - then < keep_interval
   if before.has_news and not is_too_soon {
-    _ = @keep_if_filled(@screen_with(before.cursor), now)
+    _ = @keep_if_filled(@with_cursor(Screen.of(@pane), before.cursor), now)
     @kept_at = now
   }
 
   @news = News { first: now, last: now }
 }
 
-fn RealScreen.screen_with(self, cursor: Place?) -> Screen {
-  claim screen.can_be_painted(result.cells) and modes.are_in_order(result.modes)
+fn RealScreen.with_cursor(self, take current: Screen, cursor: Place?) -> Screen {
+  claim result.cells == old current.cells and modes.are_in_order(result.modes)
 
-  Screen { ..Screen.of(@pane), cursor, modes: modes.of(@pane, cursor is not none) }
+  Screen { ..current, cursor, modes: modes.of(@pane, cursor is not none) }
 }
 
 pub fn RealScreen.resize(edit self, size: Dimensions, now: MonotonicTime) {
@@ -243,6 +252,7 @@ pub fn RealScreen.resize(edit self, size: Dimensions, now: MonotonicTime) {
   @was_resized = true
   @kept = none
   @text_cells = []
+  @rests = Rests.new()
   @pane.resize(size.columns, size.rows)
 }
 
@@ -267,9 +277,13 @@ pub fn RealScreen.take_frame(edit self, now: MonotonicTime) -> Frame? {
 
 fn RealScreen.keep_if_due(edit self, now: MonotonicTime) {
   news = @news else return
-  if is_due(news, @pane.is_updating(), now) and @keep_if_filled(Screen.of(@pane), now) {
-    @news = none
-  }
+  if not is_due(news, @pane.is_updating(), now) { return }
+  current = Screen.of(@pane)
+  cursor = @rests.look(current.cursor, now)
+
+  // The program may stop with its cursor somewhere else, so a guess calls for another look.
+  next_news: News? = if cursor == current.cursor { none } else { News { first: now, last: now } }
+  if @keep_if_filled(@with_cursor(current, cursor), now) { @news = next_news }
 }
 
 // Returns false, and keeps nothing, if a recent clear has left over a quarter of the text missing.

@@ -363,7 +363,7 @@ test "on a board that never pauses, the cursor is at the prompt, wherever the ou
   busy = cursors.filter(((ms, _)) => 100 <= ms < pieces.size - 1)
   at_prompt = busy.count(((_, cursor)) => cursor?.row == prompt_row - 1)
 
-  // Three cuts in a row may fall on one row by chance.
+  // Three cuts in a row may fall in one place by chance.
   expect busy.size >= 4 and at_prompt >= busy.size - 3
 
   // Once the board is quiet, its cursor is wherever it has left it.

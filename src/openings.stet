@@ -1,4 +1,5 @@
-// Finds where a program may start on a new frame. Its screen is whole just before that.
+// Finds where a program may start on a new frame. Its screen is whole just before that. It also
+// finds where the cursor leaves a place, which may be where it rests.
 import ./escapes { csi }
 
 // A sequence that's longer than this isn't kept in one piece, and may be missed.
@@ -10,11 +11,10 @@ const private_parameter_bytes = ascii_set("0123456789;:?")
 // The part of the screen that an erase covers. The first two include the cursor's cell.
 pub type Extent = below | above | all
 
-pub type Kind = synchronize | erase(Extent) | jump
+pub type Kind = synchronize | erase(Extent) | jump | hide
 
-// `at` and `opening` are indexes in the output. The second is where a new frame would start, which
-// may be at a jump that leads in to an erase.
-pub data Cue { kind: Kind, at: Size, opening: Size, follows_jump: Bool }
+// `at` is an index in the output. So is `lead_in`, where an erase's frame starts with a jump.
+pub data Cue { kind: Kind, at: Size, lead_in: Size?, follows_jump: Bool }
 
 // `at` is 0 if it came in earlier output.
 data Jump { at: Size, is_home: Bool }
@@ -60,8 +60,8 @@ pub fn Sequences.find_cues(edit self, output: [u8]) -> List<Cue> {
     if body.last() == '\u{1b}' { at -= 1 }  // Another sequence has cut this one short.
     kind = kind_of(body)
     if kind is some(found) {
-      opening = @lead_in(found) else start
-      cues.push(Cue { kind: found, at: start, opening, follows_jump: @jump is not none })
+      lead_in = @lead_in(found)
+      cues.push(Cue { kind: found, at: start, lead_in, follows_jump: @jump is not none })
     }
 
     if kind == :jump {
@@ -90,7 +90,7 @@ fn kind_of(body: [u8]) -> Kind? {
     ['c'] => :erase(:all)
     ['M' | '8'] | ['[', .., 'H' | 'f' | 'd' | 'A' | 'B' | 'E' | 'F' | 'u'] => :jump
     ['[', .., 'J'] => :erase(try extent_of(body[1..body.size - 1]))
-    else => if body == "[?2026h" { :synchronize } else { none }
+    else => if body == "[?2026h" { :synchronize } else if body == "[?25l" { :hide } else { none }
   }
 }
 
@@ -104,8 +104,10 @@ fn extent_of(parameters: [u8]) -> Extent? {
   }
 }
 
-// These set the pen or a mode, or save the cursor.
-fn draws_nothing(body: [u8]) -> Bool { body is ['7'] | ['(', _] | ['[', .., 'm' | 'h' | 'l' | 's'] }
+// These set the pen or a mode, save the cursor, or move it along its row.
+fn draws_nothing(body: [u8]) -> Bool {
+  body is ['7'] | ['(', _] | ['[', .., 'm' | 'h' | 'l' | 's' | 'C' | 'D' | 'G']
+}
 
 // Returns the first place in this output where the program is seen to leave the row that it's on.
 pub fn find_row_end(output: [u8]) -> Size? {
