@@ -1,7 +1,7 @@
 # Notes
 
 ## Open questions about the spec
-- **What should Ctrl-L do when it's held down, or pressed again and again?** Wiping the screen for each would keep its lower rows from ever arriving, against rule 9. So those presses wait, and share a repaint (see Repeated repaints).
+None.
 
 ## Rules that must always hold
 1. The link never gets more bytes in a second than its budget.
@@ -41,11 +41,11 @@
 - **Half-drawn frames.** A change is held until the program has paused for 3 ms, but for no more than 30 ms, or 150 ms from the start of a frame that it marked with synchronized output. A clear is an erase of the screen, or of all that's below or above the cursor, however it's spelled. Blanking the top or bottom rows of the text in any other way counts too, from when the link next wants a frame. After a clear, a change is held for up to half a second while more than a quarter of the text, and more than 40 characters, is still missing. Meanwhile the link works from the screen as it was before that frame, or one up to 30 ms older. With marks, a program that hasn't paused gets 3 ms more to reach the end of a row.
 - **"Identical"** covers the text, its colors, bold, dim, italic, underline, reverse and strike, the cursor, and the modes for arrow keys, pastes, focus and the mouse. Blinking text is steady. Bells, titles, links, the cursor's shape, the keypad's mode and scrollback aren't carried. The distant terminal has to agree with curses on how wide characters are.
 - **Widths** are counted one character at a time, as xterm and curses do, whether an emoji's parts come together or apart. README.md says how such an emoji is shown.
-- **The program's terminal** is an xterm-256color. The relay answers its queries without using the link. If it leaves thousands of answers unread, later ones are dropped.
+- **The program's terminal** is an xterm-256color. The relay answers its queries without using the link, apart from those that README.md lists. If it leaves thousands of answers unread, later ones are dropped.
 - **Pace.** The rate can be from 1 to 1,000,000. A busy link runs at about 98% of it, until planning sets the pace, at some 25,000 bytes a second for 80x24 and 5,000 for the largest screen. Planning waits while a pipe, a socket or a serial line holds more than a second's worth, so a pipe has to be read while the relay runs. What's in a pseudo-terminal, or has left this machine's stream for a modem or a TCP peer, can't be seen. After a stall there, a busy screen stays nearly that far behind until it goes quiet. So set the rate no higher than the radio really carries.
 - **The link** is taken not to lose or damage bytes. Nothing is acknowledged, or sent again until the crew asks for a repaint.
 - **Repaints.** Byte 12 anywhere on standard input asks for one, and still goes to the program. A form feed that the program prints doesn't. A repaint waits for the piece or the stay that's under way, wipes the distant screen, and paints it in the usual order, with the head starts back. It undoes wrong or stray text, other styles and colors, scrolling margins, insert mode, line drawing, a control sequence that was left unfinished, and any change to the cursor or the modes that the link carries. It calls for no stay, but the cursor's line goes before one that's still to come.
-- **Repeated repaints.** A Ctrl-L during a repaint begins it again, once there has been no other for a quarter of a second. A repaint that was begun again isn't cut short. If a Ctrl-L is still waiting when a repaint has been once round the screen, the next begins a second later, so that all of it can be read. The relay doesn't end while a Ctrl-L waits, unless it has already finished a repaint that began after the program ended.
+- **Repeated repaints.** Presses of Ctrl-L that are held or repeated share a repaint, since wiping the screen for each would starve its lower rows. A Ctrl-L during a repaint begins it again, once there has been no other for a quarter of a second. A repaint that was begun again isn't cut short. If a Ctrl-L is still waiting when a repaint has been once round the screen, the next begins a second later, so that all of it can be read. The relay doesn't end while a Ctrl-L waits, unless it has already finished a repaint that began after the program ended.
 - **Size.** A screen has at most 1,000 columns and 1,000 rows. It follows the terminal's size unless `--size` is given, and any resize repaints it. An urgent region has to start on the screen, and what's beyond the edge is ignored.
 - **Starting and ending.** At the start the distant screen is cleared, and its modes are reset. At the end its text stays, and its modes are reset again. Those bytes count toward the budget too.
 - **Stopping.** Ctrl-C is a key like any other, and goes to the program. The end of standard input stops nothing. If the link fails, or the relay gets SIGTERM, SIGINT, SIGHUP or SIGQUIT, the program's process group gets SIGHUP, and so does the job in its terminal's foreground. A board may get a second one from the system when its script ends. What they print from then on is dropped, even after Ctrl-S. The relay ends as soon as both groups are empty, and kills what's left in them after 2 seconds. Other groups, such as a daemon's or a shell's background job, are left alone. After a signal, resetting the distant terminal is given 5 seconds.

@@ -1,5 +1,7 @@
 # Reviews
 
+Bugs 1 and 5 of the first review, and 1 to 4 of the second, have since been fixed. README.md gives the other findings as limits.
+
 ## 2027-01-08, at 27d3be9
 
 Five bugs were found. Each was seen in the built program, at 80x24 and 300 bytes a second.
