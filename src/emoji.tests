@@ -1,7 +1,7 @@
 import extra/tui
 import ./mirror { RealScreen }
 import ./painter { Painter }
-import ./rig { ascii_rows, at, curses_width, with_stand_ins }
+import ./rig { ascii_rows, at, with_curses_widths, with_stand_ins }
 import ./screen { Dimensions, Screen }
 
 // It's narrow, so that emoji often meet its edge and each other.
@@ -62,16 +62,6 @@ table Part     | text: Str {
   repeat       | "\u{1b}[2b"
 }
 
-// Swaps a sign that the emulator would count otherwise for an ordinary one.
-fn as_curses_counts(char: Char) -> Text {
-  ordinary: List<Str> = ["\u{301}", "é", "水"]
-  if curses_width(char) == unicode.char_width(char) {
-    "{char}"
-  } else {
-    ordinary[curses_width(char)]
-  }
-}
-
 type Write = part(Part) | go_to(u8)
 
 test "whatever signs are on its row, each letter and figure is where the program put it" (
@@ -87,8 +77,7 @@ test "whatever signs are on its row, each letter and figure is where the program
   expect ascii_rows(sent, 16, 2) == ascii_rows(texts.join(""), 16, 2)
 
   // A distant terminal that joins emoji shows the same.
-  plain = sent.char_list().map(char => as_curses_counts(char)).join("")
-  expect screen_after(plain.bytes) == screen_after(with_stand_ins(plain))
+  expect screen_after(with_curses_widths(sent)) == screen_after(with_stand_ins(sent))
 }
 
 test "an emoji may come one byte at a time" {

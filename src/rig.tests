@@ -38,6 +38,15 @@ pub fn with_stand_ins(output: Str) -> List<u8> {
   stand_ins.swap_in(output.bytes)
 }
 
+// Returns the bytes that make the emulator a distant terminal: one that counts signs as curses
+// does, but may join an emoji's parts.
+pub fn with_curses_widths(output: Str) -> List<u8> {
+  output.char_list().flat_map(char => {
+    is_sign = curses_width(char) != unicode.char_width(char)
+    if is_sign { with_stand_ins("{char}") } else { copy "{char}".bytes }
+  })
+}
+
 // Resizes both terminals. There's no telling what that does to the distant one's text.
 pub fn Rig.resize(edit self, columns: Length, rows: Length) {
   @near.resize(columns, rows)
@@ -57,7 +66,7 @@ pub fn Rig.restart(edit self) {
 // Sends the painter's next bytes, and returns them.
 pub fn Rig.step(edit self) -> Text? {
   bytes = try @painter.next()
-  _ = @far.push(bytes.bytes)
+  _ = @far.push(with_curses_widths(bytes))
   bytes
 }
 

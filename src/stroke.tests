@@ -1,5 +1,5 @@
 import extra/tui
-import ./rig { with_stand_ins }
+import ./rig { with_curses_widths, with_stand_ins }
 
 fn screen_after(output: Str) -> Screen {
   var pane = tui.Pane.new(80, 3, 0)
@@ -25,7 +25,7 @@ fn paint_all(edit distant: Distant, edit far: tui.Pane, wanted: Screen) -> List<
     sent.push(distant.take_output())
   }
 
-  _ = far.push(sent.join("").bytes)
+  _ = far.push(with_curses_widths(sent.join("")))
   expect Screen.of(far).cells == wanted.cells
   sent
 }
@@ -60,6 +60,11 @@ test "a stroke ends between words, unless a word is very long" {
 test "wide characters can be overwritten by halves" {
   expect strokes("水水水", "a水水") == ["a水水 "]
   expect strokes("a水水", "水水水") == ["水水水"]
+}
+
+test "a sign that Unicode counts otherwise is written in the cells that curses gives it" {
+  expect strokes("", "\u{70f}") == ["\u{70f}"]
+  expect strokes("☱aaa", "☱aab") == ["\u{1b}[3Cb"]
 }
 
 test "any screen can be turned into any other" (before: Text, after: Text) {
