@@ -5,7 +5,7 @@ import subprocess
 import sys
 import time
 
-from harness import RELAY, ascii_rows
+from harness import ascii_rows, relay
 
 BOARD = r"""
 import os, random, select, tty
@@ -19,19 +19,15 @@ while True:
 """
 LETTERS = "abcdefghijkl"
 
-relay = subprocess.Popen([RELAY, sys.executable, "-c", BOARD], stdin=subprocess.PIPE, stdout=subprocess.PIPE, bufsize=0)
-try:
+with relay(sys.executable, "-c", BOARD, stdout=subprocess.PIPE) as process:
     started, sent, typed, sights = time.monotonic(), "", [], []
     while (now := time.monotonic() - started) < 10 + 2 * len(LETTERS):
         if now >= 10 + 2 * len(typed):
-            relay.stdin.write(LETTERS[len(typed)].encode())
+            process.stdin.write(LETTERS[len(typed)].encode())
             typed.append(now)
         time.sleep(0.05)
-        sent += relay.stdout.read(4096).decode()
+        sent += process.stdout.read(4096).decode()
         sights.append((time.monotonic() - started, len(sent)))
-finally:
-    relay.kill()
-    relay.wait()
 
 film = [(at, ascii_rows(re.sub(r"\x1b(\[[\d;?]*)?$", "", sent[:size]))) for at, size in sights]
 delays = [

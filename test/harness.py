@@ -1,9 +1,22 @@
 """Helpers for the scripts that run the built relay."""
+import contextlib
 import os
 import re
+import subprocess
 import time
 
 RELAY = os.environ["PROGRAM"]
+
+
+@contextlib.contextmanager
+def relay(*arguments, stdin=subprocess.PIPE, **options):
+    """Runs the relay for the length of a `with` block."""
+    process = subprocess.Popen([RELAY, *arguments], stdin=stdin, bufsize=0, **options)
+    try:
+        yield process
+    finally:
+        process.kill()
+        process.wait()
 
 
 def wait_for(what, condition, seconds=30):

@@ -11,7 +11,7 @@ import sys
 import termios
 import time
 
-from harness import RELAY, contents, wait_for
+from harness import contents, relay, wait_for
 
 SO_TIMESTAMP = 29
 LONGEST_UPDATE = 150
@@ -48,16 +48,6 @@ def show(window):
 
 curses.wrapper(show)
 """
-
-
-@contextlib.contextmanager
-def relay(*arguments, **streams):
-    process = subprocess.Popen([RELAY, *arguments], stdin=subprocess.PIPE, bufsize=0, **streams)
-    try:
-        yield process
-    finally:
-        process.kill()
-        process.wait()
 
 
 def full_pipe():
