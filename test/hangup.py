@@ -12,7 +12,7 @@ import sys
 import tempfile
 import time
 
-from harness import RELAY, contents, wait_for
+from harness import RELAY, contents, relay, wait_for
 
 # It prints ten lines a second. On SIGHUP it empties its file, runs its argument, and then saves.
 BOARD = r"""
@@ -136,6 +136,13 @@ with concurrent.futures.ThreadPoolExecutor(3) as pool:
         result.result()
 
 Run(f"{board('time.sleep(1.6)')}; echo bye", "term").expect_saved(3)
+
+# SIGQUIT gives a board its time too, and the relay then ends by that signal.
+script = "trap 'echo saved > orders; exit' HUP; echo ready; while :; do sleep 0.1; done"
+with open("link", "wb") as link, relay("sh", "-c", script, stdin=subprocess.DEVNULL, stdout=link) as process:
+    wait_for("the board", lambda: b"ready" in contents("link"))
+    process.send_signal(signal.SIGQUIT)
+    assert process.wait(1.5) == -signal.SIGQUIT and contents("orders") == b"saved\n"
 
 # Ctrl-S has stopped the board's output.
 Run(f"exec {board('os.write(1, bytes(100))')}", "term", keys=b"\x13").expect_saved(1.5)

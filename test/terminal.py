@@ -12,10 +12,10 @@ from harness import RELAY, contents, wait_for
 
 
 class Session:
-    def __init__(self, script, *options):
+    def __init__(self, script, *options, columns=100):
         self.master, self.slave = os.openpty()
         os.set_blocking(self.master, False)
-        self.resize(100, 30)
+        self.resize(columns, 30)
         self.modes = termios.tcgetattr(self.slave)
         self.output = b""
         self.relay = subprocess.Popen(
@@ -74,6 +74,11 @@ with Session("echo ready; read line; stty size", "--size", "40x5") as session:
     os.write(session.master, b"\r")
     session.expect(b"5 40")
     session.expect_end(0)
+
+# Of a terminal that's wider than a screen can be, the program gets the first 1,000 columns.
+with Session("stty size > size", columns=1200) as session:
+    session.expect_end(0)
+    assert contents("size") == b"30 1000\n"
 
 # An urgent region goes first both before and after a resize.
 with Session("printf 'routine\\033[9Halert\\033[12H'; read line", "--urgent", "9") as session:
