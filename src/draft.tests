@@ -1,26 +1,24 @@
-import extra/tui
+import ./rig { screen_after }
+import ./screen { Dimensions }
 
-fn row_with(output: Str) -> Screen {
-  var pane = tui.Pane.new(80, 1, 0)
-  _ = pane.push(output.bytes)
-  Screen.of(pane)
-}
+const one_row = Dimensions { columns: 80, rows: 1 }
 
 // Returns the updates that turn one text into the other, in a line of the first 60 columns.
 fn updates(before: Str, after: Str) -> List<Text> {
-  var distant = Distant.new(row_with("").size), sent = List<Text>()
-  var first = Draft.new(Line { start: 0, end: 80 }, row_with(before), distant.screen)
+  (earlier, later) = (screen_after(before, one_row), screen_after(after, one_row))
+  var distant = Distant.new(one_row), sent = List<Text>()
+  var first = Draft.new(Line { start: 0, end: 80 }, earlier, distant.screen)
   first.finish(edit distant)
   _ = distant.take_output()
 
-  var second = Draft.new(Line { start: 0, end: 60 }, row_with(after), distant.screen)
+  var second = Draft.new(Line { start: 0, end: 60 }, later, distant.screen)
   second.begin(edit distant)
   while not distant.output.is_empty() {
     sent.push(distant.take_output())
     second.add_stroke(edit distant, 0)
   }
 
-  expect distant.screen.cells == row_with(after).cells
+  expect distant.screen.cells == later.cells
   sent
 }
 

@@ -1,7 +1,6 @@
-import extra/tui
 import ./mirror { RealScreen }
 import ./painter { Painter }
-import ./rig { ascii_rows, at, with_curses_widths, with_stand_ins }
+import ./rig { ascii_rows, at, pane_after, screen_after, with_curses_widths }
 import ./screen { Dimensions, Screen }
 
 // It's narrow, so that emoji often meet its edge and each other.
@@ -18,12 +17,6 @@ fn relayed(writes: [Text], piece_bytes: Size) -> Text {
   }
 
   sent
-}
-
-fn screen_after(output: [u8]) -> Screen {
-  var pane = tui.Pane.new(size.columns, size.rows, 0)
-  _ = pane.push(output)
-  Screen.of(pane)
 }
 
 table Part     | text: Str {
@@ -77,7 +70,7 @@ test "whatever signs are on its row, each letter and figure is where the program
   expect ascii_rows(sent, 16, 2) == ascii_rows(texts.join(""), 16, 2)
 
   // A distant terminal that joins emoji shows the same.
-  expect screen_after(with_curses_widths(sent)) == screen_after(with_stand_ins(sent))
+  expect Screen.of(pane_after(with_curses_widths(sent), size)) == screen_after(sent, size)
 }
 
 test "an emoji may come one byte at a time" {

@@ -7,7 +7,7 @@ import extra/tui
 import server/scenarios { HostProcess, becomes_true, run_command, start_command }
 import ./form { Event, Film, aside, field, figures, frames, tab, to_field }
 import ./reader { Reader, entry, expect_in_order, log_mark, number_of, unstyled, whole_mark }
-import ./rig { ascii_rows, at, noise, page }
+import ./rig { ascii_rows, at, noise, page, screen_after, text_after }
 import ./screen { Screen }
 
 with scenarios
@@ -17,12 +17,6 @@ fn with_board(steps: [ScriptStep], scene: fn()) {
     Exec.register("board", Script { steps, code: 3 })
     scene()
   })
-}
-
-fn text_after(output: [u8]) -> Text {
-  var pane = tui.Pane.new(80, 24, 0)
-  _ = pane.push(output)
-  pane.frame(0).text().trim()
 }
 
 fn far_text(process: HostProcess) -> Text { text_after(process.stdout_bytes()) }
@@ -204,11 +198,11 @@ test "a selector doesn't change the figure beside its sign" {
   expect_row(["⚠\u{fe0f} diesel 5000", "{at(1, 12)}75"], "⚠", 3, "diesel 5075")
 }
 
-test "nor does a skin tone" {
+test "a skin tone doesn't change the figure beside its emoji" {
   expect_row(["👍🏽 diesel 5000", "{at(1, 15)}75"], "👍", 6, "diesel 5075")
 }
 
-test "nor does a joiner" {
+test "a joiner doesn't change the figure beside its emoji" {
   expect_row(["🧑\u{200d}⚕\u{fe0f} diesel 5000", "{at(1, 14)}75"], "🧑", 5, "diesel 5075")
 }
 
@@ -608,20 +602,28 @@ fn convoy_log(per_second: Int, seconds: Int) -> List<Event> {
   })
 }
 
-test "a log that outruns the link shows fresh entries, in order, with their gaps" {
-  set_time_limit(120s)
-  per_second = each(10, 40, 1000)
-  _ = read_board(log_mark("1-22"), "", convoy_log(per_second, 10), 17_000, (ms, lines) => {
+// Each event logs an entry on rows 1 to 22, faster than the link can carry them. From 7 seconds on,
+// and while they keep coming, the newest one that's shown has to be younger than `max_age_ms`.
+fn expect_fresh_entries(events: [Event], per_second: Int, end_ms: Int, max_age_ms: Int) {
+  logging_ms = events.size * 1000 / per_second
+  _ = read_board(log_mark("1-22"), "", events, end_ms, (ms, styled_lines) => {
+    lines = styled_lines.map(unstyled)
     expect_in_order(lines)
     numbers = lines.filter_map(line => number_of(line))
     expect ms < 7000 or numbers.size >= 7
-    if 7000 <= ms <= 10_000 {
-      expect ms - (numbers[numbers.size - 1] - 1) * 1000 / per_second < 1000
+    if 7000 <= ms <= logging_ms {
+      expect ms - (numbers[numbers.size - 1] - 1) * 1000 / per_second < max_age_ms
     }
   })
 }
 
-test "a fast log whose newest entry stands out is in order too, and shows fresh entries" {
+test "a log that outruns the link shows fresh entries, in order, with their gaps" {
+  set_time_limit(120s)
+  per_second = each(10, 40, 1000)
+  expect_fresh_entries(convoy_log(per_second, 10), per_second, end_ms: 17_000, max_age_ms: 1000)
+}
+
+test "a fast log whose newest entry stands out is in order, and shows fresh entries" {
   set_time_limit(120s)
   (per_second, style) = each((10, "\u{1b}[1m"), (40, "\u{1b}[7m"))
   events = List.filled_by(per_second * 12, index => {
@@ -630,15 +632,7 @@ test "a fast log whose newest entry stands out is in order too, and shows fresh 
     Event { ms: index * 1000 / per_second, output }
   })
 
-  _ = read_board(log_mark("1-22"), "", events, 22_000, (ms, styled_lines) => {
-    lines = styled_lines.map(unstyled)
-    expect_in_order(lines)
-    numbers = lines.filter_map(line => number_of(line))
-    expect ms < 7000 or numbers.size >= 7
-    if 7000 <= ms <= 12_000 {
-      expect ms - (numbers[numbers.size - 1] - 1) * 1000 / per_second < 2000
-    }
-  })
+  expect_fresh_entries(events, per_second, end_ms: 22_000, max_age_ms: 2000)
 }
 
 test "a log that fits the link loses no entry, has no gaps, and costs little more" {
@@ -707,12 +701,6 @@ const ctrl_l = "\u{c}"
 fn supply_row(row: Int) -> Text { "{at(row)}{entry(row)}" }
 
 const supplies = "\u{1b}[?1h{List.filled_by(20, row => supply_row(row + 1)).join("")}{at(24)}> "
-
-fn screen_after(output: Str) -> Screen {
-  var pane = tui.Pane.new(80, 24, 0)
-  _ = pane.push(output.bytes)
-  Screen.of(pane)
-}
 
 // A distant terminal that a test can damage, and how many bytes it has had from the link.
 type FarEnd { pane: tui.Pane = tui.Pane.new(80, 24, 0), received: Size = 0 }

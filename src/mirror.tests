@@ -1,6 +1,6 @@
 import random
 import ./reader { whole_mark }
-import ./rig { at, noise }
+import ./rig { at, noise, screen_after }
 
 const size = Dimensions { columns: 10, rows: 2 }
 
@@ -13,9 +13,17 @@ test "a frame is taken once, after the program pauses" {
   expect real.take_frame(start + 1s) is none
 }
 
+// Returns a real screen that's full of text, which was taken a second ago.
+fn full_board() -> RealScreen {
+  var real = RealScreen.new(board_size)
+  now = Clock.monotonic()
+  _ = real.absorb(noise(0, 200).bytes, now - 2s)
+  _ = real.take_frame(now - 1s)
+  real
+}
+
 // Returns how many milliseconds pass before a frame can be taken, if the program never pauses.
-fn hold_after(output: Str) -> Int? {
-  var real = RealScreen.new(size)
+fn hold_after(take real: RealScreen, output: Str) -> Int? {
   start = Clock.monotonic()
   for ms in 0..1000 {
     _ = real.absorb(output.bytes, start + ms * 1ms)
@@ -26,27 +34,13 @@ fn hold_after(output: Str) -> Int? {
 }
 
 test "a program that never finishes a frame is still shown" {
-  expect hold_after("a") == 30
-  expect hold_after("\u{1b}[?2026h") == 150
-}
-
-// The same, once a full screen has been taken.
-fn hold_after_page(output: Str) -> Int? {
-  var real = RealScreen.new(board_size)
-  start = Clock.monotonic()
-  _ = real.absorb(noise(0, 200).bytes, start)
-  _ = real.take_frame(start + 1s)
-  for ms in 0..1000 {
-    _ = real.absorb(output.bytes, start + 1s + ms * 1ms)
-    if real.take_frame(start + 1s + ms * 1ms) is not none { return ms }
-  }
-
-  none
+  expect hold_after(RealScreen.new(size), "a") == 30
+  expect hold_after(RealScreen.new(size), "\u{1b}[?2026h") == 150
 }
 
 test "a screen that's cleared for good is shown, and one that's filled at once isn't held" {
-  expect hold_after_page("\u{1b}[H\u{1b}[2J$ ") is some(ms) and 500 <= ms <= 530
-  expect hold_after_page("\u{1b}[H\u{1b}[2J{noise(1, 150)}") == 1
+  expect hold_after(full_board(), "\u{1b}[H\u{1b}[2J$ ") is some(ms) and 500 <= ms <= 530
+  expect hold_after(full_board(), "\u{1b}[H\u{1b}[2J{noise(1, 150)}") == 1
 }
 
 test "a resize makes one frame that says so, even at the same size" {
@@ -152,11 +146,9 @@ fn text_of(frame: Screen) -> Text { frame.cells.map(cell => "{cell.char}").join(
 
 // Returns the screens that are taken in the 600 ms from the output on, with their times. It follows
 // a full screen, and is cut in two at some byte.
-fn screens_after(output: Str, cut: Size, is_page_taken: Bool) -> List<(Int, Screen)> {
-  var real = RealScreen.new(board_size), taken = List<(Int, Screen)>()
+fn frames_after(output: Str, cut: Size, is_page_taken: Bool) -> List<(Int, Screen)> {
+  var real = full_board(), taken = List<(Int, Screen)>()
   start = Clock.monotonic()
-  _ = real.absorb(noise(0, 200).bytes, start - 2s)
-  _ = real.take_frame(start - 1s)
   if not is_page_taken { _ = real.absorb("{at(1)}{noise(1, 200)}".bytes, start) }
   _ = real.absorb(output.bytes[..cut], start)
   _ = real.absorb(output.bytes[cut..], start)
@@ -175,14 +167,11 @@ test "however an erase is written, it's held if and only if it takes over a quar
 ) {
   parameters = erase_parameters[spelling % erase_parameters.size]
   output = "{move.text}\u{1b}[{parameters}J"
-  var pane = tui.Pane.new(20, 10, 0)
-  _ = pane.push(noise(Int(not is_page_taken), 200).bytes)
-  page = Screen.of(pane)
-  _ = pane.push(output.bytes)
-  erased = Screen.of(pane)
+  text = noise(Int(not is_page_taken), 200)
+  (page, erased) = (screen_after(text, board_size), screen_after(text + output, board_size))
 
   is_cut = cut > 127
-  taken = screens_after(output, if is_cut { cut % output.size } else { 0 }, is_page_taken)
+  taken = frames_after(output, if is_cut { cut % output.size } else { 0 }, is_page_taken)
   if text_of(erased).count(" ") <= 50 {
     expect taken == [(3, erased)]
     return
@@ -199,11 +188,11 @@ test "however an erase is written, it's held if and only if it takes over a quar
 test "a cursor that's left at a prompt stays there, though the next frame follows at once" {
   opening = each("\u{1b}[2J\u{1b}[H", "\u{1b}[H\u{1b}[2J", "\u{1b}[2H\u{1b}[J", "\u{1b}[?2026h")
   switch = each("", "\u{1b}[?1049h" + noise(2, 200))
-  taken = screens_after(switch + at(4, 7) + opening, 0, is_page_taken: false)
+  taken = frames_after(switch + at(4, 7) + opening, 0, is_page_taken: false)
   expect taken[0].0 == 0 and taken[0].1.cursor == Place { row: 3, column: 6 }
 }
 
-test "erasing all the upper or lower rows in other ways is held too" {
+test "blanking all the upper or lower rows is held as a clear, even if no one erase does it" {
   output = each(
     List.filled_by(10, row => "{at(row + 1)}\u{1b}[2K").join(""),
     "\u{1b}[2K\u{1b}[A".repeat(5),
@@ -211,16 +200,16 @@ test "erasing all the upper or lower rows in other ways is held too" {
     "{at(2)}\u{1b}[99M",
     "\u{1b}[?1049h",
   )
-  expect screens_after(output, 0, is_page_taken: true) is [(ms, _)] and 500 <= ms <= 503
+  expect frames_after(output, 0, is_page_taken: true) is [(ms, _)] and 500 <= ms <= 503
 }
 
 test "a shell's erase at its prompt delays nothing, even after its output has scrolled text away" {
   output = "{"\r\nok".repeat(each(0, 20))}\r\n\r\u{1b}[J$ "
-  expect screens_after(output, 0, is_page_taken: each(true, false)) is [(3, _)]
+  expect frames_after(output, 0, is_page_taken: each(true, false)) is [(3, _)]
 }
 
 test "an erase that comes apart from its jump still ends the frame before it" {
-  taken = screens_after("{at(5, 8)}\u{1b}[J", 6, is_page_taken: false)
+  taken = frames_after("{at(5, 8)}\u{1b}[J", 6, is_page_taken: false)
   expect taken.map(((ms, _)) => ms) == [0, 500]
 }
 
@@ -237,7 +226,7 @@ test "however output is split, the emulator gets all of it, in order" (bytes: Li
 }
 
 test "a row isn't taken half overwritten, just before the erase that ends it" {
-  expect screens_after("{at(1)}Closed\u{1b}[J", 0, is_page_taken: true) is [(ms, _)] and ms >= 500
+  expect frames_after("{at(1)}Closed\u{1b}[J", 0, is_page_taken: true) is [(ms, _)] and ms >= 500
 }
 
 // Absorbs each output at its time after the last key's time, both in milliseconds, and then takes

@@ -33,6 +33,22 @@ pub fn Rig.print(edit self, output: Str) {
   @painter.want(Screen.of(@near))
 }
 
+pub const usual_size = Dimensions { columns: 80, rows: 24 }
+
+// Returns an emulator that has been given just these bytes.
+pub fn pane_after(bytes: [u8], size: Dimensions = usual_size) -> tui.Pane {
+  var pane = tui.Pane.new(size.columns, size.rows, 0)
+  _ = pane.push(bytes)
+  pane
+}
+
+// Returns the real screen of a program that has printed this.
+pub fn screen_after(output: Str, size: Dimensions = usual_size) -> Screen {
+  Screen.of(pane_after(with_stand_ins(output), size))
+}
+
+pub fn text_after(bytes: [u8]) -> Text { pane_after(bytes).frame(0).text().trim() }
+
 pub fn with_stand_ins(output: Str) -> List<u8> {
   var stand_ins = StandIns.new()
   stand_ins.swap_in(output.bytes)

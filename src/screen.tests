@@ -1,14 +1,10 @@
-import ./rig { with_stand_ins }
+import ./rig { screen_after }
 
-fn screen_after(output: Str) -> Screen {
-  var pane = tui.Pane.new(6, 2, 0)
-  _ = pane.push(with_stand_ins(output))
-  Screen.of(pane)
-}
+const size = Dimensions { columns: 6, rows: 2 }
 
 // Writes each cell's text between bars, with > for the right half of a wide character.
 fn first_row(output: Str) -> Text {
-  screen = screen_after(output)
+  screen = screen_after(output, size)
   screen.row(0)
     .map(cell => if cell.shape is :right_half { ">" } else { "{cell.char}{cell.marks}" })
     .join("|")
@@ -27,17 +23,17 @@ expect first_row("🇦🇿🇫🇷\u{8}🇮x") == "🇦🇿|>|🇫🇮|>|x| "
 expect first_row("क्\u{200d}ष") == "क्\u{200d}ष|>| | | | "
 expect first_row("\u{1b}(0lqk") == "┌|─|┐| | | "
 
-expect screen_after("a\r\nbc").cursor == Place { row: 1, column: 2 }
-expect screen_after("\u{1b}[?25l").cursor is none
+expect screen_after("a\r\nbc", size).cursor == Place { row: 1, column: 2 }
+expect screen_after("\u{1b}[?25l", size).cursor is none
 
 test "blanks are equal if they look the same" {
-  expect screen_after("\u{1b}[1;31m  \r") == screen_after("")
-  expect screen_after("\u{1b}[31;44m      \r") == screen_after("\u{1b}[44m\u{1b}[K")
-  expect screen_after("\u{1b}[7m \r") != screen_after("")
+  expect screen_after("\u{1b}[1;31m  \r", size) == screen_after("", size)
+  expect screen_after("\u{1b}[31;44m      \r", size) == screen_after("\u{1b}[44m\u{1b}[K", size)
+  expect screen_after("\u{1b}[7m \r", size) != screen_after("", size)
 }
 
 test "whatever is printed, wide characters have both halves in one row" (output: Text) {
-  screen = screen_after(output)
+  screen = screen_after(output, size)
   for at, cell in screen.cells {
     expect (cell.shape is :left_half) == (screen.cells.get(at + 1)?.shape == :right_half)
     expect not (cell.shape is :right_half and at % 6 == 0)

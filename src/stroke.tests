@@ -1,20 +1,17 @@
 import extra/tui
-import ./rig { with_curses_widths, with_stand_ins }
+import ./rig { screen_after, with_curses_widths }
+import ./screen { Dimensions }
 
-fn screen_after(output: Str) -> Screen {
-  var pane = tui.Pane.new(80, 3, 0)
-  _ = pane.push(with_stand_ins(output))
-  Screen.of(pane)
-}
+const size = Dimensions { columns: 80, rows: 3 }
 
 // Returns the strokes that turn one screen into the other, starting with the cursor at the top
 // left. It checks that they do so on a terminal.
 fn strokes(before: Str, after: Str) -> List<Text> {
-  var distant = Distant.new(screen_after("").size), far = tui.Pane.new(80, 3, 0)
-  _ = paint_all(edit distant, edit far, screen_after(before))
+  var distant = Distant.new(size), far = tui.Pane.new(80, 3, 0)
+  _ = paint_all(edit distant, edit far, screen_after(before, size))
   distant.move_to(Place { row: 0, column: 0 })
   _ = far.push(distant.take_output().bytes)
-  paint_all(edit distant, edit far, screen_after(after))
+  paint_all(edit distant, edit far, screen_after(after, size))
 }
 
 fn paint_all(edit distant: Distant, edit far: tui.Pane, wanted: Screen) -> List<Text> {

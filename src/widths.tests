@@ -11,7 +11,7 @@ test "a stand-in is as wide as curses makes its character, and turns back into i
   }
 }
 
-test "other bytes reach the emulator as they came, however they're split" (
+test "bytes with no stand-in reach the emulator as they came, however they're split" (
   bytes: List<u8>,
   piece: u8,
 ) {
