@@ -3,7 +3,8 @@ import exec { ScriptStep }
 import sim
 import tasks
 import extra/tui
-import server/scenarios { HostProcess }
+import server/scenarios { HostProcess, start_command }
+import ./main { with_board }
 import ./rig { at }
 
 // Times are in milliseconds from when the form has arrived, which is this long after the start.
@@ -38,7 +39,24 @@ pub fn figures(frame: Int) -> Text {
   aside(cells.join(""))
 }
 
-pub fn script(events: [Event]) -> List<ScriptStep> {
+// A figure at the end of each of the form's rows, which changes with the table.
+pub fn figures_and_clocks(frame: Int) -> Text {
+  figures(frame) + aside("{at(21, 70)}{frame * 7919}{at(22, 70)}{frame * 613}")
+}
+
+// What the board draws beside the form. Only the last two fill the link.
+pub type Load = quiet | light | full | busy_form
+
+pub fn board_frame(load: Load, frame: Int) -> Text {
+  match load {
+    :quiet => ""
+    :light => aside("{at(1)}{frame / 3}")
+    :full => figures(frame)
+    :busy_form => figures_and_clocks(frame)
+  }
+}
+
+fn script(events: [Event]) -> List<ScriptStep> {
   labels = "{at(21)}Item:{at(21, 31)}Amount:{at(22)}From:{at(22, 31)}To:{to_field(0)}"
   var steps: List<ScriptStep> = [:stdout(labels)], ms = -arrival_ms
   for event in events.sorted_by(each => each.ms) {
@@ -61,7 +79,7 @@ pub fn Sight.is_pause(self) -> Bool { @until_ms - @ms > 25 }
 pub data Film { sights: List<Sight> }
 
 // Presses the keys, and looks at the far end every millisecond.
-pub fn watch(process: HostProcess, events: [Event], end_ms: Int) -> Film {
+fn watch(process: HostProcess, events: [Event], end_ms: Int) -> Film {
   sim.set_max_delay(0ms)
   keys = events.filter(event => not event.key.is_empty())
   var far = tui.Pane.new(80, 24, 0), sights = List<Sight>(), seen = 0
@@ -87,6 +105,16 @@ pub fn watch(process: HostProcess, events: [Event], end_ms: Int) -> Film {
   }
 
   Film { sights }
+}
+
+// Runs the relay with these options on the form, and films the far end.
+pub fn film_of(events: [Event], end_ms: Int, options: Str = "") -> Film {
+  var film = Film { sights: [] }
+  with_board(script(events), () => {
+    film = watch(start_command("{options} board"), events, end_ms)
+  })
+
+  film
 }
 
 // Returns how long after `ms` the cursor is at this place, with a quarter of a second still to go.
