@@ -121,6 +121,8 @@ pub fn Rig.has_row(self, row: Size) -> Bool {
 
 pub fn Rig.shows(self, text: Str) -> Bool { @far.frame(0).text().contains(text) }
 
+pub const ctrl_l = "\u{c}"
+
 pub fn at(row: Int, column: Int = 1) -> Text { "\u{1b}[{row};{column}H" }
 
 // Returns letters that differ in every place from those of the last few seeds.
