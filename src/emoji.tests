@@ -1,7 +1,13 @@
+import exec { ScriptStep }
+import tasks
+import server/scenarios { run_command, start_command }
+import ./main { with_board }
 import ./mirror { RealScreen }
 import ./painter { Painter }
-import ./rig { ascii_rows, at, pane_after, screen_after, with_curses_widths }
+import ./rig { ascii_rows, at, ctrl_l, pane_after, screen_after, text_after, with_curses_widths }
 import ./screen { Dimensions, Screen }
+
+with scenarios
 
 // It's narrow, so that emoji often meet its edge and each other.
 const size = Dimensions { columns: 16, rows: 2 }
@@ -80,4 +86,65 @@ test "an emoji may come one byte at a time" {
 
 test "a flag at the end of a row wraps one letter at a time" {
   expect ascii_rows(relayed(["{at(1, 16)}🇳🇵507"], 99), 16, 2)[1] == " 507"
+}
+
+// Checks the first row on a distant terminal that counts widths as xterm does. It has to start with
+// the symbol, and have nothing else but `words`, from this column on.
+fn expect_row(writes: [Text], symbol: Str, column: Size, words: Str) {
+  pause = each(0ms, 1s)
+  var steps = List<ScriptStep>()
+  for text in writes { steps.append([:stdout(text), :sleep(pause)]) }
+  with_board(steps, () => {
+    sent = run_command("board").stdout
+    expect ascii_rows(sent)[0] == " ".repeat(column - 1) + words
+    expect text_after(sent.bytes).starts_with(symbol)
+  })
+}
+
+test "a selector doesn't change the figure beside its sign" {
+  expect_row(["⚠\u{fe0f} diesel 5000", "{at(1, 12)}75"], "⚠", 3, "diesel 5075")
+}
+
+test "a skin tone doesn't change the figure beside its emoji" {
+  expect_row(["👍🏽 diesel 5000", "{at(1, 15)}75"], "👍", 6, "diesel 5075")
+}
+
+test "a joiner doesn't change the figure beside its emoji" {
+  expect_row(["🧑\u{200d}⚕\u{fe0f} diesel 5000", "{at(1, 14)}75"], "🧑", 5, "diesel 5075")
+}
+
+test "an emoji whose parts are written apart doesn't shift its row" {
+  writes: List<Text> = ["👍", "{at(1, 3)}🏽 diesel 5000", "{at(1, 30)}|"]
+  expect_row(writes, "👍", 6, "diesel 5000".pad_end(24) + "|")
+}
+
+test "a sign takes the cells that curses gives it, also after Ctrl-L" {
+  (sign, column) = each(
+    ("\u{2630}", 12),
+    ("\u{268a}", 12),
+    ("\u{1d300}", 12),
+    ("\u{601}", 12),
+    ("\u{6dd}", 12),
+    ("\u{3248}", 13),
+    ("a\u{1171e}", 12),
+  )
+  change: List<ScriptStep> = [:sleep(each(0ms, 1s)), :stdout("{at(1, column)}75"), :sleep(1h)]
+  with_board([:stdout("{sign} diesel 5000")] + change, () => {
+    process = start_command("board")
+    for _ in 0..2 {
+      _ = tasks.sleep(3s)
+      expect ascii_rows(process.stdout())[0][1..] == "diesel 5075".pad_start(column)
+      expect process.stdout().contains(sign)
+      process.type_text(ctrl_l)
+    }
+  })
+}
+
+test "single emoji, flags, accents and writing systems show whole" {
+  rows = ["✅", "🇳🇵", "e\u{301}", "पानी"].map(symbol => "{symbol} diesel 5000")
+  with_board([:stdout(rows.join("\r\n"))], () => {
+    sent = run_command("board").stdout
+    expect text_after(sent.bytes) == rows.join("\n")
+    expect ascii_rows(sent).filter_map(row => row.find_bytes("5000")) == [10, 10, 9, 12]
+  })
 }

@@ -1,9 +1,10 @@
-// These tests run the real main with a scripted program, in simulated time. The scripts in test/
-// use real programs and terminals.
+// These tests run the real main with a scripted program, in simulated time. So do the tests of
+// clears, emoji, stays, marks and repaints, in their own files. The scripts in test/ use real
+// programs and terminals.
 import exec { Script, ScriptStep }
 import tasks
 import server/scenarios { HostProcess, becomes_true, run_command, start_command }
-import ./rig { ascii_rows, at, ctrl_l, page, text_after }
+import ./rig { at, page, text_after }
 
 with scenarios
 
@@ -86,75 +87,6 @@ test "output, keys and updates can all be busy at once" {
   })
 }
 
-// Runs a board that writes `opening`, takes a while, draws the same five rows as ever and a count,
-// writes `closing` and pauses. The rows have to reach the far end, and then stay there.
-fn expect_steady(opening: Str, drawing: Duration, closing: Str, pause: Duration) {
-  still = page(0, 1, 5)
-  var steps: List<ScriptStep> = [:stdout(still), :sleep(3s)]
-  for frame in 0..(4s).ms() / (drawing + pause).ms() {
-    rest = still + page(frame, 6, 7) + closing
-    steps.append([:stdout(opening), :sleep(drawing), :stdout(rest), :sleep(pause)])
-  }
-
-  with_board(steps + [:sleep(1h)], () => {
-    process = start_command("board")
-    _ = tasks.sleep(3s)
-    for _ in 0..40 {
-      expect far_text(process).starts_with(text_after(still.bytes))
-      _ = tasks.sleep(100ms)
-    }
-  })
-}
-
-test "a board that marks its frames is never seen blank in the middle of one" {
-  expect_steady("\u{1b}[?2026h\u{1b}[2J", 20ms, "\u{1b}[?2026l", each(0ms, 50ms))
-}
-
-test "a board that's redrawn by `clear; report` isn't wiped while the report starts" {
-  expect_steady("\u{1b}[H\u{1b}[2J\u{1b}[3J", each(20ms, 300ms), "", each(0ms, 700ms))
-}
-
-const report = List
-  .filled_by(20, row => {
-    "{(row + 1).zero_pad(2)} Harbor depot has diesel, rice and water for nine days\r\n"
-  })
-  .join("")
-
-// Clears the screen and prints the report, this many times.
-fn reports(clear: Str, count: Int) -> List<ScriptStep> {
-  var steps = List<ScriptStep>()
-  for _ in 0..count {
-    steps.append([:stdout(clear), :sleep(100ms), :stdout(report), :sleep(2s)])
-  }
-
-  steps
-}
-
-test "a report that clears its screen arrives and stays, however the clear is written" {
-  (heading, clear) = each(
-    ("", "\u{1b}[1;1H\u{1b}[0J"),
-    ("", "\u{1b}[H\u{1b}[0J"),
-    ("Supply report\r\n", "\u{1b}[2H\u{1b}[J"),
-  )
-  with_board([:stdout(heading)] + reports(clear, 15), () => {
-    process = start_command("board")
-    _ = tasks.sleep(8s)
-    expect far_text(process) == text_after((heading + report).bytes)
-    cost = process.stdout_bytes().size
-    _ = tasks.sleep(22s)
-    expect process.stdout_bytes().size == cost and cost < 1500
-  })
-}
-
-test "a report that's cleared for good is gone within a second" {
-  clear = "\u{1b}[1;1H\u{1b}[0J"
-  with_board(reports(clear, 4) + [:stdout("{clear}Closed"), :sleep(1h)], () => {
-    process = start_command("board")
-    _ = tasks.sleep(2100ms * 4 + 1s)
-    expect far_text(process) == "Closed"
-  })
-}
-
 // A row of output, and then a pause. The pauses straddle the times that a frame is held for.
 data Burst { row: u8, is_marked: Bool, pause_ms: u8 }
 type Bursts = List<Burst> where it.size <= 12
@@ -174,67 +106,6 @@ test "whenever the program pauses or exits, its last words arrive" (bursts: Burs
     process = start_command("--rate 1000 board")
     expect process.wait_for_exit(6s) == if exits { 3 } else { none }
     expect far_text(process) == text_after(output.bytes)
-  })
-}
-
-// Checks the first row on a distant terminal that counts widths as xterm does. It has to start with
-// the symbol, and have nothing else but `words`, from this column on.
-fn expect_row(writes: [Text], symbol: Str, column: Size, words: Str) {
-  pause = each(0ms, 1s)
-  var steps = List<ScriptStep>()
-  for text in writes { steps.append([:stdout(text), :sleep(pause)]) }
-  with_board(steps, () => {
-    sent = run_command("board").stdout
-    expect ascii_rows(sent)[0] == " ".repeat(column - 1) + words
-    expect text_after(sent.bytes).starts_with(symbol)
-  })
-}
-
-test "a selector doesn't change the figure beside its sign" {
-  expect_row(["⚠\u{fe0f} diesel 5000", "{at(1, 12)}75"], "⚠", 3, "diesel 5075")
-}
-
-test "a skin tone doesn't change the figure beside its emoji" {
-  expect_row(["👍🏽 diesel 5000", "{at(1, 15)}75"], "👍", 6, "diesel 5075")
-}
-
-test "a joiner doesn't change the figure beside its emoji" {
-  expect_row(["🧑\u{200d}⚕\u{fe0f} diesel 5000", "{at(1, 14)}75"], "🧑", 5, "diesel 5075")
-}
-
-test "an emoji whose parts are written apart doesn't shift its row" {
-  writes: List<Text> = ["👍", "{at(1, 3)}🏽 diesel 5000", "{at(1, 30)}|"]
-  expect_row(writes, "👍", 6, "diesel 5000".pad_end(24) + "|")
-}
-
-test "a sign takes the cells that curses gives it, also after Ctrl-L" {
-  (sign, column) = each(
-    ("\u{2630}", 12),
-    ("\u{268a}", 12),
-    ("\u{1d300}", 12),
-    ("\u{601}", 12),
-    ("\u{6dd}", 12),
-    ("\u{3248}", 13),
-    ("a\u{1171e}", 12),
-  )
-  change: List<ScriptStep> = [:sleep(each(0ms, 1s)), :stdout("{at(1, column)}75"), :sleep(1h)]
-  with_board([:stdout("{sign} diesel 5000")] + change, () => {
-    process = start_command("board")
-    for _ in 0..2 {
-      _ = tasks.sleep(3s)
-      expect ascii_rows(process.stdout())[0][1..] == "diesel 5075".pad_start(column)
-      expect process.stdout().contains(sign)
-      process.type_text(ctrl_l)
-    }
-  })
-}
-
-test "single emoji, flags, accents and writing systems show whole" {
-  rows = ["✅", "🇳🇵", "e\u{301}", "पानी"].map(symbol => "{symbol} diesel 5000")
-  with_board([:stdout(rows.join("\r\n"))], () => {
-    sent = run_command("board").stdout
-    expect text_after(sent.bytes) == rows.join("\n")
-    expect ascii_rows(sent).filter_map(row => row.find_bytes("5000")) == [10, 10, 9, 12]
   })
 }
 
