@@ -1,11 +1,12 @@
 import exec { ScriptStep }
 import tasks
 import server/scenarios { run_command, start_command }
+import ./emulator { screen_of }
 import ./main { with_board }
 import ./mirror { RealScreen }
 import ./painter { Painter }
 import ./rig { ascii_rows, at, ctrl_l, pane_after, screen_after, text_after, with_curses_widths }
-import ./screen { Dimensions, Screen }
+import ./screen { Dimensions }
 
 with scenarios
 
@@ -76,7 +77,7 @@ test "whatever signs are on its row, each letter and figure is where the program
   expect ascii_rows(sent, 16, 2) == ascii_rows(texts.join(""), 16, 2)
 
   // A distant terminal that joins emoji shows the same.
-  expect Screen.of(pane_after(with_curses_widths(sent), size)) == screen_after(sent, size)
+  expect screen_of(pane_after(with_curses_widths(sent), size)) == screen_after(sent, size)
 }
 
 test "an emoji may come one byte at a time" {

@@ -2,11 +2,11 @@
 import random
 import extra/tui
 import server/scenarios { run_command }
+import ./emulator { screen_of }
 import ./form { Event, Film, aside, film_of }
 import ./main { with_board }
 import ./reader { Reader, entry, expect_in_order, log_mark, number_of, unstyled, whole_mark }
 import ./rig { at, noise, usual_size }
-import ./screen { Screen }
 
 with scenarios
 
@@ -59,7 +59,7 @@ fn read_board(
   var crew = Reader.new(usual_size, [mark]), near = tui.Pane.new(80, 24, 0)
   for event in board {
     _ = near.push(event.output.bytes)
-    crew.learn(Screen.of(near))
+    crew.learn(screen_of(near))
   }
 
   film = film_of(board, end_ms, "{mark.kind.option} {mark.area} {options}")
@@ -71,7 +71,7 @@ fn read_board(
   }
 
   check(end_ms, crew.lines())
-  expect film.is_within_budget() and crew.shown == Screen.of(near)
+  expect film.is_within_budget() and crew.shown == screen_of(near)
   film
 }
 

@@ -1,13 +1,12 @@
 // The real screen: a terminal emulator that takes in the program's output as fast as it comes.
 import tasks
-import extra/tui
+import ./emulator { Emulator }
 import ./marks { Mark }
 import ./modes
 import ./openings { Extent, Sequences }
 import ./rests { Rests }
 import ./screen { Cell, Dimensions, Place, Screen }
 import ./typing { Response, Responses }
-import ./widths { StandIns }
 
 // A program is taken to have finished a frame once it has been silent for this long.
 pub const settle_time = 3ms
@@ -61,12 +60,9 @@ pub type Frame {
 type RowEnd = not_needed | asked_for | found
 
 pub type RealScreen {
-  pane: tui.Pane,
+  emulator: Emulator,
   has_marks: Bool,
   row_end: RowEnd = :not_needed,
-  log_tops: List<Size>,
-  scrolled: List<Size> = [],
-  stand_ins: StandIns = StandIns.new(),
   sequences: Sequences = Sequences.new(),
   rests: Rests = Rests.new(),
   responses: Responses = Responses.new(),
@@ -84,16 +80,15 @@ pub type RealScreen {
 
 pub fn RealScreen.new(size: Dimensions, marked: [Mark] = []) -> RealScreen {
   log_tops = marked.filter(mark => mark.kind is :log).map(mark => mark.area.top_row())
-  RealScreen {
-    pane: tui.Pane.new(size.columns, size.rows, 0),
-    has_marks: not marked.is_empty(),
-    log_tops,
-  }
+  RealScreen { emulator: Emulator.new(size, log_tops), has_marks: not marked.is_empty() }
 }
 
 // Returns how much output can be absorbed in a few milliseconds, even if every few bytes of it
 // clear the screen.
-pub fn RealScreen.piece_bytes(self) -> Size { 4_000_000.ceil_div(@pane.columns * @pane.rows) }
+pub fn RealScreen.piece_bytes(self) -> Size {
+  size = @emulator.size()
+  4_000_000.ceil_div(size.columns * size.rows)
+}
 
 // Returns the answers to any questions that the program asked its terminal. They're answered here,
 // since a round trip over the link would be slow, and would describe a stale screen.
@@ -118,12 +113,13 @@ pub fn RealScreen.absorb(
   cut = openings.find_row_end(output) else return @draw_frames(output, key, now)
 
   // In the middle of its output, a program may have hidden the cursor or taken it elsewhere.
-  cursor = @rests.look(screen.cursor_in(@pane.frame(0)), now)
-  modes_on = modes.of(@pane, cursor is not none)
+  cursor = @rests.look(@emulator.cursor(), now)
+  modes_on = @emulator.modes_with(cursor)
   answers = @draw_frames(output[..cut], key, now)
   @row_end = :found
-  is_still_due = @news is some(news) and is_due(news, @pane.is_updating(), now)
-  if is_still_due and @keep_if_filled(Screen { ..Screen.of(@pane), cursor, modes: modes_on }, now) {
+  is_still_due = @news is some(news) and is_due(news, @emulator.is_inside_frame(), now)
+  if is_still_due
+      and @keep_if_filled(Screen { ..@emulator.screen(), cursor, modes: modes_on }, now) {
     @news = none
   }
 
@@ -135,7 +131,7 @@ pub fn RealScreen.absorb(
 pub fn RealScreen.ask_for_row_end(edit self, now: MonotonicTime) -> Bool {
   news = @news else return false
   if not @has_marks or now - news.last >= settle_time { return false }
-  if is_due(news, @pane.is_updating(), now) { @row_end = :asked_for }
+  if is_due(news, @emulator.is_inside_frame(), now) { @row_end = :asked_for }
   @row_end is :asked_for
 }
 
@@ -154,7 +150,7 @@ fn RealScreen.draw_frames(
 
     // A restless program's lead-in has been noted, and may have come in an earlier piece.
     is_noted = is_restless and cue.lead_in is not none
-    cursor = if is_noted { @rests.last_stop } else { screen.ask_cursor(edit @pane) }
+    cursor = if is_noted { @rests.last_stop } else { @emulator.ask_cursor() }
     before = Ending { has_news: @news is not none, cursor }
     answers.add(@draw(output[opening..cue.at], key, now))
     start = cue.at
@@ -176,7 +172,7 @@ fn RealScreen.note_erase(
   before: Ending,
   now: MonotonicTime,
 ) {
-  place = screen.ask_place(edit @pane) else return
+  place = @emulator.ask_place() else return
   if not @is_clear(extent, place) { return }
   is_mid_row = extent is :below and not follows_jump and place.column > 0
   if not is_mid_row { @open_frame(before, now) }
@@ -186,9 +182,9 @@ fn RealScreen.note_erase(
 // Says whether an erase from this place would take the whole screen, or much of its text.
 fn RealScreen.is_clear(self, extent: Extent, place: Place) -> Bool {
   if extent is :all or (extent is :below and place == Place { row: 0, column: 0 }) { return true }
-  line = screen.row_of(@pane, place.row)
+  line = @emulator.row(place.row)
   (part, top, end) = if extent is :below {
-    (line[min(place.column, line.size)..], place.row + 1, @pane.rows)
+    (line[min(place.column, line.size)..], place.row + 1, @emulator.size().rows)
   } else {
     (line.first_items(place.column + 1), 0, place.row)
   }
@@ -197,7 +193,7 @@ fn RealScreen.is_clear(self, extent: Extent, place: Place) -> Bool {
   var erased = count_text(part)
   for row in top..end {
     if erased > little { break }
-    erased += count_text(screen.row_of(@pane, row))
+    erased += count_text(@emulator.row(row))
   }
 
   erased > little
@@ -212,29 +208,16 @@ fn RealScreen.draw(edit self, output: [u8], key: MonotonicTime?, now: MonotonicT
   if output.is_empty() { return "" }
   @note_change(now)
   @responses.note_output(key)
-  bytes = @stand_ins.swap_in(output)
-  at = bytes.find_last('\n') else return @pane.push(bytes)
-  answers = @pane.push(bytes[..at])
-  @feed_line()
-  answers + @pane.push(bytes[at + 1..])
-}
-
-// A line feed changes a row only by scrolling it. One of them in each piece of output is watched.
-fn RealScreen.feed_line(edit self) {
-  before = @log_tops.map(top => @pane.row(@pane.lines_scrolled + top))
-  _ = @pane.push("\n")
-  for index, top in @log_tops {
-    if @pane.row(@pane.lines_scrolled + top) != before[index] { @scrolled.push_unique(top) }
-  }
+  @emulator.draw(output)
 }
 
 // A busy program may be in the middle of a frame whenever the link has room, so its screen is kept
 // while it's still whole.
 fn RealScreen.open_frame(edit self, before: Ending, now: MonotonicTime) {
-  if @pane.is_updating() { return }
+  if @emulator.is_inside_frame() { return }
   is_too_soon = @kept_at is some(then) and now - then < keep_interval
   if before.has_news and not is_too_soon {
-    _ = @keep_if_filled(@with_cursor(Screen.of(@pane), before.cursor), now)
+    _ = @keep_if_filled(@with_cursor(@emulator.screen(), before.cursor), now)
     @kept_at = now
   }
 
@@ -244,7 +227,7 @@ fn RealScreen.open_frame(edit self, before: Ending, now: MonotonicTime) {
 fn RealScreen.with_cursor(self, take current: Screen, cursor: Place?) -> Screen {
   claim result.cells == old current.cells and modes.are_in_order(result.modes)
 
-  Screen { ..current, cursor, modes: modes.of(@pane, cursor is not none) }
+  Screen { ..current, cursor, modes: @emulator.modes_with(cursor) }
 }
 
 pub fn RealScreen.resize(edit self, size: Dimensions, now: MonotonicTime) {
@@ -253,7 +236,7 @@ pub fn RealScreen.resize(edit self, size: Dimensions, now: MonotonicTime) {
   @kept = none
   @text_cells = []
   @rests = Rests.new()
-  @pane.resize(size.columns, size.rows)
+  @emulator.resize(size)
 }
 
 // Says that there will be no more output.
@@ -277,8 +260,8 @@ pub fn RealScreen.take_frame(edit self, now: MonotonicTime) -> Frame? {
 
 fn RealScreen.keep_if_due(edit self, now: MonotonicTime) {
   news = @news else return
-  if not is_due(news, @pane.is_updating(), now) { return }
-  current = Screen.of(@pane)
+  if not is_due(news, @emulator.is_inside_frame(), now) { return }
+  current = @emulator.screen()
   cursor = @rests.look(current.cursor, now)
 
   // The program may stop with its cursor somewhere else, so a guess calls for another look.
@@ -296,7 +279,7 @@ fn RealScreen.keep_if_filled(edit self, take current: Screen, now: MonotonicTime
   if is_emptied and @cleared_at is some(then) and now - then < longest_cleared_hold { return false }
 
   @responses.look(current.cursor)
-  var scrolled = replace(edit @scrolled, [])
+  var scrolled = @emulator.take_scrolled()
   for top in @kept?.scrolled else [] { scrolled.push_unique(top) }
   @kept = Frame { screen: current, is_after_resize: @was_resized, scrolled }
   @text_cells = text_cells

@@ -1,4 +1,5 @@
 import extra/tui
+import ./emulator { screen_of }
 import ./rig { Damage, Print, Rig, at, noise, page }
 
 test "frames that were never sent cost nothing" {
@@ -151,7 +152,7 @@ test "the ending leaves a full screen as it is" {
   rig.print(page(0) + at(5, 5))
   _ = rig.settle()
   _ = rig.far.push(rig.painter.finish().bytes)
-  expect Screen.of(rig.far) == Screen.of(rig.near)
+  expect screen_of(rig.far) == screen_of(rig.near)
 }
 
 test "at the end, a hidden cursor is shown below the text" {

@@ -1,6 +1,7 @@
 // A crew member who reads the marked regions after every byte, and checks their rules, for tests.
 import extra/tui
 import ./emoji
+import ./emulator { screen_of }
 import ./escapes
 import ./marks { Mark }
 import ./region { Rectangle, Region }
@@ -54,7 +55,7 @@ pub fn unstyled(line: Str) -> Text {
   line.split('>').map(part => part.cut('<').0).join("").trim_end()
 }
 
-// `Screen.of` reads a skin tone as blanks if the row above ends with an emoji, so here it always
+// `screen_of` reads a skin tone as blanks if the row above ends with an emoji, so here it always
 // is.
 fn as_read(cell: Cell) -> Cell {
   if not emoji.is_tone(cell.char) { return cell }
@@ -129,7 +130,7 @@ fn Reader.read_lines(self, may_differ: fn(Size) -> Bool) -> List<Reading> {
 
 pub fn Reader.receive(edit self, byte: u8) {
   _ = @far.push([byte])
-  before = replace(edit @shown, Screen.of(@far))
+  before = replace(edit @shown, screen_of(@far))
   @readings = @read_lines(row => @shown.row(row) != before.row(row))
   @mixed_bytes = if @readings.any(line => line.state is :mixed) { @mixed_bytes + 1 } else { 0 }
   expect @mixed_bytes < 30
@@ -166,7 +167,7 @@ pub fn Crew.new(
 
 pub fn Crew.print(edit self, output: Str) {
   @rig.print(output)
-  @reader.learn(Screen.of(@rig.near))
+  @reader.learn(screen_of(@rig.near))
 }
 
 pub fn Crew.resize(edit self, columns: Length, rows: Length) {

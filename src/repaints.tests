@@ -3,11 +3,11 @@ import exec { ScriptStep }
 import tasks
 import extra/tui
 import server/scenarios { HostProcess, becomes_true, start_command }
+import ./emulator { screen_of }
 import ./form { Event, Load, aside, board_frame, field, figures, film_of, frames, tab }
 import ./main { far_text, with_board }
 import ./reader { entry, expect_in_order, number_of }
 import ./rig { at, ctrl_l, page, screen_after, text_after }
-import ./screen { Screen }
 
 with scenarios
 
@@ -28,10 +28,10 @@ fn FarEnd.listen(edit self, process: HostProcess, time: Duration) -> Size {
 
 fn FarEnd.replace_terminal(edit self) { @pane = tui.Pane.new(80, 24, 0) }
 
-fn FarEnd.shows(self, output: Str) -> Bool { Screen.of(@pane) == screen_after(output) }
+fn FarEnd.shows(self, output: Str) -> Bool { screen_of(@pane) == screen_after(output) }
 
 fn FarEnd.has_row(self, row: Size, output: Str) -> Bool {
-  Screen.of(@pane).row(row - 1) == screen_after(output).row(row - 1)
+  screen_of(@pane).row(row - 1) == screen_after(output).row(row - 1)
 }
 
 // Runs a board that draws the supplies and then takes these steps. The scene begins at 6 seconds.

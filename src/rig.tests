@@ -2,6 +2,7 @@
 // painter's bytes go to `far`.
 import unicode
 import extra/tui
+import ./emulator { screen_of }
 import ./marks { Mark }
 import ./painter { Painter }
 import ./region { Region }
@@ -30,7 +31,7 @@ pub fn Rig.new(
 
 pub fn Rig.print(edit self, output: Str) {
   _ = @near.push(with_stand_ins(output))
-  @painter.want(Screen.of(@near))
+  @painter.want(screen_of(@near))
 }
 
 pub const usual_size = Dimensions { columns: 80, rows: 24 }
@@ -44,7 +45,7 @@ pub fn pane_after(bytes: [u8], size: Dimensions = usual_size) -> tui.Pane {
 
 // Returns the real screen of a program that has printed this.
 pub fn screen_after(output: Str, size: Dimensions = usual_size) -> Screen {
-  Screen.of(pane_after(with_stand_ins(output), size))
+  screen_of(pane_after(with_stand_ins(output), size))
 }
 
 pub fn text_after(bytes: [u8]) -> Text { pane_after(bytes).frame(0).text().trim() }
@@ -68,7 +69,7 @@ pub fn Rig.resize(edit self, columns: Length, rows: Length) {
   @near.resize(columns, rows)
   @far.resize(columns, rows)
   _ = @far.push("spoiled".bytes)
-  @painter.want(Screen.of(@near), is_after_resize: true)
+  @painter.want(screen_of(@near), is_after_resize: true)
 }
 
 pub fn Rig.repaint(edit self) { _ = @far.push(@painter.repaint().bytes) }
@@ -76,7 +77,7 @@ pub fn Rig.repaint(edit self) { _ = @far.push(@painter.repaint().bytes) }
 // Starts a new program and a new painter, and leaves the distant terminal as it is.
 pub fn Rig.restart(edit self) {
   @near = tui.Pane.new(@near.columns, @near.rows, 0)
-  @painter = Painter.new(Screen.of(@near).size, [], [])
+  @painter = Painter.new(screen_of(@near).size, [], [])
 }
 
 // Sends the painter's next bytes, and returns them.
@@ -96,7 +97,7 @@ pub fn Rig.settle(edit self) -> Text {
   }
 
   expect plain_rows(@far) == plain_rows(@near)
-  expect Screen.of(@far) == Screen.of(@near)
+  expect screen_of(@far) == screen_of(@near)
   sent
 }
 
@@ -116,7 +117,7 @@ fn plain_rows(pane: tui.Pane) -> List<Text> {
 
 // Says whether the far end has this row right. Rows count from 1.
 pub fn Rig.has_row(self, row: Size) -> Bool {
-  Screen.of(@far).row(row - 1) == Screen.of(@near).row(row - 1)
+  screen_of(@far).row(row - 1) == screen_of(@near).row(row - 1)
 }
 
 pub fn Rig.shows(self, text: Str) -> Bool { @far.frame(0).text().contains(text) }

@@ -100,54 +100,6 @@ pub fn Screen.new(size: Dimensions) -> Screen {
   Screen { size, cells: List.filled(size.columns * size.rows, Cell {}) }
 }
 
-// The pane mustn't have joined any emoji, so a program's output goes through `widths.StandIns`.
-pub fn Screen.of(pane: tui.Pane) -> Screen {
-  claim can_be_painted(result.cells) and modes.are_in_order(result.modes)
-
-  size = Dimensions { columns: pane.columns, rows: pane.rows }
-  frame = pane.frame(0)
-  var cells = List<Cell>()
-  cells.reserve(size.columns * size.rows)
-  for runs in frame.runs() {
-    invariant can_be_painted(cells)
-
-    end = cells.size + size.columns
-    for run in runs { add_text(edit cells, run.text, run.style) }
-    fit_row(edit cells, end)
-  }
-
-  cursor = cursor_in(frame)
-  Screen { size, cells, cursor, modes: modes.of(pane, cursor is not none) }
-}
-
-pub fn cursor_in(frame: tui.Frame) -> Place? {
-  frame.cursor.map(((column, row)) => Place { row, column })
-}
-
-// Returns the cursor's place, whether or not it's shown. It's much quicker than a frame, but
-// mustn't be called in the middle of a sequence. In origin mode, rows count from the top margin.
-pub fn ask_place(edit pane: tui.Pane) -> Place? {
-  answer = pane.push("\u{1b}[6n")
-  (row, some(column)) =
-    (try answer.strip_prefix("\u{1b}[")).trim_suffix("R").cut(';') else return none
-  Place { row: (try row.to_int()) - 1, column: (try column.to_int()) - 1 }
-}
-
-// The same, but it's none while the cursor is hidden.
-pub fn ask_cursor(edit pane: tui.Pane) -> Place? {
-  if pane.push("\u{1b}[?25$p").ends_with(";1$y") { ask_place(edit pane) } else { none }
-}
-
-// Returns one of the pane's rows, which may lack its trailing blanks.
-pub fn row_of(pane: tui.Pane, row: Size) -> List<Cell> {
-  var cells = List<Cell>()
-  for run in pane.row(pane.lines_scrolled + row) {
-    add_text(edit cells, run.text.trim_suffix("\n"), run.style)
-  }
-
-  cells
-}
-
 pub fn Screen.row(self, row: Size) -> [Cell] {
   require row < @size.rows
   claim never panics
@@ -179,7 +131,7 @@ pub fn read_the_same(cells: [Cell], others: [Cell]) -> Bool {
   true
 }
 
-fn add_text(edit cells: List<Cell>, text: Str, style: Style) {
+pub fn add_text(edit cells: List<Cell>, text: Str, style: Style) {
   claim if can_be_painted(old cells) { can_be_painted(cells) }
 
   if text.is_ascii() {
@@ -236,14 +188,4 @@ fn add_glyph(edit cells: List<Cell>, char: Char, marks: Str, width: Int, style: 
   } else {
     cells.push(cell)
   }
-}
-
-// Makes the last row stop at `end`. It comes without its trailing blanks, and its widths are
-// counted here and not by the pane, so nothing else keeps it from running into the next row.
-fn fit_row(edit cells: List<Cell>, end: Size) {
-  claim if can_be_painted(old cells) { can_be_painted(cells) }
-
-  cells.truncate(end)
-  if cells.last()?.shape == :left_half { _ = cells.pop() }
-  cells.grow_to(end, Cell {})
 }

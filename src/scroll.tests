@@ -1,3 +1,4 @@
+import ./emulator { screen_of }
 import ./rig { Rig, at, noise, page }
 
 fn log_line(number: Int) -> Text { "\r\nINFO {number} {noise(number, 40)}" }
@@ -57,7 +58,7 @@ fn expect_note_stays(row: Size, note: Str, new_lines: [Int]) {
 
     rig.print("{output}\u{1b}7{at(row, 70)}{note}\u{1b}8")
     _ = rig.step()
-    is_shown = Screen.of(rig.far).row(row - 1)[69..73] == Screen.of(rig.near).row(row - 1)[69..73]
+    is_shown = screen_of(rig.far).row(row - 1)[69..73] == screen_of(rig.near).row(row - 1)[69..73]
     expect is_shown or not has_arrived
     has_arrived = is_shown
   }
@@ -121,7 +122,7 @@ test "whatever stands still to the right of a log, no update takes it away" (
     rig.print(log_with_notes(last, 20 - width % 16, note.text, noted))
     for _ in 0..=burst.turns % 16 {
       _ = rig.step()
-      (far, near) = (Screen.of(rig.far), Screen.of(rig.near))
+      (far, near) = (screen_of(rig.far), screen_of(rig.near))
       for row in 0..10 { expect far.row(row)[26..] == near.row(row)[26..] }
     }
   }

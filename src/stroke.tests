@@ -1,4 +1,5 @@
 import extra/tui
+import ./emulator { screen_of }
 import ./rig { screen_after, with_curses_widths }
 import ./screen { Dimensions }
 
@@ -23,7 +24,7 @@ fn paint_all(edit distant: Distant, edit far: tui.Pane, wanted: Screen) -> List<
   }
 
   _ = far.push(with_curses_widths(sent.join("")))
-  expect Screen.of(far).cells == wanted.cells
+  expect screen_of(far).cells == wanted.cells
   sent
 }
 

@@ -1,8 +1,8 @@
 // How long a stale cell waits, on generated boards that never go quiet. The waits are measured at
 // the far terminal, in bytes, and their limits come from the sharing rule in NOTES.md.
 import random
+import ./emulator { screen_of }
 import ./rig { Rig, at, noise }
-import ./screen { Screen }
 
 const columns = 30
 const rows = 10
@@ -85,7 +85,7 @@ fn expect_no_long_wait(board: Board, seed: u8) {
     busy = board.activities.map(activity => activity.output(step)).join("")
     rig.print(busy + news + board.cursor.output(step))
     bytes = (rig.step() else "").size
-    (near, far) = (Screen.of(rig.near), Screen.of(rig.far))
+    (near, far) = (screen_of(rig.near), screen_of(rig.far))
     for cell, limit in limits {
       waited[cell] = if far.cells[cell] == near.cells[cell] { 0 } else { waited[cell] + bytes }
       expect waited[cell] <= limit
