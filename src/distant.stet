@@ -2,6 +2,7 @@
 // Each method that changes it also adds the bytes that make the same change there.
 import extra/tui { Style }
 import ./escapes { Cursor, Margins, counted, csi }
+import ./glyphs
 import ./modes { Mode }
 import ./screen { Cell, Dimensions, Place, Screen, shows_only_background }
 import ./scroll { Scroll }
@@ -102,7 +103,7 @@ pub fn Distant.print(edit self, place: Place, cell: Cell) {
 }
 
 fn would_join(left: Cell, right: Cell) -> Bool {
-  screen.joins("{left.char}{left.marks}", right.char)
+  glyphs.joins("{left.char}{left.marks}", right.char)
 }
 
 // Blanks `count` cells, which may run on to the end of the row or the end of the screen.

@@ -1,3 +1,4 @@
+// Emoji and other signs, all the way from the program to the distant terminal.
 import exec { ScriptStep }
 import tasks
 import server/scenarios { run_command, start_command }

@@ -1,8 +1,8 @@
 // The terminal emulator that the program draws on, and the ways of reading it.
 import extra/tui
+import ./glyphs { StandIns }
 import ./modes { Mode }
 import ./screen { Cell, Dimensions, Place, Screen, can_be_painted }
-import ./widths { StandIns }
 
 pub type Emulator {
   pane: tui.Pane,
@@ -72,7 +72,7 @@ pub fn Emulator.modes_with(self, cursor: Place?) -> List<Mode> {
 pub fn Emulator.row(self, row: Size) -> List<Cell> {
   var cells = List<Cell>()
   for run in @pane.row(@pane.lines_scrolled + row) {
-    screen.add_text(edit cells, run.text.trim_suffix("\n"), run.style)
+    glyphs.add_text(edit cells, run.text.trim_suffix("\n"), run.style)
   }
 
   cells
@@ -96,7 +96,7 @@ pub fn screen_of(pane: tui.Pane) -> Screen {
     invariant can_be_painted(cells)
 
     end = cells.size + size.columns
-    for run in runs { screen.add_text(edit cells, run.text, run.style) }
+    for run in runs { glyphs.add_text(edit cells, run.text, run.style) }
     fit_row(edit cells, end)
   }
 

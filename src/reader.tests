@@ -1,8 +1,8 @@
 // A crew member who reads the marked regions after every byte, and checks their rules, for tests.
 import extra/tui
-import ./emoji
 import ./emulator { screen_of }
 import ./escapes
+import ./glyphs
 import ./marks { Mark }
 import ./region { Rectangle, Region }
 import ./rig { Rig }
@@ -41,7 +41,7 @@ pub fn expect_in_order(lines: [Text]) {
 }
 
 // Returns the characters that start in these columns, with their styles, up to the last that shows.
-fn glyphs(on: Screen, area: Rectangle, row: Size) -> List<Text> {
+fn read_glyphs(on: Screen, area: Rectangle, row: Size) -> List<Text> {
   var cells = on.row(row)[area.left..area.right + 1].map(as_read)
   if on.row(row)[area.left].shape is :right_half { cells[0] = Cell {} }
   cells[..(cells.find_last_where(cell => cell != Cell {}) else -1) + 1].filter_map(cell => {
@@ -50,7 +50,7 @@ fn glyphs(on: Screen, area: Rectangle, row: Size) -> List<Text> {
   })
 }
 
-// Returns a line without the styles that `glyphs` puts in angle brackets.
+// Returns a line without the styles that `read_glyphs` puts in angle brackets.
 pub fn unstyled(line: Str) -> Text {
   line.split('>').map(part => part.cut('<').0).join("").trim_end()
 }
@@ -58,7 +58,7 @@ pub fn unstyled(line: Str) -> Text {
 // `screen_of` reads a skin tone as blanks if the row above ends with an emoji, so here it always
 // is.
 fn as_read(cell: Cell) -> Cell {
-  if not emoji.is_tone(cell.char) { return cell }
+  if not glyphs.is_tone(cell.char) { return cell }
   space = Cell { style: cell.style, marks: if cell.shape is :right_half { cell.marks } else { "" } }
   if space.is_blank() { screen.blank(cell.style.background) } else { space }
 }
@@ -92,7 +92,7 @@ pub fn Reader.new(size: Dimensions, marked: [Mark]) -> Reader {
 pub fn Reader.learn(edit self, real: Screen) {
   for edit history in @histories {
     for row in history.area.rows.top..=history.area.rows.bottom {
-      line = glyphs(real, history.area, row)
+      line = read_glyphs(real, history.area, row)
       if history.lines.has(line.join("")) { continue }
       history.lines.add(line.join(""))
       for size in 1..line.size { history.starts.add(line[..size].join("")) }
@@ -112,7 +112,7 @@ fn Reader.read_lines(self, may_differ: fn(Size) -> Bool) -> List<Reading> {
         continue
       }
 
-      text = glyphs(@shown, history.area, row).join("")
+      text = read_glyphs(@shown, history.area, row).join("")
       state: State = if history.lines.has(text) {
         :finished
       } else if history.starts.has(text) {

@@ -3,11 +3,11 @@
 import unicode
 import extra/tui
 import ./emulator { screen_of }
+import ./glyphs { StandIns }
 import ./marks { Mark }
 import ./painter { Painter }
 import ./region { Region }
 import ./screen { Dimensions, Length, Screen }
-import ./widths { StandIns }
 
 pub type Rig { pub near: tui.Pane, pub far: tui.Pane, pub painter: Painter }
 
@@ -105,10 +105,10 @@ pub fn Rig.settle(edit self) -> Text {
 fn plain_rows(pane: tui.Pane) -> List<Text> {
   var text = ""
   for held in pane.frame(0).text().chars {
-    match widths.original(held) {
+    match glyphs.original(held) {
       '\u{200d}' | '\u{fe0e}' | '\u{fe0f}' => {}
       '🏻'..='🏿' => text.add("  ")
-      else => text.push_char(widths.original(held))
+      else => text.push_char(glyphs.original(held))
     }
   }
 

@@ -1,9 +1,6 @@
 // A picture of a terminal's screen, in a form that can be compared cell by cell.
-import unicode
 import extra/tui { Style }
-import ./emoji
 import ./modes { Mode }
-import ./widths
 
 // Planning an update reads the whole screen, so its size has to be limited.
 pub const max_length = 1000
@@ -129,63 +126,4 @@ pub fn read_the_same(cells: [Cell], others: [Cell]) -> Bool {
   }
 
   true
-}
-
-pub fn add_text(edit cells: List<Cell>, text: Str, style: Style) {
-  claim if can_be_painted(old cells) { can_be_painted(cells) }
-
-  if text.is_ascii() {
-    for char in text.chars { add_glyph(edit cells, char, "", 1, style) }
-    return
-  }
-
-  var glyph = ""
-  for held in text.chars {
-    char = widths.original(held)
-    if emoji.is_left_out(glyph, char) { continue }
-    if emoji.is_tone(char) or not joins(glyph, char) {
-      add_joined(edit cells, replace(edit glyph, ""), style)
-    }
-
-    glyph.push_char(char)
-  }
-
-  add_joined(edit cells, glyph, style)
-}
-
-// Says whether a terminal may add `char` to the glyph that was written just before it, as it does
-// an accent, a part of an emoji or the second letter of a flag.
-pub fn joins(glyph: Str, char: Char) -> Bool {
-  if Int(char) < 0x80 { return false }
-  if widths.of(char) == 0 { return true }
-  joined = "{glyph}{char}"
-  unicode.grapheme_count(joined) == 1 and widths.of_glyph(joined) <= 2
-}
-
-fn add_joined(edit cells: List<Cell>, glyph: Str, style: Style) {
-  width = widths.of_glyph(glyph)
-  if width == 0 { return }
-  (char, size) = glyph.bytes.decode_char(0) else panic("a glyph with a width has a character")
-  if emoji.is_tone(char) and cells.last() is some(left) and emoji.is_pictograph(left.char) {
-    // Blanks take a tone's two cells on every terminal.
-    add_glyph(edit cells, ' ', "", 1, style)
-    add_glyph(edit cells, ' ', glyph[size..], 1, style)
-  } else {
-    add_glyph(edit cells, char, glyph[size..], width, style)
-  }
-}
-
-fn add_glyph(edit cells: List<Cell>, char: Char, marks: Str, width: Int, style: Style) {
-  claim if can_be_painted(old cells) { can_be_painted(cells) }
-
-  cell = Cell { char, marks, style }
-  if width == 2 {
-    cells.push(Cell { ..cell, shape: :left_half })
-    cells.push(Cell { ..cell, shape: :right_half })
-  } else if cell.is_blank() {
-    // Blanks that look the same have to be equal, or bytes would be spent on the difference.
-    cells.push(blank(style.background))
-  } else {
-    cells.push(cell)
-  }
 }
