@@ -1,11 +1,13 @@
 // The real screen: a terminal emulator that takes in the program's output as fast as it comes.
 import tasks
+import ./cues { Approach, Cues, Extent }
 import ./emulator { Emulator }
 import ./marks { Mark }
 import ./modes
-import ./openings { Extent, Sequences }
 import ./rests { Rests }
+import ./row_ends { RowEnds }
 import ./screen { Cell, Dimensions, Place, Screen }
+import ./sequences { Sequences }
 import ./typing { Response, Responses }
 
 // A program is taken to have finished a frame once it has been silent for this long.
@@ -57,13 +59,12 @@ pub type Frame {
 }
   claim screen.can_be_painted(@screen.cells) and modes.are_in_order(@screen.modes)
 
-type RowEnd = not_needed | asked_for | found
-
 pub type RealScreen {
   emulator: Emulator,
   has_marks: Bool,
-  row_end: RowEnd = :not_needed,
+  row_ends: RowEnds = RowEnds.new(),
   sequences: Sequences = Sequences.new(),
+  cues: Cues = Cues.new(),
   rests: Rests = Rests.new(),
   responses: Responses = Responses.new(),
   news: News? = none,
@@ -109,14 +110,12 @@ pub fn RealScreen.absorb(
   }
 
   if not output.is_empty() { @rests.note_output(now) }
-  if @row_end is not :asked_for { return @draw_frames(output, key, now) }
-  cut = openings.find_row_end(output) else return @draw_frames(output, key, now)
+  cut = @row_ends.find(output) else return @draw_frames(output, key, now)
 
   // In the middle of its output, a program may have hidden the cursor or taken it elsewhere.
   cursor = @rests.look(@emulator.cursor(), now)
   modes_on = @emulator.modes_with(cursor)
   answers = @draw_frames(output[..cut], key, now)
-  @row_end = :found
   is_still_due = @news is some(news) and is_due(news, @emulator.is_inside_frame(), now)
   if is_still_due
       and @keep_if_filled(Screen { ..@emulator.screen(), cursor, modes: modes_on }, now) {
@@ -126,13 +125,12 @@ pub fn RealScreen.absorb(
   answers + @draw_frames(output[cut..], key, now)
 }
 
-// A frame that's due before the program has paused could catch a marked line half overwritten. If
-// this returns true, wait `settle_time` before taking it, so that it's read at the end of a row.
+// If this returns true, wait `settle_time` before taking a frame, so that it's read at a row's end.
 pub fn RealScreen.ask_for_row_end(edit self, now: MonotonicTime) -> Bool {
   news = @news else return false
   if not @has_marks or now - news.last >= settle_time { return false }
-  if is_due(news, @emulator.is_inside_frame(), now) { @row_end = :asked_for }
-  @row_end is :asked_for
+  if is_due(news, @emulator.is_inside_frame(), now) { @row_ends.ask() }
+  @row_ends.is_asked_for()
 }
 
 fn RealScreen.draw_frames(
@@ -143,21 +141,21 @@ fn RealScreen.draw_frames(
 ) -> Text {
   var answers = "", start = 0
   is_restless = @rests.is_restless(now)
-  for cue in @sequences.find_cues(output) {
+  for cue in @cues.find(output) {
     if cue.kind is :jump | :hide and not is_restless { continue }
-    opening = max(cue.lead_in else cue.at, start)
+    opening = cue.end_of_last_frame(start)
     answers.add(@draw(output[start..opening], key, now))
 
     // A restless program's lead-in has been noted, and may have come in an earlier piece.
-    is_noted = is_restless and cue.lead_in is not none
+    is_noted = is_restless and cue.approach is :lead_in(_)
     cursor = if is_noted { @rests.last_stop } else { @emulator.ask_cursor() }
     before = Ending { has_news: @news is not none, cursor }
     answers.add(@draw(output[opening..cue.at], key, now))
     start = cue.at
     match cue.kind {
-      :erase(extent) => @note_erase(extent, cue.follows_jump, before, now)
+      :erase(extent) => @note_erase(extent, cue.approach, before, now)
       :synchronize => @open_frame(before, now)
-      :jump | :hide => @rests.note_stop(cursor, cue.follows_jump, now)
+      :jump | :hide => @rests.note_stop(cursor, cue.approach, now)
     }
   }
 
@@ -168,13 +166,13 @@ fn RealScreen.draw_frames(
 fn RealScreen.note_erase(
   edit self,
   extent: Extent,
-  follows_jump: Bool,
+  approach: Approach,
   before: Ending,
   now: MonotonicTime,
 ) {
   place = @emulator.ask_place() else return
   if not @is_clear(extent, place) { return }
-  is_mid_row = extent is :below and not follows_jump and place.column > 0
+  is_mid_row = extent is :below and approach is :drawing and place.column > 0
   if not is_mid_row { @open_frame(before, now) }
   @cleared_at = @cleared_at else now
 }
@@ -251,7 +249,7 @@ pub fn RealScreen.is_closed(self) -> Bool { @has_ended }
 // Returns the screen if it has changed. If the program seems to be in the middle of drawing it,
 // there may be an earlier one instead.
 pub fn RealScreen.take_frame(edit self, now: MonotonicTime) -> Frame? {
-  if replace(edit @row_end, :not_needed) is not :found { @keep_if_due(now) }
+  if not @row_ends.finish() { @keep_if_due(now) }
   var frame = try @kept.take()
   frame.response = @responses.take_seen()
   @was_resized = false

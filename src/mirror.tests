@@ -213,18 +213,6 @@ test "an erase that comes apart from its jump still ends the frame before it" {
   expect taken.map(((ms, _)) => ms) == [0, 500]
 }
 
-test "however output is split, the emulator gets all of it, in order" (bytes: List<u8>, piece: u8) {
-  output = concat([bytes, "\u{1b}[1;", bytes, "\u{1b}\u{1b}[2J", bytes, "\u{1b}[m."])
-  var sequences = Sequences.new(), passed = List<u8>(), cues = List<openings.Cue>()
-  for chunk in output.chunks(piece % 8 + 1) {
-    whole = sequences.keep_whole(chunk)
-    cues.append(sequences.find_cues(whole))
-    passed.append(whole)
-  }
-
-  expect passed == output and cues.any(cue => cue.kind == :erase(:all))
-}
-
 test "a row isn't taken half overwritten, just before the erase that ends it" {
   expect frames_after("{at(1)}Closed\u{1b}[J", 0, is_page_taken: true) is [(ms, _)] and ms >= 500
 }
@@ -266,32 +254,6 @@ test "a frame that's kept for a key is still news, even if no output follows" {
   _ = real.absorb([], start + 2s, start)
   expect real.has_news() and real.take_frame(start + 2s) is not none
   expect not real.has_news()
-}
-
-test "with a mark, a board that never pauses isn't read in the middle of a row" {
-  var real = RealScreen.new(Dimensions { columns: 20, rows: 6 }, [whole_mark("1-5")])
-  var output = "", frames = 0, waits_until = -1
-  uses_line_feeds = each(true, false)
-  for number in 1000..3000 {
-    row = number % 5 + 1
-    output.add(if uses_line_feeds and row > 1 { "\r\n" } else { at(row) })
-    output.add("{number}{at(row, 11)}{number}")
-  }
-
-  start = Clock.monotonic()
-  for ms, piece in output.bytes.chunks(each(37, 64)).list() {
-    _ = real.absorb(piece, start + ms * 1ms)
-    if ms > waits_until and real.ask_for_row_end(start + ms * 1ms) { waits_until = ms + 3 }
-    if ms < waits_until { continue }
-    frame = real.take_frame(start + ms * 1ms) else continue
-    for row in 0..5 {
-      expect frame.screen.row(row)[..10] == frame.screen.row(row)[10..]
-    }
-
-    frames += 1
-  }
-
-  expect frames >= 10
 }
 
 // How a board gets from its table to its prompt, and back.

@@ -1,6 +1,7 @@
 // Decides where the cursor rests, for a program that doesn't pause. Its screen has to be read in
 // the middle of a frame, when the cursor is off drawing. So that's taken to rest at the lowest
 // place that it jumps from, unless the program has shown otherwise.
+import ./cues { Approach }
 import ./mirror
 import ./screen { Place }
 
@@ -54,9 +55,11 @@ fn Rests.run_left(self, now: MonotonicTime) -> Duration {
 pub fn Rests.is_restless(self, now: MonotonicTime) -> Bool { @run_left(now) >= restless_time }
 
 // Call this when a restless program is about to move its cursor to another row, or hide it.
-pub fn Rests.note_stop(edit self, cursor: Place?, follows_jump: Bool, now: MonotonicTime) {
-  is_parked = follows_jump and cursor is some(place) and place.row < @drawn_row and place.column > 0
-  if not follows_jump { @drawn_row = cursor?.row else @drawn_row }
+pub fn Rests.note_stop(edit self, cursor: Place?, approach: Approach, now: MonotonicTime) {
+  has_drawn = approach is :drawing
+  is_parked =
+    not has_drawn and cursor is some(place) and place.row < @drawn_row and place.column > 0
+  if has_drawn { @drawn_row = cursor?.row else @drawn_row }
   @last_stop = cursor
   stop = Stop { cursor, is_parked, time: now }
   if stop.rank() >= (@recent(now)?.rank() else -1) { @likeliest = stop }
