@@ -1,12 +1,13 @@
 // The real screen: a terminal emulator that takes in the program's output as fast as it comes.
 import tasks
+import ./clears { Clears }
 import ./cues { Approach, Cues, Extent }
 import ./emulator { Emulator }
 import ./marks { Mark }
 import ./modes
 import ./rests { Rests }
 import ./row_ends { RowEnds }
-import ./screen { Cell, Dimensions, Place, Screen }
+import ./screen { Dimensions, Place, Screen }
 import ./sequences { Sequences }
 import ./typing { Response, Responses }
 
@@ -17,13 +18,6 @@ pub const settle_time = 3ms
 // frames, with synchronized output, gets longer to finish one.
 const longest_hold = 30ms
 const longest_marked_hold = 150ms
-
-// A screen that's been cleared is usually about to be filled again. Erasing the distant one takes
-// three bytes and filling it takes seconds, so that's worth a longer wait.
-const longest_cleared_hold = 500ms
-
-// Text that's less than this is quicker to send again than to wait for.
-const fewest_cells_to_wait_for = 40
 
 // Reading the whole screen takes time, so a fast program has only some of its frames kept.
 const keep_interval = 30ms
@@ -65,16 +59,13 @@ pub type RealScreen {
   row_ends: RowEnds = RowEnds.new(),
   sequences: Sequences = Sequences.new(),
   cues: Cues = Cues.new(),
+  clears: Clears = Clears.new(),
   rests: Rests = Rests.new(),
   responses: Responses = Responses.new(),
   news: News? = none,
   // The newest whole screen that has been read, until it's taken.
   kept: Frame? = none,
   kept_at: MonotonicTime? = none,
-  // How many cells had text on each row of the last frame, and when the screen was first cleared
-  // after it.
-  text_cells: List<Size> = [],
-  cleared_at: MonotonicTime? = none,
   was_resized: Bool = false,
   has_ended: Bool = false,
 }
@@ -171,36 +162,11 @@ fn RealScreen.note_erase(
   now: MonotonicTime,
 ) {
   place = @emulator.ask_place() else return
-  if not @is_clear(extent, place) { return }
+  if not @clears.is_clear(extent, place, @emulator) { return }
   is_mid_row = extent is :below and approach is :drawing and place.column > 0
   if not is_mid_row { @open_frame(before, now) }
-  @cleared_at = @cleared_at else now
+  @clears.note_clear(now)
 }
-
-// Says whether an erase from this place would take the whole screen, or much of its text.
-fn RealScreen.is_clear(self, extent: Extent, place: Place) -> Bool {
-  if extent is :all or (extent is :below and place == Place { row: 0, column: 0 }) { return true }
-  line = @emulator.row(place.row)
-  (part, top, end) = if extent is :below {
-    (line[min(place.column, line.size)..], place.row + 1, @emulator.size().rows)
-  } else {
-    (line.first_items(place.column + 1), 0, place.row)
-  }
-
-  little = @little_text()
-  var erased = count_text(part)
-  for row in top..end {
-    if erased > little { break }
-    erased += count_text(@emulator.row(row))
-  }
-
-  erased > little
-}
-
-fn count_text(cells: [Cell]) -> Size { cells.count(cell => not cell.is_blank()) }
-
-// The most text that can go missing and not be waited for.
-fn RealScreen.little_text(self) -> Int { max(@text_cells.sum() / 4, fewest_cells_to_wait_for) }
 
 fn RealScreen.draw(edit self, output: [u8], key: MonotonicTime?, now: MonotonicTime) -> Text {
   if output.is_empty() { return "" }
@@ -232,7 +198,7 @@ pub fn RealScreen.resize(edit self, size: Dimensions, now: MonotonicTime) {
   @note_change(now)
   @was_resized = true
   @kept = none
-  @text_cells = []
+  @clears.forget_last_frame()
   @rests = Rests.new()
   @emulator.resize(size)
 }
@@ -271,26 +237,12 @@ fn RealScreen.keep_if_due(edit self, now: MonotonicTime) {
 fn RealScreen.keep_if_filled(edit self, take current: Screen, now: MonotonicTime) -> Bool {
   proved require screen.can_be_painted(current.cells) and modes.are_in_order(current.modes)
 
-  text_cells = List.filled_by(current.size.rows, row => count_text(current.row(row)))
-  if lost_at_ends(@text_cells, text_cells) > @little_text() { @cleared_at = @cleared_at else now }
-  is_emptied = @text_cells.sum() - text_cells.sum() > @little_text()
-  if is_emptied and @cleared_at is some(then) and now - then < longest_cleared_hold { return false }
-
+  if not @clears.admit(current, now) { return false }
   @responses.look(current.cursor)
   var scrolled = @emulator.take_scrolled()
   for top in @kept?.scrolled else [] { scrolled.push_unique(top) }
   @kept = Frame { screen: current, is_after_resize: @was_resized, scrolled }
-  @text_cells = text_cells
-  @cleared_at = none
   true
-}
-
-// Returns how much text there was above and below all that there is now. A program may clear those
-// rows one by one, or in other ways that no one sequence shows.
-fn lost_at_ends(before: [Size], after: [Size]) -> Int {
-  top = after.find_where(count => count > 0) else return before.sum()
-  bottom = after.find_last_where(count => count > 0) else top
-  before.first_items(top).sum() + before.last_items(after.size - 1 - bottom).sum()
 }
 
 fn is_due(news: News, is_inside_frame: Bool, now: MonotonicTime) -> Bool {

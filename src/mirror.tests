@@ -1,8 +1,9 @@
 import random
 import ./reader { whole_mark }
-import ./rig { at, noise, screen_after }
+import ./rig { at, noise }
 
 const size = Dimensions { columns: 10, rows: 2 }
+pub const board_size = Dimensions { columns: 20, rows: 10 }
 
 test "a frame is taken once, after the program pauses" {
   var real = RealScreen.new(size)
@@ -13,17 +14,8 @@ test "a frame is taken once, after the program pauses" {
   expect real.take_frame(start + 1s) is none
 }
 
-// Returns a real screen that's full of text, which was taken a second ago.
-fn full_board() -> RealScreen {
-  var real = RealScreen.new(board_size)
-  now = Clock.monotonic()
-  _ = real.absorb(noise(0, 200).bytes, now - 2s)
-  _ = real.take_frame(now - 1s)
-  real
-}
-
 // Returns how many milliseconds pass before a frame can be taken, if the program never pauses.
-fn hold_after(take real: RealScreen, output: Str) -> Int? {
+pub fn hold_after(take real: RealScreen, output: Str) -> Int? {
   start = Clock.monotonic()
   for ms in 0..1000 {
     _ = real.absorb(output.bytes, start + ms * 1ms)
@@ -36,11 +28,6 @@ fn hold_after(take real: RealScreen, output: Str) -> Int? {
 test "a program that never finishes a frame is still shown" {
   expect hold_after(RealScreen.new(size), "a") == 30
   expect hold_after(RealScreen.new(size), "\u{1b}[?2026h") == 150
-}
-
-test "a screen that's cleared for good is shown, and one that's filled at once isn't held" {
-  expect hold_after(full_board(), "\u{1b}[H\u{1b}[2J$ ") is some(ms) and 500 <= ms <= 530
-  expect hold_after(full_board(), "\u{1b}[H\u{1b}[2J{noise(1, 150)}") == 1
 }
 
 test "a resize makes one frame that says so, even at the same size" {
@@ -61,8 +48,6 @@ type Drawings = List<Drawing> where it.size <= 10
 
 // What's written in one millisecond, and each text that's the newest whole one during it.
 data Tick { writes: List<List<u8>> = [], whole: List<Text> }
-
-const board_size = Dimensions { columns: 20, rows: 10 }
 
 fn timeline(opening: Str, closing: Str, drawings: Drawings) -> List<Tick> {
   var whole = noise(99, 200)
@@ -128,94 +113,7 @@ test "however it's timed, a screen that's cleared and filled again is taken whol
   expect_whole_frames(timeline(opening, "", drawings), interval)
 }
 
-table Move     | text: Str {
-  home         | "\u{1b}[H"
-  home_in_full | "\u{1b}[1;1H"
-  home_as_f    | "\u{1b}[;f"
-  home_and_pen | "\u{1b}[01;01H\u{1b}[0m"
-  second_row   | "\u{1b}[2H"
-  up           | "\u{1b}[6A\r"
-  middle       | "\u{1b}[5;8H"
-  last_row     | "\u{1b}[10;12H"
-  last_cell    | "\u{1b}[99;99H"
-}
-
-const erase_parameters: List<Text> = ["", "0", "00", ";", "0;0", "1", "01", "2", "02", "2;0"]
-
-fn text_of(frame: Screen) -> Text { frame.cells.map(cell => "{cell.char}").join("") }
-
-// Returns the screens that are taken in the 600 ms from the output on, with their times. It follows
-// a full screen, and is cut in two at some byte.
-fn frames_after(output: Str, cut: Size, is_page_taken: Bool) -> List<(Int, Screen)> {
-  var real = full_board(), taken = List<(Int, Screen)>()
-  start = Clock.monotonic()
-  if not is_page_taken { _ = real.absorb("{at(1)}{noise(1, 200)}".bytes, start) }
-  _ = real.absorb(output.bytes[..cut], start)
-  _ = real.absorb(output.bytes[cut..], start)
-  for ms in 0..600 {
-    if real.take_frame(start + ms * 1ms) is some(frame) { taken.push((ms, frame.screen)) }
-  }
-
-  taken
-}
-
-test "however an erase is written, it's held if and only if it takes over a quarter of the text" (
-  move: Move,
-  spelling: u8,
-  cut: u8,
-  is_page_taken: Bool,
-) {
-  parameters = erase_parameters[spelling % erase_parameters.size]
-  output = "{move.text}\u{1b}[{parameters}J"
-  text = noise(Int(not is_page_taken), 200)
-  (page, erased) = (screen_after(text, board_size), screen_after(text + output, board_size))
-
-  is_cut = cut > 127
-  taken = frames_after(output, if is_cut { cut % output.size } else { 0 }, is_page_taken)
-  if text_of(erased).count(" ") <= 50 {
-    expect taken == [(3, erased)]
-    return
-  }
-
-  // Meanwhile the link has the whole page. A move that the erase needs isn't part of it.
-  expect taken.last() is some((ms, last)) and 500 <= ms <= 503 and last == erased
-  held = taken[..taken.size - 1]
-  expect is_page_taken or not held.is_empty()
-  may_move = is_cut or (parameters.contains("2") and erased.cursor != Place { row: 0, column: 0 })
-  expect held.all(((_, each)) => each.cells == page.cells and (may_move or each == page))
-}
-
-test "a cursor that's left at a prompt stays there, though the next frame follows at once" {
-  opening = each("\u{1b}[2J\u{1b}[H", "\u{1b}[H\u{1b}[2J", "\u{1b}[2H\u{1b}[J", "\u{1b}[?2026h")
-  switch = each("", "\u{1b}[?1049h" + noise(2, 200))
-  taken = frames_after(switch + at(4, 7) + opening, 0, is_page_taken: false)
-  expect taken[0].0 == 0 and taken[0].1.cursor == Place { row: 3, column: 6 }
-}
-
-test "blanking all the upper or lower rows is held as a clear, even if no one erase does it" {
-  output = each(
-    List.filled_by(10, row => "{at(row + 1)}\u{1b}[2K").join(""),
-    "\u{1b}[2K\u{1b}[A".repeat(5),
-    "\u{1b}[A\r\u{1b}[J".repeat(5),
-    "{at(2)}\u{1b}[99M",
-    "\u{1b}[?1049h",
-  )
-  expect frames_after(output, 0, is_page_taken: true) is [(ms, _)] and 500 <= ms <= 503
-}
-
-test "a shell's erase at its prompt delays nothing, even after its output has scrolled text away" {
-  output = "{"\r\nok".repeat(each(0, 20))}\r\n\r\u{1b}[J$ "
-  expect frames_after(output, 0, is_page_taken: each(true, false)) is [(3, _)]
-}
-
-test "an erase that comes apart from its jump still ends the frame before it" {
-  taken = frames_after("{at(5, 8)}\u{1b}[J", 6, is_page_taken: false)
-  expect taken.map(((ms, _)) => ms) == [0, 500]
-}
-
-test "a row isn't taken half overwritten, just before the erase that ends it" {
-  expect frames_after("{at(1)}Closed\u{1b}[J", 0, is_page_taken: true) is [(ms, _)] and ms >= 500
-}
+pub fn text_of(frame: Screen) -> Text { frame.cells.map(cell => "{cell.char}").join("") }
 
 // Absorbs each output at its time after the last key's time, both in milliseconds, and then takes
 // one frame. Returns the times in its response.

@@ -45,7 +45,10 @@ pub fn Cell.is_blank(self) -> Bool {
   @char == ' ' and @marks.is_empty() and @shape is :narrow and shows_only_background(@style)
 }
 
-// Says whether it's anything but a space, whatever its style.
+// Says whether it shows more than its background, as even a space does if it's underlined.
+pub fn Cell.has_ink(self) -> Bool { not @is_blank() }
+
+// Says whether there's a character to read. A space is never text, whatever its style.
 pub fn Cell.has_text(self) -> Bool { @char != ' ' or not @marks.is_empty() }
 
 pub fn Cell.reads_as(self, other: Cell) -> Bool {
