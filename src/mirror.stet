@@ -1,8 +1,8 @@
 // The real screen: a terminal emulator that takes in the program's output as fast as it comes.
-import tasks
 import ./clears { Clears }
 import ./cues { Approach, Cues, Extent }
 import ./emulator { Emulator }
+import ./holds { Hold }
 import ./marks { Mark }
 import ./modes
 import ./rests { Rests }
@@ -10,20 +10,7 @@ import ./row_ends { RowEnds }
 import ./screen { Dimensions, Place, Screen }
 import ./sequences { Sequences }
 import ./typing { Response, Responses }
-
-// A program is taken to have finished a frame once it has been silent for this long.
-pub const settle_time = 3ms
-
-// The longest that a change is held back in the hope of a whole frame. A program that marks its
-// frames, with synchronized output, gets longer to finish one.
-const longest_hold = 30ms
-const longest_marked_hold = 150ms
-
-// Reading the whole screen takes time, so a fast program has only some of its frames kept.
-const keep_interval = 30ms
-
-// This is woken when there may be something new to send.
-pub const changed = tasks.Notify.new()
+import ./wakeup
 
 pub shared port Mirror = RealScreen {
   absorb,
@@ -35,10 +22,6 @@ pub shared port Mirror = RealScreen {
   resize,
   take_frame,
 }
-
-// When the changes that haven't been taken began, or the frame that's under way if that was later,
-// and when the last of them was made.
-data News { first: MonotonicTime, last: MonotonicTime }
 
 // How things stood at the end of a frame, before the jump to where the next one starts.
 data Ending { has_news: Bool, cursor: Place? }
@@ -62,10 +45,9 @@ pub type RealScreen {
   clears: Clears = Clears.new(),
   rests: Rests = Rests.new(),
   responses: Responses = Responses.new(),
-  news: News? = none,
+  hold: Hold = Hold.new(),
   // The newest whole screen that has been read, until it's taken.
   kept: Frame? = none,
-  kept_at: MonotonicTime? = none,
   was_resized: Bool = false,
   has_ended: Bool = false,
 }
@@ -95,9 +77,9 @@ pub fn RealScreen.absorb(
   // Each key's effect gets a look of its own, since the next may move the cursor back.
   key = typing.recent(last_key, now)
   if @responses.key is some(earlier) and key != earlier {
-    news = @news
+    hold = @hold
     @keep_if_due(now)
-    if @has_marks { @news = news }  // That look may have been in the middle of a row.
+    if @has_marks { @hold = hold }  // That look may have been in the middle of a row.
   }
 
   if not output.is_empty() { @rests.note_output(now) }
@@ -107,20 +89,20 @@ pub fn RealScreen.absorb(
   cursor = @rests.look(@emulator.cursor(), now)
   modes_on = @emulator.modes_with(cursor)
   answers = @draw_frames(output[..cut], key, now)
-  is_still_due = @news is some(news) and is_due(news, @emulator.is_inside_frame(), now)
+  is_still_due = @is_due(now)
   if is_still_due
       and @keep_if_filled(Screen { ..@emulator.screen(), cursor, modes: modes_on }, now) {
-    @news = none
+    @hold.release()
   }
 
   answers + @draw_frames(output[cut..], key, now)
 }
 
-// If this returns true, wait `settle_time` before taking a frame, so that it's read at a row's end.
+// If this returns true, wait `holds.settle_time` before taking a frame, so that it's read at the
+// end of a row.
 pub fn RealScreen.ask_for_row_end(edit self, now: MonotonicTime) -> Bool {
-  news = @news else return false
-  if not @has_marks or now - news.last >= settle_time { return false }
-  if is_due(news, @emulator.is_inside_frame(), now) { @row_ends.ask() }
+  if not @has_marks or not @hold.is_program_drawing(now) { return false }
+  if @is_due(now) { @row_ends.ask() }
   @row_ends.is_asked_for()
 }
 
@@ -140,7 +122,7 @@ fn RealScreen.draw_frames(
     // A restless program's lead-in has been noted, and may have come in an earlier piece.
     is_noted = is_restless and cue.approach is :lead_in(_)
     cursor = if is_noted { @rests.last_stop } else { @emulator.ask_cursor() }
-    before = Ending { has_news: @news is not none, cursor }
+    before = Ending { has_news: @hold.has_changes(), cursor }
     answers.add(@draw(output[opening..cue.at], key, now))
     start = cue.at
     match cue.kind {
@@ -179,13 +161,11 @@ fn RealScreen.draw(edit self, output: [u8], key: MonotonicTime?, now: MonotonicT
 // while it's still whole.
 fn RealScreen.open_frame(edit self, before: Ending, now: MonotonicTime) {
   if @emulator.is_inside_frame() { return }
-  is_too_soon = @kept_at is some(then) and now - then < keep_interval
-  if before.has_news and not is_too_soon {
+  if before.has_news and @hold.allow_reading(now) {
     _ = @keep_if_filled(@with_cursor(@emulator.screen(), before.cursor), now)
-    @kept_at = now
   }
 
-  @news = News { first: now, last: now }
+  @hold.restart(now)
 }
 
 fn RealScreen.with_cursor(self, take current: Screen, cursor: Place?) -> Screen {
@@ -206,10 +186,10 @@ pub fn RealScreen.resize(edit self, size: Dimensions, now: MonotonicTime) {
 // Says that there will be no more output.
 pub fn RealScreen.close(edit self) {
   @has_ended = true
-  changed.wake_all()
+  wakeup.sender.wake_all()
 }
 
-pub fn RealScreen.has_news(self) -> Bool { @news is not none or @kept is not none }
+pub fn RealScreen.has_news(self) -> Bool { @hold.has_changes() or @kept is not none }
 pub fn RealScreen.is_closed(self) -> Bool { @has_ended }
 
 // Returns the screen if it has changed. If the program seems to be in the middle of drawing it,
@@ -223,14 +203,14 @@ pub fn RealScreen.take_frame(edit self, now: MonotonicTime) -> Frame? {
 }
 
 fn RealScreen.keep_if_due(edit self, now: MonotonicTime) {
-  news = @news else return
-  if not is_due(news, @emulator.is_inside_frame(), now) { return }
+  if not @is_due(now) { return }
   current = @emulator.screen()
   cursor = @rests.look(current.cursor, now)
 
   // The program may stop with its cursor somewhere else, so a guess calls for another look.
-  next_news: News? = if cursor == current.cursor { none } else { News { first: now, last: now } }
-  if @keep_if_filled(@with_cursor(current, cursor), now) { @news = next_news }
+  is_guess = cursor != current.cursor
+  if not @keep_if_filled(@with_cursor(current, cursor), now) { return }
+  if is_guess { @hold.restart(now) } else { @hold.release() }
 }
 
 // Returns false, and keeps nothing, if a recent clear has left over a quarter of the text missing.
@@ -245,12 +225,11 @@ fn RealScreen.keep_if_filled(edit self, take current: Screen, now: MonotonicTime
   true
 }
 
-fn is_due(news: News, is_inside_frame: Bool, now: MonotonicTime) -> Bool {
-  if is_inside_frame { return now - news.first >= longest_marked_hold }
-  now - news.last >= settle_time or now - news.first >= longest_hold
+fn RealScreen.is_due(self, now: MonotonicTime) -> Bool {
+  @hold.is_due(@emulator.is_inside_frame(), now)
 }
 
 fn RealScreen.note_change(edit self, now: MonotonicTime) {
-  @news = News { first: @news?.first else now, last: now }
-  changed.wake_all()
+  @hold.note_change(now)
+  wakeup.sender.wake_all()
 }

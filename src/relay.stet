@@ -3,6 +3,7 @@
 import sockets
 import tasks
 import ./hangup
+import ./holds
 import ./link { Link }
 import ./marks { Mark }
 import ./mirror { Mirror, RealScreen }
@@ -16,6 +17,7 @@ import ./screen { Dimensions }
 import ./stays { Stays }
 import ./tty
 import ./typing { Keyboard, Presses }
+import ./wakeup
 
 pub data Settings {
   rate: Rate,
@@ -130,7 +132,7 @@ fn send_until_closed(edit radio: Link, edit output: Outlet, edit screens: Painte
     // Planning comes after the waits, so that it works from the newest frame.
     output.wait_for_drain()
     radio.wait_for_room()
-    if Mirror.ask_for_row_end(Clock.monotonic()) { _ = tasks.sleep(mirror.settle_time) }
+    if Mirror.ask_for_row_end(Clock.monotonic()) { _ = tasks.sleep(holds.settle_time) }
     if Mirror.take_frame(Clock.monotonic()) is some(frame) {
       cursor.note_repairs(screens)
       screens.want(frame.screen, frame.is_after_resize, frame.scrolled)
@@ -158,7 +160,7 @@ fn send_until_closed(edit radio: Link, edit output: Outlet, edit screens: Painte
       radio.send(bytes.bytes)
       output.count_sent(bytes.size)
     } else if Mirror.has_news() {
-      _ = tasks.sleep(mirror.settle_time)
+      _ = tasks.sleep(holds.settle_time)
     } else if wipes.due_at() is some(time) {
       now = Clock.monotonic()
       wait_for_frame(min(max(time - now, 0s), cursor.idle_time(now)))
@@ -167,7 +169,7 @@ fn send_until_closed(edit radio: Link, edit output: Outlet, edit screens: Painte
       return
     } else {
       limit = cursor.idle_time(Clock.monotonic())
-      _ = mirror.changed.wait_until(limit, () => {
+      _ = wakeup.sender.wait_until(limit, () => {
         Mirror.has_news() or Mirror.is_closed() or Keyboard.has_repaint_key()
       })
     }
@@ -177,8 +179,8 @@ fn send_until_closed(edit radio: Link, edit output: Outlet, edit screens: Painte
 // Returns when there may be a frame to take, or after this long.
 fn wait_for_frame(limit: Duration) {
   if Mirror.has_news() {
-    _ = tasks.sleep(min(mirror.settle_time, limit))
+    _ = tasks.sleep(min(holds.settle_time, limit))
   } else {
-    _ = mirror.changed.wait_until(limit, () => Mirror.has_news())
+    _ = wakeup.sender.wait_until(limit, () => Mirror.has_news())
   }
 }

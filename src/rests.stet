@@ -2,7 +2,7 @@
 // the middle of a frame, when the cursor is off drawing. So that's taken to rest at the lowest
 // place that it jumps from, unless the program has shown otherwise.
 import ./cues { Approach }
-import ./mirror
+import ./holds
 import ./screen { Place }
 
 // A program is restless once its output has run on for this long. Its pauses count against that at
@@ -43,7 +43,7 @@ pub fn Rests.new() -> Rests { Rests {} }
 
 pub fn Rests.note_output(edit self, now: MonotonicTime) {
   gap = now - (@last_output else now)
-  @run = if gap < mirror.settle_time { min(@run + gap, longest_run) } else { @run_left(now) }
+  @run = if gap < holds.settle_time { min(@run + gap, longest_run) } else { @run_left(now) }
   @last_output = now
   @has_output_since_look = true
 }

@@ -1,7 +1,7 @@
 // Notes the keys, and works out which of the program's output responds to one, and whether it moved
 // the cursor.
-import ./mirror
 import ./screen { Place }
+import ./wakeup
 
 const ctrl_l: u8 = 12
 
@@ -25,7 +25,7 @@ pub fn Presses.press(edit self, keys: [u8], now: MonotonicTime) {
   @last = now
   if keys.has(ctrl_l) {
     @repaint_key = now
-    mirror.changed.wake_all()
+    wakeup.sender.wake_all()
   }
 }
 
