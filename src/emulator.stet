@@ -4,6 +4,10 @@ import ./glyphs { StandIns }
 import ./modes { Mode }
 import ./screen { Cell, Dimensions, Place, Screen, can_be_painted }
 
+// All of a screen but its cells.
+pub type Pose { pub readonly cursor: Place?, pub readonly modes: List<Mode> }
+  claim modes.are_in_order(@modes)
+
 pub type Emulator {
   pane: tui.Pane,
   stand_ins: StandIns = StandIns.new(),
@@ -61,11 +65,9 @@ pub fn Emulator.ask_cursor(edit self) -> Place? {
 // Returns the cursor as `screen` would have it.
 pub fn Emulator.cursor(self) -> Place? { cursor_in(@pane.frame(0)) }
 
-// Returns the modes that go with this cursor, which needn't be the emulator's own.
-pub fn Emulator.modes_with(self, cursor: Place?) -> List<Mode> {
-  claim modes.are_in_order(result)
-
-  modes.of(@pane, cursor is not none)
+// Returns the present modes with this cursor, which needn't be the emulator's own.
+pub fn Emulator.pose(self, cursor: Place?) -> Pose {
+  Pose { cursor, modes: modes.of(@pane, cursor is not none) }
 }
 
 // Returns one row, which may lack its trailing blanks.
