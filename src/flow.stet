@@ -1,7 +1,6 @@
 // Works out from two frames how a log has moved on. It goes by the text, since a program may
 // redraw its log as well as scroll it. Styles count for nothing, since a line's may change.
 import ./screen { Cell }
-import ./scroll
 
 // Rows are taken for a table after this many changes like a table's. A log may have a few by
 // chance.
@@ -90,7 +89,7 @@ const blank: Id = -1
 fn identify(rows: [[Cell]]) -> List<Id> {
   var ids = List<Id>(), by_print = Map<Int, List<Id>>()
   for index, row in rows {
-    edit alike = by_print.get_or_insert(scroll.fingerprint(row), [])
+    edit alike = by_print.get_or_insert(screen.fingerprint(row), [])
     id = alike.first_where(other => screen.read_the_same(rows[other], row)) else index
     if id == index { alike.push(id) }
     ids.push(if screen.have_text(row) { id } else { blank })

@@ -4,6 +4,8 @@
 // A line is only ever painted on its real row. When the real log scrolls, the line lags behind,
 // and it's moved up just as far as it takes to make room for another.
 import ./escapes { Margins }
+import ./flow { Page }
+import ./screen { Cell }
 import ./scroll { Scroll }
 
 // A stray is text that isn't known to be one of the log's lines. A footer is the last line, on
@@ -34,18 +36,21 @@ pub type Layout {
     if slot is :line(number) { number <= @first + row }
   }
 
-// What a distant row has, compared with the real one.
-pub type Content = nothing | only_styles | other_text | same_text
+pub fn Layout.new(height: Size) -> Layout { Layout { slots: List.filled(height, Slot.empty) } }
 
-pub fn Layout.new(rows: [Content]) -> Layout {
-  Layout { slots: List.filled_by(rows.size, row => first_slot(rows[row], row)) }
+// Numbers the lines afresh, by comparing each distant row with the real one.
+pub fn Layout.of(far: Page, real: Page) -> Layout {
+  Layout {
+    slots: List.filled_by(far.rows.size, row => slot_of(far.rows[row], real.rows[row], row)),
+  }
 }
 
-table first_slot(content: Content, row: Int) -> Slot {
-  :nothing     | _ => :empty
-  :only_styles | _ => :shading
-  :other_text  | _ => :stray
-  :same_text   | _ => :line(row)
+fn slot_of(shown: [Cell], real: [Cell], row: Size) -> Slot {
+  claim if result is :line(number) { number == row }
+
+  if screen.are_empty(shown) { return :empty }
+  if not screen.have_text(shown) { return :shading }
+  if screen.read_the_same(shown, real) { :line(row) } else { :stray }
 }
 
 // Says that the real log has scrolled by this many rows.

@@ -1,7 +1,7 @@
 // Decides which of a marked log's lines goes next, and where.
 import ./escapes { Margins }
 import ./flow { Flow, Page, Tracker }
-import ./layout { Content, Layout }
+import ./layout { Layout }
 import ./screen { Cell, Screen }
 import ./scroll { Scroll }
 
@@ -29,7 +29,7 @@ pub type MarkedLog {
 }
 
 pub fn MarkedLog.new(rows: Margins) -> MarkedLog {
-  MarkedLog { rows, layout: Layout.new(List.filled(rows.bottom - rows.top + 1, Content.nothing)) }
+  MarkedLog { rows, layout: Layout.new(rows.bottom - rows.top + 1) }
 }
 
 // Forgets the distant rows, which have been wiped, but not how the program uses the real ones.
@@ -59,16 +59,10 @@ pub fn MarkedLog.follow(
 }
 
 fn MarkedLog.start_from(edit self, far: Page, real: Page) {
-  @layout = Layout.new(List.filled_by(far.rows.size, row => content(far.rows[row], real.rows[row])))
+  @layout = Layout.of(far, real)
   @revised.clear()
   @footer = :absent
   @is_flowing = true
-}
-
-fn content(shown: [Cell], real: [Cell]) -> Content {
-  if screen.are_empty(shown) { return :nothing }
-  if not screen.have_text(shown) { return :only_styles }
-  if screen.read_the_same(shown, real) { :same_text } else { :other_text }
 }
 
 fn MarkedLog.apply(edit self, change: Flow, earlier: Page, later: Page) {

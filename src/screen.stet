@@ -130,3 +130,10 @@ pub fn read_the_same(cells: [Cell], others: [Cell]) -> Bool {
 
   true
 }
+
+// Rows that read the same have the same fingerprint. It's 0 for a row with no text.
+pub fn fingerprint(row: [Cell]) -> Int {
+  var hash = 0
+  for cell in row { hash = hash *% 1_000_003 +% (Int(cell.char) - Int(' ')) }
+  hash
+}

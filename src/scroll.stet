@@ -118,10 +118,10 @@ pub fn are_quick_to_paint(cells: [Size], wanted: Screen) -> Bool {
 
 // Each stale row votes for the distance to any shown row that has its text.
 fn likely_distances(shown: Screen, wanted: Screen) -> List<Int> {
-  shown_prints = List.filled_by(shown.size.rows, row => fingerprint(shown.row(row)))
+  shown_prints = List.filled_by(shown.size.rows, row => screen.fingerprint(shown.row(row)))
   var votes = Map<Int, Int>()
   for row, shown_here in shown_prints {
-    print = fingerprint(wanted.row(row))
+    print = screen.fingerprint(wanted.row(row))
     if print == 0 or print == shown_here { continue }
     for source, shown_there in shown_prints {
       if shown_there == print { votes.increment(source - row) }
@@ -130,13 +130,6 @@ fn likely_distances(shown: Screen, wanted: Screen) -> List<Int> {
 
   ranked = votes.entry_list().sorted_by(vote => (-vote.value, vote.key.abs()))
   ranked.first_items(most_distances).map(vote => vote.key)
-}
-
-// It's 0 for a row with no text.
-pub fn fingerprint(row: [Cell]) -> Int {
-  var hash = 0
-  for cell in row { hash = hash *% 1_000_003 +% (Int(cell.char) - Int(' ')) }
-  hash
 }
 
 // What becomes of a row if it's given the text of another, and what if it's left blank.
