@@ -15,17 +15,20 @@ pub data Page { rows: List<[Cell]> }
 // The row of the newest line, which is the last that has text.
 pub fn Page.newest(self) -> Size? { @rows.find_last_where(row => screen.have_text(row)) }
 
+// Whether new lines have come in, and where. A footer is a last line that stays last, as a prompt
+// or a figure does. This module finds one on the real screen, and `Layout` tracks the distant copy.
+pub type Growth = no_new_lines | at_end | above_footer
+
 pub data Flow {
   // How many rows the lines have moved up. It's the log's height if none of them is left.
   shift: Size,
-  has_new_lines: Bool,
-  // Whether they came in above the last line, as they do above a prompt.
-  has_footer: Bool,
+  growth: Growth,
 }
 
 // It remembers what earlier frames have shown about a log.
 pub type Tracker {
-  is_last_line_changing: Bool = false,
+  // How the log grew when its text last changed.
+  last_growth: Growth = :at_end,
   // How many changes in a row have looked like a table's.
   table_changes: Size = 0,
 }
@@ -46,12 +49,19 @@ pub fn Tracker.compare(edit self, before: Page, after: Page, has_scrolled: Bool)
 
   has_new_lines = after.newest() is some(row) and row + shift > (before.newest() else -1)
   if has_new_lines and not is_like_table { @table_changes = 0 }
-  has_footer = has_new_lines and @is_last_line_kept(before, after, shift)
-  if earlier != later { @is_last_line_changing = has_footer or not has_new_lines }
-  Flow { shift, has_new_lines, has_footer }
+  growth: Growth = if not has_new_lines {
+    :no_new_lines
+  } else if @is_last_line_a_footer(before, after, shift) {
+    :above_footer
+  } else {
+    :at_end
+  }
+
+  if earlier != later { @last_growth = growth }
+  Flow { shift, growth }
 }
 
-fn Tracker.is_last_line_kept(self, before: Page, after: Page, shift: Size) -> Bool {
+fn Tracker.is_last_line_a_footer(self, before: Page, after: Page, shift: Size) -> Bool {
   (some(row), some(new_row)) = (before.newest(), after.newest()) else return false
   last = before.rows[row]
   score = likeness(last, after.rows[new_row])
@@ -59,9 +69,10 @@ fn Tracker.is_last_line_kept(self, before: Page, after: Page, shift: Size) -> Bo
     return score > likeness(last, in_its_place)
   }
 
-  // What became of its place can't be seen, so it has to be the only line of its kind.
+  // What became of its place can't be seen, so it has to be the only line of its kind. It also has
+  // to be unchanged, or to have stayed last through the change before this one.
   others = (before.rows[..row] + after.rows[..new_row]).filter(other => screen.have_text(other))
-  (@is_last_line_changing or screen.read_the_same(last, after.rows[new_row]))
+  (@last_growth is not :at_end or screen.read_the_same(last, after.rows[new_row]))
     and others.size >= fewest_to_compare
     and others.all(other => 2 * likeness(last, other) < score and kind(other) != kind(last))
 }

@@ -13,10 +13,16 @@ import ./scroll { Scroll }
 // which reads as a gap.
 pub type Slot = empty | shading | stray | footer | line(Int)
 
+// How far the real log's footer is believed in. A line that looks like one just once may be an
+// older entry, so it's doubtful until it has been painted as the last line. That can be so while no
+// slot is a footer, since the distant copy may be missing, or on another row and so a stray.
+type Footer = absent | doubtful | trusted
+
 pub type Layout {
   pub readonly slots: List<Slot>,
   // The number of the line on the real log's top row.
   pub readonly first: Int = 0,
+  footer: Footer = :absent,
 }
   // The lines stand in the order that they were written, and none shows twice. No gap has more
   // rows than it has missing lines.
@@ -122,7 +128,8 @@ pub fn Layout.clear(edit self, row: Size, is_shaded: Bool) {
 }
 
 // Says that the line on the real row `from` is now the footer on the real row `to`.
-pub fn Layout.pin(edit self, from: Size, to: Size) {
+pub fn Layout.pin_footer(edit self, from: Size, to: Size) {
+  if @footer is :absent { @footer = :doubtful }
   @slots = List.filled_by(@slots.size, at => {
     if @slots[at] is not :footer and @slots[at] != :line(@first + from) { return @slots[at] }
     if at == to { :footer } else { :stray }
@@ -130,7 +137,15 @@ pub fn Layout.pin(edit self, from: Size, to: Size) {
 }
 
 // Makes the footer a line like any other, if it can be one where it is.
-pub fn Layout.unpin(edit self) {
+pub fn Layout.unpin_footer(edit self) {
+  @footer = :absent
   row = @slots.find(:footer) else return
   if @scroll_for(row) is none { @place(row) } else { @slots[row] = :stray }
+}
+
+pub fn Layout.has_doubtful_footer(self) -> Bool { @footer is :doubtful }
+
+// Call this when the real log's last line is painted.
+pub fn Layout.trust_footer(edit self) {
+  if @footer is :doubtful { @footer = :trusted }
 }

@@ -11,10 +11,6 @@ pub type Step = scroll(Scroll) | paint(row: Size, cells: List<Cell>) | finish(ro
 // A turn that a stale row has won for its log, and the rows whose lines are under way.
 pub data Turn { row: Size, is_for_cursor: Bool, unfinished: List<Size> }
 
-// A line that looks like a footer just once may be an older entry, so it's brought up to date
-// before any is placed above it.
-type Footer = absent | doubtful | trusted
-
 pub type MarkedLog {
   pub readonly rows: Margins,
   tracker: Tracker = Tracker.new(),
@@ -23,7 +19,6 @@ pub type MarkedLog {
   pub readonly is_flowing: Bool = true,
   // Whether lines have come in while earlier ones were still waiting.
   is_outrun: Bool = false,
-  footer: Footer = :absent,
   // By number, the latest text of the lines whose words have changed since they were begun.
   revised: Map<Int, List<Cell>> = Map(),
 }
@@ -51,7 +46,7 @@ pub fn MarkedLog.follow(
 ) {
   (far, earlier, later) = (page_of(shown, @rows), page_of(before, @rows), page_of(after, @rows))
   found = @tracker.compare(earlier, later, has_scrolled)
-  has_new_lines = found?.has_new_lines == true
+  has_new_lines = found?.growth is some(:at_end | :above_footer)
   is_behind = far.rows != earlier.rows
   @is_outrun = is_behind and (@is_outrun or has_new_lines)
   if not is_behind or (has_new_lines and not @is_flowing) { @start_from(far, earlier) }
@@ -61,54 +56,67 @@ pub fn MarkedLog.follow(
 fn MarkedLog.start_from(edit self, far: Page, real: Page) {
   @layout = Layout.of(far, real)
   @revised.clear()
-  @footer = :absent
   @is_flowing = true
 }
 
 fn MarkedLog.apply(edit self, change: Flow, earlier: Page, later: Page) {
   last = earlier.newest() else return
-  if change.has_footer {
-    @layout.pin(last, later.newest() else panic("a footer is a line"))
-    if @footer is :absent { @footer = :doubtful }
+  if change.growth is :above_footer {
+    @layout.pin_footer(last, later.newest() else panic("a footer is a line"))
   } else {
     text = later.rows.get(last - change.shift) else earlier.rows[last]
     if not screen.read_the_same(text, earlier.rows[last]) or @layout.slots[last] is :footer {
       @revised[@layout.first + last] = text
     }
 
-    if change.shift > 0 or later.newest() != last {
-      @layout.unpin()
-      @footer = :absent
-    }
+    if change.shift > 0 or later.newest() != last { @layout.unpin_footer() }
   }
 
   @revised.retain((number, _) => @layout.slots.has(:line(number)))
   @layout.advance(change.shift)
 }
 
-// Returns the next step of this turn, which the caller has to make.
+// Returns the next step of this turn, which the caller has to make. The first rule that applies
+// decides it, so their order is the log's policy.
 pub fn MarkedLog.step(edit self, wanted: Screen, turn: Turn) -> Step? {
   real = page_of(wanted, @rows)
   newest = real.newest() else 0
+
+  // 1. The newest line or the cursor's has changed in place. It may never stop changing, so it gets
+  // its own row's turn, and no other.
   if @layout.holds(turn.row) and (turn.row >= newest or turn.is_for_cursor) {
     return @bring(turn.row, real, turn)
   }
 
+  // 2. So does a row below the text that differs only in its styles, such as a bar. The entries
+  // would otherwise starve it, and painting it moves none of them.
   if turn.row > newest and @layout.slots[turn.row] is :empty | :shading {
     return @paint_blank(turn.row, real.rows[turn.row], turn)
   }
 
+  // The cursor's turn goes to its own row, unless that's above the newest line of a log that has
+  // outrun the link. Making room there would push off the lines that have arrived.
   is_favored = turn.is_for_cursor and (turn.row >= newest or not @is_outrun)
+
+  // 3. An older line that's unfinished or has changed is put right before another is added.
   if @complete_older_line(newest, turn, is_favored) is some(next) { return next }
+
+  // 4. Stray text is erased, since beside new lines it would read as an entry that's out of order.
   if @layout.slots.find(:stray) is some(row) { return @erase(row, real, turn) }
-  if @footer is :doubtful { return @bring(newest, real, turn) }
+
+  // 5. A doubtful footer is brought up to date, in case it's an older entry that would be left
+  // below newer ones.
+  if @layout.has_doubtful_footer() { return @bring(newest, real, turn) }
+
+  // 6. Nothing that's shown can mislead now, so the cursor's line goes next.
   if is_favored { return @bring(turn.row, real, turn) }
 
+  // 7. Then come the missing lines, newest first.
   for row, text in reverse real.rows {
     if not @layout.holds(row) and screen.have_text(text) { return @bring(row, real, turn) }
   }
 
-  // New styles come last.
+  // 8. New styles come last, once any lines that still lag have been scrolled up.
   @make_room(0, real, turn) else @bring(turn.row, real, turn)
 }
 
@@ -132,7 +140,7 @@ fn MarkedLog.bring(edit self, row: Size, real: Page, turn: Turn) -> Step? {
   if not screen.have_text(real.rows[row]) { return @paint_blank(row, real.rows[row], turn) }
   if turn.unfinished.has(row) { return :finish(row) }
   @layout.place(row)
-  if @footer is :doubtful and real.newest() == row { @footer = :trusted }
+  if real.newest() == row { @layout.trust_footer() }
   _ = @revised.swap_remove(@layout.first + row)
   :paint(row, real.rows[row])
 }
