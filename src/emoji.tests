@@ -16,12 +16,12 @@ const size = Dimensions { columns: 16, rows: 2 }
 
 // Returns what's sent if the program goes quiet after each write, which is read in pieces.
 fn relayed(writes: [Text], piece_bytes: Size) -> Text {
-  var real = RealScreen.new(size), screens = Painter.new(size, [], []), sent = ""
+  var real = RealScreen.new(size), painter = Painter.new(size, [], []), sent = ""
   now = Clock.monotonic()
   for text in writes {
     for piece in text.bytes.chunks(piece_bytes) { _ = real.absorb(piece, now) }
-    if real.take_frame(now + 1s) is some(frame) { screens.want(frame.screen) }
-    while screens.next() is some(bytes) { sent.add(bytes) }
+    if real.take_frame(now + 1s) is some(frame) { painter.want(frame.screen) }
+    while painter.next() is some(bytes) { sent.add(bytes) }
   }
 
   sent

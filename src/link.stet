@@ -40,6 +40,13 @@ pub fn Link.send(edit self, bytes: [u8]) {
   claim carried(Stdout.write_unbuffered.calls) + @unsent == old @unsent + bytes
   claim if succeeds { @unsent.is_empty() }
 
+  // A write whose bytes couldn't be counted is the last, and breaks the link.
+  claim before Stdout.write_unbuffered(_, _) {
+    Stdout.write_unbuffered never returned :malformed | :failed(_)
+  }
+
+  claim if Stdout.write_unbuffered returned :malformed | :failed(_) { fails LinkError.broken(_) }
+
   @unsent.extend(bytes)
   while not @unsent.is_empty() {
     @wait_for_room()

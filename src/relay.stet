@@ -71,15 +71,15 @@ fn send_screens(settings: Settings) {
     Stdout.write_unbuffered never returned :malformed | :failed(_)
   }
 
-  var radio = Link.new(settings.rate), output = Outlet.new(settings.rate)
-  var screens = Painter.new(settings.size, settings.urgent_regions, settings.marked)
-  send_until_closed(edit radio, edit output, edit screens, settings.rate) catch :interrupted {
-    as_cleanup(() => radio.send(screens.finish().bytes))
+  var radio = Link.new(settings.rate), outlet = Outlet.new(settings.rate)
+  var painter = Painter.new(settings.size, settings.urgent_regions, settings.marked)
+  send_until_closed(edit radio, edit outlet, edit painter, settings.rate) catch :interrupted {
+    as_cleanup(() => radio.send(painter.finish().bytes))
     fail link.LinkError.interrupted
   }
 }
 
-fn send_until_closed(edit radio: Link, edit output: Outlet, edit screens: Painter, rate: Rate) {
+fn send_until_closed(edit radio: Link, edit outlet: Outlet, edit painter: Painter, rate: Rate) {
   // The painter gets every frame that's taken, and plans only when the link has room and there has
   // been a look for a newer one.
   claim before Painter.next(_) {
@@ -121,8 +121,9 @@ fn send_until_closed(edit radio: Link, edit output: Outlet, edit screens: Painte
       and last Mirror.is_closed returned true
   }
 
-  var cursor = Stays.new(rate, Clock.monotonic()), wipes = Repaints.new()
+  var stays = Stays.new(rate, Clock.monotonic()), repaints = Repaints.new()
   loop {
+    // These repeat parts of the claims above, which the proof needs to carry round the loop.
     invariant after Painter.next(_) returned some(text) { Link.send(_, text.bytes) returned _ }
     invariant after Painter.next(_) returned some(text) { Outlet.count_sent(_, text.size) called }
     invariant after Mirror.take_frame(_) returned some(frame) {
@@ -130,51 +131,51 @@ fn send_until_closed(edit radio: Link, edit output: Outlet, edit screens: Painte
     }
 
     // Planning comes after the waits, so that it works from the newest frame.
-    output.wait_for_drain()
+    outlet.wait_for_drain()
     radio.wait_for_room()
-    if Mirror.ask_for_row_end(Clock.monotonic()) { _ = tasks.sleep(holds.settle_time) }
+    if Mirror.ask_for_row_end(Clock.monotonic()) { wait_for_program_to_settle() }
     if Mirror.take_frame(Clock.monotonic()) is some(frame) {
-      cursor.note_repairs(screens)
-      screens.want(frame.screen, frame.is_after_resize, frame.scrolled)
-      cursor.note_frame(frame.response, screens, Clock.monotonic())
+      stays.note_repairs(painter)
+      painter.want(frame.screen, frame.is_after_resize, frame.scrolled)
+      stays.note_frame(frame.response, painter, Clock.monotonic())
     }
 
-    if Keyboard.take_repaint_key() is some(key) { wipes.ask(key) }
-    if wipes.is_painting() and screens.has_gone_round() { wipes.finish(Clock.monotonic()) }
+    if Keyboard.take_repaint_key() is some(key) { repaints.ask(key) }
+    if repaints.is_painting() and painter.has_gone_round() { repaints.finish(Clock.monotonic()) }
 
-    plan = cursor.plan(screens, Clock.monotonic())
+    plan = stays.plan(painter, Clock.monotonic())
     if plan is :pause(time) {
-      wait_for_frame(time)
-    } else if wipes.is_due(Clock.monotonic()) {
-      wipes.begin(Mirror.is_closed())
-      bytes = screens.repaint()
-      radio.send(bytes.bytes)
-      output.count_sent(bytes.size)
-      cursor.note_repaint(screens)
+      wait_for_frame(time)  // An echo may cut the stay short.
+    } else if repaints.is_due(Clock.monotonic()) {
+      repaints.begin(Mirror.is_closed())
+      transmit(edit radio, edit outlet, painter.repaint())
+      stays.note_repaint(painter)
     } else if plan is :place_cursor {
-      bytes = screens.place_cursor()
-      radio.send(bytes.bytes)
-      output.count_sent(bytes.size)
-      cursor.begin(bytes.size, Clock.monotonic())
-    } else if screens.next() is some(bytes) {
-      radio.send(bytes.bytes)
-      output.count_sent(bytes.size)
+      move = painter.place_cursor()
+      transmit(edit radio, edit outlet, move)
+      stays.begin(move.size, Clock.monotonic())
+    } else if painter.next() is some(update) {
+      transmit(edit radio, edit outlet, update)
     } else if Mirror.has_news() {
-      _ = tasks.sleep(holds.settle_time)
-    } else if wipes.due_at() is some(time) {
-      now = Clock.monotonic()
-      wait_for_frame(min(max(time - now, 0s), cursor.idle_time(now)))
+      wait_for_program_to_settle()
+    } else if repaints.due_at() is some(time) {
+      wait_for_repaint(time, stays)
     } else if Mirror.is_closed() {
-      radio.send(screens.finish().bytes)
+      radio.send(painter.finish().bytes)  // Nothing follows, so the outlet needn't count it.
       return
     } else {
-      limit = cursor.idle_time(Clock.monotonic())
-      _ = wakeup.sender.wait_until(limit, () => {
-        Mirror.has_news() or Mirror.is_closed() or Keyboard.has_repaint_key()
-      })
+      wait_for_work(stays)
     }
   }
 }
+
+fn transmit(edit radio: Link, edit outlet: Outlet, text: Str) {
+  radio.send(text.bytes)
+  outlet.count_sent(text.size)
+}
+
+// Gives a program that's drawing the time to pause, or to reach the end of a row.
+fn wait_for_program_to_settle() { _ = tasks.sleep(holds.settle_time) }
 
 // Returns when there may be a frame to take, or after this long.
 fn wait_for_frame(limit: Duration) {
@@ -183,4 +184,17 @@ fn wait_for_frame(limit: Duration) {
   } else {
     _ = wakeup.sender.wait_until(limit, () => Mirror.has_news())
   }
+}
+
+// Returns when a repaint that has been put off is due, or sooner for a frame or a stay.
+fn wait_for_repaint(due_at: MonotonicTime, stays: Stays) {
+  now = Clock.monotonic()
+  wait_for_frame(min(max(due_at - now, 0s), stays.idle_time(now)))
+}
+
+// Returns when the screen changes, the program ends, Ctrl-L is pressed or a stay may begin.
+fn wait_for_work(stays: Stays) {
+  _ = wakeup.sender.wait_until(stays.idle_time(Clock.monotonic()), () => {
+    Mirror.has_news() or Mirror.is_closed() or Keyboard.has_repaint_key()
+  })
 }

@@ -70,47 +70,47 @@ pub fn Stays.new(rate: Rate, now: MonotonicTime) -> Stays {
 }
 
 // Call this before the painter gets a frame, which may make the same cells stale again.
-pub fn Stays.note_repairs(edit self, screens: Painter) {
+pub fn Stays.note_repairs(edit self, painter: Painter) {
   claim @is_owed == old @is_owed and @current == old @current and @rested_at == old @rested_at
 
-  @was_up_to_date = not screens.is_text_stale()
-  @forget_repaired(screens)
+  @was_up_to_date = not painter.is_text_stale()
+  @forget_repaired(painter)
 }
 
-fn Stays.forget_repaired(edit self, screens: Painter) {
-  @echo.retain(at => screens.is_stale(at))
-  @urgent.retain(at => screens.is_stale(at))
+fn Stays.forget_repaired(edit self, painter: Painter) {
+  @echo.retain(at => painter.is_stale(at))
+  @urgent.retain(at => painter.is_stale(at))
 }
 
 // Call this once the painter has the frame.
-pub fn Stays.note_frame(edit self, response: Response?, screens: Painter, now: MonotonicTime) {
+pub fn Stays.note_frame(edit self, response: Response?, painter: Painter, now: MonotonicTime) {
   // Every move by a key calls for a stay, nothing else does, and no frame cancels one.
   claim @is_pending() == (old @is_pending() or response?.moved_by is not none)
   claim if response?.moved_by is not none { @is_owed }
   claim @makes_up_for(old self, now)
 
-  if screens.is_text_stale() {
+  if painter.is_text_stale() {
     @is_board_busy = response is none or (@is_board_busy and now - @changed_at < quiet_time)
     @changed_at = now
   }
 
-  if response is some(found) { @note_response(found, screens, now) }
+  if response is some(found) { @note_response(found, painter, now) }
 }
 
-fn Stays.note_response(edit self, response: Response, screens: Painter, now: MonotonicTime) {
+fn Stays.note_response(edit self, response: Response, painter: Painter, now: MonotonicTime) {
   // A key that has moved the cursor has had its echo, unless it moves it again.
   is_new_key = response.key != @moved_by
   has_moved = response.moved_by is not none
   if not is_new_key and not has_moved { return }
 
   if @was_up_to_date and not @is_owed { @text_first_until = now + longest_text_wait }
-  @echo = screens.stale_in(:cursor_line)
-  is_echo_on_line = not @echo.is_empty() or screens.are_modes_stale()
+  @echo = painter.stale_in(:cursor_line)
+  is_echo_on_line = not @echo.is_empty() or painter.are_modes_stale()
   is_echo_elsewhere = is_new_key
     and @was_up_to_date
-    and (has_moved or (screens.is_text_stale() and not @is_board_busy))
+    and (has_moved or (painter.is_text_stale() and not @is_board_busy))
   if @current is not none and (is_echo_on_line or is_echo_elsewhere) {
-    @end(screens, now)
+    @end(painter, now)
     @is_owed = true
   }
 
@@ -122,43 +122,43 @@ fn Stays.note_response(edit self, response: Response, screens: Painter, now: Mon
 }
 
 // Call this after a repaint has wiped the screen. The cursor says nothing without its line.
-pub fn Stays.note_repaint(edit self, screens: Painter) {
+pub fn Stays.note_repaint(edit self, painter: Painter) {
   claim @is_owed == old @is_owed and @current == old @current and @rested_at == old @rested_at
 
-  @echo = screens.stale_in(:cursor_line)
+  @echo = painter.stale_in(:cursor_line)
 }
 
-pub fn Stays.plan(edit self, screens: Painter, now: MonotonicTime) -> Plan {
+pub fn Stays.plan(edit self, painter: Painter, now: MonotonicTime) -> Plan {
   claim if result is not :paint { old @is_pending() }
   claim if result is :place_cursor {
-    screens.wants_cursor() and @current is none and now >= @rested_at
+    painter.wants_cursor() and @current is none and now >= @rested_at
   }
 
   claim @makes_up_for(old self, now)
 
   // A stay that's owed is dropped only for a hidden cursor, and one that has begun lasts its time.
-  claim if old @is_owed and screens.wants_cursor() { @is_owed }
+  claim if old @is_owed and painter.wants_cursor() { @is_owed }
   claim if old @current is some(stay) and now - stay.began < 250ms { result is :pause(_) }
   claim if result is :pause(time) {
     @current is some(stay) and time <= 270ms - (now - stay.began)
   }
 
-  if not screens.wants_cursor() { @is_owed = false }
+  if not painter.wants_cursor() { @is_owed = false }
   if @current is some(stay) and now - stay.began < stay_time {
     return :pause(stay_time - (now - stay.began))
   }
 
-  @end(screens, now)
+  @end(painter, now)
   if not @is_owed or now < @rested_at { return :paint }
-  @forget_repaired(screens)
-  if @waits_for_text(screens, now) { :paint } else { :place_cursor }
+  @forget_repaired(painter)
+  if @waits_for_text(painter, now) { :paint } else { :place_cursor }
 }
 
-fn Stays.waits_for_text(self, screens: Painter, now: MonotonicTime) -> Bool {
+fn Stays.waits_for_text(self, painter: Painter, now: MonotonicTime) -> Bool {
   waited = now - (@moved_by else panic("a stay is owed only after a move"))
-  (not @echo.is_empty() and (screens.favors_line() or waited < longest_line_wait))
+  (not @echo.is_empty() and (painter.favors_line() or waited < longest_line_wait))
     or (not @urgent.is_empty() and @are_keys_quick and waited < quick_keys)
-    or (now < @text_first_until and screens.is_text_stale())
+    or (now < @text_first_until and painter.is_text_stale())
 }
 
 // Call this once the bytes that place the cursor have been written.
@@ -177,8 +177,8 @@ pub fn Stays.idle_time(self, now: MonotonicTime) -> Duration {
 }
 
 // The rest is twice the stay. A link that stalls can make a stay end late, and that isn't counted.
-fn Stays.end(edit self, screens: Painter, now: MonotonicTime) {
+fn Stays.end(edit self, painter: Painter, now: MonotonicTime) {
   stay = @current.take() else return
-  @urgent = screens.stale_in(:urgent)
+  @urgent = painter.stale_in(:urgent)
   @rested_at = now + (stay.travel + min(now - stay.began, stay_time)) * 2
 }
