@@ -41,8 +41,10 @@ pub fn tokens(output: [u8]) -> Tokens { Tokens { output } }
 pub Tokens is Iterator {
   fn next(edit self) -> Token? {
     start = @at
-    @at += @output[start..].find_or_end('\u{1b}')
-    if @at > start { return :text(@output[start..@at]) }
+    if (try @output.get(start)) != '\u{1b}' {
+      @at += @output[start..].find_or_end('\u{1b}')
+      return :text(@output[start..@at])
+    }
 
     @at += try size_of(@output[start..])
     body = @output[start + 1..@at]
