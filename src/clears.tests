@@ -17,11 +17,6 @@ fn full_board() -> RealScreen {
   real
 }
 
-test "a screen that's cleared for good is shown, and one that's filled at once isn't held" {
-  expect hold_after(full_board(), "\u{1b}[H\u{1b}[2J$ ") is some(ms) and 500 <= ms <= 530
-  expect hold_after(full_board(), "\u{1b}[H\u{1b}[2J{noise(1, 150)}") == 1
-}
-
 table Move     | text: Str {
   home         | "\u{1b}[H"
   home_in_full | "\u{1b}[1;1H"
@@ -49,6 +44,47 @@ fn frames_after(output: Str, cut: Size, is_page_taken: Bool) -> List<(Int, Scree
   }
 
   taken
+}
+
+// Runs a board that writes `opening`, takes a while, draws the same five rows as ever and a count,
+// writes `closing` and pauses. The rows have to reach the far end, and then stay there.
+fn expect_steady(opening: Str, drawing: Duration, closing: Str, pause: Duration) {
+  still = page(0, 1, 5)
+  var steps: List<ScriptStep> = [:stdout(still), :sleep(3s)]
+  for frame in 0..(4s).ms() / (drawing + pause).ms() {
+    rest = still + page(frame, 6, 7) + closing
+    steps.append([:stdout(opening), :sleep(drawing), :stdout(rest), :sleep(pause)])
+  }
+
+  with_board(steps + [:sleep(1h)], () => {
+    process = start_command("board")
+    _ = tasks.sleep(3s)
+    for _ in 0..40 {
+      expect far_text(process).starts_with(text_after(still.bytes))
+      _ = tasks.sleep(100ms)
+    }
+  })
+}
+
+const report = List
+  .filled_by(20, row => {
+    "{(row + 1).zero_pad(2)} Harbor depot has diesel, rice and water for nine days\r\n"
+  })
+  .join("")
+
+// Clears the screen and prints the report, this many times.
+fn reports(clear: Str, count: Int) -> List<ScriptStep> {
+  var steps = List<ScriptStep>()
+  for _ in 0..count {
+    steps.append([:stdout(clear), :sleep(100ms), :stdout(report), :sleep(2s)])
+  }
+
+  steps
+}
+
+test "a screen that's cleared for good is shown, and one that's filled at once isn't held" {
+  expect hold_after(full_board(), "\u{1b}[H\u{1b}[2J$ ") is some(ms) and 500 <= ms <= 530
+  expect hold_after(full_board(), "\u{1b}[H\u{1b}[2J{noise(1, 150)}") == 1
 }
 
 test "however an erase is written, it's held if and only if it takes over a quarter of the text" (
@@ -109,48 +145,12 @@ test "a row isn't taken half overwritten, just before the erase that ends it" {
   expect frames_after("{at(1)}Closed\u{1b}[J", 0, is_page_taken: true) is [(ms, _)] and ms >= 500
 }
 
-// Runs a board that writes `opening`, takes a while, draws the same five rows as ever and a count,
-// writes `closing` and pauses. The rows have to reach the far end, and then stay there.
-fn expect_steady(opening: Str, drawing: Duration, closing: Str, pause: Duration) {
-  still = page(0, 1, 5)
-  var steps: List<ScriptStep> = [:stdout(still), :sleep(3s)]
-  for frame in 0..(4s).ms() / (drawing + pause).ms() {
-    rest = still + page(frame, 6, 7) + closing
-    steps.append([:stdout(opening), :sleep(drawing), :stdout(rest), :sleep(pause)])
-  }
-
-  with_board(steps + [:sleep(1h)], () => {
-    process = start_command("board")
-    _ = tasks.sleep(3s)
-    for _ in 0..40 {
-      expect far_text(process).starts_with(text_after(still.bytes))
-      _ = tasks.sleep(100ms)
-    }
-  })
-}
-
 test "a board that marks its frames is never seen blank in the middle of one" {
   expect_steady("\u{1b}[?2026h\u{1b}[2J", 20ms, "\u{1b}[?2026l", each(0ms, 50ms))
 }
 
 test "a board that's redrawn by `clear; report` isn't wiped while the report starts" {
   expect_steady("\u{1b}[H\u{1b}[2J\u{1b}[3J", each(20ms, 300ms), "", each(0ms, 700ms))
-}
-
-const report = List
-  .filled_by(20, row => {
-    "{(row + 1).zero_pad(2)} Harbor depot has diesel, rice and water for nine days\r\n"
-  })
-  .join("")
-
-// Clears the screen and prints the report, this many times.
-fn reports(clear: Str, count: Int) -> List<ScriptStep> {
-  var steps = List<ScriptStep>()
-  for _ in 0..count {
-    steps.append([:stdout(clear), :sleep(100ms), :stdout(report), :sleep(2s)])
-  }
-
-  steps
 }
 
 test "a report that clears its screen arrives and stays, however the clear is written" {

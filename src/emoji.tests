@@ -65,6 +65,19 @@ table Part     | text: Str {
 
 type Write = part(Part) | go_to(u8)
 
+// Checks the first row on a distant terminal that counts widths as xterm does. It has to start with
+// the symbol, and have nothing else but `words`, from this column on.
+fn expect_row(writes: [Text], symbol: Str, column: Size, words: Str) {
+  pause = each(0ms, 1s)
+  var steps = List<ScriptStep>()
+  for text in writes { steps.append([:stdout(text), :sleep(pause)]) }
+  with_board(steps, () => {
+    sent = run_command("board").stdout
+    expect ascii_rows(sent)[0] == " ".repeat(column - 1) + words
+    expect text_after(sent.bytes).starts_with(symbol)
+  })
+}
+
 test "whatever signs are on its row, each letter and figure is where the program put it" (
   writes: List<Write>,
   piece: u8,
@@ -88,19 +101,6 @@ test "an emoji may come one byte at a time" {
 
 test "a flag at the end of a row wraps one letter at a time" {
   expect ascii_rows(relayed(["{at(1, 16)}🇳🇵507"], 99), 16, 2)[1] == " 507"
-}
-
-// Checks the first row on a distant terminal that counts widths as xterm does. It has to start with
-// the symbol, and have nothing else but `words`, from this column on.
-fn expect_row(writes: [Text], symbol: Str, column: Size, words: Str) {
-  pause = each(0ms, 1s)
-  var steps = List<ScriptStep>()
-  for text in writes { steps.append([:stdout(text), :sleep(pause)]) }
-  with_board(steps, () => {
-    sent = run_command("board").stdout
-    expect ascii_rows(sent)[0] == " ".repeat(column - 1) + words
-    expect text_after(sent.bytes).starts_with(symbol)
-  })
 }
 
 test "a selector doesn't change the figure beside its sign" {

@@ -14,36 +14,6 @@ fn widened(mark: Mark, urgent: Str) -> Text {
   urgent_parts([mark], [whole_mark(urgent).area]).map(part => "{part}").join(" ")
 }
 
-expect widened(whole_mark("2-9:1-40"), "1-3:40-50") == "2-3:1-40"
-expect widened(whole_mark("2-9:1-40"), "1-3:41-50") == ""
-expect widened(log_mark("2-9"), "9:80") == "2-9"
-expect widened(log_mark("2-9"), "10") == ""
-
-test "a bad mark is refused by its option's name, before anything runs" {
-  (options, name) = each(
-    ("--log 1-5:1-40", "--log"),
-    ("--log 5-2", "--log"),
-    ("--log 25-30", "--log"),
-    ("--whole 1-5 --log 5-9", "--log"),
-    ("--log 1-5 --log 2", "--log"),
-    ("--whole 25", "--whole"),
-    ("--whole 1:81", "--whole"),
-    ("--whole 2-1", "--whole"),
-    ("--whole 1-5:1-40 --whole 5:40-80", "--whole"),
-  )
-  with_board([], () => {
-    result = run_command("{options} board")
-    expect result.exit_code == 2 and result.stdout == "" and Exec.calls.is_empty()
-    expect result.stderr.lines()[0].contains(name)
-  })
-}
-
-test "marks may touch each other, and overlap urgent regions" {
-  options =
-    each("--whole 1:1-40 --whole 1:41-80", "--whole 1-22 --urgent 22", "--log 1-22 --urgent 22")
-  with_board([], () => { expect run_command("{options} board").exit_code == 3 })
-}
-
 const blank_start = Event { ms: -4000, output: "\u{1b}[2J{at(24)}" }
 
 // Runs a board that starts blank, with the cursor on row 24. A reader judges every byte, and then
@@ -73,6 +43,59 @@ fn read_board(
   check(end_ms, crew.lines())
   expect film.is_within_budget() and crew.shown == screen_of(near)
   film
+}
+
+// Scrolls entries up rows 1 to 22 for this many seconds.
+fn convoy_log(per_second: Int, seconds: Int) -> List<Event> {
+  List.filled_by(per_second * seconds, index => {
+    output = aside("\u{1b}[1;22r{at(22)}\n{entry(index + 1)}\u{1b}[r")
+    Event { ms: index * 1000 / per_second, output }
+  })
+}
+
+// Each event logs an entry on rows 1 to 22, faster than the link can carry them. From 7 seconds on,
+// and while they keep coming, the newest one that's shown has to be younger than `max_age_ms`.
+fn expect_fresh_entries(events: [Event], per_second: Int, end_ms: Int, max_age_ms: Int) {
+  logging_ms = events.size * 1000 / per_second
+  _ = read_board(log_mark("1-22"), "", events, end_ms, (ms, styled_lines) => {
+    lines = styled_lines.map(unstyled)
+    expect_in_order(lines)
+    numbers = lines.filter_map(line => number_of(line))
+    expect ms < 7000 or numbers.size >= 7
+    if 7000 <= ms <= logging_ms {
+      expect ms - (numbers[numbers.size - 1] - 1) * 1000 / per_second < max_age_ms
+    }
+  })
+}
+
+expect widened(whole_mark("2-9:1-40"), "1-3:40-50") == "2-3:1-40"
+expect widened(whole_mark("2-9:1-40"), "1-3:41-50") == ""
+expect widened(log_mark("2-9"), "9:80") == "2-9"
+expect widened(log_mark("2-9"), "10") == ""
+
+test "a bad mark is refused by its option's name, before anything runs" {
+  (options, name) = each(
+    ("--log 1-5:1-40", "--log"),
+    ("--log 5-2", "--log"),
+    ("--log 25-30", "--log"),
+    ("--whole 1-5 --log 5-9", "--log"),
+    ("--log 1-5 --log 2", "--log"),
+    ("--whole 25", "--whole"),
+    ("--whole 1:81", "--whole"),
+    ("--whole 2-1", "--whole"),
+    ("--whole 1-5:1-40 --whole 5:40-80", "--whole"),
+  )
+  with_board([], () => {
+    result = run_command("{options} board")
+    expect result.exit_code == 2 and result.stdout == "" and Exec.calls.is_empty()
+    expect result.stderr.lines()[0].contains(name)
+  })
+}
+
+test "marks may touch each other, and overlap urgent regions" {
+  options =
+    each("--whole 1:1-40 --whole 1:41-80", "--whole 1-22 --urgent 22", "--log 1-22 --urgent 22")
+  with_board([], () => { expect run_command("{options} board").exit_code == 3 })
 }
 
 test "on a table that keeps sorting itself, no row is spliced, and each is renewed in time" {
@@ -120,29 +143,6 @@ test "entries that move up beside still notes aren't spliced, and the notes arri
       expect film.wait_for_text(sight.ms, note) is some(ms) and ms <= 500
     }
   }
-}
-
-// Scrolls entries up rows 1 to 22 for this many seconds.
-fn convoy_log(per_second: Int, seconds: Int) -> List<Event> {
-  List.filled_by(per_second * seconds, index => {
-    output = aside("\u{1b}[1;22r{at(22)}\n{entry(index + 1)}\u{1b}[r")
-    Event { ms: index * 1000 / per_second, output }
-  })
-}
-
-// Each event logs an entry on rows 1 to 22, faster than the link can carry them. From 7 seconds on,
-// and while they keep coming, the newest one that's shown has to be younger than `max_age_ms`.
-fn expect_fresh_entries(events: [Event], per_second: Int, end_ms: Int, max_age_ms: Int) {
-  logging_ms = events.size * 1000 / per_second
-  _ = read_board(log_mark("1-22"), "", events, end_ms, (ms, styled_lines) => {
-    lines = styled_lines.map(unstyled)
-    expect_in_order(lines)
-    numbers = lines.filter_map(line => number_of(line))
-    expect ms < 7000 or numbers.size >= 7
-    if 7000 <= ms <= logging_ms {
-      expect ms - (numbers[numbers.size - 1] - 1) * 1000 / per_second < max_age_ms
-    }
-  })
 }
 
 test "a log that outruns the link shows fresh entries, in order, with their gaps" {

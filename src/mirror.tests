@@ -3,15 +3,6 @@ import ./rig { noise }
 const size = Dimensions { columns: 10, rows: 2 }
 pub const board_size = Dimensions { columns: 20, rows: 10 }
 
-test "a frame is taken once, after the program pauses" {
-  var real = RealScreen.new(size)
-  start = Clock.monotonic()
-  _ = real.absorb("a".bytes, start)
-  expect real.take_frame(start + 1ms) is none
-  expect real.take_frame(start + 3ms) is not none
-  expect real.take_frame(start + 1s) is none
-}
-
 // Returns how many milliseconds pass before a frame can be taken, if the program never pauses.
 pub fn hold_after(take real: RealScreen, output: Str) -> Int? {
   start = Clock.monotonic()
@@ -21,23 +12,6 @@ pub fn hold_after(take real: RealScreen, output: Str) -> Int? {
   }
 
   none
-}
-
-test "a program that never finishes a frame is still shown" {
-  expect hold_after(RealScreen.new(size), "a") == 30
-  expect hold_after(RealScreen.new(size), "\u{1b}[?2026h") == 150
-}
-
-test "a resize makes one frame that says so, even at the same size" {
-  var real = RealScreen.new(size)
-  start = Clock.monotonic()
-  resized = each(size, Dimensions { columns: 4, rows: 3 })
-  real.resize(resized, start)
-  expect real.take_frame(start + 1s) is some(frame)
-    and frame.is_after_resize
-    and frame.screen.size == resized
-  _ = real.absorb("a".bytes, start + 1s)
-  expect real.take_frame(start + 2s)?.is_after_resize == false
 }
 
 // One frame of a board. Its first write is cut in two at some byte, and the rest comes later.
@@ -87,6 +61,34 @@ fn expect_whole_frames(ticks: [Tick], interval: u8) {
   }
 }
 
+pub fn text_of(frame: Screen) -> Text { frame.cells.map(cell => "{cell.char}").join("") }
+
+test "a frame is taken once, after the program pauses" {
+  var real = RealScreen.new(size)
+  start = Clock.monotonic()
+  _ = real.absorb("a".bytes, start)
+  expect real.take_frame(start + 1ms) is none
+  expect real.take_frame(start + 3ms) is not none
+  expect real.take_frame(start + 1s) is none
+}
+
+test "a program that never finishes a frame is still shown" {
+  expect hold_after(RealScreen.new(size), "a") == 30
+  expect hold_after(RealScreen.new(size), "\u{1b}[?2026h") == 150
+}
+
+test "a resize makes one frame that says so, even at the same size" {
+  var real = RealScreen.new(size)
+  start = Clock.monotonic()
+  resized = each(size, Dimensions { columns: 4, rows: 3 })
+  real.resize(resized, start)
+  expect real.take_frame(start + 1s) is some(frame)
+    and frame.is_after_resize
+    and frame.screen.size == resized
+  _ = real.absorb("a".bytes, start + 1s)
+  expect real.take_frame(start + 2s)?.is_after_resize == false
+}
+
 test "however they're timed, marked frames are taken whole, and soon" (
   drawings: Drawings,
   interval: u8,
@@ -110,8 +112,6 @@ test "however it's timed, a screen that's cleared and filled again is taken whol
   )
   expect_whole_frames(timeline(opening, "", drawings), interval)
 }
-
-pub fn text_of(frame: Screen) -> Text { frame.cells.map(cell => "{cell.char}").join("") }
 
 test "a frame that's kept for a key is still news, even if no output follows" {
   var real = RealScreen.new(size)

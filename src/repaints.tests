@@ -45,6 +45,17 @@ fn with_supplies(options: Str, steps: [ScriptStep], scene: fn(HostProcess, edit 
   })
 }
 
+// Presses Ctrl-L at this interval, and replaces the terminal just before the last time.
+fn keep_pressing(process: HostProcess, edit far: FarEnd, gap: Duration, time: Duration) {
+  for _ in 0..time.ms() / gap.ms() {
+    process.type_text(ctrl_l)
+    _ = far.listen(process, gap)
+  }
+
+  far.replace_terminal()
+  process.type_text(ctrl_l)
+}
+
 test "Ctrl-L repaints a fresh terminal, for about what the first painting cost" {
   with_supplies(each("", "--whole 1-24", "--log 1-20"), [], (process, edit far) => {
     first_cost = far.received
@@ -152,17 +163,6 @@ test "a second Ctrl-L trusts nothing of the first one's repaint, and doesn't wai
     _ = far.listen(process, 4s)
     expect far.shows(supplies) and far.listen(process, 10s) == 0
   })
-}
-
-// Presses Ctrl-L at this interval, and replaces the terminal just before the last time.
-fn keep_pressing(process: HostProcess, edit far: FarEnd, gap: Duration, time: Duration) {
-  for _ in 0..time.ms() / gap.ms() {
-    process.type_text(ctrl_l)
-    _ = far.listen(process, gap)
-  }
-
-  far.replace_terminal()
-  process.type_text(ctrl_l)
 }
 
 test "however often Ctrl-L is pressed, the last press is answered" {

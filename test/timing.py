@@ -95,7 +95,7 @@ def check_keys(name, link, *options, flood="text"):
 
 
 def check_link_pauses_for_cursor():
-    """Only a stay makes this link pause. Where the cursor then is, is tested in src/main.tests."""
+    """Only a stay makes this link pause. Where the cursor then is, is tested in src/stays.tests."""
     delays, stays = [], []
     with relay(sys.executable, "-c", FORM, stdout=subprocess.PIPE) as process:
         for key in [b""] + [b"\t"] * 5:
